@@ -1,0 +1,80 @@
+// What the stewards supply. Things refer to each other by name.
+import json { Json }
+import time
+import ./clock { ClockTime, minutes_per_day }
+
+pub type Name = Text where not it.is_empty(), "can't be empty"
+
+// These have 32 bits, so that their sums can't overflow.
+pub type Amount = Int where 0 <= it <= 4_294_967_295
+pub type PositiveAmount = Int where 1 <= it <= 4_294_967_295
+
+// Every day begins a new interval at midnight.
+pub type IntervalMinutes = Int
+  where 1 <= it <= minutes_per_day and minutes_per_day % it == 0, "must divide a day evenly"
+
+pub data Pilgrimage {
+  interval_minutes: IntervalMinutes,
+  camps: List<Name>,
+  segments: List<Segment>,
+  routes: List<Route>,  // If several would do, the one that's listed first is used.
+  groups: List<Group>,
+  requests: List<Request>,
+}
+
+pub Pilgrimage is Json
+
+// A stretch of walkway. Both directions share its limit.
+pub data Segment {
+  name: Name,
+  meters: PositiveAmount,
+  limit: Amount,  // The most people who may use it in one interval.
+  step_free: Bool = false,
+  restrictions: List<Restriction> = [],
+}
+
+// A lower limit, from `from` until just before `until`. A limit of 0 closes the segment.
+pub data Restriction { day: time.Date, from: ClockTime, until: ClockTime, limit: Amount }
+  where from.minutes < until.minutes, "must end after it begins"
+
+pub type SegmentNames = List<Name> where not it.is_empty(), "can't be empty"
+
+pub data Route {
+  name: Name,
+  camp: Name,
+  destination: Name,
+  out: SegmentNames,
+  back: SegmentNames? = none,  // If it's none, the way back is the way out in reverse.
+}
+
+pub data Group {
+  name: Name,
+  camp: Name,
+  people: PositiveAmount,
+  meters_per_minute: PositiveAmount,
+  needs_step_free: Bool = false,
+  party: Name? = none,  // Groups that name the same party are companions.
+}
+
+// The times at which a group can leave its camp, including both ends.
+pub data Window { from: ClockTime, to: ClockTime }
+  where from.minutes <= to.minutes, "can't end before it begins (write 25:00 for 01:00 next day)"
+
+// One group's wish for one trip, out and back.
+pub data Request {
+  group: Name,
+  day: time.Date,
+  destination: Name,
+  preferred: ClockTime,
+  windows: List<Window>,
+  stay_minutes: Amount,
+}
+
+pub fn Request.accepts(self, departure: Int) -> Bool {
+  @windows.any(window => window.from.minutes <= departure <= window.to.minutes)
+}
+
+// An unknown field is refused, since a misspelled `needs_step_free` would send a group up stairs.
+pub fn Pilgrimage.from_json(source: [u8]) -> Pilgrimage fails json.Error {
+  json.decode_strict<Pilgrimage>(source)
+}

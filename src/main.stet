@@ -1,0 +1,36 @@
+// departures FILE
+//
+// Reads a pilgrimage as JSON, and says how many requests it has.
+import cli
+import departures { Pilgrimage }
+import io
+import system
+
+// Drafts a timetable of departures for pilgrim groups.
+data Options {
+  file: cli.FileOrDash,  // the pilgrimage as JSON, or - for standard input
+}
+
+Options is cli.Cli { file as "FILE" }
+
+const exit_bad_input: u8 = 2
+const exit_lost_output: u8 = 3
+
+fn report_error(exit_code: u8, message: Str) -> u8 {
+  io.report(exit_code, "departures: {system.unquoted_line(message)}")
+}
+
+fn run(options: Options) -> Text {
+  pilgrimage = Pilgrimage.from_json(io.reader_or_stdin(options.file.path()).read_all())
+  "{pilgrimage.requests.size} requests\n"
+}
+
+fn main() -> u8 {
+  options = cli.read<Options>("departures") catch e { return cli.report(e) }
+  output = run(options) catch e { return report_error(exit_bad_input, "{e}") }
+  io.with_stdout(add => add(output)) catch e {
+    return report_error(exit_lost_output, "the output is incomplete: {e}")
+  }
+
+  0
+}
