@@ -3,6 +3,7 @@
 pub module
 
 import ./clock
+import ./mistakes
 import ./pilgrimage
 
 // What the stewards supply.
@@ -19,3 +20,7 @@ pub type SegmentNames = pilgrimage.SegmentNames
 pub type Amount = pilgrimage.Amount
 pub type PositiveAmount = pilgrimage.PositiveAmount
 pub type IntervalMinutes = pilgrimage.IntervalMinutes
+
+// Why a pilgrimage is refused.
+pub type Mistake = mistakes.Mistake
+pub type Kind = mistakes.Kind

@@ -47,6 +47,8 @@ pub data Route {
   back: SegmentNames? = none,  // If it's none, the way back is the way out in reverse.
 }
 
+pub fn Route.way_back(self) -> List<Name> { @back else @out.reversed() }
+
 pub data Group {
   name: Name,
   camp: Name,

@@ -1,0 +1,55 @@
+import ./samples { at, group, may, over_the_bridge, request }
+
+fn sound() -> Pilgrimage {
+  over_the_bridge([group("Amal"), group("Badr")], [request("Amal")])
+}
+
+fn mistake_in(p: Pilgrimage) -> Mistake? {
+  refuse_mistakes(p) catch mistake { return mistake }
+  none
+}
+
+test "a sound pilgrimage is accepted" { refuse_mistakes(sound()) }
+
+test "a name can't be used twice" {
+  var p = sound()
+  kind = each(Kind.all)
+  match kind {
+    :camp => p.camps.push(p.camps[0])
+    :segment => p.segments.push(p.segments[0])
+    :route => p.routes.push(p.routes[0])
+    :group => p.groups.push(p.groups[0])
+  }
+
+  expect mistake_in(p) is some(:repeated_name(found, _)) and found == kind
+}
+
+test "a camp has to exist" {
+  var p = sound()
+  if each(true, false) { p.routes[0].camp = "Nort" } else { p.groups[1].camp = "Nort" }
+  expect refuse_mistakes(p) fails :unknown_name(:camp, "Nort")
+}
+
+test "a segment has to exist, on the way out and on the way back" {
+  var p = sound()
+  if each(true, false) { p.routes[0].out = ["Brige"] } else { p.routes[0].back = ["Brige"] }
+  expect refuse_mistakes(p) fails :unknown_name(:segment, "Brige")
+}
+
+test "a request has to come from a known group" {
+  expect refuse_mistakes(over_the_bridge([], [request("Amal")])) fails :unknown_name(:group, "Amal")
+}
+
+test "companions have to share a camp" {
+  var p = sound()
+  p.camps.push("South")
+  p.groups[1].camp = "South"
+  for edit companion in p.groups { companion.party = "Family" }
+  expect refuse_mistakes(p) fails :companions_in_different_camps("Family")
+}
+
+test "a preferred time has to be acceptable" {
+  var p = sound()
+  if each(true, false) { p.requests[0].preferred = at("07:01") } else { p.requests[0].windows = [] }
+  expect mistake_in(p) == :preferred_outside_windows("Amal", may(16))
+}

@@ -1,0 +1,44 @@
+// Small pilgrimages for the tests to start from.
+import time
+import ./clock { ClockTime }
+import ./pilgrimage { Group, Name, Pilgrimage, PositiveAmount, Request, Route, Segment, Window }
+
+pub fn at(text: Str) -> ClockTime { ClockTime.read(text) else panic("that's a time") }
+
+pub fn may(day: Int) -> time.Date { time.Date.of(2027, 5, day) else panic("that's a date") }
+
+pub fn window(from: Str, to: Str) -> Window { Window { from: at(from), to: at(to) } }
+
+// It takes ten minutes to cross the bridge.
+pub fn group(name: Name, people: PositiveAmount = 60) -> Group {
+  Group { name, camp: "North", people, meters_per_minute: 50 }
+}
+
+pub fn request(
+  name: Name,
+  preferred: Str = "06:00",
+  from: Str = "05:00",
+  to: Str = "07:00",
+  day: Int = 16,
+) -> Request {
+  Request {
+    group: name,
+    day: may(day),
+    destination: "Shrine",
+    preferred: at(preferred),
+    windows: [window(from, to)],
+    stay_minutes: 120,
+  }
+}
+
+// One camp, and one route over a bridge that takes 100 people in ten minutes.
+pub fn over_the_bridge(take groups: List<Group>, take requests: List<Request>) -> Pilgrimage {
+  Pilgrimage {
+    interval_minutes: 10,
+    camps: ["North"],
+    segments: [Segment { name: "Bridge", meters: 500, limit: 100 }],
+    routes: [Route { name: "Main", camp: "North", destination: "Shrine", out: ["Bridge"] }],
+    groups,
+    requests,
+  }
+}
