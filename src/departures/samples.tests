@@ -42,3 +42,7 @@ pub fn over_the_bridge(take groups: List<Group>, take requests: List<Request>) -
     requests,
   }
 }
+
+pub fn companion(name: Name, people: PositiveAmount = 30) -> Group {
+  Group { ..group(name, people), party: "Family" }
+}

@@ -1,0 +1,75 @@
+// Joins the requests of companions into parties. A party is placed whole or not at all, and a group
+// with no companions is a party of one.
+import time
+import ./pilgrimage { Amount, Group, Name, Pilgrimage, PositiveAmount, Request }
+
+pub data Member { group: Group, request: Request }
+pub type Members = List<Member> where it.size > 0
+
+// The members ask for the same destination on the same day, and share a camp.
+pub data Party {
+  members: Members,
+  absent: List<Name>,  // The companions who didn't ask for this trip.
+}
+
+pub fn Party.day(self) -> time.Date { @members[0].request.day }
+
+pub fn Party.camp(self) -> Name { @members[0].group.camp }
+
+pub fn Party.destination(self) -> Name { @members[0].request.destination }
+
+pub fn Party.people(self) -> Size { @members.sum(member => member.group.people) }
+
+pub fn Party.needs_step_free(self) -> Bool { @members.any(member => member.group.needs_step_free) }
+
+pub fn Party.accepts(self, departure: Int) -> Bool {
+  @members.all(member => member.request.accepts(departure))
+}
+
+// Companions walk at the pace of the slowest.
+pub fn Party.speed(self) -> PositiveAmount {
+  @members.map(member => member.group.meters_per_minute).min() else panic("a party has members")
+}
+
+// Companions all wait for the one that stays longest.
+pub fn Party.stay_minutes(self) -> Amount {
+  @members.map(member => member.request.stay_minutes).max() else panic("a party has members")
+}
+
+// Groups are companions if they're in the same company.
+type Company = alone(Name) | together(Name)
+
+fn company_of(group: Group) -> Company {
+  if group.party is some(party) { :together(party) } else { :alone(group.name) }
+}
+
+// Companions who visit a place more than once in a day make their first visits together, then their
+// second visits, and so on.
+data Visit { day: time.Date, destination: Name, number: Int }
+
+fn parties_in(company: [Group], requests_by_group: Map<Name, List<Request>>) -> List<Party> {
+  var visits = Map<Visit, List<Member>>()
+  for group in company {
+    requests = requests_by_group.get(group.name) else continue
+    for (day, destination), repeats in requests.group_by(ask => (ask.day, ask.destination)) {
+      for number, request in repeats.sorted_by(ask => ask.preferred.minutes) {
+        visits.get_or_insert(Visit { day, destination, number }, []).push(Member { group, request })
+      }
+    }
+  }
+
+  visits.map((_, members) => {
+    absent = company.filter(group => not members.any(member => member.group.name == group.name))
+    Party { members, absent: absent.map(group => group.name) }
+  })
+}
+
+pub fn form_parties(pilgrimage: Pilgrimage) -> List<Party> {
+  requests_by_group = pilgrimage.requests.group_by(request => request.group)
+  var parties = List<Party>()
+  for _, company in pilgrimage.groups.group_by(company_of) {
+    parties.append(parties_in(company, requests_by_group))
+  }
+
+  parties
+}
