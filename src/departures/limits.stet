@@ -5,6 +5,7 @@ import ./pilgrimage { Amount, IntervalMinutes, Restriction, Segment }
 
 // Whether any of the time from `from` until just before `until` is in an interval.
 pub spec fn overlaps(from: Int, until: Int, interval: Int, length: Int) -> Bool {
+  opaque
   from < (interval + 1) * length and interval * length < until
 }
 

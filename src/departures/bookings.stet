@@ -1,0 +1,166 @@
+// The trips that have been granted, and the room that they leave on each segment. Every trip of a
+// timetable is booked here, so this is where its safety rules are stated.
+import ./clock { ClockTime, midnight }
+import ./course { Course, Pass }
+import ./limits { intervals_between, is_allowed, limit_in, overlaps }
+import ./party { Party }
+import ./pilgrimage { IntervalMinutes, Segment }
+
+// The whole party leaves at once, on the party's day, and follows one course.
+pub data Trip { party: Party, course: Course, departure: ClockTime }
+
+// One segment, in one interval.
+pub data Slot { segment: Size, interval: Int }
+
+// Whether a course that begins at the minute `start` uses a slot, on its way out or back.
+pub spec fn passes_through(passes: [Pass], start: Int, slot: Slot, length: Int) -> Bool {
+  any pass in passes {
+    pass.segment == slot.segment
+      and overlaps(start + pass.enter, start + pass.leave, slot.interval, length)
+  }
+}
+
+pub spec fn start_of(trip: Trip) -> Int {
+  midnight(trip.party.members[0].request.day) + trip.departure.minutes
+}
+
+pub spec fn people_in(party: Party) -> Int { party.members.sum(member => member.group.people) }
+
+pub spec fn headcount(trips: [Trip], slot: Slot, length: Int) -> Int {
+  trips.sum(trip => {
+    is_there = passes_through(trip.course.passes, start_of(trip), slot, length)
+    if is_there { people_in(trip.party) } else { 0 }
+  })
+}
+
+// Planned headcounts never exceed a segment's limit in any interval.
+pub spec fn keeps_to_limits(trips: [Trip], segments: [Segment], length: Int) -> Bool {
+  every slot: Slot {
+    if slot.segment < segments.size {
+      is_allowed(headcount(trips, slot, length), segments[slot.segment], slot.interval, length)
+    }
+  }
+}
+
+pub type Bookings {
+  pub readonly segments: List<Segment>,
+  pub readonly interval_minutes: IntervalMinutes,
+  pub readonly trips: List<Trip> = [],
+  rooms: Map<Slot, Size> = Map(),  // How many more people fit, in each slot that a trip uses.
+}
+  claim keeps_to_limits(@trips, @segments, @interval_minutes)
+  claim every slot, _ in @rooms { slot.segment < @segments.size }
+  claim every slot: Slot {
+    if slot.segment < @segments.size {
+      limit = limit_in(@segments[slot.segment], slot.interval, @interval_minutes)
+      (@rooms.get(slot) else limit) == limit - headcount(@trips, slot, @interval_minutes)
+    }
+  }
+
+pub fn Bookings.new(take segments: List<Segment>, interval_minutes: IntervalMinutes) -> Bookings {
+  Bookings { segments, interval_minutes }
+}
+
+pub fn Bookings.limit(self, slot: Slot) -> Size {
+  limit_in(@segments[slot.segment], slot.interval, @interval_minutes)
+}
+
+// How many more people a slot can take.
+pub fn Bookings.room(self, slot: Slot) -> Size { @rooms.get(slot) else @limit(slot) }
+
+// The first and last intervals of a pass, on a course that begins at the minute `start`.
+pub fn Bookings.intervals(self, pass: Pass, start: Int) -> (Int, Int) {
+  intervals_between(start + pass.enter, start + pass.leave, @interval_minutes)
+}
+
+// Whether these people could be added all along a course without going over any limit.
+pub spec fn Bookings.could_take(self, people: Int, course: Course, start: Int) -> Bool {
+  every slot: Slot {
+    if passes_through(course.passes, start, slot, @interval_minutes) {
+      slot.segment < @segments.size
+        and is_allowed(
+          headcount(@trips, slot, @interval_minutes) + people,
+          @segments[slot.segment],
+          slot.interval,
+          @interval_minutes,
+        )
+    }
+  }
+}
+
+pub fn Bookings.has_room(self, people: Size, course: Course, start: Int) -> Bool {
+  claim result == @could_take(people, course, start)
+
+  for at, pass in course.passes {
+    invariant every slot: Slot {
+      if passes_through(course.passes[..at], start, slot, @interval_minutes) {
+        slot.segment < @segments.size and @room(slot) >= people
+      }
+    }
+
+    (first, last) = @intervals(pass, start)
+    for interval in first..last + 1 {
+      invariant every slot: Slot {
+        if slot.segment == pass.segment and first <= slot.interval < interval {
+          slot.segment < @segments.size and @room(slot) >= people
+        }
+      }
+
+      if @room(Slot { segment: pass.segment, interval }) < people { return false }
+    }
+  }
+
+  true
+}
+
+// It's a set, since a party that goes out and back within one interval is still the same people.
+fn Bookings.slots_used(self, course: Course, start: Int) -> Set<Slot> {
+  claim every slot: Slot {
+    result.has(slot) == passes_through(course.passes, start, slot, @interval_minutes)
+  }
+
+  var slots = Set<Slot>()
+  for at, pass in course.passes {
+    invariant every slot: Slot {
+      slots.has(slot) == passes_through(course.passes[..at], start, slot, @interval_minutes)
+    }
+
+    spec before = slots
+    (first, last) = @intervals(pass, start)
+    for interval in first..last + 1 {
+      invariant every slot: Slot {
+        slots.has(slot)
+          == (before.has(slot)
+            or (slot.segment == pass.segment and first <= slot.interval < interval))
+      }
+
+      slots.add(Slot { segment: pass.segment, interval })
+    }
+  }
+
+  slots
+}
+
+pub fn Bookings.book(edit self, take trip: Trip) {
+  proved require @could_take(people_in(trip.party), trip.course, start_of(trip))
+  claim identical(@trips, old @trips + [old trip])
+  claim identical(@segments, old @segments) and @interval_minutes == old @interval_minutes
+
+  people = trip.party.people()
+  slots = @slots_used(trip.course, midnight(trip.party.day()) + trip.departure.minutes)
+  for slot in slots {
+    invariant every other, _ in @rooms { other.segment < @segments.size }
+    invariant every other: Slot {
+      if slots.has(other) and not _rest.has(other) {
+        @rooms.get(other) is some(room) and room == (old self).room(other) - people
+      } else {
+        @rooms.get(other) == (old @rooms).get(other)
+      }
+    }
+
+    limit = limit_in(@segments[slot.segment], slot.interval, @interval_minutes)
+    @rooms.get_or_insert(slot, limit) -= people
+  }
+
+  @trips.push(trip)
+}

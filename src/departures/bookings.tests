@@ -1,0 +1,49 @@
+import ./course { ways_by_ends }
+import ./party { form_parties }
+import ./pilgrimage { Amount }
+import ./samples { at, group, may, over_the_bridge, request }
+
+// Sixty people cross the bridge, which takes ten minutes each way.
+fn trip(departure: Str, stay_minutes: Amount = 120) -> Trip {
+  p = over_the_bridge([group("Amal")], [request("Amal")])
+  course = ways_by_ends(p)[("North", "Shrine")][0].follow(50, stay_minutes)
+  Trip { party: form_parties(p)[0], course, departure: at(departure) }
+}
+
+fn booked(take first: Trip) -> Bookings {
+  var bookings = Bookings.new(over_the_bridge([], []).segments, 10)
+  bookings.book(first)
+  bookings
+}
+
+fn Bookings.fits(self, people: Size, departure: Str, day: Int = 16) -> Bool {
+  @has_room(people, trip(departure).course, midnight(may(day)) + at(departure).minutes)
+}
+
+test "a segment can be filled to its limit, and no further" {
+  bookings = booked(trip("06:00"))
+  expect bookings.fits(40, "06:00") and not bookings.fits(41, "06:00")
+  expect bookings.fits(100, "06:10") and not bookings.fits(101, "06:10")
+}
+
+test "one minute in an interval counts" {
+  bookings = booked(trip("06:00"))
+  expect bookings.fits(60, "05:50") and not bookings.fits(60, "05:51")
+  expect not bookings.fits(60, "06:09")
+}
+
+test "the way back takes room, and needs it" {
+  bookings = booked(trip("06:00"))
+  expect not bookings.fits(60, "08:10")
+  expect not bookings.fits(60, "03:50")
+}
+
+test "a trip that comes back after midnight takes the next day's room" {
+  expect not booked(trip("23:00")).fits(60, "01:10", day: 17)
+}
+
+test "people who go out and back in one interval are counted once" {
+  // They cross from 06:05 to 06:15, and back from 06:15 to 06:25.
+  slot = Slot { segment: 0, interval: (midnight(may(16)) + at("06:10").minutes) / 10 }
+  expect booked(trip("06:05", stay_minutes: 0)).room(slot) == 40
+}
