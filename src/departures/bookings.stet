@@ -4,7 +4,7 @@ import ./clock { ClockTime, midnight }
 import ./course { Course, Pass }
 import ./limits { intervals_between, is_allowed, limit_in, overlaps }
 import ./party { Party }
-import ./pilgrimage { IntervalMinutes, Segment }
+import ./pilgrimage { IntervalMinutes, Name, Segment }
 
 // The whole party leaves at once, on the party's day, and follows one course.
 pub data Trip { party: Party, course: Course, departure: ClockTime }
@@ -42,12 +42,58 @@ pub spec fn keeps_to_limits(trips: [Trip], segments: [Segment], length: Int) -> 
   }
 }
 
+// Everyone leaves in one of their own windows, and those who need it meet no step, out or back.
+pub spec fn suits(party: Party, course: Course, departure: Int, segments: [Segment]) -> Bool {
+  every member in party.members {
+    (any window in member.request.windows { window.from.minutes <= departure <= window.to.minutes })
+      and if member.group.needs_step_free {
+        every pass in course.passes {
+          pass.segment < segments.size and segments[pass.segment].step_free
+        }
+      }
+  }
+}
+
+// A group is away from its camp from `from` until just before `until`.
+data Absence { from: Int, until: Int }
+
+spec fn share_a_group(a: Party, b: Party) -> Bool {
+  any one in a.members {
+    any other in b.members { one.group.name == other.group.name }
+  }
+}
+
+// Whether a trip is under way at any time from `from` until just before `until`.
+spec fn is_under_way(trip: Trip, from: Int, until: Int) -> Bool {
+  start_of(trip) < until and from < start_of(trip) + trip.course.finish
+}
+
+// No group is on two trips at once.
+pub spec fn has_no_clash(trips: [Trip]) -> Bool {
+  every j, later in trips {
+    every i in 0..j {
+      if share_a_group(trips[i].party, later.party) {
+        not is_under_way(trips[i], start_of(later), start_of(later) + later.course.finish)
+      }
+    }
+  }
+}
+
 pub type Bookings {
   pub readonly segments: List<Segment>,
   pub readonly interval_minutes: IntervalMinutes,
   pub readonly trips: List<Trip> = [],
   rooms: Map<Slot, Size> = Map(),  // How many more people fit, in each slot that a trip uses.
+  absences: Map<Name, List<Absence>> = Map(),
 }
+  claim every trip in @trips {
+    trip.party.absent.is_empty()
+      and suits(trip.party, trip.course, trip.departure.minutes, @segments)
+  }
+  claim has_no_clash(@trips)
+  claim every trip in @trips {
+    every member in trip.party.members { is_noted(@absences, member.group.name, trip) }
+  }
   claim keeps_to_limits(@trips, @segments, @interval_minutes)
   claim every slot, _ in @rooms { slot.segment < @segments.size }
   claim every slot: Slot {
@@ -56,6 +102,12 @@ pub type Bookings {
       (@rooms.get(slot) else limit) == limit - headcount(@trips, slot, @interval_minutes)
     }
   }
+
+spec fn is_noted(absences: Map<Name, List<Absence>>, group: Name, trip: Trip) -> Bool {
+  absences.get(group) is some(noted) and any absence in noted {
+    absence.from == start_of(trip) and absence.until == start_of(trip) + trip.course.finish
+  }
+}
 
 pub fn Bookings.new(take segments: List<Segment>, interval_minutes: IntervalMinutes) -> Bookings {
   Bookings { segments, interval_minutes }
@@ -141,13 +193,35 @@ fn Bookings.slots_used(self, course: Course, start: Int) -> Set<Slot> {
   slots
 }
 
+// The first segment of a course that has steps.
+pub fn Bookings.first_steps(self, course: Course) -> Size? {
+  course.passes.first_where(pass => not @segments[pass.segment].step_free)?.segment
+}
+
+// Whether a group would still be on another trip, or be due on one, during a course.
+pub fn Bookings.is_away(self, group: Name, course: Course, start: Int) -> Bool {
+  absences = @absences.get(group) else return false
+  absences.any(absence => absence.from < start + course.finish and start < absence.until)
+}
+
+// Whether a trip can be added without breaking any rule.
+pub fn Bookings.allows(self, party: Party, course: Course, departure: ClockTime) -> Bool {
+  start = party.start(departure)
+  party.absent.is_empty()
+    and party.accepts(departure.minutes)
+    and (not party.needs_step_free() or @first_steps(course) is none)
+    and @has_room(party.people(), course, start)
+    and not party.members.any(member => @is_away(member.group.name, course, start))
+}
+
 pub fn Bookings.book(edit self, take trip: Trip) {
-  proved require @could_take(people_in(trip.party), trip.course, start_of(trip))
+  proved require @allows(trip.party, trip.course, trip.departure)
   claim identical(@trips, old @trips + [old trip])
   claim identical(@segments, old @segments) and @interval_minutes == old @interval_minutes
 
   people = trip.party.people()
-  slots = @slots_used(trip.course, midnight(trip.party.day()) + trip.departure.minutes)
+  start = trip.party.start(trip.departure)
+  slots = @slots_used(trip.course, start)
   for slot in slots {
     invariant every other, _ in @rooms { other.segment < @segments.size }
     invariant every other: Slot {
@@ -160,6 +234,19 @@ pub fn Bookings.book(edit self, take trip: Trip) {
 
     limit = limit_in(@segments[slot.segment], slot.interval, @interval_minutes)
     @rooms.get_or_insert(slot, limit) -= people
+  }
+
+  absence = Absence { from: start, until: start + trip.course.finish }
+  for at, member in trip.party.members {
+    invariant every booked in @trips {
+      every other in booked.party.members { is_noted(@absences, other.group.name, booked) }
+    }
+
+    invariant every other in trip.party.members[..at] {
+      is_noted(@absences, other.group.name, trip)
+    }
+
+    @absences.get_or_insert(member.group.name, []).push(absence)
   }
 
   @trips.push(trip)

@@ -5,7 +5,7 @@ import ./samples { at, group, may, over_the_bridge, request }
 
 // Sixty people cross the bridge, which takes ten minutes each way.
 fn trip(departure: Str, stay_minutes: Amount = 120) -> Trip {
-  p = over_the_bridge([group("Amal")], [request("Amal")])
+  p = over_the_bridge([group("Amal")], [request("Amal", from: "03:00", to: "23:00")])
   course = ways_by_ends(p)[("North", "Shrine")][0].follow(50, stay_minutes)
   Trip { party: form_parties(p)[0], course, departure: at(departure) }
 }
@@ -46,4 +46,27 @@ test "people who go out and back in one interval are counted once" {
   // They cross from 06:05 to 06:15, and back from 06:15 to 06:25.
   slot = Slot { segment: 0, interval: (midnight(may(16)) + at("06:10").minutes) / 10 }
   expect booked(trip("06:05", stay_minutes: 0)).room(slot) == 40
+}
+
+fn Bookings.allows_trip(self, trip: Trip) -> Bool {
+  @allows(trip.party, trip.course, trip.departure)
+}
+
+test "a trip is refused outside its window, up steps, or without a companion" {
+  bookings = Bookings.new(over_the_bridge([], []).segments, 10)
+  var changed = trip("03:00")
+  expect bookings.allows_trip(changed)
+  match each(0..3) {
+    0 => changed.departure = at("02:59")
+    1 => changed.party.members[0].group.needs_step_free = true
+    else => changed.party.absent = ["Badr"]
+  }
+
+  expect not bookings.allows_trip(changed)
+}
+
+test "a group has to be back before it leaves again" {
+  bookings = booked(trip("06:00"))  // It's back at 08:20.
+  expect not bookings.allows_trip(trip("07:00")) and not bookings.allows_trip(trip("05:00"))
+  expect bookings.allows_trip(trip("08:20")) and bookings.allows_trip(trip("03:40"))
 }

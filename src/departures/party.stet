@@ -1,6 +1,7 @@
 // Joins the requests of companions into parties. A party is placed whole or not at all, and a group
 // with no companions is a party of one.
 import time
+import ./clock { ClockTime, midnight }
 import ./pilgrimage { Amount, Group, Name, Pilgrimage, PositiveAmount, Request }
 
 pub data Member { group: Group, request: Request }
@@ -13,6 +14,9 @@ pub data Party {
 }
 
 pub fn Party.day(self) -> time.Date { @members[0].request.day }
+
+// A time of the party's day, on the timeline that all days share.
+pub fn Party.start(self, departure: ClockTime) -> Int { midnight(@day()) + departure.minutes }
 
 pub fn Party.camp(self) -> Name { @members[0].group.camp }
 
