@@ -2,9 +2,13 @@
 
 pub module
 
+import ./bookings
 import ./clock
+import ./course
 import ./mistakes
+import ./party
 import ./pilgrimage
+import ./planner
 
 // What the stewards supply.
 pub type ClockTime = clock.ClockTime
@@ -24,3 +28,13 @@ pub type IntervalMinutes = pilgrimage.IntervalMinutes
 // Why a pilgrimage is refused.
 pub type Mistake = mistakes.Mistake
 pub type Kind = mistakes.Kind
+
+// What they get back from `Timetable.draft`.
+pub type Timetable = planner.Timetable
+pub type Trip = bookings.Trip
+pub type Party = party.Party
+pub type Member = party.Member
+pub type Members = party.Members
+pub type Course = course.Course
+pub type Pass = course.Pass
+pub type Leg = course.Leg

@@ -30,6 +30,23 @@ pub fn Party.accepts(self, departure: Int) -> Bool {
   @members.all(member => member.request.accepts(departure))
 }
 
+// The member whose preferred time the party aims for.
+pub fn Party.lead(self) -> read Member { @members[0] }
+
+// The times that every member accepts, from the nearest to the lead's preferred time to the
+// furthest. Of two that are as near, the earlier comes first.
+pub fn Party.times_by_preference(self) -> List<ClockTime> {
+  windows = @lead().request.windows
+  first = windows.map(window => window.from.minutes).min() else return []
+  last = windows.map(window => window.to.minutes).max() else return []
+  var times = List<ClockTime>()
+  for minutes in first..last + 1 {
+    if @accepts(minutes) { times.push(ClockTime { minutes }) }
+  }
+
+  times.sorted_by(departure => @lead().request.minutes_moved(departure))
+}
+
 // Companions walk at the pace of the slowest.
 pub fn Party.speed(self) -> PositiveAmount {
   @members.map(member => member.group.meters_per_minute).min() else panic("a party has members")

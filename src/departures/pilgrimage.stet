@@ -76,6 +76,10 @@ pub fn Request.accepts(self, departure: Int) -> Bool {
   @windows.any(window => window.from.minutes <= departure <= window.to.minutes)
 }
 
+pub fn Request.minutes_moved(self, departure: ClockTime) -> Size {
+  (departure.minutes - @preferred.minutes).abs()
+}
+
 // An unknown field is refused, since a misspelled `needs_step_free` would send a group up stairs.
 pub fn Pilgrimage.from_json(source: [u8]) -> Pilgrimage fails json.Error {
   json.decode_strict<Pilgrimage>(source)

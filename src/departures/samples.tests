@@ -46,3 +46,10 @@ pub fn over_the_bridge(take groups: List<Group>, take requests: List<Request>) -
 pub fn companion(name: Name, people: PositiveAmount = 30) -> Group {
   Group { ..group(name, people), party: "Family" }
 }
+
+// Adds a second route, which is step-free.
+pub fn with_ramp(take p: Pilgrimage) -> Pilgrimage {
+  p.segments.push(Segment { name: "Ramp", meters: 500, limit: 100, step_free: true })
+  p.routes.push(Route { name: "Level", camp: "North", destination: "Shrine", out: ["Ramp"] })
+  p
+}

@@ -1,0 +1,58 @@
+import ./pilgrimage { Group, Request, Route, Segment }
+import ./samples { companion, group, over_the_bridge, request, window, with_ramp }
+
+// Describes each trip, as in "Amal 06:00 Main".
+fn granted(p: Pilgrimage) -> List<Text> {
+  Timetable.draft(p).trips.map(trip => {
+    names = trip.party.members.map(member => member.group.name).join("+")
+    "{names} {trip.departure} {trip.course.route}"
+  })
+}
+
+fn all_at_six(take groups: List<Group>) -> Pilgrimage {
+  over_the_bridge(groups, groups.map(group => request(group.name)))
+}
+
+test "nothing asked, nothing granted" { expect granted(all_at_six([])).is_empty() }
+
+test "groups that fit together all get their preferred time" {
+  expect granted(all_at_six([group("Amal"), group("Badr", 40)]))
+    == ["Amal 06:00 Main", "Badr 06:00 Main"]
+}
+
+test "those that don't fit get the nearest time, earlier before later" {
+  expect granted(all_at_six([group("Amal"), group("Badr"), group("Dina")]))
+    == ["Amal 06:00 Main", "Badr 05:50 Main", "Dina 06:10 Main"]
+}
+
+test "a gap between windows is never used" {
+  var p = all_at_six([group("Amal"), group("Badr")])
+  p.requests[0].windows = [window("06:00", "06:00")]
+  p.requests[1].windows = [window("09:00", "10:00"), window("05:55", "06:05")]
+  expect granted(p) == ["Amal 06:00 Main", "Badr 09:00 Main"]
+}
+
+test "another route is tried before another time" {
+  expect granted(with_ramp(all_at_six([group("Amal"), group("Badr")])))
+    == ["Amal 06:00 Main", "Badr 06:00 Level"]
+}
+
+test "a party goes step-free if one member needs it, or else stays in camp" {
+  p = all_at_six([companion("Amal"), Group { ..companion("Badr"), needs_step_free: true }])
+  expect granted(with_ramp(p)) == ["Amal+Badr 06:00 Level"]
+  expect granted(p).is_empty()
+}
+
+test "a route with steps only on the way back isn't step-free" {
+  var p = with_ramp(all_at_six([Group { ..group("Amal"), needs_step_free: true }]))
+  p.routes[1].back = ["Bridge"]
+  expect granted(p).is_empty()
+}
+
+test "companions aren't split to make them fit" {
+  expect granted(all_at_six([companion("Amal", 60), companion("Badr", 60)])).is_empty()
+}
+
+test "a mistake stops the draft" {
+  expect Timetable.draft(over_the_bridge([], [request("Amal")])) fails :unknown_name(:group, "Amal")
+}
