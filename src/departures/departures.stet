@@ -3,6 +3,7 @@
 pub module
 
 import ./bookings
+import ./bottlenecks
 import ./clock
 import ./course
 import ./mistakes
@@ -38,3 +39,10 @@ pub type Members = party.Members
 pub type Course = course.Course
 pub type Pass = course.Pass
 pub type Leg = course.Leg
+pub type Setback = planner.Setback
+pub type Bottlenecks = planner.Bottlenecks
+pub type Bottleneck = bottlenecks.Bottleneck
+pub type Crowding = bottlenecks.Crowding
+pub type Steps = bottlenecks.Steps
+pub type OtherTrip = bottlenecks.OtherTrip
+pub type Companion = bottlenecks.Companion

@@ -1,15 +1,25 @@
 // Drafts a timetable. Parties take turns, and each gets the best time that's still free. A trip
 // that has been granted is never moved.
 import ./bookings { Bookings, Trip, has_no_clash, keeps_to_limits, suits }
+import ./bottlenecks { Bottleneck, why_moved, why_unplaced }
 import ./clock { ClockTime }
 import ./course { Course, Way, ways_by_ends }
 import ./mistakes { Mistake, refuse_mistakes }
 import ./party { Party, form_parties }
-import ./pilgrimage { Name, Pilgrimage }
+import ./pilgrimage { Name, Pilgrimage, Request }
 
 pub data Timetable {
-  trips: List<Trip>,  // In the order in which they were granted.
+  trips: List<Trip>,        // In the order in which they were granted.
+  setbacks: List<Setback>,  // One for each request that didn't get its preferred time.
 }
+
+pub data Setback {
+  request: Request,
+  departure: ClockTime?,     // It's none if the request is unplaced.
+  bottlenecks: Bottlenecks,  // If the routes were at fault, there's one for each.
+}
+
+pub type Bottlenecks = List<Bottleneck> where it.size > 0
 
 fn courses_for(party: Party, ways: Map<(Name, Name), List<Way>>) -> List<Course> {
   approved = ways.get((party.camp(), party.destination())) else return []
@@ -31,6 +41,27 @@ fn best_trip(bookings: Bookings, party: Party, courses: [Course]) -> Trip? {
   none
 }
 
+fn setbacks_of(
+  bookings: Bookings,
+  party: Party,
+  courses: [Course],
+  departure: ClockTime?,
+) -> List<Setback> {
+  requests = party.members.map(member => member.request)
+  if departure is none {
+    bottlenecks = why_unplaced(bookings, party, courses)
+    return requests.map(request => Setback { request, departure, bottlenecks })
+  }
+
+  requests.filter(request => request.preferred != departure).map(request => {
+    Setback {
+      request,
+      departure,
+      bottlenecks: why_moved(bookings, party, courses, request.preferred),
+    }
+  })
+}
+
 pub fn Timetable.draft(pilgrimage: Pilgrimage) -> Timetable fails Mistake {
   claim if succeeds {
     keeps_to_limits(result.trips, pilgrimage.segments, pilgrimage.interval_minutes)
@@ -47,9 +78,13 @@ pub fn Timetable.draft(pilgrimage: Pilgrimage) -> Timetable fails Mistake {
   refuse_mistakes(pilgrimage)
   ways = ways_by_ends(pilgrimage)
   var bookings = Bookings.new(pilgrimage.segments, pilgrimage.interval_minutes)
+  var setbacks = List<Setback>()
   for party in form_parties(pilgrimage).sorted_by(party => party.day()) {
-    if best_trip(bookings, party, courses_for(party, ways)) is some(trip) { bookings.book(trip) }
+    courses = courses_for(party, ways)
+    best = best_trip(bookings, party, courses)
+    setbacks.append(setbacks_of(bookings, party, courses, best?.departure))
+    if best is some(trip) { bookings.book(trip) }
   }
 
-  Timetable { trips: bookings.trips }
+  Timetable { trips: bookings.trips, setbacks }
 }
