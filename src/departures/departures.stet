@@ -6,6 +6,7 @@ import ./bookings
 import ./bottlenecks
 import ./clock
 import ./course
+import ./fairness
 import ./mistakes
 import ./party
 import ./pilgrimage
@@ -46,3 +47,4 @@ pub type Crowding = bottlenecks.Crowding
 pub type Steps = bottlenecks.Steps
 pub type OtherTrip = bottlenecks.OtherTrip
 pub type Companion = bottlenecks.Companion
+pub type Inconvenience = fairness.Inconvenience

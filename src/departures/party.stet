@@ -33,9 +33,8 @@ pub fn Party.accepts(self, departure: Int) -> Bool {
 // The member whose preferred time the party aims for.
 pub fn Party.lead(self) -> read Member { @members[0] }
 
-// The times that every member accepts, from the nearest to the lead's preferred time to the
-// furthest. Of two that are as near, the earlier comes first.
-pub fn Party.times_by_preference(self) -> List<ClockTime> {
+// The times that every member accepts, in order.
+pub fn Party.acceptable_times(self) -> List<ClockTime> {
   windows = @lead().request.windows
   first = windows.map(window => window.from.minutes).min() else return []
   last = windows.map(window => window.to.minutes).max() else return []
@@ -44,7 +43,12 @@ pub fn Party.times_by_preference(self) -> List<ClockTime> {
     if @accepts(minutes) { times.push(ClockTime { minutes }) }
   }
 
-  times.sorted_by(departure => @lead().request.minutes_moved(departure))
+  times
+}
+
+// The nearest to the lead's preferred time comes first. Of two that are as near, the earlier does.
+pub fn Party.times_by_preference(self) -> List<ClockTime> {
+  @acceptable_times().sorted_by(departure => @lead().request.minutes_moved(departure))
 }
 
 // Companions walk at the pace of the slowest.

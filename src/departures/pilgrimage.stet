@@ -56,6 +56,10 @@ pub data Group {
   meters_per_minute: PositiveAmount,
   needs_step_free: Bool = false,
   party: Name? = none,  // Groups that name the same party are companions.
+
+  // The inconvenience from days before these requests, as an earlier timetable reported it.
+  earlier_missed_trips: Amount = 0,
+  earlier_minutes_moved: Amount = 0,
 }
 
 // The times at which a group can leave its camp, including both ends.

@@ -4,13 +4,15 @@ import ./bookings { Bookings, Trip, has_no_clash, keeps_to_limits, suits }
 import ./bottlenecks { Bottleneck, why_moved, why_unplaced }
 import ./clock { ClockTime }
 import ./course { Course, Way, ways_by_ends }
+import ./fairness { Inconvenience, Tally }
 import ./mistakes { Mistake, refuse_mistakes }
 import ./party { Party, form_parties }
 import ./pilgrimage { Name, Pilgrimage, Request }
 
 pub data Timetable {
-  trips: List<Trip>,        // In the order in which they were granted.
+  trips: List<Trip>,  // In the order in which they were granted.
   setbacks: List<Setback>,  // One for each request that didn't get its preferred time.
+  inconvenience: Map<Name, Inconvenience>,  // Each group's total, after the last day.
 }
 
 pub data Setback {
@@ -78,13 +80,19 @@ pub fn Timetable.draft(pilgrimage: Pilgrimage) -> Timetable fails Mistake {
   refuse_mistakes(pilgrimage)
   ways = ways_by_ends(pilgrimage)
   var bookings = Bookings.new(pilgrimage.segments, pilgrimage.interval_minutes)
-  var setbacks = List<Setback>()
-  for party in form_parties(pilgrimage).sorted_by(party => party.day()) {
-    courses = courses_for(party, ways)
-    best = best_trip(bookings, party, courses)
-    setbacks.append(setbacks_of(bookings, party, courses, best?.departure))
-    if best is some(trip) { bookings.book(trip) }
+  var tally = Tally.new(pilgrimage.groups), setbacks = List<Setback>()
+  parties_by_day = form_parties(pilgrimage).group_by(party => party.day())
+  for day in parties_by_day.keys().sorted() {
+    // The order is settled before the day begins, so only earlier days count toward it.
+    turns = tally.turn_order(parties_by_day[day])
+    for party in turns {
+      courses = courses_for(party, ways)
+      best = best_trip(bookings, party, courses)
+      setbacks.append(setbacks_of(bookings, party, courses, best?.departure))
+      for member in party.members { tally.record(member.request, best?.departure) }
+      if best is some(trip) { bookings.book(trip) }
+    }
   }
 
-  Timetable { trips: bookings.trips, setbacks }
+  Timetable { trips: bookings.trips, setbacks, inconvenience: tally.by_group }
 }

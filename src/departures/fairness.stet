@@ -1,0 +1,63 @@
+// Keeps count of each group's inconvenience, and turns that into the order in which parties choose.
+import json { Json }
+import ./clock { ClockTime }
+import ./party { Member, Party }
+import ./pilgrimage { Group, Name, Request }
+
+pub data Inconvenience { missed_trips: Size, minutes_moved: Size }
+
+pub Inconvenience is Json
+
+pub type Tally { pub readonly by_group: Map<Name, Inconvenience> }
+
+pub fn Tally.new(groups: [Group]) -> Tally {
+  Tally {
+    by_group: Map.of(
+      groups,
+      group => (
+        group.name,
+        Inconvenience {
+          missed_trips: group.earlier_missed_trips,
+          minutes_moved: group.earlier_minutes_moved,
+        },
+      ),
+    ),
+  }
+}
+
+// `departure` is none if the request is unplaced.
+pub fn Tally.record(edit self, request: Request, departure: ClockTime?) {
+  edit total = @by_group[request.group]
+  if departure is some(granted) {
+    total.minutes_moved += request.minutes_moved(granted)
+  } else {
+    total.missed_trips += 1
+  }
+}
+
+// It sorts the most inconvenienced first. One missed trip outweighs any number of minutes.
+fn Tally.rank(self, member: Member) -> (Int, Int) {
+  total = @by_group[member.group.name]
+  (-total.missed_trips, -total.minutes_moved)
+}
+
+// Puts one day's parties in the order in which they choose. Each is led by its most inconvenienced
+// member. Among equals, the party with the fewest acceptable times goes first, as it's the
+// likeliest to be left out. Names settle the rest, so that it doesn't pay to hand in a request
+// early.
+pub fn Tally.turn_order(self, parties: [Party]) -> List<Party> {
+  turns = parties.map(party => {
+    members = party.members.sorted_by(member => (@rank(member), member.group.name[..]))
+    Turn { party: Party { ..party, members }, choices: party.acceptable_times().size }
+  })
+
+  turns
+    .sorted_by(turn => {
+      lead = turn.party.lead()
+      wish = (lead.request.preferred.minutes, lead.request.destination[..])
+      (@rank(lead), turn.choices, lead.group.name[..], wish)
+    })
+    .map(turn => turn.party)
+}
+
+data Turn { party: Party, choices: Size }
