@@ -1,14 +1,15 @@
-// departures FILE
+// departures [--json] FILE
 //
-// Reads a pilgrimage as JSON, and says how many requests it has.
+// Reads a pilgrimage as JSON, and prints its draft timetable.
 import cli
-import departures { Pilgrimage }
+import departures { Pilgrimage, Timetable }
 import io
 import system
 
 // Drafts a timetable of departures for pilgrim groups.
 data Options {
   file: cli.FileOrDash,  // the pilgrimage as JSON, or - for standard input
+  json: Bool,            // print JSON in place of text
 }
 
 Options is cli.Cli { file as "FILE" }
@@ -22,7 +23,8 @@ fn report_error(exit_code: u8, message: Str) -> u8 {
 
 fn run(options: Options) -> Text {
   pilgrimage = Pilgrimage.from_json(io.reader_or_stdin(options.file.path()).read_all())
-  "{pilgrimage.requests.size} requests\n"
+  timetable = Timetable.draft(pilgrimage)
+  if options.json { departures.as_json(timetable) } else { departures.as_text(timetable) }
 }
 
 fn main() -> u8 {

@@ -1,9 +1,45 @@
 // These tests run the real main on a simulated machine.
+import json
 import server/scenarios { CommandResult, run_command }
 
-fn with_tool(scene: fn()) { scenarios.run(main, autostart: false, scene) }
+const example: Str = embed "../examples/two_days.json"
+const example_output: Str = embed "../examples/two_days.txt"
 
-test "input that can't be read is refused" with scenarios {
+fn with_tool(scene: fn()) {
+  scenarios.run(main, autostart: false, files: [("in", example)], scene)
+}
+
+test "the example is drafted from a file or from standard input" with scenarios {
+  with_tool(() => {
+    expect run_command("in") == CommandResult { stdout: example_output }
+    expect run_command("-", input: example) == CommandResult { stdout: example_output }
+  })
+}
+
+test "--json gives the trips, the setbacks and the totals" with scenarios {
+  with_tool(() => {
+    output = run_command("--json in").stdout
+    report = json.parse(output)
+    expect report.at("trips").item(2).at("groups").item(1).text() == "Helpers"
+    expect report.at("trips").item(2).at("back_in_camp").text() == "08:06"
+    expect report.at("setbacks").item(0).at("departure").text() == "05:50"
+
+    unplaced = report.at("setbacks").item(2)
+    expect unplaced.at("departure").opt_text() is none
+    expect unplaced.at("bottlenecks").item(0).at("type").text() == "steps"
+    expect unplaced.at("bottlenecks").item(1).at("leg").text() == "back"
+    expect report.at("inconvenience").at("Elders").at("missed_trips").int() == 1
+  })
+}
+
+test "a name can't add a line to the timetable, or control the terminal" with scenarios {
+  with_tool(() => {
+    output = run_command("-", input: example.replace("Badr", `Ba\n\u001bdr`)).stdout
+    expect output.lines().size == example_output.lines().size and not output.has(27)
+  })
+}
+
+test "input that can't be used is refused, and nothing is drafted" with scenarios {
   with_tool(() => {
     expect run_command("x")
       == CommandResult { exit_code: 2, stderr: "departures: \"x\": no such file or folder\n" }
@@ -11,5 +47,8 @@ test "input that can't be read is refused" with scenarios {
       exit_code: 2,
       stderr: "departures: \"interval_minutes\": must divide a day evenly\n",
     }
+
+    expect run_command("-", input: example.replace(`"name": "Ramp"`, `"name": "Rampe"`))
+      == CommandResult { exit_code: 2, stderr: "departures: no segment is named \"Ramp\"\n" }
   })
 }

@@ -1,5 +1,6 @@
 // Says why a request didn't get its preferred time. It looks at the bookings as they are when the
 // party's turn comes, before its own trip is booked.
+import json { Json }
 import ./bookings { Bookings, Slot }
 import ./clock { ClockTime, midnight }
 import ./course { Course, Leg, Pass }
@@ -15,6 +16,8 @@ pub type Bottleneck =
   | companion_absent(Companion)
   | companion_window(Companion)      // The preferred time is in none of this companion's windows.
   | companion_preference(Companion)  // The time was free, but it was this companion's turn.
+
+pub Bottleneck is Json { tag = :member("type") }
 
 // If the party left at `departure`, its `people` would join the `planned` ones on a segment in the
 // interval that begins at `from`, and that's more than `limit`. Times are of the request's day.

@@ -11,6 +11,7 @@ import ./mistakes
 import ./party
 import ./pilgrimage
 import ./planner
+import ./report
 
 // What the stewards supply.
 pub type ClockTime = clock.ClockTime
@@ -48,3 +49,8 @@ pub type Steps = bottlenecks.Steps
 pub type OtherTrip = bottlenecks.OtherTrip
 pub type Companion = bottlenecks.Companion
 pub type Inconvenience = fairness.Inconvenience
+
+// The timetable as the command prints it, for people to read.
+pub fn as_text(timetable: Timetable) -> Text { report.as_text(timetable) }
+
+pub fn as_json(timetable: Timetable) -> Text { report.as_json(timetable) }

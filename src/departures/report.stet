@@ -1,0 +1,152 @@
+// Writes a timetable out, as text for stewards or as JSON for their other programs.
+import json { Json }
+import printf
+import time
+import unicode
+import ./bookings { Trip }
+import ./bottlenecks { Bottleneck, Crowding }
+import ./clock { ClockTime }
+import ./fairness { Inconvenience }
+import ./pilgrimage { Name }
+import ./planner { Setback, Timetable }
+
+data TripRow {
+  day: time.Date,
+  groups: List<Name>,
+  people: Size,
+  camp: Name,
+  destination: Name,
+  route: Name,
+  departure: ClockTime,
+  arrival: ClockTime,
+  start_back: ClockTime,
+  back_in_camp: ClockTime,
+}
+
+data SetbackRow {
+  day: time.Date,
+  group: Name,
+  destination: Name,
+  preferred: ClockTime,
+  departure: ClockTime?,
+  bottlenecks: List<Bottleneck>,
+}
+
+SetbackRow is Json { writes_null = true }
+
+data Report {
+  trips: List<TripRow>,
+  setbacks: List<SetbackRow>,
+  inconvenience: Map<Name, Inconvenience>,
+}
+
+Report is Json
+
+fn trip_row(trip: Trip) -> TripRow {
+  start = trip.departure.minutes
+  TripRow {
+    day: trip.party.day(),
+    groups: trip.party.members.map(member => member.group.name).sorted(),
+    people: trip.party.people(),
+    camp: trip.party.camp(),
+    destination: trip.party.destination(),
+    route: trip.course.route,
+    departure: trip.departure,
+    arrival: ClockTime { minutes: start + trip.course.arrive },
+    start_back: ClockTime { minutes: start + trip.course.start_back },
+    back_in_camp: ClockTime { minutes: start + trip.course.finish },
+  }
+}
+
+fn setback_row(setback: Setback) -> SetbackRow {
+  SetbackRow {
+    day: setback.request.day,
+    group: setback.request.group,
+    destination: setback.request.destination,
+    preferred: setback.request.preferred,
+    departure: setback.departure,
+    bottlenecks: setback.bottlenecks,
+  }
+}
+
+fn Report.new(timetable: Timetable) -> Report {
+  trips = timetable.trips.map(trip_row)
+  setbacks = timetable.setbacks.map(setback_row)
+  Report {
+    trips: trips.sorted_by(row => (row.day, row.departure.minutes, row.groups[0][..])),
+    setbacks: setbacks.sorted_by(row => (row.day, row.group[..], row.preferred.minutes)),
+    inconvenience: timetable.inconvenience,
+  }
+}
+
+pub fn as_json(timetable: Timetable) -> Text { json.pretty(json.encode(Report(timetable))) + "\n" }
+
+fn describe_crowding(crowding: Crowding) -> Text {
+  place = "{crowding.segment} at {crowding.from}-{crowding.until} on the way {crowding.leg.name}"
+  counts = "limit {crowding.limit}, {crowding.planned} planned, {crowding.people} more asked"
+  "by {crowding.route} at {crowding.departure}: no room on {place} ({counts})"
+}
+
+fn describe(bottleneck: Bottleneck) -> Text {
+  match bottleneck {
+    :crowded(crowding) => describe_crowding(crowding)
+    :steps(steps) => "by {steps.route}: {steps.segment} isn't step-free"
+    :another_trip(other) =>
+      "by {other.route} at {other.departure}: it would overlap another of its trips"
+    :no_route => "no approved route goes there from its camp"
+    :no_shared_window => "no time is acceptable to all its companions"
+    :companion_absent(other) => "its companion {other.group} didn't ask for this trip"
+    :companion_window(other) => "its companion {other.group} can't leave at that time"
+    :companion_preference(other) => "it was its companion {other.group}'s turn to choose the time"
+  }
+}
+
+fn trips_text(trips: [TripRow]) -> Text {
+  var rows: List<List<Text>> = [
+    ["Day", "Leave", "Arrive", "Start back", "In camp", "Destination", "Route", "People", "Groups"],
+  ]
+  for trip in trips {
+    rows.push([
+      "{trip.day}",
+      "{trip.departure}",
+      "{trip.arrival}",
+      "{trip.start_back}",
+      "{trip.back_in_camp}",
+      trip.destination,
+      trip.route,
+      "{trip.people}",
+      trip.groups.join(" + "),
+    ])
+  }
+
+  unicode.format_table(rows, [])
+}
+
+fn setback_text(setback: SetbackRow) -> Text {
+  outcome = if setback.departure is some(departure) { "moved to {departure}" } else { "unplaced" }
+  wish = "{setback.group} to {setback.destination} at {setback.preferred}"
+  var lines: List<Text> = ["{setback.day}  {wish}: {outcome}"]
+  for bottleneck in setback.bottlenecks { lines.push("  {describe(bottleneck)}") }
+  lines.map(line => "{printf.replace_control_chars(line)}\n").join("")
+}
+
+fn inconvenience_text(totals: Map<Name, Inconvenience>) -> Text {
+  var rows: List<List<Text>> = [["Group", "Missed trips", "Minutes moved"]]
+  for group, total in totals {
+    rows.push([group, "{total.missed_trips}", "{total.minutes_moved}"])
+  }
+
+  unicode.format_table(rows, [:left, :right, :right])
+}
+
+pub fn as_text(timetable: Timetable) -> Text {
+  report = Report(timetable)
+  (changed, unplaced) = (
+    report.setbacks.filter(setback => setback.departure is not none),
+    report.setbacks.filter(setback => setback.departure is none),
+  )
+  "DRAFT TIMETABLE\n{trips_text(report.trips)}"
+    + "\nCHANGED REQUESTS: {changed.size}\n{changed.map(setback_text).join("")}"
+    + "\nUNPLACED REQUESTS: {unplaced.size}\n{unplaced.map(setback_text).join("")}"
+    + "\nINCONVENIENCE SO FAR\n{inconvenience_text(report.inconvenience)}"
+}
