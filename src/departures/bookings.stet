@@ -79,11 +79,14 @@ pub spec fn has_no_clash(trips: [Trip]) -> Bool {
   }
 }
 
+// The limit is kept, since working it out reads all of the segment's restrictions.
+data Usage { limit: Size, room: Size }
+
 pub type Bookings {
   pub readonly segments: List<Segment>,
   pub readonly interval_minutes: IntervalMinutes,
   pub readonly trips: List<Trip> = [],
-  rooms: Map<Slot, Size> = Map(),  // How many more people fit, in each slot that a trip uses.
+  usage: Map<Slot, Usage> = Map(),  // It has only the slots that a trip uses.
   absences: Map<Name, List<Absence>> = Map(),
 }
   claim every trip in @trips {
@@ -95,11 +98,14 @@ pub type Bookings {
     every member in trip.party.members { is_noted(@absences, member.group.name, trip) }
   }
   claim keeps_to_limits(@trips, @segments, @interval_minutes)
-  claim every slot, _ in @rooms { slot.segment < @segments.size }
+  claim every slot, used in @usage {
+    slot.segment < @segments.size
+      and used.limit == limit_in(@segments[slot.segment], slot.interval, @interval_minutes)
+  }
   claim every slot: Slot {
     if slot.segment < @segments.size {
       limit = limit_in(@segments[slot.segment], slot.interval, @interval_minutes)
-      (@rooms.get(slot) else limit) == limit - headcount(@trips, slot, @interval_minutes)
+      (@usage.get(slot)?.room else limit) == limit - headcount(@trips, slot, @interval_minutes)
     }
   }
 
@@ -114,11 +120,11 @@ pub fn Bookings.new(take segments: List<Segment>, interval_minutes: IntervalMinu
 }
 
 pub fn Bookings.limit(self, slot: Slot) -> Size {
-  limit_in(@segments[slot.segment], slot.interval, @interval_minutes)
+  @usage.get(slot)?.limit else limit_in(@segments[slot.segment], slot.interval, @interval_minutes)
 }
 
 // How many more people a slot can take.
-pub fn Bookings.room(self, slot: Slot) -> Size { @rooms.get(slot) else @limit(slot) }
+pub fn Bookings.room(self, slot: Slot) -> Size { @usage.get(slot)?.room else @limit(slot) }
 
 // The first and last intervals of a pass, on a course that begins at the minute `start`.
 pub fn Bookings.intervals(self, pass: Pass, start: Int) -> (Int, Int) {
@@ -223,17 +229,21 @@ pub fn Bookings.book(edit self, take trip: Trip) {
   start = trip.party.start(trip.departure)
   slots = @slots_used(trip.course, start)
   for slot in slots {
-    invariant every other, _ in @rooms { other.segment < @segments.size }
+    invariant every other, used in @usage {
+      other.segment < @segments.size
+        and used.limit == limit_in(@segments[other.segment], other.interval, @interval_minutes)
+    }
+
     invariant every other: Slot {
       if slots.has(other) and not _rest.has(other) {
-        @rooms.get(other) is some(room) and room == (old self).room(other) - people
+        @usage.get(other) is some(used) and used.room == (old self).room(other) - people
       } else {
-        @rooms.get(other) == (old @rooms).get(other)
+        @usage.get(other) == (old @usage).get(other)
       }
     }
 
     limit = limit_in(@segments[slot.segment], slot.interval, @interval_minutes)
-    @rooms.get_or_insert(slot, limit) -= people
+    @usage.get_or_insert(slot, Usage { limit, room: limit }).room -= people
   }
 
   absence = Absence { from: start, until: start + trip.course.finish }
