@@ -41,11 +41,27 @@ fn Tally.rank(self, member: Member) -> (Int, Int) {
   (-total.missed_trips, -total.minutes_moved)
 }
 
+spec fn Tally.has_fared_worse(self, a: Member, b: Member) -> Bool {
+  @by_group.get(a.group.name) is some(one)
+    and @by_group.get(b.group.name) is some(other)
+    and (one.missed_trips > other.missed_trips
+      or (one.missed_trips == other.missed_trips and one.minutes_moved > other.minutes_moved))
+}
+
 // Puts one day's parties in the order in which they choose. Each is led by its most inconvenienced
 // member. Among equals, the party with the fewest acceptable times goes first, as it's the
 // likeliest to be left out. Names settle the rest, so that it doesn't pay to hand in a request
 // early.
 pub fn Tally.turn_order(self, parties: [Party]) -> List<Party> {
+  claim result.size == parties.size
+
+  // Nobody has fared worse than the lead of their own party, or of one that chooses before it.
+  claim every j, later in result {
+    every i in 0..=j {
+      every member in later.members { not @has_fared_worse(member, result[i].members[0]) }
+    }
+  }
+
   turns = parties.map(party => {
     members = party.members.sorted_by(member => (@rank(member), member.group.name[..]))
     Turn { party: Party { ..party, members }, choices: party.acceptable_times().size }

@@ -35,19 +35,34 @@ pub fn Party.lead(self) -> read Member { @members[0] }
 
 // The times that every member accepts, in order.
 pub fn Party.acceptable_times(self) -> List<ClockTime> {
+  claim every departure: ClockTime { result.has(departure) == @accepts(departure.minutes) }
+
   windows = @lead().request.windows
   first = windows.map(window => window.from.minutes).min() else return []
   last = windows.map(window => window.to.minutes).max() else return []
   var times = List<ClockTime>()
   for minutes in first..last + 1 {
+    invariant every departure: ClockTime {
+      times.has(departure) == (departure.minutes < minutes and @accepts(departure.minutes))
+    }
+
     if @accepts(minutes) { times.push(ClockTime { minutes }) }
   }
 
   times
 }
 
+pub spec fn Party.distance(self, departure: ClockTime) -> Int {
+  (departure.minutes - @members[0].request.preferred.minutes).abs()
+}
+
 // The nearest to the lead's preferred time comes first. Of two that are as near, the earlier does.
 pub fn Party.times_by_preference(self) -> List<ClockTime> {
+  claim every departure: ClockTime { result.has(departure) == @accepts(departure.minutes) }
+  claim every j, later in result {
+    every i in 0..j { @distance(result[i]) <= @distance(later) }
+  }
+
   @acceptable_times().sorted_by(departure => @lead().request.minutes_moved(departure))
 }
 

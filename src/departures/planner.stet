@@ -34,7 +34,21 @@ fn best_trip(bookings: Bookings, party: Party, courses: [Course]) -> Trip? {
     identical(trip.party, party) and bookings.allows(party, trip.course, trip.departure)
   }
 
-  for departure in party.times_by_preference() {
+  // If any trip is allowed, the party gets one, and it's at least as near to the preferred time.
+  claim every departure: ClockTime {
+    every course in courses {
+      if bookings.allows(party, course, departure) {
+        result is some(trip) and party.distance(trip.departure) <= party.distance(departure)
+      }
+    }
+  }
+
+  times = party.times_by_preference()
+  for at, departure in times {
+    invariant every i in 0..at {
+      every course in courses { not bookings.allows(party, course, times[i]) }
+    }
+
     for course in courses {
       if bookings.allows(party, course, departure) { return Trip { party, course, departure } }
     }
