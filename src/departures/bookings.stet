@@ -212,6 +212,14 @@ pub fn Bookings.is_away(self, group: Name, course: Course, start: Int) -> Bool {
 
 // Whether a trip can be added without breaking any rule.
 pub fn Bookings.allows(self, party: Party, course: Course, departure: ClockTime) -> Bool {
+  claim result
+    == (party.absent.is_empty()
+      and suits(party, course, departure.minutes, @segments)
+      and @could_take(people_in(party), course, party.start(departure))
+      and not party.members.any(
+        member => @is_away(member.group.name, course, party.start(departure))
+      ))
+
   start = party.start(departure)
   party.absent.is_empty()
     and party.accepts(departure.minutes)

@@ -54,6 +54,11 @@ spec fn Tally.has_fared_worse(self, a: Member, b: Member) -> Bool {
 // early.
 pub fn Tally.turn_order(self, parties: [Party]) -> List<Party> {
   claim result.size == parties.size
+  claim every turn in result {
+    any party in parties {
+      turn.absent == party.absent and is_permutation(turn.members, party.members)
+    }
+  }
 
   // Nobody has fared worse than the lead of their own party, or of one that chooses before it.
   claim every j, later in result {

@@ -76,6 +76,17 @@ pub fn Party.stay_minutes(self) -> Amount {
   @members.map(member => member.request.stay_minutes).max() else panic("a party has members")
 }
 
+// Every companion of every member is in the party too, unless it's listed as absent.
+pub spec fn is_accounted_for(party: Party, groups: [Group]) -> Bool {
+  every member in party.members {
+    every group in groups {
+      if group.party is not none and group.party == member.group.party {
+        party.absent.has(group.name) or party.members.any(other => other.group.name == group.name)
+      }
+    }
+  }
+}
+
 // Groups are companions if they're in the same company.
 type Company = alone(Name) | together(Name)
 
@@ -88,11 +99,33 @@ fn company_of(group: Group) -> Company {
 data Visit { day: time.Date, destination: Name, number: Int }
 
 fn parties_in(company: [Group], requests_by_group: Map<Name, List<Request>>) -> List<Party> {
+  claim every party in result {
+    every member in party.members { company.has(member.group) }
+  }
+
+  claim every party in result {
+    every group in company {
+      party.absent.has(group.name) or party.members.any(other => other.group.name == group.name)
+    }
+  }
+
   var visits = Map<Visit, List<Member>>()
   for group in company {
+    invariant every _, members in visits {
+      every member in members { company.has(member.group) }
+    }
+
     requests = requests_by_group.get(group.name) else continue
     for (day, destination), repeats in requests.group_by(ask => (ask.day, ask.destination)) {
+      invariant every _, members in visits {
+        every member in members { company.has(member.group) }
+      }
+
       for number, request in repeats.sorted_by(ask => ask.preferred.minutes) {
+        invariant every _, members in visits {
+          every member in members { company.has(member.group) }
+        }
+
         visits.get_or_insert(Visit { day, destination, number }, []).push(Member { group, request })
       }
     }
@@ -105,9 +138,13 @@ fn parties_in(company: [Group], requests_by_group: Map<Name, List<Request>>) -> 
 }
 
 pub fn form_parties(pilgrimage: Pilgrimage) -> List<Party> {
+  claim every party in result { is_accounted_for(party, pilgrimage.groups) }
+
   requests_by_group = pilgrimage.requests.group_by(request => request.group)
   var parties = List<Party>()
   for _, company in pilgrimage.groups.group_by(company_of) {
+    invariant every party in parties { is_accounted_for(party, pilgrimage.groups) }
+
     parties.append(parties_in(company, requests_by_group))
   }
 

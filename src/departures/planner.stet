@@ -6,7 +6,7 @@ import ./clock { ClockTime }
 import ./course { Course, Way, ways_by_ends }
 import ./fairness { Inconvenience, Tally }
 import ./mistakes { Mistake, refuse_mistakes }
-import ./party { Party, form_parties }
+import ./party { Party, form_parties, is_accounted_for }
 import ./pilgrimage { Name, Pilgrimage, Request }
 
 pub data Timetable {
@@ -91,15 +91,28 @@ pub fn Timetable.draft(pilgrimage: Pilgrimage) -> Timetable fails Mistake {
 
   claim if succeeds { has_no_clash(result.trips) }
 
+  // Companions go together or not at all.
+  claim if succeeds {
+    every trip in result.trips {
+      trip.party.absent.is_empty() and is_accounted_for(trip.party, pilgrimage.groups)
+    }
+  }
+
   refuse_mistakes(pilgrimage)
   ways = ways_by_ends(pilgrimage)
   var bookings = Bookings.new(pilgrimage.segments, pilgrimage.interval_minutes)
   var tally = Tally.new(pilgrimage.groups), setbacks = List<Setback>()
   parties_by_day = form_parties(pilgrimage).group_by(party => party.day())
   for day in parties_by_day.keys().sorted() {
+    invariant every trip in bookings.trips { is_accounted_for(trip.party, pilgrimage.groups) }
+
     // The order is settled before the day begins, so only earlier days count toward it.
     turns = tally.turn_order(parties_by_day[day])
+    prove every party in parties_by_day[day] { is_accounted_for(party, pilgrimage.groups) }
+    prove every party in turns { is_accounted_for(party, pilgrimage.groups) }
     for party in turns {
+      invariant every trip in bookings.trips { is_accounted_for(trip.party, pilgrimage.groups) }
+
       courses = courses_for(party, ways)
       best = best_trip(bookings, party, courses)
       setbacks.append(setbacks_of(bookings, party, courses, best?.departure))
