@@ -48,6 +48,20 @@ spec fn Tally.has_fared_worse(self, a: Member, b: Member) -> Bool {
       or (one.missed_trips == other.missed_trips and one.minutes_moved > other.minutes_moved))
 }
 
+fn Tally.choose_lead(self, party: Party) -> Party {
+  require party.members.all(member => @by_group.has(member.group.name))
+  claim @by_group.has(result.members[0].group.name)
+  claim result.absent == party.absent and is_permutation(result.members, party.members)
+  claim every member in result.members { not @has_fared_worse(member, result.members[0]) }
+
+  Party {
+    ..party,
+    members: party.members.sorted_by(member => (@rank(member), member.group.name[..])),
+  }
+}
+
+data Turn { party: Party, choices: Size }
+
 // Puts one day's parties in the order in which they choose. Each is led by its most inconvenienced
 // member. Among equals, the party with the fewest acceptable times goes first, as it's the
 // likeliest to be left out. Names settle the rest, so that it doesn't pay to hand in a request
@@ -67,18 +81,27 @@ pub fn Tally.turn_order(self, parties: [Party]) -> List<Party> {
     }
   }
 
-  turns = parties.map(party => {
-    members = party.members.sorted_by(member => (@rank(member), member.group.name[..]))
-    Turn { party: Party { ..party, members }, choices: party.acceptable_times().size }
+  var turns = parties.map(party => Turn {
+    party: @choose_lead(party),  // allow(slow-guard): it costs less than sorting the members
+    choices: party.acceptable_times().size,
   })
 
-  turns
-    .sorted_by(turn => {
-      lead = turn.party.lead()
-      wish = (lead.request.preferred.minutes, lead.request.destination[..])
-      (@rank(lead), turn.choices, lead.group.name[..], wish)
-    })
-    .map(turn => turn.party)
-}
+  turns.sort_by(turn => {
+    lead = turn.party.lead()
+    wish = (lead.request.preferred.minutes, lead.request.destination[..])
+    (@rank(lead), turn.choices, lead.group.name[..], wish)
+  })
 
-data Turn { party: Party, choices: Size }
+  // A lead has fared worst in its party, so it's enough to compare the leads.
+  prove every turn in turns {
+    every member in turn.party.members { not @has_fared_worse(member, turn.party.members[0]) }
+  }
+
+  prove every j, later in turns {
+    @by_group.has(later.party.members[0].group.name) and every i in 0..j {
+      not @has_fared_worse(later.party.members[0], turns[i].party.members[0])
+    }
+  }
+
+  turns.map(turn => turn.party)
+}
