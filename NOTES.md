@@ -17,6 +17,31 @@
 3. A group that needs a step-free route never meets a step, out or back.
 4. Companions go together or not at all.
 5. No group is on two trips at once.
-6. A group that was inconvenienced more on earlier days chooses first, and nobody is moved further
-   than they have to be when their turn comes.
+6. A group that was inconvenienced more on earlier days chooses first, and no party is moved further
+   than it has to be when its turn comes.
 7. Every request is answered once, and a changed or unplaced one is told its bottleneck.
+
+## Other rules
+- A group walks at a steady speed as one point, so the length of its column isn't counted. Its
+  arrival is rounded up to a whole minute, and its stay begins then.
+- Routes are taken as approved: nothing checks that their segments join up.
+- Another route at the preferred time is better than another time, and isn't a change or an
+  inconvenience, even if it's longer. Of two times that are as near, the earlier is granted.
+- Inconvenience adds up over all days and never fades. Any unplaced request is a missed trip,
+  whatever the cause.
+- Among equally inconvenienced parties, the one with the fewest acceptable minutes chooses first,
+  and then names decide. The order of the groups and requests in the input doesn't.
+- A day's trips are all granted before the next day's, even those that leave after midnight.
+- Companions leave together on one route, walk at the slowest pace and stay for the longest stay.
+  They aim for the preferred time of whichever of them has been inconvenienced most.
+- Companions' requests are matched by day and destination, and repeated visits in order of
+  preferred time.
+- A restriction applies to every interval that it touches, and can only lower a limit.
+- A changed request is told what stops its preferred time on each route. An unplaced one is told
+  what rules out most of its acceptable times on each route. If several segments lack room, one
+  that's too small even when empty is named first, and then the one with the least room.
+- A bottleneck's `planned` headcount is as it was at that party's turn.
+- The whole input is refused for an unknown field, an unknown or repeated name, companions in
+  different camps, or a preferred time outside its own windows. A destination with no route only
+  leaves its requests unplaced.
+- Times in the input go up to 99:59, and its numbers are whole and go up to 4,294,967,295.

@@ -1,4 +1,83 @@
 # Pilgrim group departure times
 
 A Stet library, with a small command, that shares preferred departure times among pilgrim groups
-whose routes use the same walkways.
+whose routes use the same walkways. It follows each group out and back, grants times that fit every
+segment, and returns a draft timetable with the bottleneck behind each changed or unplaced request.
+
+Each day, groups take turns, starting with those that were inconvenienced most on earlier days. Each
+gets the acceptable minute nearest to its preferred one at which an approved route has room. A
+granted trip is never moved, so a request may be left unplaced that another arrangement would fit.
+
+## The command
+
+    stet build
+    tmp/main examples/two_days.json
+    tmp/main --json examples/two_days.json
+
+The first run prints [examples/two_days.txt](examples/two_days.txt), which has lines such as:
+
+    2027-05-16  Badr to Shrine at 06:00: moved to 05:50
+      by North stairs at 06:00: no room on Stairs at 06:10-06:20 on the way out (limit 250, 200 planned, 180 more asked)
+
+Give `-` to read standard input. It exits with 0 if it made a draft, even one with unplaced requests,
+with 2 if it refused the input, and with 3 if it couldn't write the output. Five days for 10,000
+groups take about 3 seconds, or 15 if every segment's limit changes by the hour.
+
+## The input
+
+Start from [examples/two_days.json](examples/two_days.json). Fields in *italics* are optional.
+
+| Field | What it holds |
+|-|-|
+| `interval_minutes` | The length of the intervals in which people are counted. It has to divide a day evenly. |
+| `camps` | The camps' names. |
+| `segments` | `name`, `meters`, `limit` (people per interval, both directions together), *`step_free`* (false unless given), and *`restrictions`*: lower limits, each with `day`, `from`, `until` and `limit`. |
+| `routes` | `name`, `camp`, `destination`, `out` (segment names), and *`back`* if it isn't `out` in reverse. List the better routes first. |
+| `groups` | `name`, `camp`, `people`, `meters_per_minute`, *`needs_step_free`*, and *`party`*: groups that name the same party are companions. |
+| `requests` | `group`, `day`, `destination`, `preferred`, `stay_minutes`, and `windows` for leaving camp, each with `from` and `to`, both included. |
+
+Times are local, and run on past midnight: `25:30` is 01:30 on the morning after `day`.
+
+To plan further days in a later run, copy each group's reported inconvenience into its
+*`earlier_missed_trips`* and *`earlier_minutes_moved`*. A run knows nothing of another run's trips,
+so plan days together if their trips cross midnight.
+
+## The library
+
+From your own project, add it with `stet add PATH/src/departures pilgrims/departures`, and
+`import pilgrims/departures`. Build a `Pilgrimage`, or read one with `Pilgrimage.from_json`, and pass
+it to `Timetable.draft`. The result has `trips`, `setbacks` and `inconvenience`, and `as_text` and
+`as_json` write it out. [examples/demo/main.stet](examples/demo/main.stet) is a whole program:
+
+    stet build examples/demo/main.stet -o tmp/demo
+    tmp/demo
+
+## What's proved
+
+Of the trips in every timetable that `Timetable.draft` returns:
+- No segment has more people planned on it than its limit or any restriction allows, in any
+  interval, counting the walk back.
+- Every group leaves within one of its request's windows.
+- A group that needs a step-free route is only on step-free segments, out and back.
+- A trip that has a group has all of its companions.
+- No group is on two trips at once.
+
+Of the steps that make it:
+- Given a route's segments, a speed and a stay, the times on each segment cover the whole walk.
+- Given the totals of inconvenience, no party chooses before one with a member who has fared worse
+  than all of its own.
+- At its turn, a party gets the nearest time that has room on one of its routes and breaks no other
+  rule. It's unplaced only if there's none, or a companion is absent.
+
+## What's only tested
+
+The tests compare whole timetables with a plain model on random pilgrimages, and recount a printed
+timetable for two million people. These rest on tests alone:
+- Finding a party's routes and their segments by name, its slowest speed and its longest stay.
+- Turning dates into minutes.
+- That every request is answered once, and that each bottleneck is true.
+- Adding up inconvenience from day to day, and breaking ties.
+- That a group isn't held back for another trip that it doesn't have.
+- Reading the input, refusing its mistakes, and writing the text and JSON.
+
+Overflow and indexes that aren't proved safe are checked at run time.
