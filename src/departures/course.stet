@@ -71,6 +71,7 @@ pub fn Way.follow(self, speed: PositiveAmount, stay_minutes: Amount) -> Course {
   claim follows(result.passes[..@out.size], @out, 0, speed)
   claim result.start_back == (meters(@out) + speed - 1) / speed + stay_minutes
   claim follows(result.passes[@out.size..], @back, result.start_back, speed)
+  claim result.finish == result.start_back + (meters(@back) + speed - 1) / speed
 
   (out, arrive) = walk(@out, :out, 0, speed)
   start_back = arrive + stay_minutes
