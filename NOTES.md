@@ -35,7 +35,8 @@
 - Companions leave together on one route, walk at the slowest pace and stay for the longest stay.
   They aim for the preferred time of whichever of them has been inconvenienced most.
 - Companions' requests are matched by day and destination, and repeated visits in order of
-  preferred time.
+  preferred time. Of two that prefer the same time, the one with the earlier windows counts as the
+  first, and then the one with the shorter stay.
 - A restriction applies to every interval that it touches, and can only lower a limit.
 - A changed request is told what stops its preferred time on each route. An unplaced one is told
   what rules out most of its acceptable times on each route. If several segments lack room, one

@@ -98,6 +98,13 @@ fn company_of(group: Group) -> Company {
 // second visits, and so on.
 data Visit { day: time.Date, destination: Name, number: Int }
 
+// The key has all that two such requests can differ in, so that the input's order never decides.
+fn visit_order(request: Request) -> (Int, List<(Int, Int)>, Int) {
+  windows: List<(Int, Int)> =
+    request.windows.map(window => (window.from.minutes, window.to.minutes))
+  (request.preferred.minutes, windows, request.stay_minutes)
+}
+
 fn parties_in(company: [Group], requests_by_group: Map<Name, List<Request>>) -> List<Party> {
   claim every party in result {
     every member in party.members { company.has(member.group) }
@@ -121,7 +128,7 @@ fn parties_in(company: [Group], requests_by_group: Map<Name, List<Request>>) -> 
         every member in members { company.has(member.group) }
       }
 
-      for number, request in repeats.sorted_by(ask => ask.preferred.minutes) {
+      for number, request in repeats.sorted_by(visit_order) {
         invariant every _, members in visits {
           every member in members { company.has(member.group) }
         }
