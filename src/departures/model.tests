@@ -1,106 +1,23 @@
 // Compares whole timetables with a slow, plain model, which calls none of the library's logic.
-import random
 import ./bottlenecks { Bottleneck }
 import ./clock { ClockTime }
-import ./pilgrimage { Group, Pilgrimage, Request, Restriction, Route, Segment, Window }
+import ./pilgrimage { Group, Pilgrimage, Request, Route, Segment }
 import ./planner { Timetable }
+import ./random_samples { random_pilgrimage }
 import ./samples { may }
 
 fn clock(minutes: Int) -> ClockTime { ClockTime { minutes } }
 
-// Some days' trips leave around midnight, so that they meet the next day's.
-fn random_request(edit rng: random.Rng, group: Str, day: Int, destination: Str) -> Request {
-  preferred = (if day == 1 { 1420 } else { 20 }) + rng.below(15)
-  var windows: List<Window> = [
-    Window { from: clock(preferred - rng.below(20)), to: clock(preferred + rng.below(20)) },
-  ]
-  if rng.below(3) == 0 {
-    windows.push(Window { from: clock(preferred + 40), to: clock(preferred + 45) })
-  }
-
-  Request {
-    group,
-    day: may(day),
-    destination,
-    preferred: clock(preferred),
-    windows,
-    stay_minutes: rng.below(25),
-  }
-}
-
-// A small, busy pilgrimage.
-fn random_pilgrimage(seed: u64) -> Pilgrimage {
-  var rng = random.new(seed)
-  var p = Pilgrimage {
-    interval_minutes: [1, 5, 10, 15][rng.below(4)],
-    camps: ["North", "South"],
-    segments: [],
-    routes: [],
-    groups: [],
-    requests: [],
-  }
-
-  for i in 0..4 {
-    from = rng.below(80)
-    restriction = Restriction {
-      day: may(2 + rng.below(2)),
-      from: clock(from),
-      until: clock(from + 1 + rng.below(20)),
-      limit: rng.below(60),
-    }
-
-    p.segments.push(Segment {
-      name: "s{i}",
-      meters: 1 + rng.below(300),
-      limit: 50 + rng.below(80),
-      step_free: rng.below(4) > 0,
-      restrictions: [restriction],
-    })
-  }
-
-  for i in 0..6 {
-    p.routes.push(Route {
-      name: "r{i}",
-      camp: p.camps[i % 2],
-      destination: if i < 4 { "Shrine" } else if i == 4 { "Well" } else { "Hill" },
-      out: List.filled_by(1 + rng.below(3), _ => "s{rng.below(4)}"),
-      back: if rng.below(3) == 0 { some(["s{rng.below(4)}"]) } else { none },
-    })
-  }
-
-  for i in 0..7 {
-    camp = p.camps[rng.below(2)]
-    p.groups.push(Group {
-      name: "g{i}",
-      camp,
-      people: 10 + rng.below(50),
-      meters_per_minute: 30 + rng.below(50),
-      needs_step_free: rng.below(5) == 0,
-      party: if rng.below(3) == 0 { some(camp) } else { none },
-      earlier_missed_trips: Int(rng.below(8) == 0),
-      earlier_minutes_moved: rng.below(2) * 10,
-    })
-
-    for day in 1..=3 {
-      if rng.below(12) > 0 {
-        p.requests.push(random_request(edit rng, "g{i}", day, "Shrine"))
-      }
-
-      if rng.below(8) == 0 {
-        p.requests.push(random_request(edit rng, "g{i}", day, "Well"))
-      }
-    }
-  }
-
-  rng.shuffle(edit p.groups)
-  rng.shuffle(edit p.requests)
-  p
-}
-
 // Times are minutes since the end of April.
 data Walk { groups: List<Text>, people: Int, from: Int, until: Int, uses: Set<(Text, Int)> }
 
-data Model { p: Pilgrimage, walks: List<Walk> = [], totals: Map<Text, (Int, Int)> }
+// `setbacks` counts those of the timetable that have been accounted for.
+data Model {
+  p: Pilgrimage,
+  walks: List<Walk> = [],
+  setbacks: Int = 0,
+  totals: Map<Text, (Int, Int)>,
+}
 
 fn Model.group(self, name: Str) -> Group {
   @p.groups.first_where(group => group.name == name) else panic("the group exists")
@@ -115,18 +32,59 @@ fn Model.companions(self, name: Str) -> List<Group> {
   @p.groups.filter(other => other.name == name or (party is not none and other.party == party))
 }
 
-// The requests that go with this one, including itself.
-fn Model.together(self, request: Request) -> List<Request> {
-  companions = @companions(request.group)
-  @p.requests.filter(other => {
-    other.day == request.day
-      and other.destination == request.destination
-      and companions.any(group => group.name == other.group)
+// A group's requests for one place on one day, from its first visit to its last.
+fn Model.visits(self, name: Str, day: Int, destination: Str) -> List<Request> {
+  var visits = @p.requests.filter(request => {
+    request.group == name and request.day == may(day) and request.destination == destination
+  })
+
+  visits.sort_by(request => request.stay_minutes)
+  visits.sort_by(request => request.windows.flat_map(w => [w.from.minutes, w.to.minutes]))
+  visits.sort_by(request => request.preferred.minutes)
+  visits
+}
+
+fn Model.rank(self, name: Text) -> (Int, Int) { (-@totals[name].0, -@totals[name].1) }
+
+// The day's parties, in the order in which they choose. Each is the requests that go together, and
+// begins with the one whose preferred time it aims for.
+fn Model.queue(self, day: Int) -> List<List<Request>> {
+  var parties = List<List<Request>>()
+  for group in @p.groups {
+    for destination in ["Shrine", "Well"] {
+      for number in 0..@visits(group.name, day, destination).size {
+        requests = @companions(group.name)
+          .sorted_by(other => (@rank(other.name), other.name[..]))
+          .filter_map(other => @visits(other.name, day, destination).get(number))
+        if requests[0].group == group.name { parties.push(requests) }
+      }
+    }
+  }
+
+  parties.sorted_by(requests => {
+    lead = requests[0]
+    choices = acceptable_minutes(requests).size
+    (@rank(lead.group), choices, lead.group[..], lead.preferred.minutes, lead.destination[..])
   })
 }
 
 fn is_acceptable(requests: [Request], minute: Int) -> Bool {
   requests.all(request => request.windows.any(w => w.from.minutes <= minute <= w.to.minutes))
+}
+
+// From the best to the worst.
+fn acceptable_minutes(requests: [Request]) -> List<Int> {
+  var minutes = List<Int>()
+  for distance in 0..100 {
+    for minute in [
+      requests[0].preferred.minutes - distance,
+      requests[0].preferred.minutes + distance,
+    ] {
+      if is_acceptable(requests, minute) { minutes.push_unique(minute) }
+    }
+  }
+
+  minutes
 }
 
 // Moves the party a minute at a time, and notes each segment that it sets foot on.
@@ -187,33 +145,20 @@ fn Model.fits(self, walk: Walk) -> Bool {
   })
 }
 
-fn Model.best(self, lead: Request) -> (Int, Route)? {
-  requests = @together(lead)
-  if requests.size < @companions(lead.group).size { return none }
-  camp = @group(lead.group).camp
-  for distance in 0..100 {
-    for minute in [lead.preferred.minutes - distance, lead.preferred.minutes + distance] {
-      if not is_acceptable(requests, minute) { continue }
-      for route in @p.routes {
-        if route.camp != camp or route.destination != lead.destination { continue }
-        if @fits(@walk(requests, route, minute)) { return (minute, route) }
-      }
+fn Model.routes(self, request: Request) -> List<Route> {
+  camp = @group(request.group).camp
+  @p.routes.filter(route => route.camp == camp and route.destination == request.destination)
+}
+
+fn Model.best(self, requests: [Request]) -> (Int, Route)? {
+  if requests.size < @companions(requests[0].group).size { return none }
+  for minute in acceptable_minutes(requests) {
+    for route in @routes(requests[0]) {
+      if @fits(@walk(requests, route, minute)) { return (minute, route) }
     }
   }
 
   none
-}
-
-// The most inconvenienced come first. A party's turn is that of its first request.
-fn Model.queue(self, day: Int) -> List<Request> {
-  @p.requests.filter(request => request.day == may(day)).sorted_by(request => {
-    (missed, moved) = @totals[request.group]
-    requests = @together(request)
-    near = request.preferred.minutes
-    choices =
-      List.filled_by(200, i => near - 100 + i).count(minute => is_acceptable(requests, minute))
-    (-missed, -moved, choices, request.group[..], near, request.destination[..])
-  })
 }
 
 // A crowded segment has to be one that the party would really overfill, with the true numbers.
@@ -229,19 +174,15 @@ fn Model.expect_true(self, requests: [Request], bottleneck: Bottleneck) {
     and found.planned + found.people > found.limit
 }
 
-fn Model.take_turn(edit self, lead: Request, timetable: Timetable) {
-  requests = @together(lead)
-  best = @best(lead)
+// The timetable lists its trips and its setbacks turn by turn, so this turn's are the next ones.
+fn Model.take_turn(edit self, requests: [Request], timetable: Timetable) {
+  best = @best(requests)
   departure = best.map(((minute, _)) => clock(minute))
   for request in requests {
-    trips = timetable.trips.filter(trip => trip.party.members.any(m => m.request == request))
-    expect trips.map(trip => (trip.departure.minutes, trip.course.route, trip.party.members.size))
-      == if best is some((minute, route)) { [(minute, route.name, requests.size)] } else { [] }
-
-    setbacks = timetable.setbacks.filter(setback => setback.request == request)
-    expect setbacks.size == Int(departure != request.preferred)
-    for setback in setbacks {
-      expect setback.departure == departure
+    if departure != request.preferred {
+      setback = timetable.setbacks[@setbacks]
+      @setbacks += 1
+      expect setback.request == request and setback.departure == departure
       for bottleneck in setback.bottlenecks { @expect_true(requests, bottleneck) }
     }
 
@@ -253,7 +194,14 @@ fn Model.take_turn(edit self, lead: Request, timetable: Timetable) {
     }
   }
 
-  if best is some((minute, route)) { @walks.push(@walk(requests, route, minute)) }
+  if best is some((minute, route)) {
+    walk = @walk(requests, route, minute)
+    trip = timetable.trips[@walks.size]
+    expect trip.party.members.map(member => member.request) == requests
+    expect trip.departure.minutes == minute and trip.course.route == route.name
+    expect trip.course.finish == walk.until - walk.from
+    @walks.push(walk)
+  }
 }
 
 test "every request gets the model's answer" (seed: u64) {
@@ -268,44 +216,14 @@ test "every request gets the model's answer" (seed: u64) {
     ),
   }
 
-  var answered = List<Request>()
   for day in 1..=3 {
     queue = model.queue(day)
-    for lead in queue {
-      if answered.has(lead) { continue }
-      model.take_turn(lead, timetable)
-      answered.append(model.together(lead))
-    }
+    for requests in queue { model.take_turn(requests, timetable) }
   }
 
-  expect timetable.trips.size == model.walks.size
+  expect timetable.trips.size == model.walks.size and timetable.setbacks.size == model.setbacks
+  expect timetable.inconvenience.size == p.groups.size
   for name, total in timetable.inconvenience {
     expect (total.missed_trips, total.minutes_moved) == model.totals[name]
   }
-}
-
-// Without this, the model could agree on pilgrimages in which nothing competes.
-test "the random pilgrimages meet every kind of bottleneck, and place most requests" {
-  var kinds = Set<Int>(), asked = 0, unplaced = 0
-  for seed in 0..100 {
-    p = random_pilgrimage(u64(seed))
-    asked += p.requests.size
-    for setback in Timetable.draft(p).setbacks {
-      unplaced += Int(setback.departure is none)
-      for bottleneck in setback.bottlenecks {
-        kinds.add(match bottleneck {
-          :crowded(found) => Int(found.leg)
-          :steps(_) => 2
-          :another_trip(_) => 3
-          :no_route => 4
-          :no_shared_window => 5
-          :companion_absent(_) => 6
-          :companion_window(_) => 7
-          :companion_preference(_) => 8
-        })
-      }
-    }
-  }
-
-  expect kinds.size == 9 and unplaced < asked / 2
 }

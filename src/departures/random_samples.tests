@@ -1,0 +1,189 @@
+// Small, busy pilgrimages that are drawn from a seed. They cover the first three days of May.
+import random
+import ./clock { ClockTime }
+import ./pilgrimage { Group, Pilgrimage, Request, Restriction, Route, Segment, Window }
+import ./planner { Timetable }
+import ./samples { may }
+
+fn clock(minutes: Int) -> ClockTime { ClockTime { minutes } }
+
+// Its windows come in any order, and may touch or overlap. None is over an hour from `preferred`.
+fn random_request(edit rng: random.Rng, group: Str, day: Int, preferred: Int) -> Request {
+  var windows: List<Window> = [
+    Window { from: clock(max(preferred - rng.below(20), 0)), to: clock(preferred + rng.below(20)) },
+  ]
+  for _ in 0..2 {
+    if rng.below(3) > 0 { continue }
+    from = max(preferred - 45 + rng.below(90), 0)
+    windows.push(Window { from: clock(from), to: clock(from + rng.below(10)) })
+  }
+
+  rng.shuffle(edit windows)
+  Request {
+    group,
+    day: may(day),
+    destination: "Shrine",
+    preferred: clock(preferred),
+    windows,
+    stay_minutes: rng.below(25),
+  }
+}
+
+// A group's requests for a day on which most want to leave soon after the minute `rush`. On a
+// feast, most go twice, so that companions have second visits to share.
+fn random_requests(
+  edit rng: random.Rng,
+  group: Str,
+  day: Int,
+  rush: Int,
+  is_feast: Bool,
+) -> List<Request> {
+  var requests = List<Request>()
+  preferred = rush + rng.below(15)
+  if rng.below(12) > 0 {
+    requests.push(random_request(edit rng, group, day, preferred))
+  }
+
+  // A second visit may be for the same time as the first, or even be the very same request.
+  match rng.below(if is_feast { 9 } else { 50 }) {
+    0 => requests.append(copy requests)
+    1 => requests.push(random_request(edit rng, group, day, preferred))
+    2..=7 => requests.push(random_request(edit rng, group, day, preferred + 50))
+    else => {}
+  }
+
+  if rng.below(8) == 0 {
+    request = random_request(edit rng, group, day, rush + rng.below(15))
+    requests.push(Request { ..request, destination: "Well" })
+  }
+
+  requests
+}
+
+// Its restrictions are near the rush, so they often overlap. Some are above its usual limit.
+fn random_segment(edit rng: random.Rng, name: Str, rushes: [Int]) -> Segment {
+  var restrictions = List<Restriction>()
+  for _ in 0..rng.below(5) {
+    day = rng.below(3)
+    from = rushes[day] + rng.below(50)
+    restrictions.push(Restriction {
+      day: may(day + 1),
+      from: clock(from),
+      until: clock(from + 1 + rng.below(30)),
+      limit: rng.below(120),
+    })
+  }
+
+  Segment {
+    name,
+    meters: 1 + rng.below(300),
+    limit: 50 + rng.below(100),
+    step_free: rng.below(4) > 0,
+    restrictions,
+  }
+}
+
+pub fn random_pilgrimage(seed: u64) -> Pilgrimage {
+  // The first day's trips leave around midnight, so that they meet the second day's.
+  rushes = [1420, 20, 50]
+  var rng = random.new(seed)
+  var p = Pilgrimage {
+    interval_minutes: [1, 5, 10, 15][rng.below(4)],
+    camps: ["North", "South"],
+    segments: [],
+    routes: [],
+    groups: [],
+    requests: [],
+  }
+
+  for i in 0..4 { p.segments.push(random_segment(edit rng, "s{i}", rushes)) }
+  for i in 0..6 {
+    p.routes.push(Route {
+      name: "r{i}",
+      camp: p.camps[i % 2],
+      destination: if i < 4 { "Shrine" } else if i == 4 { "Well" } else { "Hill" },
+      out: List.filled_by(1 + rng.below(3), _ => "s{rng.below(4)}"),
+      back: if rng.below(3) == 0 { some(["s{rng.below(4)}"]) } else { none },
+    })
+  }
+
+  feast = rng.below(3)
+  for i in 0..7 {
+    camp = p.camps[rng.below(2)]
+    p.groups.push(Group {
+      name: "g{i}",
+      camp,
+      people: 10 + rng.below(50),
+      meters_per_minute: 30 + rng.below(50),
+      needs_step_free: rng.below(5) == 0,
+      party: if rng.below(3) == 0 { some(camp) } else { none },
+      earlier_missed_trips: Int(rng.below(8) == 0),
+      earlier_minutes_moved: rng.below(2) * 10,
+    })
+
+    for day, rush in rushes {
+      p.requests.append(random_requests(edit rng, "g{i}", day + 1, rush, day == feast))
+    }
+  }
+
+  rng.shuffle(edit p.routes)
+  rng.shuffle(edit p.groups)
+  rng.shuffle(edit p.requests)
+  p
+}
+
+fn is_same_visit(a: Request, b: Request) -> Bool {
+  (a.group, a.day, a.destination) == (b.group, b.day, b.destination)
+}
+
+// Without this, the model could agree on pilgrimages in which nothing competes.
+test "the random pilgrimages meet every kind of bottleneck, and place most requests" {
+  var kinds = Set<Int>(), asked = 0, unplaced = 0
+  for seed in 0..100 {
+    p = random_pilgrimage(u64(seed))
+    asked += p.requests.size
+    for setback in Timetable.draft(p).setbacks {
+      unplaced += Int(setback.departure is none)
+      for bottleneck in setback.bottlenecks {
+        kinds.add(match bottleneck {
+          :crowded(found) => Int(found.leg)
+          :steps(_) => 2
+          :another_trip(_) => 3
+          :no_route => 4
+          :no_shared_window => 5
+          :companion_absent(_) => 6
+          :companion_window(_) => 7
+          :companion_preference(_) => 8
+        })
+      }
+    }
+  }
+
+  expect kinds.size == 9 and unplaced < asked / 2
+}
+
+test "companions make second visits, trips go to earlier windows, and restrictions overlap" {
+  var second_visits = 0, earlier_windows = 0, overlaps = 0
+  for seed in 0..100 {
+    p = random_pilgrimage(u64(seed))
+    trips = Timetable.draft(p).trips
+    for at, trip in trips {
+      request = trip.party.lead().request
+      second_visits += Int(
+        trip.party.members.size > 1
+          and trips[..at].any(other => is_same_visit(other.party.lead().request, request))
+      )
+      earlier_windows += Int(any minute in trip.departure.minutes..request.preferred.minutes {
+        not request.accepts(minute)
+      })
+    }
+
+    for segment in p.segments {
+      overlaps += segment.restrictions.count(a => segment.restrictions.any(b => {
+        a.day == b.day and a.from.minutes < b.from.minutes < a.until.minutes
+      }))
+    }
+  }
+
+  expect second_visits >= 5 and earlier_windows >= 5 and overlaps >= 5
+}
