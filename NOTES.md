@@ -40,7 +40,10 @@
 - A restriction applies to every interval that it touches, and can only lower a limit.
 - A changed request is told what stops its preferred time on each route. An unplaced one is told
   what rules out most of its acceptable times on each route. If several segments lack room, one
-  that's too small even when empty is named first, and then the one with the least room.
+  that's too small even when empty is named first, and then the one with the least room, and
+  then the one that it reaches first.
+- If several things stop a trip, it's told the first of: no route, an absent companion, the
+  companions' windows, steps, another of its own trips, and lack of room.
 - A bottleneck's `planned` headcount is as it was at that party's turn.
 - The whole input is refused for an unknown field, an unknown or repeated name, companions in
   different camps, or a preferred time outside its own windows. A destination with no route only

@@ -1,6 +1,7 @@
 // Compares whole timetables with a slow, plain model, which calls none of the library's logic.
-import ./bottlenecks { Bottleneck }
+import ./bottlenecks { Bottleneck, Companion, Crowding, OtherTrip, Steps }
 import ./clock { ClockTime }
+import ./course { Leg }
 import ./pilgrimage { Group, Pilgrimage, Request, Route, Segment }
 import ./planner { Timetable }
 import ./random_samples { random_pilgrimage }
@@ -8,8 +9,10 @@ import ./samples { may }
 
 fn clock(minutes: Int) -> ClockTime { ClockTime { minutes } }
 
-// Times are minutes since the end of April.
-data Walk { groups: List<Text>, people: Int, from: Int, until: Int, uses: Set<(Text, Int)> }
+data Footfall { segment: Text, interval: Int, leg: Leg }
+
+// Times are minutes since the end of April. The footfalls are in the order in which they're made.
+data Walk { groups: List<Text>, people: Int, from: Int, until: Int, footfalls: List<Footfall> }
 
 // `setbacks` counts those of the timetable that have been accounted for.
 data Model {
@@ -93,14 +96,20 @@ fn Model.walk(self, requests: [Request], route: Route, minute: Int) -> Walk {
   speed = groups.map(group => group.meters_per_minute).min() else panic("there's a group")
   stay = requests.map(request => request.stay_minutes).max() else panic("there's a request")
   from = requests[0].day.day * 1440 + minute
-  var now = from, used = Set<(Text, Int)>()
-  for leg, names in [route.out, route.back else route.out.reversed()] {
-    if leg == 1 { now += stay }
+  var now = from, footfalls = List<Footfall>()
+  for leg in Leg.all {
+    if leg == :back { now += stay }
+    names = if leg == :out { route.out } else { route.back else route.out.reversed() }
     var ahead = names.map(name => (name, Int(@segment(name).meters)))
     while not ahead.is_empty() {
       var stride = Int(speed)
       while stride > 0 and not ahead.is_empty() {
-        used.add((ahead[0].0, now / @p.interval_minutes))
+        footfalls.push_unique(Footfall {
+          segment: ahead[0].0,
+          interval: now / @p.interval_minutes,
+          leg,
+        })
+
         step = min(stride, ahead[0].1)
         stride -= step
         ahead[0].1 -= step
@@ -112,17 +121,19 @@ fn Model.walk(self, requests: [Request], route: Route, minute: Int) -> Walk {
   }
 
   people = groups.sum(group => group.people)
-  Walk { groups: groups.map(group => group.name), people, from, until: now, uses: used }
+  Walk { groups: groups.map(group => group.name), people, from, until: now, footfalls }
 }
 
-fn Model.planned(self, name: Text, interval: Int) -> Int {
-  @walks.filter(walk => walk.uses.has((name, interval))).sum(walk => walk.people)
+fn Model.planned(self, at: Footfall) -> Int {
+  @walks
+    .filter(walk => walk.footfalls.any(f => f.segment == at.segment and f.interval == at.interval))
+    .sum(walk => walk.people)
 }
 
-fn Model.limit(self, name: Str, interval: Int) -> Int {
-  segment = @segment(name)
+fn Model.limit(self, at: Footfall) -> Int {
+  segment = @segment(at.segment)
   var limit = Int(segment.limit)
-  for now in interval * @p.interval_minutes..(interval + 1) * @p.interval_minutes {
+  for now in at.interval * @p.interval_minutes..(at.interval + 1) * @p.interval_minutes {
     for rule in segment.restrictions {
       if rule.from.minutes <= now - rule.day.day * 1440 < rule.until.minutes {
         limit = min(limit, rule.limit)
@@ -133,15 +144,37 @@ fn Model.limit(self, name: Str, interval: Int) -> Int {
   limit
 }
 
-fn Model.fits(self, walk: Walk) -> Bool {
-  needs_step_free = walk.groups.any(name => @group(name).needs_step_free)
+// What stops a party from leaving by a route at some minute, if anything does.
+fn Model.obstacle(self, requests: [Request], route: Route, minute: Int) -> Bottleneck? {
+  walk = @walk(requests, route, minute)
+  if walk.groups.any(name => @group(name).needs_step_free)
+      and walk.footfalls.first_where(at => not @segment(at.segment).step_free) is some(at) {
+    return :steps(Steps { route: route.name, segment: at.segment })
+  }
+
   is_away = @walks.any(other => {
     other.groups.has(walk.groups[0]) and other.from < walk.until and walk.from < other.until
   })
 
-  not is_away and walk.uses.all(((name, interval)) => {
-    (@segment(name).step_free or not needs_step_free)
-      and @planned(name, interval) + walk.people <= @limit(name, interval)
+  if is_away {
+    return :another_trip(OtherTrip { route: route.name, departure: clock(minute) })
+  }
+
+  overfilled = walk.footfalls.filter(at => @planned(at) + walk.people > @limit(at))
+  too_small = overfilled.filter(at => walk.people > @limit(at))
+  worst = if too_small.is_empty() { overfilled } else { too_small }
+  named = try worst.min_by(at => @limit(at) - @planned(at))
+  from = named.interval * @p.interval_minutes - requests[0].day.day * 1440
+  :crowded(Crowding {
+    route: route.name,
+    departure: clock(minute),
+    segment: named.segment,
+    leg: named.leg,
+    from: clock(from),
+    until: clock(from + @p.interval_minutes),
+    limit: @limit(named),
+    planned: @planned(named),
+    people: walk.people,
   })
 }
 
@@ -154,24 +187,50 @@ fn Model.best(self, requests: [Request]) -> (Int, Route)? {
   if requests.size < @companions(requests[0].group).size { return none }
   for minute in acceptable_minutes(requests) {
     for route in @routes(requests[0]) {
-      if @fits(@walk(requests, route, minute)) { return (minute, route) }
+      if @obstacle(requests, route, minute) is none { return (minute, route) }
     }
   }
 
   none
 }
 
-// A crowded segment has to be one that the party would really overfill, with the true numbers.
-fn Model.expect_true(self, requests: [Request], bottleneck: Bottleneck) {
-  :crowded(found) = bottleneck else return
-  route = @p.routes.first_where(route => route.name == found.route) else panic("the route exists")
-  walk = @walk(requests, route, found.departure.minutes)
-  interval = (requests[0].day.day * 1440 + found.from.minutes) / @p.interval_minutes
-  expect is_acceptable(requests, found.departure.minutes)
-    and walk.uses.has((found.segment, interval))
-  expect found.planned == @planned(found.segment, interval) and found.people == walk.people
-  expect found.limit == @limit(found.segment, interval)
-    and found.planned + found.people > found.limit
+fn Model.why_moved(self, requests: [Request], preferred: Int) -> List<Bottleneck> {
+  for other in requests {
+    if not is_acceptable([other], preferred) {
+      return [:companion_window(Companion { group: other.group })]
+    }
+  }
+
+  routes = @routes(requests[0])
+  obstacles = routes.filter_map(route => @obstacle(requests, route, preferred))
+  if obstacles.size == routes.size { return obstacles }
+  [:companion_preference(Companion { group: requests[0].group })]
+}
+
+fn segment_in(bottleneck: Bottleneck) -> Text {
+  match bottleneck {
+    :crowded(found) => found.segment
+    :steps(found) => found.segment
+    else => ""
+  }
+}
+
+fn Model.why_unplaced(self, requests: [Request]) -> List<Bottleneck> {
+  routes = @routes(requests[0])
+  if routes.is_empty() { return [:no_route] }
+  absent = @companions(requests[0].group).filter(group => requests.all(r => r.group != group.name))
+  if not absent.is_empty() {
+    return absent.map(group => Bottleneck.companion_absent(Companion { group: group.name }))
+  }
+
+  minutes = acceptable_minutes(requests)
+  if minutes.is_empty() { return [:no_shared_window] }
+  routes.map(route => {
+    obstacles = minutes.filter_map(minute => @obstacle(requests, route, minute))
+    segments = obstacles.map(segment_in)
+    obstacles.max_by(found => segments.count(segment => segment == segment_in(found)))
+      else panic("there's a minute")
+  })
 }
 
 // The timetable lists its trips and its setbacks turn by turn, so this turn's are the next ones.
@@ -183,7 +242,12 @@ fn Model.take_turn(edit self, requests: [Request], timetable: Timetable) {
       setback = timetable.setbacks[@setbacks]
       @setbacks += 1
       expect setback.request == request and setback.departure == departure
-      for bottleneck in setback.bottlenecks { @expect_true(requests, bottleneck) }
+      expect setback.bottlenecks
+        == if best is none {
+          @why_unplaced(requests)
+        } else {
+          @why_moved(requests, request.preferred.minutes)
+        }
     }
 
     edit total = @totals[request.group]
