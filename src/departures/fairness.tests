@@ -1,5 +1,9 @@
+import random
+import ./pilgrimage { Pilgrimage }
 import ./planner { Timetable }
-import ./samples { companion, group, over_the_bridge, request }
+import ./random_samples { random_pilgrimage }
+import ./report { as_json }
+import ./samples { companion, group, may, over_the_bridge, request }
 
 // The leads of the trips that leave at 06:00, day by day.
 fn on_time(take groups: List<Group>, take requests: List<Request>) -> List<Text> {
@@ -62,4 +66,53 @@ test "the order of the input doesn't choose between two visits that prefer the s
   if each(false, true) { requests.reverse() }
   expect Timetable.draft(over_the_bridge([group("Amal")], requests)).trips is [trip]
     and trip.party.lead().request == request("Amal")
+}
+
+test "shuffling the groups and the requests changes no trip" (seed: u64) {
+  p = random_pilgrimage(seed)
+  var shuffled = copy p, rng = random.new(seed)
+  rng.shuffle(edit shuffled.groups)
+  rng.shuffle(edit shuffled.requests)
+  expect Timetable.draft(shuffled).trips == Timetable.draft(p).trips
+}
+
+// Plans each day in a run of its own, and copies the printed totals over as README.md says.
+fn reports_day_by_day(p: Pilgrimage) -> List<json.Doc> {
+  var reports = List<json.Doc>(), groups = copy p.groups
+  for day in 1..=3 {
+    requests = p.requests.filter(request => request.day == may(day))
+    report = json.parse(as_json(Timetable.draft(Pilgrimage { ..p, groups, requests })))
+    for edit each_group in groups {
+      total = report.at("inconvenience").at(each_group.name)
+      each_group.earlier_missed_trips = total.at("missed_trips").int()
+      each_group.earlier_minutes_moved = total.at("minutes_moved").int()
+    }
+
+    reports.push(report)
+  }
+
+  reports
+}
+
+fn rows(reports: [json.Doc], field: Str) -> List<Text> {
+  reports.flat_map(report => report.at(field).items().map(row => row.json()))
+}
+
+test "planning day by day gives the trips, setbacks and totals of one run" (seed: u64) {
+  p = random_pilgrimage(seed, days_meet: false)
+  whole = json.parse(as_json(Timetable.draft(p)))
+  by_day = reports_day_by_day(p)
+  expect rows(by_day, "trips") == rows([whole], "trips")
+  expect rows(by_day, "setbacks") == rows([whole], "setbacks")
+  expect by_day[2].at("inconvenience").json() == whole.at("inconvenience").json()
+}
+
+// This is why README.md says to plan such days together.
+test "only a single run keeps the next day clear of a trip that crosses midnight" {
+  p = over_the_bridge(
+    [group("Amal"), group("Badr")],
+    [request("Amal", "23:00", "23:00", "23:00", day: 1), request("Badr", "01:10", "01:10", day: 2)],
+  )
+  expect "{Timetable.draft(p).trips[1].departure}" == "01:20"
+  expect reports_day_by_day(p)[1].at("trips").item(0).at("departure").text() == "01:10"
 }

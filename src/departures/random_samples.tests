@@ -83,9 +83,9 @@ fn random_segment(edit rng: random.Rng, name: Str, rushes: [Int]) -> Segment {
   }
 }
 
-pub fn random_pilgrimage(seed: u64) -> Pilgrimage {
-  // The first day's trips leave around midnight, so that they meet the second day's.
-  rushes = [1420, 20, 50]
+// If the days meet, the first day's trips leave around midnight, among the second day's.
+pub fn random_pilgrimage(seed: u64, days_meet: Bool = true) -> Pilgrimage {
+  rushes = [if days_meet { 1420 } else { 360 }, 20, 50]
   var rng = random.new(seed)
   var p = Pilgrimage {
     interval_minutes: [1, 5, 10, 15][rng.below(4)],
