@@ -1,7 +1,7 @@
 // Finds the mistakes in a pilgrimage that no single value shows, such as a misspelled name. A
 // timetable that was drafted around one would look right and be wrong, so none is drafted.
 import time
-import ./pilgrimage { Name, Pilgrimage }
+import ./pilgrimage { Group, Name, Pilgrimage, Request, Route }
 
 pub type Kind = camp | segment | route | group
 
@@ -24,11 +24,62 @@ pub Mistake is Shown {
   }
 }
 
+pub spec fn has_unique_names(pilgrimage: Pilgrimage) -> Bool {
+  pilgrimage.camps.all_distinct(camp => camp)
+    and pilgrimage.segments.all_distinct(segment => segment.name)
+    and pilgrimage.groups.all_distinct(group => group.name)
+    and pilgrimage.routes.all_distinct(route => route.name)
+}
+
+spec fn are_segments(names: [Name], pilgrimage: Pilgrimage) -> Bool {
+  every name in names {
+    any segment in pilgrimage.segments { segment.name == name }
+  }
+}
+
+spec fn is_sound_route(route: Route, pilgrimage: Pilgrimage) -> Bool {
+  pilgrimage.camps.has(route.camp)
+    and are_segments(route.out, pilgrimage)
+    and if route.back is some(back) { are_segments(back, pilgrimage) }
+}
+
+pub spec fn companions_share_camps(groups: [Group]) -> Bool {
+  every one in groups {
+    every other in groups {
+      if one.party is not none and one.party == other.party { one.camp == other.camp }
+    }
+  }
+}
+
+spec fn is_sound_request(request: Request, pilgrimage: Pilgrimage) -> Bool {
+  (any group in pilgrimage.groups { group.name == request.group })
+    and any window in request.windows {
+      window.from.minutes <= request.preferred.minutes <= window.to.minutes
+    }
+}
+
+// Whether a pilgrimage has none of the mistakes.
+pub spec fn is_sound(pilgrimage: Pilgrimage) -> Bool {
+  has_unique_names(pilgrimage)
+    and (every route in pilgrimage.routes { is_sound_route(route, pilgrimage) })
+    and (every group in pilgrimage.groups { pilgrimage.camps.has(group.camp) })
+    and companions_share_camps(pilgrimage.groups)
+    and every request in pilgrimage.requests { is_sound_request(request, pilgrimage) }
+}
+
 type Names { kind: Kind, known: Set<Name> }
 
 fn Names.new(kind: Kind, names: [Name]) -> Names fails Mistake {
+  claim succeeds == names.all_distinct(name => name)
+  claim if succeeds {
+    every name: Name { result.known.has(name) == names.has(name) }
+  }
+
   var known = Set<Name>()
-  for name in names {
+  for at, name in names {
+    invariant every other: Name { known.has(other) == names[..at].has(other) }
+    invariant names[..at].all_distinct(other => other)
+
     if known.has(name) { fail :repeated_name(kind, name) }
     known.add(name)
   }
@@ -42,18 +93,31 @@ fn Names.look_up(self, name: Name) fails Mistake {
 
 // Fails with the first mistake that it finds.
 pub fn refuse_mistakes(pilgrimage: Pilgrimage) fails Mistake {
+  claim succeeds == is_sound(pilgrimage)
+
   camps = Names.new(:camp, pilgrimage.camps)
   segments = Names.new(:segment, pilgrimage.segments.map(segment => segment.name))
   groups = Names.new(:group, pilgrimage.groups.map(group => group.name))
   _ = Names.new(:route, pilgrimage.routes.map(route => route.name))
 
-  for route in pilgrimage.routes {
+  for at, route in pilgrimage.routes {
+    invariant every done in pilgrimage.routes[..at] { is_sound_route(done, pilgrimage) }
+
     camps.look_up(route.camp)
     for name in route.out + route.way_back() { segments.look_up(name) }
   }
 
   var party_camps = Map<Name, Name>()
-  for group in pilgrimage.groups {
+  for at, group in pilgrimage.groups {
+    invariant every done in pilgrimage.groups[..at] {
+      pilgrimage.camps.has(done.camp)
+        and if done.party is some(name) { party_camps.get(name) == done.camp }
+    }
+
+    invariant every name, camp in party_camps {
+      any done in pilgrimage.groups { done.party == name and done.camp == camp }
+    }
+
     camps.look_up(group.camp)
     party = group.party else continue
     if party_camps.get_or_insert(party, group.camp) != group.camp {
@@ -61,7 +125,9 @@ pub fn refuse_mistakes(pilgrimage: Pilgrimage) fails Mistake {
     }
   }
 
-  for request in pilgrimage.requests {
+  for at, request in pilgrimage.requests {
+    invariant every done in pilgrimage.requests[..at] { is_sound_request(done, pilgrimage) }
+
     groups.look_up(request.group)
     if not request.accepts(request.preferred.minutes) {
       fail :preferred_outside_windows(request.group, request.day)

@@ -5,7 +5,7 @@ import ./bottlenecks { Bottleneck, why_moved, why_unplaced }
 import ./clock { ClockTime }
 import ./course { Course, Way, ways_by_ends }
 import ./fairness { Inconvenience, Tally }
-import ./mistakes { Mistake, refuse_mistakes }
+import ./mistakes { Mistake, is_sound, refuse_mistakes }
 import ./party { Party, form_parties, is_accounted_for }
 import ./pilgrimage { Name, Pilgrimage, Request }
 
@@ -79,6 +79,9 @@ fn setbacks_of(
 }
 
 pub fn Timetable.draft(pilgrimage: Pilgrimage) -> Timetable fails Mistake {
+  // Only a mistake stops the draft, and every mistake does.
+  claim succeeds == is_sound(pilgrimage)
+
   claim if succeeds {
     keeps_to_limits(result.trips, pilgrimage.segments, pilgrimage.interval_minutes)
   }
