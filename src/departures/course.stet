@@ -1,5 +1,5 @@
 // Follows a party along a route, out and back, to find when it's on each segment.
-import ./pilgrimage { Amount, Name, Pilgrimage, PositiveAmount }
+import ./pilgrimage { Amount, Name, Pilgrimage, PositiveAmount, Route, Segment }
 
 // `segment` is a position in the pilgrimage's list of segments.
 pub data Stretch { segment: Size, meters: PositiveAmount }
@@ -7,15 +7,55 @@ pub data Stretch { segment: Size, meters: PositiveAmount }
 // A route whose segments have been looked up.
 pub data Way { route: Name, out: List<Stretch>, back: List<Stretch> }
 
+spec fn is_named(stretch: Stretch, name: Name, segments: [Segment]) -> Bool {
+  stretch.segment < segments.size
+    and segments[stretch.segment].name == name
+    and segments[stretch.segment].meters == stretch.meters
+}
+
+spec fn are_named(stretches: [Stretch], names: [Name], segments: [Segment]) -> Bool {
+  stretches.size == names.size and every i, name in names { is_named(stretches[i], name, segments) }
+}
+
+// The way has just the segments that the route names, in order, with their supplied lengths.
+pub spec fn is_way_of(way: Way, route: Route, segments: [Segment]) -> Bool {
+  way.route == route.name
+    and are_named(way.out, route.out, segments)
+    and are_named(way.back, route.back else route.out.reversed(), segments)
+}
+
+pub spec fn routes_between(routes: [Route], camp: Name, destination: Name) -> [Route] {
+  routes.filter(route => route.camp == camp and route.destination == destination)
+}
+
+// Each pair of ends has the ways of all its routes, in order, and no others.
+pub spec fn has_ways_of(
+  ways: Map<(Name, Name), List<Way>>,
+  routes: [Route],
+  segments: [Segment],
+) -> Bool {
+  every ends: (Name, Name) {
+    approved = routes_between(routes, ends.0, ends.1)
+    found = ways.get(ends) else []
+    found.size == approved.size and every i, way in found { is_way_of(way, approved[i], segments) }
+  }
+}
+
 // The approved ways from each camp to each destination, in the planners' order.
 pub fn ways_by_ends(pilgrimage: Pilgrimage) -> Map<(Name, Name), List<Way>> {
+  claim has_ways_of(result, pilgrimage.routes, pilgrimage.segments)
+
   var stretches = Map<Name, Stretch>()
   for position, segment in pilgrimage.segments {
+    invariant every name, stretch in stretches { is_named(stretch, name, pilgrimage.segments) }
+
     stretches[segment.name] = Stretch { segment: position, meters: segment.meters }
   }
 
   var ways = Map<(Name, Name), List<Way>>()
-  for route in pilgrimage.routes {
+  for at, route in pilgrimage.routes {
+    invariant has_ways_of(ways, pilgrimage.routes[..at], pilgrimage.segments)
+
     ways.get_or_insert((route.camp, route.destination), []).push(Way {
       route: route.name,
       out: route.out.map(name => stretches[name]),
@@ -38,9 +78,16 @@ spec fn meters(stretches: [Stretch]) -> Int { stretches.sum(stretch => stretch.m
 
 // Each stretch has its pass, which covers all the time that a walker who sets off at `start` spends
 // on it, and less than a minute more at each end.
-spec fn follows(passes: [Pass], stretches: [Stretch], start: Int, speed: PositiveAmount) -> Bool {
+spec fn follows(
+  passes: [Pass],
+  stretches: [Stretch],
+  leg: Leg,
+  start: Int,
+  speed: PositiveAmount,
+) -> Bool {
   passes.size == stretches.size and every i in 0..passes.size {
     passes[i].segment == stretches[i].segment
+      and passes[i].leg == leg
       and passes[i].enter == start + meters(stretches[..i]) / speed
       and passes[i].leave == start + (meters(stretches[..i + 1]) + speed - 1) / speed
   }
@@ -49,13 +96,13 @@ spec fn follows(passes: [Pass], stretches: [Stretch], start: Int, speed: Positiv
 // Returns the passes of one leg, and the minute by which it's over. Times are rounded from the
 // whole distance so far, so that rounding doesn't build up along the way.
 fn walk(stretches: [Stretch], leg: Leg, start: Size, speed: PositiveAmount) -> (List<Pass>, Size) {
-  claim follows(result.0, stretches, start, speed)
+  claim follows(result.0, stretches, leg, start, speed)
   claim result.1 == start + (meters(stretches) + speed - 1) / speed
 
   var passes = List<Pass>(), walked: Size = 0
   for at, stretch in stretches {
     invariant walked == meters(stretches[..at])
-    invariant follows(passes, stretches[..at], start, speed)
+    invariant follows(passes, stretches[..at], leg, start, speed)
 
     enter = start + walked / speed
     walked += stretch.meters
@@ -66,12 +113,19 @@ fn walk(stretches: [Stretch], leg: Leg, start: Size, speed: PositiveAmount) -> (
   (passes, start + walked.ceil_div(speed))
 }
 
+// The course is the whole of a way, out and back, at this speed and with this stay.
+pub spec fn is_along(course: Course, way: Way, speed: PositiveAmount, stay_minutes: Int) -> Bool {
+  course.route == way.route
+    and course.passes.size == way.out.size + way.back.size
+    and follows(course.passes[..way.out.size], way.out, :out, 0, speed)
+    and course.arrive == (meters(way.out) + speed - 1) / speed
+    and course.start_back == course.arrive + stay_minutes
+    and follows(course.passes[way.out.size..], way.back, :back, course.start_back, speed)
+    and course.finish == course.start_back + (meters(way.back) + speed - 1) / speed
+}
+
 pub fn Way.follow(self, speed: PositiveAmount, stay_minutes: Amount) -> Course {
-  claim result.passes.size == @out.size + @back.size
-  claim follows(result.passes[..@out.size], @out, 0, speed)
-  claim result.start_back == (meters(@out) + speed - 1) / speed + stay_minutes
-  claim follows(result.passes[@out.size..], @back, result.start_back, speed)
-  claim result.finish == result.start_back + (meters(@back) + speed - 1) / speed
+  claim is_along(result, self, speed, stay_minutes)
 
   (out, arrive) = walk(@out, :out, 0, speed)
   start_back = arrive + stay_minutes

@@ -67,12 +67,26 @@ pub fn Party.times_by_preference(self) -> List<ClockTime> {
 }
 
 // Companions walk at the pace of the slowest.
+pub spec fn Party.has_speed(self, speed: Int) -> Bool {
+  (any member in @members { member.group.meters_per_minute == speed })
+    and every member in @members { speed <= member.group.meters_per_minute }
+}
+
 pub fn Party.speed(self) -> PositiveAmount {
+  claim @has_speed(result)
+
   @members.map(member => member.group.meters_per_minute).min() else panic("a party has members")
 }
 
 // Companions all wait for the one that stays longest.
+pub spec fn Party.has_stay(self, minutes: Int) -> Bool {
+  (any member in @members { member.request.stay_minutes == minutes })
+    and every member in @members { member.request.stay_minutes <= minutes }
+}
+
 pub fn Party.stay_minutes(self) -> Amount {
+  claim @has_stay(result)
+
   @members.map(member => member.request.stay_minutes).max() else panic("a party has members")
 }
 

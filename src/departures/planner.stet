@@ -3,11 +3,11 @@
 import ./bookings { Bookings, Trip, has_no_clash, keeps_to_limits, suits }
 import ./bottlenecks { Bottleneck, why_moved, why_unplaced }
 import ./clock { ClockTime }
-import ./course { Course, Way, ways_by_ends }
+import ./course { Course, Way, has_ways_of, is_along, is_way_of, routes_between, ways_by_ends }
 import ./fairness { Inconvenience, Tally }
 import ./mistakes { Mistake, is_sound, refuse_mistakes }
 import ./party { Party, form_parties, is_accounted_for }
-import ./pilgrimage { Name, Pilgrimage, Request }
+import ./pilgrimage { Amount, Name, Pilgrimage, PositiveAmount, Request, Route, Segment }
 
 pub data Timetable {
   trips: List<Trip>,  // In the order in which they were granted.
@@ -23,7 +23,46 @@ pub data Setback {
 
 pub type Bottlenecks = List<Bottleneck> where it.size > 0
 
+// The supplied routes from the party's camp to its destination, in the planners' order.
+spec fn routes_for(party: Party, pilgrimage: Pilgrimage) -> [Route] {
+  lead = party.members[0]
+  routes_between(pilgrimage.routes, lead.group.camp, lead.request.destination)
+}
+
+// The course is the party's walk along the whole of a route, out and back.
+spec fn is_course_of(course: Course, party: Party, route: Route, segments: [Segment]) -> Bool {
+  opaque
+  any way: Way {
+    any speed: PositiveAmount {
+      any stay: Amount {
+        is_way_of(way, route, segments)
+          and party.has_speed(speed)
+          and party.has_stay(stay)
+          and is_along(course, way, speed, stay)
+      }
+    }
+  }
+}
+
+spec fn are_courses_of(courses: [Course], party: Party, pilgrimage: Pilgrimage) -> Bool {
+  routes = routes_for(party, pilgrimage)
+  courses.size == routes.size
+    and every i, course in courses { is_course_of(course, party, routes[i], pilgrimage.segments) }
+}
+
+spec fn takes_approved_route(trip: Trip, pilgrimage: Pilgrimage) -> Bool {
+  any route in routes_for(trip.party, pilgrimage) {
+    is_course_of(trip.course, trip.party, route, pilgrimage.segments)
+  }
+}
+
 fn courses_for(party: Party, ways: Map<(Name, Name), List<Way>>) -> List<Course> {
+  claim every pilgrimage: Pilgrimage {
+    if has_ways_of(ways, pilgrimage.routes, pilgrimage.segments) {
+      are_courses_of(result, party, pilgrimage)
+    }
+  }
+
   approved = ways.get((party.camp(), party.destination())) else return []
   approved.map(way => way.follow(party.speed(), party.stay_minutes()))
 }
@@ -31,7 +70,9 @@ fn courses_for(party: Party, ways: Map<(Name, Name), List<Way>>) -> List<Course>
 // The time matters more than the route, so every route is tried before the party is moved.
 fn best_trip(bookings: Bookings, party: Party, courses: [Course]) -> Trip? {
   claim if result is some(trip) {
-    identical(trip.party, party) and bookings.allows(party, trip.course, trip.departure)
+    identical(trip.party, party)
+      and courses.has(trip.course)
+      and bookings.allows(party, trip.course, trip.departure)
   }
 
   // If any trip is allowed, the party gets one, and it's at least as near to the preferred time.
@@ -94,6 +135,11 @@ pub fn Timetable.draft(pilgrimage: Pilgrimage) -> Timetable fails Mistake {
 
   claim if succeeds { has_no_clash(result.trips) }
 
+  // The courses that those rules judge are the supplied routes, walked from end to end.
+  claim if succeeds {
+    every trip in result.trips { takes_approved_route(trip, pilgrimage) }
+  }
+
   // Companions go together or not at all.
   claim if succeeds {
     every trip in result.trips {
@@ -107,14 +153,18 @@ pub fn Timetable.draft(pilgrimage: Pilgrimage) -> Timetable fails Mistake {
   var tally = Tally.new(pilgrimage.groups), setbacks = List<Setback>()
   parties_by_day = form_parties(pilgrimage).group_by(party => party.day())
   for day in parties_by_day.keys().sorted() {
-    invariant every trip in bookings.trips { is_accounted_for(trip.party, pilgrimage.groups) }
+    invariant every trip in bookings.trips {
+      is_accounted_for(trip.party, pilgrimage.groups) and takes_approved_route(trip, pilgrimage)
+    }
 
     // The order is settled before the day begins, so only earlier days count toward it.
     turns = tally.turn_order(parties_by_day[day])
     prove every party in parties_by_day[day] { is_accounted_for(party, pilgrimage.groups) }
     prove every party in turns { is_accounted_for(party, pilgrimage.groups) }
     for party in turns {
-      invariant every trip in bookings.trips { is_accounted_for(trip.party, pilgrimage.groups) }
+      invariant every trip in bookings.trips {
+        is_accounted_for(trip.party, pilgrimage.groups) and takes_approved_route(trip, pilgrimage)
+      }
 
       courses = courses_for(party, ways)
       best = best_trip(bookings, party, courses)
