@@ -101,6 +101,42 @@ pub spec fn is_accounted_for(party: Party, groups: [Group]) -> Bool {
   }
 }
 
+spec fn are_companions(a: Group, b: Group) -> Bool { a.party is not none and a.party == b.party }
+
+// How many requests a group has made for one place on one day.
+spec fn visits_asked(requests: [Request], group: Name, day: time.Date, destination: Name) -> Int {
+  requests.count(ask => ask.group == group and ask.day == day and ask.destination == destination)
+}
+
+// An absent group is a real companion, which asked for fewer of these visits than the member did.
+spec fn is_absent(name: Name, member: Member, pilgrimage: Pilgrimage) -> Bool {
+  ask = member.request
+  (any group in pilgrimage.groups { group.name == name and are_companions(group, member.group) })
+    and visits_asked(pilgrimage.requests, name, ask.day, ask.destination)
+      < visits_asked(pilgrimage.requests, ask.group, ask.day, ask.destination)
+}
+
+spec fn belong_together(a: Member, b: Member) -> Bool {
+  (a.group.name == b.group.name or are_companions(a.group, b.group))
+    and a.request.day == b.request.day
+    and a.request.destination == b.request.destination
+}
+
+// The members are supplied groups, each with a request of its own. They're different companions,
+// who ask for the same place on the same day.
+pub spec fn is_as_supplied(party: Party, pilgrimage: Pilgrimage) -> Bool {
+  (every member in party.members {
+    pilgrimage.groups.has(member.group)
+      and pilgrimage.requests.has(member.request)
+      and member.request.group == member.group.name
+      and every name in party.absent { is_absent(name, member, pilgrimage) }
+  })
+    and party.members.all_distinct(member => member.group.name)
+    and every one in party.members {
+      every other in party.members { belong_together(one, other) }
+    }
+}
+
 // Groups are companions if they're in the same company.
 type Company = alone(Name) | together(Name)
 
@@ -119,54 +155,190 @@ fn visit_order(request: Request) -> (Int, List<(Int, Int)>, Int) {
   (request.preferred.minutes, windows, request.stay_minutes)
 }
 
-fn parties_in(company: [Group], requests_by_group: Map<Name, List<Request>>) -> List<Party> {
-  claim every party in result {
-    every member in party.members { company.has(member.group) }
+spec fn is_for(request: Request, visit: Visit) -> Bool {
+  request.day == visit.day and request.destination == visit.destination
+}
+
+// Whether a group that has made these requests asks for a visit.
+spec fn asks_for(requests: [Request], visit: Visit) -> Bool {
+  0 <= visit.number < requests.count(request => is_for(request, visit))
+}
+
+// Each of one group's requests, with the visit that it's for.
+fn number_visits(requests: [Request]) -> Map<Visit, Request> {
+  claim every visit: Visit { result.has(visit) == asks_for(requests, visit) }
+  claim every visit, request in result { requests.has(request) and is_for(request, visit) }
+
+  var numbered = Map<Visit, Request>()
+  by_place = requests.group_by(ask => (ask.day, ask.destination))
+  for (day, destination), repeats in by_place {
+    invariant every visit: Visit {
+      numbered.has(visit)
+        == (asks_for(requests, visit) and not _rest.has((visit.day, visit.destination)))
+    }
+
+    invariant every visit, request in numbered { requests.has(request) and is_for(request, visit) }
+
+    spec before = numbered
+    prove repeats.size == requests.count(ask => (ask.day, ask.destination) == (day, destination))
+    prove every visit: Visit {
+      if visit.day == day and visit.destination == destination {
+        requests.count(ask => is_for(ask, visit)) == repeats.size
+      }
+    } by {
+      count_same(
+        requests,
+        ask => is_for(ask, visit),
+        ask => (ask.day, ask.destination) == (day, destination),
+      )
+    }
+
+    for number, request in repeats.sorted_by(visit_order) {
+      invariant every visit: Visit {
+        numbered.has(visit)
+          == (before.has(visit)
+            or (visit.day == day
+              and visit.destination == destination
+              and 0 <= visit.number < number))
+      }
+
+      invariant every visit, ask in numbered { requests.has(ask) and is_for(ask, visit) }
+
+      numbered[Visit { day, destination, number }] = request
+    }
   }
 
-  claim every party in result {
-    every group in company {
-      party.absent.has(group.name) or party.members.any(other => other.group.name == group.name)
+  numbered
+}
+
+spec fn requests_of(group: Group, requests_by_group: Map<Name, List<Request>>) -> [Request] {
+  requests_by_group.get(group.name) else []
+}
+
+// The members are just those of the company who ask for the visit, each with its request.
+spec fn are_visitors(
+  members: [Member],
+  visit: Visit,
+  company: [Group],
+  requests_by_group: Map<Name, List<Request>>,
+) -> Bool {
+  (every member in members {
+    requests = requests_of(member.group, requests_by_group)
+    company.has(member.group)
+      and requests.has(member.request)
+      and is_for(member.request, visit)
+      and asks_for(requests, visit)
+  })
+    and members.all_distinct(member => member.group.name)
+    and every group in company {
+      if asks_for(requests_of(group, requests_by_group), visit) {
+        any member in members { member.group.name == group.name }
+      }
     }
+}
+
+fn visits_by(
+  company: [Group],
+  requests_by_group: Map<Name, List<Request>>,
+) -> Map<Visit, List<Member>> {
+  proved require company.all_distinct(group => group.name)
+  claim every visit: Visit {
+    are_visitors(result.get(visit) else [], visit, company, requests_by_group)
   }
 
   var visits = Map<Visit, List<Member>>()
-  for group in company {
-    invariant every _, members in visits {
-      every member in members { company.has(member.group) }
+  for at, group in company {
+    invariant every visit: Visit {
+      are_visitors(visits.get(visit) else [], visit, company[..at], requests_by_group)
     }
 
     requests = requests_by_group.get(group.name) else continue
-    for (day, destination), repeats in requests.group_by(ask => (ask.day, ask.destination)) {
-      invariant every _, members in visits {
-        every member in members { company.has(member.group) }
-      }
-
-      for number, request in repeats.sorted_by(visit_order) {
-        invariant every _, members in visits {
-          every member in members { company.has(member.group) }
+    spec before = visits
+    numbered = number_visits(requests)
+    for visit, request in numbered {
+      invariant every other: Visit {
+        if numbered.get(other) is some(ask) and not _rest.has(other) {
+          (visits.get(other) else [])
+            == (before.get(other) else []) + [Member { group, request: ask }]
+        } else {
+          visits.get(other) == before.get(other)
         }
-
-        visits.get_or_insert(Visit { day, destination, number }, []).push(Member { group, request })
       }
+
+      visits.get_or_insert(visit, []).push(Member { group, request })
     }
   }
 
-  visits.map((_, members) => {
-    absent = company.filter(group => not members.any(member => member.group.name == group.name))
-    Party { members, absent: absent.map(group => group.name) }
-  })
+  visits
+}
+
+// The absent are just those of the company who aren't members.
+spec fn names_the_rest(party: Party, company: [Group]) -> Bool {
+  every name: Name {
+    party.absent.has(name)
+      == ((any group in company { group.name == name })
+        and every member in party.members { member.group.name != name })
+  }
+}
+
+fn Party.of(members: Members, company: [Group]) -> Party {
+  claim result.members == members and names_the_rest(result, company)
+
+  absent = company.filter(group => not members.any(member => member.group.name == group.name))
+  Party { members, absent: absent.map(group => group.name) }
+}
+
+proof fn visitors_are_as_supplied(
+  party: Party,
+  visit: Visit,
+  key: Company,
+  company: [Group],
+  requests_by_group: Map<Name, List<Request>>,
+  pilgrimage: Pilgrimage,
+) {
+  require every name: Name {
+    (requests_by_group.get(name) else [])
+      == pilgrimage.requests.filter(request => request.group == name)
+  }
+
+  require every group in company { pilgrimage.groups.has(group) and company_of(group) == key }
+  require every group in pilgrimage.groups {
+    if company_of(group) == key { company.has(group) }
+  }
+
+  require are_visitors(party.members, visit, company, requests_by_group)
+    and names_the_rest(party, company)
+  claim is_accounted_for(party, pilgrimage.groups)
+  claim is_as_supplied(party, pilgrimage)
+
+  prove every group in company {
+    requests_of(group, requests_by_group).count(request => is_for(request, visit))
+      == visits_asked(pilgrimage.requests, group.name, visit.day, visit.destination)
+  }
 }
 
 pub fn form_parties(pilgrimage: Pilgrimage) -> List<Party> {
-  claim every party in result { is_accounted_for(party, pilgrimage.groups) }
+  proved require pilgrimage.groups.all_distinct(group => group.name)
+  claim every party in result {
+    is_accounted_for(party, pilgrimage.groups) and is_as_supplied(party, pilgrimage)
+  }
 
   requests_by_group = pilgrimage.requests.group_by(request => request.group)
   var parties = List<Party>()
-  for _, company in pilgrimage.groups.group_by(company_of) {
-    invariant every party in parties { is_accounted_for(party, pilgrimage.groups) }
+  for key, company in pilgrimage.groups.group_by(company_of) {
+    invariant every party in parties {
+      is_accounted_for(party, pilgrimage.groups) and is_as_supplied(party, pilgrimage)
+    }
 
-    parties.append(parties_in(company, requests_by_group))
+    for visit, members in visits_by(company, requests_by_group) {
+      invariant every party in parties {
+        is_accounted_for(party, pilgrimage.groups) and is_as_supplied(party, pilgrimage)
+      }
+
+      party = Party.of(members, company)
+      proof visitors_are_as_supplied(party, visit, key, company, requests_by_group, pilgrimage)
+      parties.push(party)
+    }
   }
 
   parties

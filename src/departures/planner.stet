@@ -6,7 +6,7 @@ import ./clock { ClockTime }
 import ./course { Course, Way, has_ways_of, is_along, is_way_of, routes_between, ways_by_ends }
 import ./fairness { Inconvenience, Tally }
 import ./mistakes { Mistake, is_sound, refuse_mistakes }
-import ./party { Party, form_parties, is_accounted_for }
+import ./party { Party, form_parties, is_accounted_for, is_as_supplied }
 import ./pilgrimage { Amount, Name, Pilgrimage, PositiveAmount, Request, Route, Segment }
 
 pub data Timetable {
@@ -135,6 +135,11 @@ pub fn Timetable.draft(pilgrimage: Pilgrimage) -> Timetable fails Mistake {
 
   claim if succeeds { has_no_clash(result.trips) }
 
+  // The parties that those rules judge are made of the supplied groups and requests.
+  claim if succeeds {
+    every trip in result.trips { is_as_supplied(trip.party, pilgrimage) }
+  }
+
   // The courses that those rules judge are the supplied routes, walked from end to end.
   claim if succeeds {
     every trip in result.trips { takes_approved_route(trip, pilgrimage) }
@@ -154,16 +159,26 @@ pub fn Timetable.draft(pilgrimage: Pilgrimage) -> Timetable fails Mistake {
   parties_by_day = form_parties(pilgrimage).group_by(party => party.day())
   for day in parties_by_day.keys().sorted() {
     invariant every trip in bookings.trips {
-      is_accounted_for(trip.party, pilgrimage.groups) and takes_approved_route(trip, pilgrimage)
+      is_accounted_for(trip.party, pilgrimage.groups)
+        and is_as_supplied(trip.party, pilgrimage)
+        and takes_approved_route(trip, pilgrimage)
     }
 
     // The order is settled before the day begins, so only earlier days count toward it.
     turns = tally.turn_order(parties_by_day[day])
-    prove every party in parties_by_day[day] { is_accounted_for(party, pilgrimage.groups) }
-    prove every party in turns { is_accounted_for(party, pilgrimage.groups) }
+    prove every party in parties_by_day[day] {
+      is_accounted_for(party, pilgrimage.groups) and is_as_supplied(party, pilgrimage)
+    }
+
+    prove every party in turns {
+      is_accounted_for(party, pilgrimage.groups) and is_as_supplied(party, pilgrimage)
+    }
+
     for party in turns {
       invariant every trip in bookings.trips {
-        is_accounted_for(trip.party, pilgrimage.groups) and takes_approved_route(trip, pilgrimage)
+        is_accounted_for(trip.party, pilgrimage.groups)
+          and is_as_supplied(trip.party, pilgrimage)
+          and takes_approved_route(trip, pilgrimage)
       }
 
       courses = courses_for(party, ways)
