@@ -1,7 +1,7 @@
 // Keeps count of each group's inconvenience, and turns that into the order in which parties choose.
 import json { Json }
 import ./clock { ClockTime }
-import ./party { Member, Party }
+import ./party { Member, Party, times_among, times_in_parties }
 import ./pilgrimage { Group, Name, Request }
 
 pub data Inconvenience { missed_trips: Size, minutes_moved: Size }
@@ -68,6 +68,10 @@ data Turn { party: Party, choices: Size }
 // early.
 pub fn Tally.turn_order(self, parties: [Party]) -> List<Party> {
   claim result.size == parties.size
+  claim every ask: Request {
+    times_in_parties(result, ask) == times_in_parties(parties, ask)
+  }
+
   claim every turn in result {
     any party in parties {
       turn.absent == party.absent and is_permutation(turn.members, party.members)
@@ -85,6 +89,14 @@ pub fn Tally.turn_order(self, parties: [Party]) -> List<Party> {
     party: @choose_lead(party),  // allow(slow-guard): it costs less than sorting the members
     choices: party.acceptable_times().size,
   })
+
+  prove every ask: Request {
+    turns.sum(turn => times_among(turn.party.members, ask)) == times_in_parties(parties, ask)
+  } by {
+    prove every i, turn in turns {
+      times_among(turn.party.members, ask) == times_among(parties[i].members, ask)
+    }
+  }
 
   turns.sort_by(turn => {
     lead = turn.party.lead()

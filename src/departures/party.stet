@@ -2,6 +2,7 @@
 // with no companions is a party of one.
 import time
 import ./clock { ClockTime, midnight }
+import ./mistakes { is_sound }
 import ./pilgrimage { Amount, Group, Name, Pilgrimage, PositiveAmount, Request }
 
 pub data Member { group: Group, request: Request }
@@ -137,6 +138,19 @@ pub spec fn is_as_supplied(party: Party, pilgrimage: Pilgrimage) -> Bool {
     }
 }
 
+// How many times a request is in a list. A group may hand in the very same request twice.
+pub spec fn times_in(requests: [Request], request: Request) -> Int {
+  requests.count(other => other == request)
+}
+
+pub spec fn times_among(members: [Member], request: Request) -> Int {
+  members.count(member => member.request == request)
+}
+
+pub spec fn times_in_parties(parties: [Party], request: Request) -> Int {
+  parties.sum(party => times_among(party.members, request))
+}
+
 // Groups are companions if they're in the same company.
 type Company = alone(Name) | together(Name)
 
@@ -168,6 +182,7 @@ spec fn asks_for(requests: [Request], visit: Visit) -> Bool {
 fn number_visits(requests: [Request]) -> Map<Visit, Request> {
   claim every visit: Visit { result.has(visit) == asks_for(requests, visit) }
   claim every visit, request in result { requests.has(request) and is_for(request, visit) }
+  claim every ask: Request { times_in(result.values(), ask) == times_in(requests, ask) }
 
   var numbered = Map<Visit, Request>()
   by_place = requests.group_by(ask => (ask.day, ask.destination))
@@ -178,6 +193,11 @@ fn number_visits(requests: [Request]) -> Map<Visit, Request> {
     }
 
     invariant every visit, request in numbered { requests.has(request) and is_for(request, visit) }
+
+    invariant every ask: Request {
+      times_in(numbered.values(), ask)
+        == if _rest.has((ask.day, ask.destination)) { 0 } else { times_in(requests, ask) }
+    }
 
     spec before = numbered
     prove repeats.size == requests.count(ask => (ask.day, ask.destination) == (day, destination))
@@ -193,7 +213,22 @@ fn number_visits(requests: [Request]) -> Map<Visit, Request> {
       )
     }
 
-    for number, request in repeats.sorted_by(visit_order) {
+    in_order = repeats.sorted_by(visit_order)
+    prove every ask: Request {
+      times_in(in_order, ask)
+        == if (ask.day, ask.destination) == (day, destination) {
+          times_in(requests, ask)
+        } else {
+          0
+        }
+    }
+
+    for number, request in in_order {
+      invariant every ask: Request {
+        times_in(numbered.values(), ask)
+          == times_in(before.values(), ask) + times_in(in_order[..number], ask)
+      }
+
       invariant every visit: Visit {
         numbered.has(visit)
           == (before.has(visit)
@@ -237,6 +272,18 @@ spec fn are_visitors(
     }
 }
 
+spec fn times_in_visits(visits: Map<Visit, List<Member>>, request: Request) -> Int {
+  visits.entry_list().sum(entry => times_among(entry.value, request))
+}
+
+spec fn times_asked(
+  company: [Group],
+  requests_by_group: Map<Name, List<Request>>,
+  request: Request,
+) -> Int {
+  company.sum(group => times_in(requests_of(group, requests_by_group), request))
+}
+
 fn visits_by(
   company: [Group],
   requests_by_group: Map<Name, List<Request>>,
@@ -246,8 +293,16 @@ fn visits_by(
     are_visitors(result.get(visit) else [], visit, company, requests_by_group)
   }
 
+  claim every ask: Request {
+    times_in_visits(result, ask) == times_asked(company, requests_by_group, ask)
+  }
+
   var visits = Map<Visit, List<Member>>()
   for at, group in company {
+    invariant every ask: Request {
+      times_in_visits(visits, ask) == times_asked(company[..at], requests_by_group, ask)
+    }
+
     invariant every visit: Visit {
       are_visitors(visits.get(visit) else [], visit, company[..at], requests_by_group)
     }
@@ -256,6 +311,11 @@ fn visits_by(
     spec before = visits
     numbered = number_visits(requests)
     for visit, request in numbered {
+      invariant every ask: Request {
+        times_in_visits(visits, ask) + _rest.entry_list().count(entry => entry.value == ask)
+          == times_in_visits(before, ask) + times_in(requests, ask)
+      }
+
       invariant every other: Visit {
         if numbered.get(other) is some(ask) and not _rest.has(other) {
           (visits.get(other) else [])
@@ -318,21 +378,53 @@ proof fn visitors_are_as_supplied(
 }
 
 pub fn form_parties(pilgrimage: Pilgrimage) -> List<Party> {
-  proved require pilgrimage.groups.all_distinct(group => group.name)
+  proved require is_sound(pilgrimage)
   claim every party in result {
     is_accounted_for(party, pilgrimage.groups) and is_as_supplied(party, pilgrimage)
   }
 
+  claim every ask: Request {
+    times_in_parties(result, ask) == times_in(pilgrimage.requests, ask)
+  }
+
   requests_by_group = pilgrimage.requests.group_by(request => request.group)
+  companies = pilgrimage.groups.group_by(company_of)
+  prove every ask: Request {
+    companies.entry_list().sum(entry => times_asked(entry.value, requests_by_group, ask))
+      == times_in(pilgrimage.requests, ask)
+  } by {
+    sum_by_groups(
+      pilgrimage.groups,
+      company_of,
+      companies,
+      group => times_in(requests_of(group, requests_by_group), ask),
+    )
+    one_group_asks(pilgrimage.groups, requests_by_group, pilgrimage.requests, ask)
+  }
+
   var parties = List<Party>()
-  for key, company in pilgrimage.groups.group_by(company_of) {
+  for key, company in companies {
     invariant every party in parties {
       is_accounted_for(party, pilgrimage.groups) and is_as_supplied(party, pilgrimage)
     }
 
-    for visit, members in visits_by(company, requests_by_group) {
+    invariant every ask: Request {
+      times_in_parties(parties, ask)
+          + _rest.entry_list().sum(entry => times_asked(entry.value, requests_by_group, ask))
+        == times_in(pilgrimage.requests, ask)
+    }
+
+    spec before = parties
+    visits = visits_by(company, requests_by_group)
+    for visit, members in visits {
       invariant every party in parties {
         is_accounted_for(party, pilgrimage.groups) and is_as_supplied(party, pilgrimage)
+      }
+
+      invariant every ask: Request {
+        times_in_parties(parties, ask)
+            + _rest.entry_list().sum(entry => times_among(entry.value, ask))
+          == times_in_parties(before, ask) + times_in_visits(visits, ask)
       }
 
       party = Party.of(members, company)
@@ -342,4 +434,25 @@ pub fn form_parties(pilgrimage: Pilgrimage) -> List<Party> {
   }
 
   parties
+}
+
+proof fn one_group_asks(
+  groups: [Group],
+  requests_by_group: Map<Name, List<Request>>,
+  requests: [Request],
+  ask: Request,
+) {
+  require groups.all_distinct(group => group.name)
+  require every name: Name {
+    (requests_by_group.get(name) else []) == requests.filter(request => request.group == name)
+  }
+
+  claim times_asked(groups, requests_by_group, ask)
+    == if any group in groups { group.name == ask.group } { times_in(requests, ask) } else { 0 }
+
+  if groups.last() is some(last) {
+    one_group_asks(groups[..groups.size - 1], requests_by_group, requests, ask)
+    prove times_in(requests_of(last, requests_by_group), ask)
+      == if last.name == ask.group { times_in(requests, ask) } else { 0 }
+  }
 }

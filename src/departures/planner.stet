@@ -6,7 +6,9 @@ import ./clock { ClockTime }
 import ./course { Course, Way, has_ways_of, is_along, is_way_of, routes_between, ways_by_ends }
 import ./fairness { Inconvenience, Tally }
 import ./mistakes { Mistake, is_sound, refuse_mistakes }
-import ./party { Party, form_parties, is_accounted_for, is_as_supplied }
+import ./party {
+  Party, form_parties, is_accounted_for, is_as_supplied, times_among, times_in, times_in_parties,
+}
 import ./pilgrimage { Amount, Name, Pilgrimage, PositiveAmount, Request, Route, Segment }
 
 pub data Timetable {
@@ -98,25 +100,142 @@ fn best_trip(bookings: Bookings, party: Party, courses: [Course]) -> Trip? {
   none
 }
 
+// How many of the setbacks give a request this answer.
+spec fn times_told(setbacks: [Setback], request: Request, departure: ClockTime?) -> Int {
+  setbacks.count(setback => setback.request == request and setback.departure == departure)
+}
+
+// A request is answered by a place on a trip, or by a setback that says it's unplaced.
+spec fn times_answered(trips: [Trip], setbacks: [Setback], request: Request) -> Int {
+  trips.sum(trip => times_among(trip.party.members, request)) + times_told(setbacks, request, none)
+}
+
+// The setbacks that give a new time are just those of the requests that were moved to it.
+spec fn tells_every_change(trips: [Trip], setbacks: [Setback]) -> Bool {
+  every request: Request {
+    every departure: ClockTime {
+      times_told(setbacks, request, departure) == trips.sum(trip => {
+        is_moved = trip.departure == departure and departure != request.preferred
+        if is_moved { times_among(trip.party.members, request) } else { 0 }
+      })
+    }
+  }
+}
+
 fn setbacks_of(
   bookings: Bookings,
   party: Party,
   courses: [Course],
   departure: ClockTime?,
 ) -> List<Setback> {
+  claim every request: Request {
+    every answer: ClockTime? {
+      is_owed = answer == departure and departure != request.preferred
+      times_told(result, request, answer)
+        == if is_owed { times_among(party.members, request) } else { 0 }
+    }
+  }
+
   requests = party.members.map(member => member.request)
   if departure is none {
     bottlenecks = why_unplaced(bookings, party, courses)
     return requests.map(request => Setback { request, departure, bottlenecks })
   }
 
-  requests.filter(request => request.preferred != departure).map(request => {
+  moved = requests.filter(request => request.preferred != departure)
+  setbacks = moved.map(request => {
     Setback {
       request,
       departure,
       bottlenecks: why_moved(bookings, party, courses, request.preferred),
     }
   })
+
+  prove every i, setback in setbacks {
+    setback.request == moved[i] and setback.departure == departure
+  }
+
+  prove every request: Request {
+    times_told(setbacks, request, departure) == times_in(moved, request)
+  }
+
+  prove every request: Request {
+    times_in(requests, request) == times_among(party.members, request)
+  }
+
+  prove every request: Request {
+    times_in(moved, request)
+      == if departure != request.preferred { times_in(requests, request) } else { 0 }
+  }
+
+  setbacks
+}
+
+spec fn is_true_party(party: Party, pilgrimage: Pilgrimage) -> Bool {
+  opaque
+  is_accounted_for(party, pilgrimage.groups) and is_as_supplied(party, pilgrimage)
+}
+
+// A timetable in the making.
+type Planner {
+  pilgrimage: ProofOnly<Pilgrimage>,
+  ways: Map<(Name, Name), List<Way>>,
+  bookings: Bookings,
+  tally: Tally,
+  setbacks: List<Setback> = [],
+}
+  claim has_ways_of(@ways, @pilgrimage.routes, @pilgrimage.segments)
+  claim @bookings.segments == @pilgrimage.segments
+    and @bookings.interval_minutes == @pilgrimage.interval_minutes
+  claim every trip in @bookings.trips {
+    is_true_party(trip.party, @pilgrimage) and takes_approved_route(trip, @pilgrimage)
+  }
+  claim tells_every_change(@bookings.trips, @setbacks)
+  claim every method { @pilgrimage == old @pilgrimage }
+
+spec fn Planner.answers(self, request: Request) -> Int {
+  times_answered(@bookings.trips, @setbacks, request)
+}
+
+fn Planner.new(pilgrimage: Pilgrimage) -> Planner {
+  Planner {
+    pilgrimage: proof_only(pilgrimage),
+    ways: ways_by_ends(pilgrimage),
+    bookings: Bookings.new(pilgrimage.segments, pilgrimage.interval_minutes),
+    tally: Tally.new(pilgrimage.groups),
+  }
+}
+
+fn Planner.take_turn(edit self, party: Party) {
+  proved require is_true_party(party, @pilgrimage)
+  claim every ask: Request {
+    @answers(ask) == (old self).answers(ask) + times_among(party.members, ask)
+  }
+
+  courses = courses_for(party, @ways)
+  best = best_trip(@bookings, party, courses)
+  @setbacks.append(setbacks_of(@bookings, party, courses, best?.departure))
+  for member in party.members { @tally.record(member.request, best?.departure) }
+  if best is some(trip) { @bookings.book(trip) }
+}
+
+fn Planner.plan_day(edit self, parties: [Party]) {
+  proved require every party in parties { is_true_party(party, @pilgrimage) }
+  claim every ask: Request {
+    @answers(ask) == (old self).answers(ask) + times_in_parties(parties, ask)
+  }
+
+  // The order is settled before the day begins, so only earlier days count toward it.
+  queue = @tally.turn_order(parties)
+  prove every party in queue { is_true_party(party, @pilgrimage) }
+  for at, party in queue {
+    invariant @pilgrimage == old @pilgrimage
+    invariant every ask: Request {
+      @answers(ask) == (old self).answers(ask) + times_in_parties(queue[..at], ask)
+    }
+
+    @take_turn(party)
+  }
 }
 
 pub fn Timetable.draft(pilgrimage: Pilgrimage) -> Timetable fails Mistake {
@@ -152,42 +271,48 @@ pub fn Timetable.draft(pilgrimage: Pilgrimage) -> Timetable fails Mistake {
     }
   }
 
-  refuse_mistakes(pilgrimage)
-  ways = ways_by_ends(pilgrimage)
-  var bookings = Bookings.new(pilgrimage.segments, pilgrimage.interval_minutes)
-  var tally = Tally.new(pilgrimage.groups), setbacks = List<Setback>()
-  parties_by_day = form_parties(pilgrimage).group_by(party => party.day())
-  for day in parties_by_day.keys().sorted() {
-    invariant every trip in bookings.trips {
-      is_accounted_for(trip.party, pilgrimage.groups)
-        and is_as_supplied(trip.party, pilgrimage)
-        and takes_approved_route(trip, pilgrimage)
-    }
-
-    // The order is settled before the day begins, so only earlier days count toward it.
-    turns = tally.turn_order(parties_by_day[day])
-    prove every party in parties_by_day[day] {
-      is_accounted_for(party, pilgrimage.groups) and is_as_supplied(party, pilgrimage)
-    }
-
-    prove every party in turns {
-      is_accounted_for(party, pilgrimage.groups) and is_as_supplied(party, pilgrimage)
-    }
-
-    for party in turns {
-      invariant every trip in bookings.trips {
-        is_accounted_for(trip.party, pilgrimage.groups)
-          and is_as_supplied(trip.party, pilgrimage)
-          and takes_approved_route(trip, pilgrimage)
-      }
-
-      courses = courses_for(party, ways)
-      best = best_trip(bookings, party, courses)
-      setbacks.append(setbacks_of(bookings, party, courses, best?.departure))
-      for member in party.members { tally.record(member.request, best?.departure) }
-      if best is some(trip) { bookings.book(trip) }
+  // Every request is answered once, and nothing else is.
+  claim if succeeds {
+    every request: Request {
+      times_answered(result.trips, result.setbacks, request)
+        == times_in(pilgrimage.requests, request)
     }
   }
 
-  Timetable { trips: bookings.trips, setbacks, inconvenience: tally.by_group }
+  claim if succeeds { tells_every_change(result.trips, result.setbacks) }
+
+  refuse_mistakes(pilgrimage)
+  var planner = Planner.new(pilgrimage)
+  parties = form_parties(pilgrimage)
+  parties_by_day = parties.group_by(party => party.day())
+  days = parties_by_day.keys().sorted()
+  prove every ask: Request {
+    days.sum(day => times_in_parties(parties_by_day.get(day) else [], ask))
+      == times_in_parties(parties, ask)
+  } by {
+    sum_by_groups(
+      parties,
+      party => party.day(),
+      parties_by_day,
+      party => times_among(party.members, ask),
+    )
+    prove parties_by_day.keys().sum(day => times_in_parties(parties_by_day.get(day) else [], ask))
+      == parties_by_day.entry_list().sum(entry => times_in_parties(entry.value, ask))
+  }
+
+  for at, day in days {
+    invariant planner.pilgrimage == pilgrimage
+    invariant every ask: Request {
+      planner.answers(ask)
+        == days[..at].sum(done => times_in_parties(parties_by_day.get(done) else [], ask))
+    }
+
+    planner.plan_day(parties_by_day[day])
+  }
+
+  Timetable {
+    trips: planner.bookings.trips,
+    setbacks: planner.setbacks,
+    inconvenience: planner.tally.by_group,
+  }
 }
