@@ -79,6 +79,16 @@ pub spec fn has_no_clash(trips: [Trip]) -> Bool {
   }
 }
 
+// Whether every rule would still hold with one more trip.
+pub spec fn could_add(trip: Trip, trips: [Trip], segments: [Segment], length: Int) -> Bool {
+  opaque
+  trip.party.absent.is_empty()
+    and suits(trip.party, trip.course, trip.departure.minutes, segments)
+    and (every pass in trip.course.passes { pass.segment < segments.size })
+    and keeps_to_limits(trips + [trip], segments, length)
+    and has_no_clash(trips + [trip])
+}
+
 // The limit is kept, since working it out reads all of the segment's restrictions.
 data Usage { limit: Size, room: Size }
 
@@ -97,6 +107,11 @@ pub type Bookings {
   claim every trip in @trips {
     every member in trip.party.members { is_noted(@absences, member.group.name, trip) }
   }
+  claim every group, noted in @absences {
+    every absence in noted {
+      any trip in @trips { is_absence_for(trip, group, absence) }
+    }
+  }
   claim keeps_to_limits(@trips, @segments, @interval_minutes)
   claim every slot, used in @usage {
     slot.segment < @segments.size
@@ -113,6 +128,12 @@ spec fn is_noted(absences: Map<Name, List<Absence>>, group: Name, trip: Trip) ->
   absences.get(group) is some(noted) and any absence in noted {
     absence.from == start_of(trip) and absence.until == start_of(trip) + trip.course.finish
   }
+}
+
+spec fn is_absence_for(trip: Trip, group: Name, absence: Absence) -> Bool {
+  (any member in trip.party.members { member.group.name == group })
+    and absence.from == start_of(trip)
+    and absence.until == start_of(trip) + trip.course.finish
 }
 
 pub fn Bookings.new(take segments: List<Segment>, interval_minutes: IntervalMinutes) -> Bookings {
@@ -220,6 +241,11 @@ pub fn Bookings.allows(self, party: Party, course: Course, departure: ClockTime)
         member => @is_away(member.group.name, course, party.start(departure))
       ))
 
+  // A trip is never refused unless it would break a rule.
+  claim if could_add(Trip { party, course, departure }, @trips, @segments, @interval_minutes) {
+    result
+  }
+
   start = party.start(departure)
   party.absent.is_empty()
     and party.accepts(departure.minutes)
@@ -262,6 +288,13 @@ pub fn Bookings.book(edit self, take trip: Trip) {
 
     invariant every other in trip.party.members[..at] {
       is_noted(@absences, other.group.name, trip)
+    }
+
+    invariant every group, noted in @absences {
+      every other in noted {
+        is_absence_for(trip, group, other)
+          or any booked in @trips { is_absence_for(booked, group, other) }
+      }
     }
 
     @absences.get_or_insert(member.group.name, []).push(absence)
