@@ -231,6 +231,10 @@ pub fn Bookings.is_away(self, group: Name, course: Course, start: Int) -> Bool {
   absences.any(absence => absence.from < start + course.finish and start < absence.until)
 }
 
+pub spec fn Bookings.could_book(self, trip: Trip) -> Bool {
+  could_add(trip, @trips, @segments, @interval_minutes)
+}
+
 // Whether a trip can be added without breaking any rule.
 pub fn Bookings.allows(self, party: Party, course: Course, departure: ClockTime) -> Bool {
   claim result
@@ -242,9 +246,7 @@ pub fn Bookings.allows(self, party: Party, course: Course, departure: ClockTime)
       ))
 
   // A trip is never refused unless it would break a rule.
-  claim if could_add(Trip { party, course, departure }, @trips, @segments, @interval_minutes) {
-    result
-  }
+  claim if @could_book(Trip { party, course, departure }) { result }
 
   start = party.start(departure)
   party.absent.is_empty()

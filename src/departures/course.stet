@@ -132,3 +132,26 @@ pub fn Way.follow(self, speed: PositiveAmount, stay_minutes: Amount) -> Course {
   (back, finish) = walk(@back, :back, start_back, speed)
   Course { route: @route, passes: out + back, arrive, start_back, finish }
 }
+
+// A route has only one course at each speed and stay, so a planner that tries it has tried them
+// all.
+pub proof fn course_is_unique(
+  a: Course,
+  b: Course,
+  way_a: Way,
+  way_b: Way,
+  route: Route,
+  segments: [Segment],
+  speed: PositiveAmount,
+  stay_minutes: Int,
+) {
+  require segments.all_distinct(segment => segment.name)
+  require is_way_of(way_a, route, segments) and is_along(a, way_a, speed, stay_minutes)
+  require is_way_of(way_b, route, segments) and is_along(b, way_b, speed, stay_minutes)
+  claim a == b
+
+  prove way_a.out == way_b.out
+  prove way_a.back == way_b.back
+  prove a.passes[..way_a.out.size] == b.passes[..way_a.out.size]
+  prove a.passes[way_a.out.size..] == b.passes[way_a.out.size..]
+}

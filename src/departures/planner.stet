@@ -1,9 +1,11 @@
 // Drafts a timetable. Parties take turns, and each gets the best time that's still free. A trip
 // that has been granted is never moved.
-import ./bookings { Bookings, Trip, has_no_clash, keeps_to_limits, suits }
+import ./bookings { Bookings, Trip, could_add, has_no_clash, keeps_to_limits, suits }
 import ./bottlenecks { Bottleneck, why_moved, why_unplaced }
 import ./clock { ClockTime }
-import ./course { Course, Way, has_ways_of, is_along, is_way_of, routes_between, ways_by_ends }
+import ./course {
+  Course, Way, course_is_unique, has_ways_of, is_along, is_way_of, routes_between, ways_by_ends,
+}
 import ./fairness { Inconvenience, Tally }
 import ./mistakes { Mistake, is_sound, refuse_mistakes }
 import ./party {
@@ -77,10 +79,10 @@ fn best_trip(bookings: Bookings, party: Party, courses: [Course]) -> Trip? {
       and bookings.allows(party, trip.course, trip.departure)
   }
 
-  // If any trip is allowed, the party gets one, and it's at least as near to the preferred time.
+  // If any trip would keep the rules, the party gets one that's as near to the preferred time.
   claim every departure: ClockTime {
     every course in courses {
-      if bookings.allows(party, course, departure) {
+      if bookings.could_book(Trip { party, course, departure }) {
         result is some(trip) and party.distance(trip.departure) <= party.distance(departure)
       }
     }
@@ -89,7 +91,9 @@ fn best_trip(bookings: Bookings, party: Party, courses: [Course]) -> Trip? {
   times = party.times_by_preference()
   for at, departure in times {
     invariant every i in 0..at {
-      every course in courses { not bookings.allows(party, course, times[i]) }
+      every course in courses {
+        not bookings.could_book(Trip { party, course, departure: times[i] })
+      }
     }
 
     for course in courses {
@@ -176,6 +180,85 @@ spec fn is_true_party(party: Party, pilgrimage: Pilgrimage) -> Bool {
   is_accounted_for(party, pilgrimage.groups) and is_as_supplied(party, pilgrimage)
 }
 
+// What a party got when its turn came.
+spec data Turn { party: Party, trip: Trip? }
+spec data History { turns: List<Turn> }
+
+spec fn trips_of(turns: [Turn]) -> [Trip] { turns.filter_map(turn => turn.trip) }
+
+// If any trip by an approved route could join the earlier ones, the party gets one that's as near
+// to its preferred time.
+spec fn gets_the_nearest(turn: Turn, earlier: [Trip], pilgrimage: Pilgrimage) -> Bool {
+  opaque
+  (if turn.trip is some(trip) { trip.party == turn.party }) and every other: Trip {
+    if other.party == turn.party
+        and takes_approved_route(other, pilgrimage)
+        and could_add(other, earlier, pilgrimage.segments, pilgrimage.interval_minutes) {
+      turn.trip is some(trip)
+        and turn.party.distance(trip.departure) <= turn.party.distance(other.departure)
+    }
+  }
+}
+
+spec fn each_gets_the_nearest(turns: [Turn], pilgrimage: Pilgrimage) -> Bool {
+  every at, turn in turns {
+    is_true_party(turn.party, pilgrimage)
+      and gets_the_nearest(turn, trips_of(turns[..at]), pilgrimage)
+  }
+}
+
+spec fn times_in_turns(turns: [Turn], request: Request) -> Int {
+  turns.sum(turn => times_among(turn.party.members, request))
+}
+
+// Every request had one turn, and the timetable's trips are those that the turns gave.
+spec fn comes_from(timetable: Timetable, history: History, pilgrimage: Pilgrimage) -> Bool {
+  timetable.trips == trips_of(history.turns)
+    and (every request: Request {
+      times_in_turns(history.turns, request) == times_in(pilgrimage.requests, request)
+    })
+    and each_gets_the_nearest(history.turns, pilgrimage)
+}
+
+proof fn same_course(a: Course, b: Course, party: Party, route: Route, segments: [Segment]) {
+  require segments.all_distinct(segment => segment.name)
+  require is_course_of(a, party, route, segments) and is_course_of(b, party, route, segments)
+  claim a == b
+
+  prove every way_a: Way {
+    every way_b: Way {
+      every speed: PositiveAmount {
+        every stay: Amount {
+          if is_way_of(way_a, route, segments)
+              and is_along(a, way_a, speed, stay)
+              and is_way_of(way_b, route, segments)
+              and is_along(b, way_b, speed, stay) {
+            a == b
+          }
+        }
+      }
+    }
+  } by {
+    course_is_unique(a, b, way_a, way_b, route, segments, speed, stay)
+  }
+}
+
+proof fn has_every_course(courses: [Course], party: Party, pilgrimage: Pilgrimage) {
+  require pilgrimage.segments.all_distinct(segment => segment.name)
+  require are_courses_of(courses, party, pilgrimage)
+  claim every trip: Trip {
+    if trip.party == party and takes_approved_route(trip, pilgrimage) { courses.has(trip.course) }
+  }
+
+  prove every course: Course {
+    every i, route in routes_for(party, pilgrimage) {
+      if is_course_of(course, party, route, pilgrimage.segments) { course == courses[i] }
+    }
+  } by {
+    same_course(course, courses[i], party, route, pilgrimage.segments)
+  }
+}
+
 // A timetable in the making.
 type Planner {
   pilgrimage: ProofOnly<Pilgrimage>,
@@ -183,7 +266,14 @@ type Planner {
   bookings: Bookings,
   tally: Tally,
   setbacks: List<Setback> = [],
+  history: ProofOnly<History> = proof_only(History { turns: [] }),
 }
+  claim @pilgrimage.segments.all_distinct(segment => segment.name)
+  claim @bookings.trips == trips_of(@history.turns)
+  claim each_gets_the_nearest(@history.turns, @pilgrimage)
+  claim every ask: Request {
+    times_in_turns(@history.turns, ask) == times_answered(@bookings.trips, @setbacks, ask)
+  }
   claim has_ways_of(@ways, @pilgrimage.routes, @pilgrimage.segments)
   claim @bookings.segments == @pilgrimage.segments
     and @bookings.interval_minutes == @pilgrimage.interval_minutes
@@ -198,6 +288,8 @@ spec fn Planner.answers(self, request: Request) -> Int {
 }
 
 fn Planner.new(pilgrimage: Pilgrimage) -> Planner {
+  proved require is_sound(pilgrimage)
+
   Planner {
     pilgrimage: proof_only(pilgrimage),
     ways: ways_by_ends(pilgrimage),
@@ -214,6 +306,12 @@ fn Planner.take_turn(edit self, party: Party) {
 
   courses = courses_for(party, @ways)
   best = best_trip(@bookings, party, courses)
+  spec turn = Turn { party, trip: best }
+  prove gets_the_nearest(turn, @bookings.trips, @pilgrimage) by {
+    has_every_course(courses, party, @pilgrimage)
+  }
+
+  @history = proof_only(History { turns: @history.turns + [turn] })
   @setbacks.append(setbacks_of(@bookings, party, courses, best?.departure))
   for member in party.members { @tally.record(member.request, best?.departure) }
   if best is some(trip) { @bookings.book(trip) }
@@ -281,6 +379,10 @@ pub fn Timetable.draft(pilgrimage: Pilgrimage) -> Timetable fails Mistake {
 
   claim if succeeds { tells_every_change(result.trips, result.setbacks) }
 
+  claim if succeeds {
+    any history: History { comes_from(result, history, pilgrimage) }
+  }
+
   refuse_mistakes(pilgrimage)
   var planner = Planner.new(pilgrimage)
   parties = form_parties(pilgrimage)
@@ -310,9 +412,13 @@ pub fn Timetable.draft(pilgrimage: Pilgrimage) -> Timetable fails Mistake {
     planner.plan_day(parties_by_day[day])
   }
 
-  Timetable {
+  spec history = planner.history
+  timetable = Timetable {
     trips: planner.bookings.trips,
     setbacks: planner.setbacks,
     inconvenience: planner.tally.by_group,
   }
+
+  prove comes_from(timetable, history, pilgrimage)
+  timetable
 }
