@@ -13,6 +13,8 @@ import ./party {
 }
 import ./pilgrimage { Amount, Name, Pilgrimage, PositiveAmount, Request, Route, Segment }
 
+part planner_rules, planner_lemmas
+
 pub data Timetable {
   trips: List<Trip>,  // In the order in which they were granted.
   setbacks: List<Setback>,  // One for each request that didn't get its preferred time.
@@ -26,39 +28,6 @@ pub data Setback {
 }
 
 pub type Bottlenecks = List<Bottleneck> where it.size > 0
-
-// The supplied routes from the party's camp to its destination, in the planners' order.
-spec fn routes_for(party: Party, pilgrimage: Pilgrimage) -> [Route] {
-  lead = party.members[0]
-  routes_between(pilgrimage.routes, lead.group.camp, lead.request.destination)
-}
-
-// The course is the party's walk along the whole of a route, out and back.
-spec fn is_course_of(course: Course, party: Party, route: Route, segments: [Segment]) -> Bool {
-  opaque
-  any way: Way {
-    any speed: PositiveAmount {
-      any stay: Amount {
-        is_way_of(way, route, segments)
-          and party.has_speed(speed)
-          and party.has_stay(stay)
-          and is_along(course, way, speed, stay)
-      }
-    }
-  }
-}
-
-spec fn are_courses_of(courses: [Course], party: Party, pilgrimage: Pilgrimage) -> Bool {
-  routes = routes_for(party, pilgrimage)
-  courses.size == routes.size
-    and every i, course in courses { is_course_of(course, party, routes[i], pilgrimage.segments) }
-}
-
-spec fn takes_approved_route(trip: Trip, pilgrimage: Pilgrimage) -> Bool {
-  any route in routes_for(trip.party, pilgrimage) {
-    is_course_of(trip.course, trip.party, route, pilgrimage.segments)
-  }
-}
 
 fn courses_for(party: Party, ways: Map<(Name, Name), List<Way>>) -> List<Course> {
   claim every pilgrimage: Pilgrimage {
@@ -102,28 +71,6 @@ fn best_trip(bookings: Bookings, party: Party, courses: [Course]) -> Trip? {
   }
 
   none
-}
-
-// How many of the setbacks give a request this answer.
-spec fn times_told(setbacks: [Setback], request: Request, departure: ClockTime?) -> Int {
-  setbacks.count(setback => setback.request == request and setback.departure == departure)
-}
-
-// A request is answered by a place on a trip, or by a setback that says it's unplaced.
-spec fn times_answered(trips: [Trip], setbacks: [Setback], request: Request) -> Int {
-  trips.sum(trip => times_among(trip.party.members, request)) + times_told(setbacks, request, none)
-}
-
-// The setbacks that give a new time are just those of the requests that were moved to it.
-spec fn tells_every_change(trips: [Trip], setbacks: [Setback]) -> Bool {
-  every request: Request {
-    every departure: ClockTime {
-      times_told(setbacks, request, departure) == trips.sum(trip => {
-        is_moved = trip.departure == departure and departure != request.preferred
-        if is_moved { times_among(trip.party.members, request) } else { 0 }
-      })
-    }
-  }
 }
 
 fn setbacks_of(
@@ -173,90 +120,6 @@ fn setbacks_of(
   }
 
   setbacks
-}
-
-spec fn is_true_party(party: Party, pilgrimage: Pilgrimage) -> Bool {
-  opaque
-  is_accounted_for(party, pilgrimage.groups) and is_as_supplied(party, pilgrimage)
-}
-
-// What a party got when its turn came.
-spec data Turn { party: Party, trip: Trip? }
-spec data History { turns: List<Turn> }
-
-spec fn trips_of(turns: [Turn]) -> [Trip] { turns.filter_map(turn => turn.trip) }
-
-// If any trip by an approved route could join the earlier ones, the party gets one that's as near
-// to its preferred time.
-spec fn gets_the_nearest(turn: Turn, earlier: [Trip], pilgrimage: Pilgrimage) -> Bool {
-  opaque
-  (if turn.trip is some(trip) { trip.party == turn.party }) and every other: Trip {
-    if other.party == turn.party
-        and takes_approved_route(other, pilgrimage)
-        and could_add(other, earlier, pilgrimage.segments, pilgrimage.interval_minutes) {
-      turn.trip is some(trip)
-        and turn.party.distance(trip.departure) <= turn.party.distance(other.departure)
-    }
-  }
-}
-
-spec fn each_gets_the_nearest(turns: [Turn], pilgrimage: Pilgrimage) -> Bool {
-  every at, turn in turns {
-    is_true_party(turn.party, pilgrimage)
-      and gets_the_nearest(turn, trips_of(turns[..at]), pilgrimage)
-  }
-}
-
-spec fn times_in_turns(turns: [Turn], request: Request) -> Int {
-  turns.sum(turn => times_among(turn.party.members, request))
-}
-
-// Every request had one turn, and the timetable's trips are those that the turns gave.
-spec fn comes_from(timetable: Timetable, history: History, pilgrimage: Pilgrimage) -> Bool {
-  timetable.trips == trips_of(history.turns)
-    and (every request: Request {
-      times_in_turns(history.turns, request) == times_in(pilgrimage.requests, request)
-    })
-    and each_gets_the_nearest(history.turns, pilgrimage)
-}
-
-proof fn same_course(a: Course, b: Course, party: Party, route: Route, segments: [Segment]) {
-  require segments.all_distinct(segment => segment.name)
-  require is_course_of(a, party, route, segments) and is_course_of(b, party, route, segments)
-  claim a == b
-
-  prove every way_a: Way {
-    every way_b: Way {
-      every speed: PositiveAmount {
-        every stay: Amount {
-          if is_way_of(way_a, route, segments)
-              and is_along(a, way_a, speed, stay)
-              and is_way_of(way_b, route, segments)
-              and is_along(b, way_b, speed, stay) {
-            a == b
-          }
-        }
-      }
-    }
-  } by {
-    course_is_unique(a, b, way_a, way_b, route, segments, speed, stay)
-  }
-}
-
-proof fn has_every_course(courses: [Course], party: Party, pilgrimage: Pilgrimage) {
-  require pilgrimage.segments.all_distinct(segment => segment.name)
-  require are_courses_of(courses, party, pilgrimage)
-  claim every trip: Trip {
-    if trip.party == party and takes_approved_route(trip, pilgrimage) { courses.has(trip.course) }
-  }
-
-  prove every course: Course {
-    every i, route in routes_for(party, pilgrimage) {
-      if is_course_of(course, party, route, pilgrimage.segments) { course == courses[i] }
-    }
-  } by {
-    same_course(course, courses[i], party, route, pilgrimage.segments)
-  }
 }
 
 // A timetable in the making.

@@ -1,0 +1,102 @@
+// The terms in which `Timetable.draft` states its claims. None of this runs.
+part of planner
+
+// The supplied routes from the party's camp to its destination, in the planners' order.
+spec fn routes_for(party: Party, pilgrimage: Pilgrimage) -> [Route] {
+  lead = party.members[0]
+  routes_between(pilgrimage.routes, lead.group.camp, lead.request.destination)
+}
+
+// The course is the party's walk along the whole of a route, out and back.
+spec fn is_course_of(course: Course, party: Party, route: Route, segments: [Segment]) -> Bool {
+  opaque
+  any way: Way {
+    any speed: PositiveAmount {
+      any stay: Amount {
+        is_way_of(way, route, segments)
+          and party.has_speed(speed)
+          and party.has_stay(stay)
+          and is_along(course, way, speed, stay)
+      }
+    }
+  }
+}
+
+spec fn are_courses_of(courses: [Course], party: Party, pilgrimage: Pilgrimage) -> Bool {
+  routes = routes_for(party, pilgrimage)
+  courses.size == routes.size
+    and every i, course in courses { is_course_of(course, party, routes[i], pilgrimage.segments) }
+}
+
+spec fn takes_approved_route(trip: Trip, pilgrimage: Pilgrimage) -> Bool {
+  any route in routes_for(trip.party, pilgrimage) {
+    is_course_of(trip.course, trip.party, route, pilgrimage.segments)
+  }
+}
+
+// How many of the setbacks give a request this answer.
+spec fn times_told(setbacks: [Setback], request: Request, departure: ClockTime?) -> Int {
+  setbacks.count(setback => setback.request == request and setback.departure == departure)
+}
+
+// A request is answered by a place on a trip, or by a setback that says it's unplaced.
+spec fn times_answered(trips: [Trip], setbacks: [Setback], request: Request) -> Int {
+  trips.sum(trip => times_among(trip.party.members, request)) + times_told(setbacks, request, none)
+}
+
+// The setbacks that give a new time are just those of the requests that were moved to it.
+spec fn tells_every_change(trips: [Trip], setbacks: [Setback]) -> Bool {
+  every request: Request {
+    every departure: ClockTime {
+      times_told(setbacks, request, departure) == trips.sum(trip => {
+        is_moved = trip.departure == departure and departure != request.preferred
+        if is_moved { times_among(trip.party.members, request) } else { 0 }
+      })
+    }
+  }
+}
+
+spec fn is_true_party(party: Party, pilgrimage: Pilgrimage) -> Bool {
+  opaque
+  is_accounted_for(party, pilgrimage.groups) and is_as_supplied(party, pilgrimage)
+}
+
+// What a party got when its turn came.
+spec data Turn { party: Party, trip: Trip? }
+spec data History { turns: List<Turn> }
+
+spec fn trips_of(turns: [Turn]) -> [Trip] { turns.filter_map(turn => turn.trip) }
+
+// If any trip by an approved route could join the earlier ones, the party gets one that's as near
+// to its preferred time.
+spec fn gets_the_nearest(turn: Turn, earlier: [Trip], pilgrimage: Pilgrimage) -> Bool {
+  opaque
+  (if turn.trip is some(trip) { trip.party == turn.party }) and every other: Trip {
+    if other.party == turn.party
+        and takes_approved_route(other, pilgrimage)
+        and could_add(other, earlier, pilgrimage.segments, pilgrimage.interval_minutes) {
+      turn.trip is some(trip)
+        and turn.party.distance(trip.departure) <= turn.party.distance(other.departure)
+    }
+  }
+}
+
+spec fn each_gets_the_nearest(turns: [Turn], pilgrimage: Pilgrimage) -> Bool {
+  every at, turn in turns {
+    is_true_party(turn.party, pilgrimage)
+      and gets_the_nearest(turn, trips_of(turns[..at]), pilgrimage)
+  }
+}
+
+spec fn times_in_turns(turns: [Turn], request: Request) -> Int {
+  turns.sum(turn => times_among(turn.party.members, request))
+}
+
+// Every request had one turn, and the timetable's trips are those that the turns gave.
+spec fn comes_from(timetable: Timetable, history: History, pilgrimage: Pilgrimage) -> Bool {
+  timetable.trips == trips_of(history.turns)
+    and (every request: Request {
+      times_in_turns(history.turns, request) == times_in(pilgrimage.requests, request)
+    })
+    and each_gets_the_nearest(history.turns, pilgrimage)
+}
