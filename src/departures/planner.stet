@@ -9,9 +9,10 @@ import ./course {
 import ./fairness { Inconvenience, Tally }
 import ./mistakes { Mistake, is_sound, refuse_mistakes }
 import ./party {
-  Party, form_parties, is_accounted_for, is_as_supplied, times_among, times_in, times_in_parties,
+  Member, Party, form_parties, is_accounted_for, is_as_supplied, times_among, times_in,
+  times_in_parties,
 }
-import ./pilgrimage { Amount, Name, Pilgrimage, PositiveAmount, Request, Route, Segment }
+import ./pilgrimage { Amount, Group, Name, Pilgrimage, PositiveAmount, Request, Route, Segment }
 
 part planner_rules, planner_lemmas
 
@@ -122,6 +123,26 @@ fn setbacks_of(
   setbacks
 }
 
+fn record_turn(edit tally: Tally, party: Party, trip: Trip?) {
+  claim every group, before in old tally.by_group {
+    tally.by_group.get(group) is some(total)
+      and total.missed_trips == before.missed_trips + trips_missed_in(party.members, trip, group)
+      and total.minutes_moved == before.minutes_moved + minutes_moved_in(party.members, trip, group)
+  }
+
+  for at, member in party.members {
+    invariant every group, before in old tally.by_group {
+      tally.by_group.get(group) is some(total)
+        and total.missed_trips
+          == before.missed_trips + trips_missed_in(party.members[..at], trip, group)
+        and total.minutes_moved
+          == before.minutes_moved + minutes_moved_in(party.members[..at], trip, group)
+    }
+
+    tally.record(member.request, trip?.departure)
+  }
+}
+
 // A timetable in the making.
 type Planner {
   pilgrimage: ProofOnly<Pilgrimage>,
@@ -133,6 +154,7 @@ type Planner {
 }
   claim @pilgrimage.segments.all_distinct(segment => segment.name)
   claim @bookings.trips == trips_of(@history.turns)
+  claim are_totals(@tally.by_group, @pilgrimage.groups, @history.turns)
   claim each_gets_the_nearest(@history.turns, @pilgrimage)
   claim every ask: Request {
     times_in_turns(@history.turns, ask) == times_answered(@bookings.trips, @setbacks, ask)
@@ -176,7 +198,7 @@ fn Planner.take_turn(edit self, party: Party) {
 
   @history = proof_only(History { turns: @history.turns + [turn] })
   @setbacks.append(setbacks_of(@bookings, party, courses, best?.departure))
-  for member in party.members { @tally.record(member.request, best?.departure) }
+  record_turn(edit @tally, party, best)
   if best is some(trip) { @bookings.book(trip) }
 }
 

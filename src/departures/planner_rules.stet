@@ -92,11 +92,43 @@ spec fn times_in_turns(turns: [Turn], request: Request) -> Int {
   turns.sum(turn => times_among(turn.party.members, request))
 }
 
-// Every request had one turn, and the timetable's trips are those that the turns gave.
+spec fn trips_missed_in(members: [Member], trip: Trip?, group: Name) -> Int {
+  if trip is none { members.count(member => member.request.group == group) } else { 0 }
+}
+
+spec fn minutes_moved_in(members: [Member], trip: Trip?, group: Name) -> Int {
+  granted = trip else return 0
+  members.sum(member => {
+    minutes = (granted.departure.minutes - member.request.preferred.minutes).abs()
+    if member.request.group == group { minutes } else { 0 }
+  })
+}
+
+// A group's inconvenience is what it came with, and what these turns have added.
+spec fn trips_missed(group: Group, turns: [Turn]) -> Int {
+  group.earlier_missed_trips
+    + turns.sum(turn => trips_missed_in(turn.party.members, turn.trip, group.name))
+}
+
+spec fn minutes_moved(group: Group, turns: [Turn]) -> Int {
+  group.earlier_minutes_moved
+    + turns.sum(turn => minutes_moved_in(turn.party.members, turn.trip, group.name))
+}
+
+spec fn are_totals(totals: Map<Name, Inconvenience>, groups: [Group], turns: [Turn]) -> Bool {
+  every group in groups {
+    totals.get(group.name) is some(total)
+      and total.missed_trips == trips_missed(group, turns)
+      and total.minutes_moved == minutes_moved(group, turns)
+  }
+}
+
+// Every request had one turn, and the timetable's trips and totals are those that the turns gave.
 spec fn comes_from(timetable: Timetable, history: History, pilgrimage: Pilgrimage) -> Bool {
   timetable.trips == trips_of(history.turns)
     and (every request: Request {
       times_in_turns(history.turns, request) == times_in(pilgrimage.requests, request)
     })
+    and are_totals(timetable.inconvenience, pilgrimage.groups, history.turns)
     and each_gets_the_nearest(history.turns, pilgrimage)
 }
