@@ -41,7 +41,7 @@ fn Tally.rank(self, member: Member) -> (Int, Int) {
   (-total.missed_trips, -total.minutes_moved)
 }
 
-spec fn Tally.has_fared_worse(self, a: Member, b: Member) -> Bool {
+pub spec fn Tally.has_fared_worse(self, a: Member, b: Member) -> Bool {
   @by_group.get(a.group.name) is some(one)
     and @by_group.get(b.group.name) is some(other)
     and (one.missed_trips > other.missed_trips

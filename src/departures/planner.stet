@@ -1,5 +1,6 @@
 // Drafts a timetable. Parties take turns, and each gets the best time that's still free. A trip
 // that has been granted is never moved.
+import time
 import ./bookings { Bookings, Trip, could_add, has_no_clash, keeps_to_limits, suits }
 import ./bottlenecks { Bottleneck, why_moved, why_unplaced }
 import ./clock { ClockTime }
@@ -155,6 +156,7 @@ type Planner {
   claim @pilgrimage.segments.all_distinct(segment => segment.name)
   claim @bookings.trips == trips_of(@history.turns)
   claim are_totals(@tally.by_group, @pilgrimage.groups, @history.turns)
+  claim worst_off_go_first(@history.turns)
   claim each_gets_the_nearest(@history.turns, @pilgrimage)
   claim every ask: Request {
     times_in_turns(@history.turns, ask) == times_answered(@bookings.trips, @setbacks, ask)
@@ -184,7 +186,10 @@ fn Planner.new(pilgrimage: Pilgrimage) -> Planner {
 }
 
 fn Planner.take_turn(edit self, party: Party) {
-  proved require is_true_party(party, @pilgrimage)
+  proved require is_true_party(party, @pilgrimage) and may_go_next(party, @history.turns)
+  claim @history.turns.size == old @history.turns.size + 1
+  claim @history.turns[..old @history.turns.size] == old @history.turns
+  claim @history.turns[old @history.turns.size].party == party
   claim every ask: Request {
     @answers(ask) == (old self).answers(ask) + times_among(party.members, ask)
   }
@@ -202,8 +207,13 @@ fn Planner.take_turn(edit self, party: Party) {
   if best is some(trip) { @bookings.book(trip) }
 }
 
-fn Planner.plan_day(edit self, parties: [Party]) {
-  proved require every party in parties { is_true_party(party, @pilgrimage) }
+fn Planner.plan_day(edit self, parties: [Party], day: ProofOnly<time.Date>) {
+  proved require every party in parties {
+    is_true_party(party, @pilgrimage) and day_of(party) == day
+  }
+
+  proved require every turn in @history.turns { day_of(turn.party) < day }
+  claim every turn in @history.turns { day_of(turn.party) <= day }
   claim every ask: Request {
     @answers(ask) == (old self).answers(ask) + times_in_parties(parties, ask)
   }
@@ -211,12 +221,27 @@ fn Planner.plan_day(edit self, parties: [Party]) {
   // The order is settled before the day begins, so only earlier days count toward it.
   queue = @tally.turn_order(parties)
   prove every party in queue { is_true_party(party, @pilgrimage) }
+  prove every party in queue { day_of(party) == day }
+  spec earlier_days = @history.turns
+  prove every j, later in queue {
+    every i in 0..=j {
+      is_no_worse_off(later, queue[i].members[0].group, earlier_days)
+    }
+  } by {
+    tally_agrees(@tally, later, queue[i], earlier_days, @pilgrimage)
+  }
+
   for at, party in queue {
+    invariant @history.turns.size == earlier_days.size + at
+    invariant @history.turns[..earlier_days.size] == earlier_days
+    invariant every i, turn in @history.turns[earlier_days.size..] { turn.party == queue[i] }
     invariant @pilgrimage == old @pilgrimage
     invariant every ask: Request {
       @answers(ask) == (old self).answers(ask) + times_in_parties(queue[..at], ask)
     }
 
+    proof next_in_queue(queue, at, day, earlier_days, @history.turns[earlier_days.size..])
+    prove earlier_days + @history.turns[earlier_days.size..] == @history.turns
     @take_turn(party)
   }
 }
@@ -264,6 +289,8 @@ pub fn Timetable.draft(pilgrimage: Pilgrimage) -> Timetable fails Mistake {
 
   claim if succeeds { tells_every_change(result.trips, result.setbacks) }
 
+  // The timetable is what comes of taking turns. The worst off go first, and each gets the nearest
+  // time that's left.
   claim if succeeds {
     any history: History { comes_from(result, history, pilgrimage) }
   }
@@ -287,14 +314,19 @@ pub fn Timetable.draft(pilgrimage: Pilgrimage) -> Timetable fails Mistake {
       == parties_by_day.entry_list().sum(entry => times_in_parties(entry.value, ask))
   }
 
+  prove every i in 1..days.size { days[i - 1] < days[i] }
   for at, day in days {
     invariant planner.pilgrimage == pilgrimage
+    invariant if at < days.size {
+      every turn in planner.history.turns { day_of(turn.party) < days[at] }
+    }
+
     invariant every ask: Request {
       planner.answers(ask)
         == days[..at].sum(done => times_in_parties(parties_by_day.get(done) else [], ask))
     }
 
-    planner.plan_day(parties_by_day[day])
+    planner.plan_day(parties_by_day[day], proof_only(day))
   }
 
   spec history = planner.history

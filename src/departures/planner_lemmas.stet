@@ -39,3 +39,40 @@ proof fn has_every_course(courses: [Course], party: Party, pilgrimage: Pilgrimag
     same_course(course, courses[i], party, route, pilgrimage.segments)
   }
 }
+
+// The tally ranks the members of true parties as the turns do.
+proof fn tally_agrees(
+  tally: Tally,
+  party: Party,
+  first: Party,
+  turns: [Turn],
+  pilgrimage: Pilgrimage,
+) {
+  require are_totals(tally.by_group, pilgrimage.groups, turns)
+  require is_true_party(party, pilgrimage) and is_true_party(first, pilgrimage)
+  require every member in party.members { not tally.has_fared_worse(member, first.members[0]) }
+  claim is_no_worse_off(party, first.members[0].group, turns)
+}
+
+proof fn next_in_queue(
+  queue: [Party],
+  at: Int,
+  day: time.Date,
+  earlier_days: [Turn],
+  today: [Turn],
+) {
+  require 0 <= at < queue.size and today.size == at
+  require every turn in earlier_days { day_of(turn.party) < day }
+  require every party in queue { day_of(party) == day }
+  require every i, turn in today { turn.party == queue[i] }
+  require every i in 0..=at {
+    is_no_worse_off(queue[at], queue[i].members[0].group, earlier_days)
+  }
+
+  claim may_go_next(queue[at], earlier_days + today)
+
+  prove earlier_days.filter(turn => day_of(turn.party) < day) == earlier_days
+  prove today.filter(turn => day_of(turn.party) < day).size == 0
+  prove (earlier_days + today).filter(turn => day_of(turn.party) < day_of(queue[at]))
+    == earlier_days
+}

@@ -123,6 +123,35 @@ spec fn are_totals(totals: Map<Name, Inconvenience>, groups: [Group], turns: [Tu
   }
 }
 
+spec fn day_of(party: Party) -> time.Date { party.members[0].request.day }
+
+// Nobody in the party has been inconvenienced more by these turns than the lead has.
+spec fn is_no_worse_off(party: Party, lead: Group, turns: [Turn]) -> Bool {
+  opaque
+  every member in party.members {
+    (missed, missed_by_lead) = (trips_missed(member.group, turns), trips_missed(lead, turns))
+    missed < missed_by_lead
+      or (missed == missed_by_lead
+        and minutes_moved(member.group, turns) <= minutes_moved(lead, turns))
+  }
+}
+
+// Days are planned in order. Going by the earlier days alone, nobody in the party is worse off than
+// its own lead, or than the lead of a party that has already chosen today.
+spec fn may_go_next(party: Party, earlier: [Turn]) -> Bool {
+  opaque
+  earlier_days = earlier.filter(turn => day_of(turn.party) < day_of(party))
+  is_no_worse_off(party, party.members[0].group, earlier_days) and every turn in earlier {
+    day_of(turn.party) < day_of(party)
+      or (day_of(turn.party) == day_of(party)
+        and is_no_worse_off(party, turn.party.members[0].group, earlier_days))
+  }
+}
+
+spec fn worst_off_go_first(turns: [Turn]) -> Bool {
+  every at, turn in turns { may_go_next(turn.party, turns[..at]) }
+}
+
 // Every request had one turn, and the timetable's trips and totals are those that the turns gave.
 spec fn comes_from(timetable: Timetable, history: History, pilgrimage: Pilgrimage) -> Bool {
   timetable.trips == trips_of(history.turns)
@@ -130,5 +159,6 @@ spec fn comes_from(timetable: Timetable, history: History, pilgrimage: Pilgrimag
       times_in_turns(history.turns, request) == times_in(pilgrimage.requests, request)
     })
     and are_totals(timetable.inconvenience, pilgrimage.groups, history.turns)
+    and worst_off_go_first(history.turns)
     and each_gets_the_nearest(history.turns, pilgrimage)
 }
