@@ -28,7 +28,12 @@ pub ClockTime is FromText {
 }
 
 // The minute at which a day begins, on one timeline that all days share.
-pub fn midnight(day: time.Date) -> Int { day.day_number() * minutes_per_day }
+pub fn midnight(day: time.Date) -> Int {
+  // The claims on limits call this too, so they wouldn't notice a slip in it.
+  claim result == time.epoch_day(day) * 1440
+
+  day.day_number() * minutes_per_day
+}
 
 expect ClockTime.read("06:30") == ClockTime { minutes: 390 }
 expect ClockTime.read("6:30") == ClockTime { minutes: 390 }

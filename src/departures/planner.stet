@@ -8,7 +8,7 @@ import ./course {
   Course, Way, course_is_unique, has_ways_of, is_along, is_way_of, routes_between, ways_by_ends,
 }
 import ./fairness { Inconvenience, Tally }
-import ./mistakes { Mistake, is_sound, refuse_mistakes }
+import ./mistakes { Mistake, companions_share_camps, is_sound, refuse_mistakes }
 import ./party {
   Member, Party, form_parties, is_accounted_for, is_as_supplied, times_among, times_in,
   times_in_parties,
@@ -272,6 +272,11 @@ pub fn Timetable.draft(pilgrimage: Pilgrimage) -> Timetable fails Mistake {
     every trip in result.trips { takes_approved_route(trip, pilgrimage) }
   }
 
+  // Nobody is sent from another group's camp, or to a place or on a day that they didn't ask for.
+  claim if succeeds {
+    every trip in result.trips { goes_where_asked(trip, pilgrimage) }
+  }
+
   // Companions go together or not at all.
   claim if succeeds {
     every trip in result.trips {
@@ -327,6 +332,10 @@ pub fn Timetable.draft(pilgrimage: Pilgrimage) -> Timetable fails Mistake {
     }
 
     planner.plan_day(parties_by_day[day], proof_only(day))
+  }
+
+  prove every trip in planner.bookings.trips { goes_where_asked(trip, pilgrimage) } by {
+    true_trip_goes_where_asked(trip, pilgrimage)
   }
 
   spec history = planner.history

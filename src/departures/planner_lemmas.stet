@@ -76,3 +76,19 @@ proof fn next_in_queue(
   prove (earlier_days + today).filter(turn => day_of(turn.party) < day_of(queue[at]))
     == earlier_days
 }
+
+proof fn true_trip_goes_where_asked(trip: Trip, pilgrimage: Pilgrimage) {
+  require pilgrimage.groups.all_distinct(group => group.name)
+    and companions_share_camps(pilgrimage.groups)
+  require is_true_party(trip.party, pilgrimage) and takes_approved_route(trip, pilgrimage)
+  claim goes_where_asked(trip, pilgrimage)
+
+  lead = trip.party.members[0]
+  prove every member in trip.party.members { member.group.camp == lead.group.camp }
+  prove every member in trip.party.members {
+    member.request.destination == lead.request.destination
+      and member.request.day == lead.request.day
+  }
+
+  prove any route in routes_for(trip.party, pilgrimage) { route.name == trip.course.route }
+}

@@ -34,6 +34,17 @@ spec fn takes_approved_route(trip: Trip, pilgrimage: Pilgrimage) -> Bool {
   }
 }
 
+spec fn goes_where_asked(trip: Trip, pilgrimage: Pilgrimage) -> Bool {
+  opaque
+  any route in pilgrimage.routes {
+    route.name == trip.course.route and every member in trip.party.members {
+      member.group.camp == route.camp
+        and member.request.destination == route.destination
+        and member.request.day == day_of(trip.party)
+    }
+  }
+}
+
 // How many of the setbacks give a request this answer.
 spec fn times_told(setbacks: [Setback], request: Request, departure: ClockTime?) -> Int {
   setbacks.count(setback => setback.request == request and setback.departure == departure)
