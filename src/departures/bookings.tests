@@ -12,7 +12,12 @@ fn trip(departure: Str, stay_minutes: Amount = 120) -> Trip {
 
 fn booked(take first: Trip) -> Bookings {
   var bookings = Bookings.new(over_the_bridge([], []).segments, 10)
-  bookings.book(first)
+  if bookings.allows_trip(first) {
+    bookings.book(first)
+  } else {
+    panic("the first trip is allowed")
+  }
+
   bookings
 }
 

@@ -39,6 +39,12 @@ expect ClockTime.read("06:30") == ClockTime { minutes: 390 }
 expect ClockTime.read("6:30") == ClockTime { minutes: 390 }
 expect "{ClockTime { minutes: 1530 }}" == "25:30"
 
+test "every time up to 99:59 reads back as it's printed" {
+  for minutes in 0..100 * 60 {
+    expect ClockTime.read("{ClockTime { minutes }}") == ClockTime { minutes }
+  }
+}
+
 test "what isn't a time is refused" {
   expect ClockTime.read(each("", "6", ":30", "6:3", "06:60", "-1:00", "100:00", "06:30:00")) is none
 }

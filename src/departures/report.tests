@@ -119,7 +119,11 @@ test "a trip that runs past midnight has the same times in JSON" {
 }
 
 test "trips are printed by day and time, and not in the order in which they were granted" {
-  groups: List<Group> = [companion("Wafa", 20), companion("Amal"), group("Badr", 10)]
+  groups: List<Group> = [
+    Group { ..companion("Wafa", 20), earlier_missed_trips: 1 },  // It leads, but is named second.
+    companion("Amal"),
+    group("Badr", 10),
+  ]
   requests: List<Request> = [
     request("Amal", "05:00", day: 17),
     request("Wafa", "05:00", day: 17),
@@ -132,5 +136,19 @@ test "trips are printed by day and time, and not in the order in which they were
     2027-05-16  06:00  06:10   08:10       08:20    Shrine       Main   10      Badr
     2027-05-16  07:00  07:10   09:10       09:20    Shrine       Main   50      Amal + Wafa
     2027-05-17  05:00  05:10   07:10       07:20    Shrine       Main   50      Amal + Wafa
+    """
+}
+
+test "a group's setbacks on one day are printed in order of time" {
+  late = Request { ..request("Amal", "07:00", "07:00"), destination: "Well" }  // It chooses first.
+  early = Request { ..request("Amal"), destination: "Well" }
+  expect setbacks_printed(over_the_bridge([group("Amal")], [late, early])) == """
+    CHANGED REQUESTS: 0
+
+    UNPLACED REQUESTS: 2
+    2027-05-16  Amal to Well at 06:00: unplaced
+      no approved route goes there from its camp
+    2027-05-16  Amal to Well at 07:00: unplaced
+      no approved route goes there from its camp
     """
 }
