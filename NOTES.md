@@ -8,6 +8,9 @@
   interval is counted once, since they're the same people.
 - **What if a group's companions didn't ask for the same trip?** Then it's left unplaced, and the
   missing companion is named. It's never sent alone.
+- **Which visits go together if companions ask for different numbers of them?** Their first visits,
+  whatever the times. So if one asks for 06:00 and 18:00 and the other only for 18:00, all three may
+  be left unplaced, though the 18:00 trip would fit. Should they be paired by nearest time instead?
 - **How does a missed trip weigh against a moved one?** One missed trip outweighs any number of
   minutes moved.
 
@@ -20,6 +23,7 @@
 6. A group that was inconvenienced more on earlier days chooses first, and no party is moved further
    than it has to be when its turn comes.
 7. Every request is answered once, and a changed or unplaced one is told its bottleneck.
+8. Every trip takes an approved route from its groups' camp to the place that they asked for.
 
 ## Other rules
 - A group walks at a steady speed as one point, so the length of its column isn't counted. Its

@@ -56,3 +56,15 @@ test "companions aren't split to make them fit" {
 test "a mistake stops the draft" {
   expect Timetable.draft(over_the_bridge([], [request("Amal")])) fails :unknown_name(:group, "Amal")
 }
+
+// NOTES.md asks the owner whether this is wanted.
+test "a companion's only visit is paired with the other's first, even if the second would fit" {
+  requests = [
+    request("Amal"),
+    request("Amal", "18:00", "18:00", "19:00"),
+    request("Badr", "18:00", "18:00", "19:00"),
+  ]
+  p = over_the_bridge([companion("Amal"), companion("Badr")], requests)
+  expect granted(p).is_empty()
+  expect granted(Pilgrimage { ..p, requests: requests[1..] }) == ["Amal+Badr 18:00 Main"]
+}
