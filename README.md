@@ -54,30 +54,53 @@ it to `Timetable.draft`. The result has `trips`, `setbacks` and `inconvenience`,
 
 ## What's proved
 
-Of the trips in every timetable that `Timetable.draft` returns:
+These are claims on `Timetable.draft`, in [planner.stet](src/departures/planner.stet). They cover
+every call that doesn't panic or run out of memory.
+
+The trips are safe:
 - No segment has more people planned on it than its limit or any restriction allows, in any
   interval, counting the walk back.
 - Every group leaves within one of its request's windows.
 - A group that needs a step-free route is only on step-free segments, out and back.
-- A trip that has a group has all of its companions.
+- A trip that has a group has all of its companions, and nobody else.
 - No group is on two trips at once.
 
-Of the steps that make it:
-- Given a route's segments, a speed and a stay, the times on each segment cover the whole walk.
-- Given the totals of inconvenience, no party chooses before one with a member who has fared worse
-  than all of its own.
-- At its turn, a party gets the nearest time that has room on one of its routes and breaks no other
-  rule. It's unplaced only if there's none, or a companion is absent.
+They're the trips that were asked for:
+- Each is made of supplied groups with their own requests, and takes a supplied route from their
+  camp to the place that they asked for, on that day.
+- Its times on each of that route's segments cover the whole walk, out and back, at the slowest
+  companion's speed and with the longest stay.
+
+Everyone is answered:
+- A pilgrimage is refused only for a repeated or unknown name, companions in different camps, or a
+  preferred time outside its windows, and it's always refused for those.
+- Every request is either on one trip or reported once as unplaced. It's reported as changed, once
+  and with its new time, exactly if its trip isn't at its preferred time.
+
+The times are shared fairly. The timetable is what comes of giving each party one turn, in which:
+- Days go in order. Going by earlier days, no party chooses before one with a member who has fared
+  worse than all of its own, and each aims for the preferred time of a member who has fared worst.
+- A party gets the nearest time at which any of its routes would keep the rules above, given the
+  trips granted before it. It's unplaced only if there's none, or if a companion asked for fewer
+  visits to that place on that day.
+- Each group's reported inconvenience is what it came with, plus its missed trips and minutes moved.
+
+The proofs begin at a `Pilgrimage` and end at a `Timetable`. They don't say that as many requests are
+placed as could be.
 
 ## What's only tested
 
-The tests compare whole timetables with a plain model on random pilgrimages, and recount a printed
-timetable for two million people. These rest on tests alone:
-- Finding a party's routes and their segments by name, its slowest speed and its longest stay.
-- Turning dates into minutes.
-- That every request is answered once, and that each bottleneck is true.
-- Adding up inconvenience from day to day, and breaking ties.
-- That a group isn't held back for another trip that it doesn't have.
-- Reading the input, refusing its mistakes, and writing the text and JSON.
+The tests compare every trip, setback and bottleneck with a plain model on random pilgrimages, and
+recount a printed timetable for two million people. These rest on tests alone:
+- That each bottleneck is true and is the one to name, and that there's one for each route.
+- Breaking ties between parties, companions, times and routes, and that the order of the groups and
+  requests in the input changes no trip.
+- Which of their repeated visits companions make together.
+- That planning day by day gives the same timetable as one run, if no trip crosses midnight.
+- Reading the JSON input, and which mistake a refusal names.
+- Writing the text and JSON, and the exit codes.
 
-Overflow and indexes that aren't proved safe are checked at run time.
+## What's checked at run time
+
+A changed or unplaced request has at least one bottleneck. That, and any overflow or index that isn't
+proved safe, is checked as the program runs, and a failure stops it without a timetable.
