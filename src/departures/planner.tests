@@ -57,14 +57,16 @@ test "a mistake stops the draft" {
   expect Timetable.draft(over_the_bridge([], [request("Amal")])) fails :unknown_name(:group, "Amal")
 }
 
-// NOTES.md asks the owner whether this is wanted.
-test "a companion's only visit is paired with the other's first, even if the second would fit" {
-  requests = [
-    request("Amal"),
-    request("Amal", "18:00", "18:00", "19:00"),
-    request("Badr", "18:00", "18:00", "19:00"),
+test "companions make the visits that both ask for, though one skips the first" {
+  visits: List<Request> = [
+    request("Amal", "05:00", "04:30", "05:30"),
+    request("Amal", "12:00", "11:30", "12:30"),
+    request("Amal", "18:00", "17:30", "18:30"),
   ]
+  requests = visits + visits[1..].map(visit => Request { ..visit, group: "Badr" })
   p = over_the_bridge([companion("Amal"), companion("Badr")], requests)
-  expect granted(p).is_empty()
-  expect granted(Pilgrimage { ..p, requests: requests[1..] }) == ["Amal+Badr 18:00 Main"]
+  expect granted(p) == ["Amal+Badr 12:00 Main", "Amal+Badr 18:00 Main"]
+  expect Timetable.draft(p).setbacks is [setback]
+    and setback.request == visits[0]
+    and setback.bottlenecks is [:companion_absent(_)]
 }
