@@ -8,9 +8,6 @@
   interval is counted once, since they're the same people.
 - **What if a group's companions didn't ask for the same trip?** Then it's left unplaced, and the
   missing companion is named. It's never sent alone.
-- **Which visits go together if companions ask for different numbers of them?** Their first visits,
-  whatever the times. So if one asks for 06:00 and 18:00 and the other only for 18:00, all three may
-  be left unplaced, though the 18:00 trip would fit. Should they be paired by nearest time instead?
 - **How does a missed trip weigh against a moved one?** One missed trip outweighs any number of
   minutes moved.
 
@@ -38,8 +35,12 @@
 - A day's trips are all granted before the next day's, even those that leave after midnight.
 - Companions leave together on one route, walk at the slowest pace and stay for the longest stay.
   They aim for the preferred time of whichever of them has been inconvenienced most.
-- Companions' requests are matched by day and destination, and repeated visits in order of
-  preferred time. Of two that prefer the same time, the one with the earlier windows counts as the
+- Companions' requests are matched by day and destination. Repeated visits that share an acceptable
+  time are paired either in order of preferred time, or starting with those that would be moved
+  least. The way that pairs more is used, then the one that moves them less in total, and then the
+  first. Room on the walkways plays no part. The requests that are left over have no time that suits
+  every companion, and are unplaced.
+- Of a group's two visits that prefer the same time, the one with the earlier windows counts as the
   first, and then the one with the shorter stay.
 - A restriction applies to every interval that it touches, and can only lower a limit.
 - A changed request is told what stops its preferred time on each route. An unplaced one is told

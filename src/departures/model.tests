@@ -47,6 +47,62 @@ fn Model.visits(self, name: Str, day: Int, destination: Str) -> List<Request> {
   visits
 }
 
+// The least that these requests could be moved in total, and the earliest time that does it.
+fn compromise(requests: [Request]) -> (Int, Int)? {
+  acceptable_minutes(requests)
+    .map(minute => (requests.sum(request => (request.preferred.minutes - minute).abs()), minute))
+    .min()
+}
+
+// Every way to take one request from each list.
+fn combinations(lists: [List<Request>]) -> List<List<Request>> {
+  var found: List<List<Request>> = [[]]
+  for list in lists {
+    found = found.flat_map(before => list.map(request => before + [request]))
+  }
+
+  found
+}
+
+// The companions' requests that go together, and those of each companion that are left.
+data Matches { shared: List<List<Request>> = [], left: List<List<Request>> }
+
+fn Matches.join(edit self, requests: List<Request>) {
+  for at, request in requests {
+    @left[at].remove(@left[at].find(request) else panic("it's still left"))
+  }
+
+  @shared.push(requests)
+}
+
+fn Matches.join_closest(edit self) {
+  loop {
+    possible = combinations(@left).filter(requests => compromise(requests) is not none)
+    @join(possible.min_by(requests => compromise(requests) else (0, 0)) else return)
+  }
+}
+
+fn Matches.score(self) -> (Int, Int) {
+  (@shared.size, -@shared.sum(requests => compromise(requests)?.0 else panic("they share a time")))
+}
+
+// The requests of a group and its companions for one place on one day, visit by visit.
+fn Model.outings(self, name: Str, day: Int, destination: Str) -> List<List<Request>> {
+  asked = @companions(name).map(other => @visits(other.name, day, destination))
+  most = asked.map(own => own.size).max() else panic("it's among its companions")
+  var in_order = Matches { left: asked }, closest = Matches { left: asked }
+  for number in 0..most {
+    requests = asked.filter_map(own => own.get(number))
+    if requests.size == asked.size and compromise(requests) is not none { in_order.join(requests) }
+  }
+
+  in_order.join_closest()
+  closest.join_closest()
+  best = if closest.score() > in_order.score() { closest } else { in_order }
+  left = List.filled_by(most - best.shared.size, i => best.left.filter_map(own => own.get(i)))
+  best.shared + left
+}
+
 fn Model.rank(self, name: Text) -> (Int, Int) { (-@totals[name].0, -@totals[name].1) }
 
 // The day's parties, in the order in which they choose. Each is the requests that go together, and
@@ -55,10 +111,8 @@ fn Model.queue(self, day: Int) -> List<List<Request>> {
   var parties = List<List<Request>>()
   for group in @p.groups {
     for destination in ["Shrine", "Well"] {
-      for number in 0..@visits(group.name, day, destination).size {
-        requests = @companions(group.name)
-          .sorted_by(other => (@rank(other.name), other.name[..]))
-          .filter_map(other => @visits(other.name, day, destination).get(number))
+      for outing in @outings(group.name, day, destination) {
+        requests = outing.sorted_by(request => (@rank(request.group), request.group[..]))
         if requests[0].group == group.name { parties.push(requests) }
       }
     }

@@ -3,6 +3,7 @@
 import time
 import ./clock { ClockTime, midnight }
 import ./mistakes { is_sound }
+import ./pairing { Pairing }
 import ./pilgrimage { Amount, Group, Name, Pilgrimage, PositiveAmount, Request }
 
 part party_lemmas
@@ -160,16 +161,9 @@ fn company_of(group: Group) -> Company {
   if group.party is some(party) { :together(party) } else { :alone(group.name) }
 }
 
-// Companions who visit a place more than once in a day make their first visits together, then their
-// second visits, and so on.
+// Companions may visit a place more than once in a day. Their requests with the same number go
+// together.
 data Visit { day: time.Date, destination: Name, number: Int }
-
-// The key has all that two such requests can differ in, so that the input's order never decides.
-fn visit_order(request: Request) -> (Int, List<(Int, Int)>, Int) {
-  windows: List<(Int, Int)> =
-    request.windows.map(window => (window.from.minutes, window.to.minutes))
-  (request.preferred.minutes, windows, request.stay_minutes)
-}
 
 spec fn is_for(request: Request, visit: Visit) -> Bool {
   request.day == visit.day and request.destination == visit.destination
@@ -181,7 +175,7 @@ spec fn asks_for(requests: [Request], visit: Visit) -> Bool {
 }
 
 // Each of one group's requests, with the visit that it's for.
-fn number_visits(requests: [Request]) -> Map<Visit, Request> {
+fn number_visits(group: Name, requests: [Request], pairing: Pairing) -> Map<Visit, Request> {
   claim every visit: Visit { result.has(visit) == asks_for(requests, visit) }
   claim every visit, request in result { requests.has(request) and is_for(request, visit) }
   claim every ask: Request { times_in(result.values(), ask) == times_in(requests, ask) }
@@ -215,7 +209,7 @@ fn number_visits(requests: [Request]) -> Map<Visit, Request> {
       )
     }
 
-    in_order = repeats.sorted_by(visit_order)
+    in_order = pairing.line_up(group, repeats)
     prove every ask: Request {
       times_in(in_order, ask)
         == if (ask.day, ask.destination) == (day, destination) {
@@ -299,6 +293,7 @@ fn visits_by(
     times_in_visits(result, ask) == times_asked(company, requests_by_group, ask)
   }
 
+  pairing = Pairing.new(company, requests_by_group)
   var visits = Map<Visit, List<Member>>()
   for at, group in company {
     invariant every ask: Request {
@@ -311,7 +306,7 @@ fn visits_by(
 
     requests = requests_by_group.get(group.name) else continue
     spec before = visits
-    numbered = number_visits(requests)
+    numbered = number_visits(group.name, requests, pairing)
     for visit, request in numbered {
       invariant every ask: Request {
         times_in_visits(visits, ask) + _rest.entry_list().count(entry => entry.value == ask)

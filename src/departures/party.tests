@@ -31,6 +31,23 @@ test "repeated visits are paired in order of time" {
     == ["Amal 05:00, Badr 05:10", "Amal 07:00, Badr 06:50"]
 }
 
+test "a companion's only visit is paired with the nearest, even if the first would do" {
+  requests = [request("Amal", "05:00"), request("Amal", "07:00"), request("Badr", "06:50")]
+  expect formed([companion("Amal"), companion("Badr")], requests)
+    == ["Amal 07:00, Badr 06:50", "Amal 05:00 without Badr"]
+}
+
+test "the nearest visits aren't paired if that would lose another" {
+  requests = [
+    request("Amal"),
+    request("Amal", "08:00", "07:00", "12:00"),
+    request("Badr", "07:50", "06:30", "08:00"),
+    request("Badr", "12:00", "11:00", "13:00"),
+  ]
+  expect formed([companion("Amal"), companion("Badr")], requests)
+    == ["Amal 06:00, Badr 07:50", "Amal 08:00, Badr 12:00"]
+}
+
 test "visits that prefer the same time are paired by their windows, whatever the input's order" {
   var requests: List<Request> = [request("Amal", to: "06:00"), request("Amal", from: "06:00")]
   if each(false, true) { requests.reverse() }
