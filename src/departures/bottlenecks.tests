@@ -65,6 +65,14 @@ test "an unplaced request is told what rules out most of its window" {
     and found.departure == at("06:10")
 }
 
+test "a gate that's always too narrow is named, and not a bridge that's closed for a while" {
+  var p = over_the_bridge([group("Amal")], [request("Amal")])
+  p.segments[0].restrictions = [closed("05:00", "06:10")]
+  p.segments.push(Segment { name: "Gate", meters: 50, limit: 59 })
+  p.routes[0].out.push("Gate")
+  expect reasons(p, "Amal") is [:crowded(found)] and found.segment == "Gate"
+}
+
 test "each route has its own bottleneck" {
   wheelchairs = Group { ..group("Amal", 101), needs_step_free: true }
   expect reasons(with_ramp(over_the_bridge([wheelchairs], [request("Amal")])), "Amal") is [
