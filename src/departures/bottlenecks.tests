@@ -1,3 +1,4 @@
+import random
 import ./pilgrimage { Group, Pilgrimage, Request, Restriction, Segment }
 import ./planner { Timetable }
 import ./samples { at, companion, group, may, over_the_bridge, request, with_ramp }
@@ -71,6 +72,47 @@ test "a gate that's always too narrow is named, and not a bridge that's closed f
   p.segments.push(Segment { name: "Gate", meters: 50, limit: 59 })
   p.routes[0].out.push("Gate")
   expect reasons(p, "Amal") is [:crowded(found)] and found.segment == "Gate"
+}
+
+// How many of the minutes from 06:00 to 06:30 a segment would rule out if it alone had a limit.
+fn minutes_lost_to(name: Str, p: Pilgrimage) -> Int {
+  var alone = copy p
+  for edit segment in alone.segments {
+    if segment.name != name { (segment.limit, segment.restrictions) = (100, []) }
+  }
+
+  var lost = 0
+  for minute in 0..=30 {
+    time = "06:{minute.zero_pad(2)}"
+    alone.requests = [request("Amal", time, time, time)]
+    lost += Int(Timetable.draft(alone).trips.is_empty())
+  }
+
+  lost
+}
+
+test "no segment rules out more of an unplaced request's times than the one that's named" (
+  seed: u64,
+) {
+  var rng = random.new(seed)
+  var p = over_the_bridge([group("Amal")], [request("Amal", from: "06:00", to: "06:30")])
+  p.segments = List.filled_by(4, i => {
+    from = [6, 8][rng.below(2)] * 60 + rng.below(40)
+    restriction = Restriction {
+      day: may(16),
+      from: ClockTime { minutes: from },
+      until: ClockTime { minutes: from + 1 + rng.below(40) },
+      limit: rng.below(60),
+    }
+
+    Segment { name: "s{i}", meters: 100, limit: 55 + rng.below(40), restrictions: [restriction] }
+  })
+
+  p.routes[0].out = p.segments.map(segment => segment.name)
+  if Timetable.draft(p).trips.is_empty() {
+    most = p.segments.map(segment => minutes_lost_to(segment.name, p)).max()
+    expect reasons(p, "Amal") is [:crowded(found)] and minutes_lost_to(found.segment, p) == most
+  }
 }
 
 test "each route has its own bottleneck" {

@@ -198,38 +198,40 @@ fn Model.limit(self, at: Footfall) -> Int {
   limit
 }
 
-// What stops a party from leaving by a route at some minute, if anything does.
-fn Model.obstacle(self, requests: [Request], route: Route, minute: Int) -> Bottleneck? {
+// All that stops a party from leaving by a route at some minute. The one to name comes first.
+fn Model.obstacles(self, requests: [Request], route: Route, minute: Int) -> List<Bottleneck> {
   walk = @walk(requests, route, minute)
   if walk.groups.any(name => @group(name).needs_step_free)
       and walk.footfalls.first_where(at => not @segment(at.segment).step_free) is some(at) {
-    return :steps(Steps { route: route.name, segment: at.segment })
+    return [:steps(Steps { route: route.name, segment: at.segment })]
   }
 
+  var found = List<Bottleneck>()
   is_away = @walks.any(other => {
     other.groups.has(walk.groups[0]) and other.from < walk.until and walk.from < other.until
   })
 
   if is_away {
-    return :another_trip(OtherTrip { route: route.name, departure: clock(minute) })
+    found.push(:another_trip(OtherTrip { route: route.name, departure: clock(minute) }))
   }
 
   overfilled = walk.footfalls.filter(at => @planned(at) + walk.people > @limit(at))
-  too_small = overfilled.filter(at => walk.people > @limit(at))
-  worst = if too_small.is_empty() { overfilled } else { too_small }
-  named = try worst.min_by(at => @limit(at) - @planned(at))
-  from = named.interval * @p.interval_minutes - requests[0].day.day * 1440
-  :crowded(Crowding {
-    route: route.name,
-    departure: clock(minute),
-    segment: named.segment,
-    leg: named.leg,
-    from: clock(from),
-    until: clock(from + @p.interval_minutes),
-    limit: @limit(named),
-    planned: @planned(named),
-    people: walk.people,
-  })
+  for at in overfilled.sorted_by(at => (walk.people <= @limit(at), @limit(at) - @planned(at))) {
+    from = at.interval * @p.interval_minutes - requests[0].day.day * 1440
+    found.push(:crowded(Crowding {
+      route: route.name,
+      departure: clock(minute),
+      segment: at.segment,
+      leg: at.leg,
+      from: clock(from),
+      until: clock(from + @p.interval_minutes),
+      limit: @limit(at),
+      planned: @planned(at),
+      people: walk.people,
+    }))
+  }
+
+  found
 }
 
 fn Model.routes(self, request: Request) -> List<Route> {
@@ -241,7 +243,7 @@ fn Model.best(self, requests: [Request]) -> (Int, Route)? {
   if requests.size < @companions(requests[0].group).size { return none }
   for minute in acceptable_minutes(requests) {
     for route in @routes(requests[0]) {
-      if @obstacle(requests, route, minute) is none { return (minute, route) }
+      if @obstacles(requests, route, minute).is_empty() { return (minute, route) }
     }
   }
 
@@ -256,7 +258,7 @@ fn Model.why_moved(self, requests: [Request], preferred: Int) -> List<Bottleneck
   }
 
   routes = @routes(requests[0])
-  obstacles = routes.filter_map(route => @obstacle(requests, route, preferred))
+  obstacles = routes.filter_map(route => @obstacles(requests, route, preferred).first())
   if obstacles.size == routes.size { return obstacles }
   [:companion_preference(Companion { group: requests[0].group })]
 }
@@ -280,9 +282,13 @@ fn Model.why_unplaced(self, requests: [Request]) -> List<Bottleneck> {
   minutes = acceptable_minutes(requests)
   if minutes.is_empty() { return [:no_shared_window] }
   routes.map(route => {
-    obstacles = minutes.filter_map(minute => @obstacle(requests, route, minute))
-    segments = obstacles.map(segment_in)
-    obstacles.max_by(found => segments.count(segment => segment == segment_in(found)))
+    by_minute = minutes.map(minute => @obstacles(requests, route, minute))
+    var ruled_out = Map<Text, Int>()
+    for obstacles in by_minute {
+      for segment in Set.of(obstacles.map(segment_in)) { ruled_out.increment(segment) }
+    }
+
+    by_minute.flat_map(obstacles => obstacles).max_by(found => ruled_out[segment_in(found)])
       else panic("there's a minute")
   })
 }
