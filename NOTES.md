@@ -43,12 +43,13 @@
 - Of a group's two visits that prefer the same time, the one with the earlier windows counts as the
   first, and then the one with the shorter stay.
 - A restriction applies to every interval that it touches, and can only lower a limit.
-- A changed request is told what stops its preferred time on each route. An unplaced one is told
-  what rules out most of its acceptable times on each route. If several segments lack room, one
-  that's too small even when empty is named first, and then the one with the least room, and
-  then the one that it reaches first.
-- If several things stop a trip, it's told the first of: no route, an absent companion, the
-  companions' windows, steps, another of its own trips, and lack of room.
+- If a request is stopped by having no route, by an absent companion or by the companions' windows,
+  it's told the first of those. Otherwise it's told one thing for each route.
+- For a changed request, that's what stops its preferred time. For an unplaced one, it's what would
+  rule out the most of its acceptable times by itself, shown at the nearest time that it does.
+- Of several such things, the one at the nearest time is named. Then steps come first, then another
+  of its own trips, then a segment that's too small even when empty, then the one with the least
+  room, and then the one that it reaches first.
 - A bottleneck's `planned` headcount is as it was at that party's turn.
 - The whole input is refused for an unknown field, an unknown or repeated name, companions in
   different camps, or a preferred time outside its own windows. A destination with no route only

@@ -37,79 +37,87 @@ pub data Steps { route: Name, segment: Name }
 pub data OtherTrip { route: Name, departure: ClockTime }
 pub data Companion { group: Name }
 
-// What rules out one course at one time. Many are compared, so it holds no names.
-type Obstacle = steps(segment: Size) | another_trip | crowded(pass: Pass, interval: Int)
-
-fn Obstacle.segment(self) -> Size? {
-  match self {
-    :steps(segment) => segment
-    :another_trip => none
-    :crowded(pass, _) => pass.segment
-  }
-}
-
-// The slot with the least room for the party. One that couldn't take the party even if it were
-// empty comes first, since moving other groups wouldn't help there.
-fn tightest_slot(bookings: Bookings, people: Size, course: Course, start: Int) -> Obstacle? {
-  var tightest: Obstacle? = none, least = (true, people)
-  for pass in course.passes {
+// The pass and the interval with the least room for the party, if any has too little. One that
+// couldn't take the party even if it were empty comes first, since moving other groups wouldn't
+// help there.
+fn tightest(bookings: Bookings, people: Size, passes: [Pass], start: Int) -> (Pass, Int)? {
+  var found: (Pass, Int)? = none, least = (true, people)
+  for pass in passes {
     (first, last) = bookings.intervals(pass, start)
     for interval in first..=last {
       slot = Slot { segment: pass.segment, interval }
       room = bookings.room(slot)
       if room >= people { continue }
       rank = (bookings.limit(slot) >= people, room)
-      if rank < least { (tightest, least) = (:crowded(pass, interval), rank) }
+      if rank < least { (found, least) = ((pass, interval), rank) }
     }
   }
 
-  tightest
+  found
 }
 
-fn obstacle(bookings: Bookings, party: Party, course: Course, departure: ClockTime) -> Obstacle {
-  if party.needs_step_free() and bookings.first_steps(course) is some(segment) {
-    return :steps(segment)
+// Where a party that left at `departure` would be most short of room, on these passes of its route.
+fn crowding(
+  bookings: Bookings,
+  party: Party,
+  route: Name,
+  passes: [Pass],
+  departure: ClockTime,
+) -> Crowding? {
+  (pass, interval) = try tightest(bookings, party.people(), passes, party.start(departure))
+  slot = Slot { segment: pass.segment, interval }
+  from = interval * bookings.interval_minutes - midnight(party.day())
+  Crowding {
+    route,
+    departure,
+    segment: bookings.segments[pass.segment].name,
+    leg: pass.leg,
+    from: ClockTime { minutes: from },
+    until: ClockTime { minutes: from + bookings.interval_minutes },
+    limit: bookings.limit(slot),
+    planned: bookings.limit(slot) - bookings.room(slot),
+    people: party.people(),
   }
-
-  start = party.start(departure)
-  if party.members.any(member => bookings.is_away(member.group.name, course, start)) {
-    return :another_trip
-  }
-
-  tightest_slot(bookings, party.people(), course, start)
-    else panic("only a trip that was refused is explained")
 }
 
-// The obstacle that rules out the most of these times, shown at the first of them that it does.
+fn is_busy(bookings: Bookings, party: Party, course: Course, start: Int) -> Bool {
+  party.members.any(member => bookings.is_away(member.group.name, course, start))
+}
+
+// The obstacle that rules out the most of these times, shown at the first of them that it does. A
+// time counts against everything that rules it out, so that one obstacle can't hide another.
 fn main_bottleneck(
   bookings: Bookings,
   party: Party,
   course: Course,
   times: [ClockTime],
 ) -> Bottleneck {
-  by_segment = times.group_by(departure => obstacle(bookings, party, course, departure).segment())
-  departure = by_segment.values().max_by(ruled_out => ruled_out.size)?.first()
-    else panic("there's a time to explain")
   route = course.route
-  match obstacle(bookings, party, course, departure) {
-    :steps(segment) => :steps(Steps { route, segment: bookings.segments[segment].name })
-    :another_trip => :another_trip(OtherTrip { route, departure })
-    :crowded(pass, interval) => {
-      slot = Slot { segment: pass.segment, interval }
-      from = interval * bookings.interval_minutes - midnight(party.day())
-      :crowded(Crowding {
-        route,
-        departure,
-        segment: bookings.segments[pass.segment].name,
-        leg: pass.leg,
-        from: ClockTime { minutes: from },
-        until: ClockTime { minutes: from + bookings.interval_minutes },
-        limit: bookings.limit(slot),
-        planned: bookings.limit(slot) - bookings.room(slot),
-        people: party.people(),
-      })
+  if party.needs_step_free() and bookings.first_steps(course) is some(segment) {
+    return :steps(Steps { route, segment: bookings.segments[segment].name })
+  }
+
+  (people, starts) = (party.people(), times.map(departure => party.start(departure)))
+  lost_to_trips = starts.count(start => is_busy(bookings, party, course, start))
+  var lost_to_segment = Map<Size, Int>(), most = lost_to_trips
+  for segment, passes in course.passes.group_by(pass => pass.segment) {
+    lost = starts.count(start => tightest(bookings, people, passes, start) is not none)
+    lost_to_segment[segment] = lost
+    most = max(most, lost)
+  }
+
+  worst_passes = course.passes.filter(pass => lost_to_segment[pass.segment] == most)
+  for departure in times {
+    if lost_to_trips == most and is_busy(bookings, party, course, party.start(departure)) {
+      return :another_trip(OtherTrip { route, departure })
+    }
+
+    if crowding(bookings, party, route, worst_passes, departure) is some(found) {
+      return :crowded(found)
     }
   }
+
+  panic("only a trip that was refused is explained")
 }
 
 // Why a party that's placed isn't leaving at a time that one of its members prefers.
