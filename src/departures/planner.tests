@@ -53,6 +53,16 @@ test "companions aren't split to make them fit" {
   expect granted(all_at_six([companion("Amal", 60), companion("Badr", 60)])).is_empty()
 }
 
+test "a group that's back and leaves again within one interval isn't in its own way" {
+  // It's back at 08:20.
+  requests = [
+    request("Amal", from: "06:00", to: "06:00"),
+    request("Amal", "08:30", "08:30", "08:50"),
+  ]
+  p = Pilgrimage { ..over_the_bridge([group("Amal")], requests), interval_minutes: 60 }
+  expect granted(p) == ["Amal 06:00 Main", "Amal 08:30 Main"]
+}
+
 test "a mistake stops the draft" {
   expect Timetable.draft(over_the_bridge([], [request("Amal")])) fails :unknown_name(:group, "Amal")
 }
