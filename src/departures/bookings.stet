@@ -24,14 +24,39 @@ pub spec fn start_of(trip: Trip) -> Int {
   midnight(trip.party.members[0].request.day) + trip.departure.minutes
 }
 
-pub spec fn people_in(party: Party) -> Int { party.members.sum(member => member.group.people) }
+spec fn is_there(trip: Trip, slot: Slot, length: Int) -> Bool {
+  passes_through(trip.course.passes, start_of(trip), slot, length)
+}
 
-pub spec fn headcount(trips: [Trip], slot: Slot, length: Int) -> Int {
-  trips.sum(trip => {
-    is_there = passes_through(trip.course.passes, start_of(trip), slot, length)
-    if is_there { people_in(trip.party) } else { 0 }
+// Whether any of these trips takes a group through a slot.
+spec fn is_counted(group: Name, trips: [Trip], slot: Slot, length: Int) -> Bool {
+  any trip in trips {
+    (any member in trip.party.members { member.group.name == group })
+      and is_there(trip, slot, length)
+  }
+}
+
+// The people of a party who aren't in a slot already, on one of these trips.
+spec fn people_added(party: Party, trips: [Trip], slot: Slot, length: Int) -> Int {
+  party.members.sum(member => {
+    if is_counted(member.group.name, trips, slot, length) { 0 } else { member.group.people }
   })
 }
+
+// Everyone who's in a slot is counted once, however many times they pass through it.
+pub spec fn headcount(trips: [Trip], slot: Slot, length: Int) -> Int {
+  last = trips.last() else return 0
+  earlier = trips[..trips.size - 1]
+  added = if is_there(last, slot, length) {
+    people_added(last.party, earlier, slot, length)
+  } else {
+    0
+  }
+
+  headcount(earlier, slot, length) + added
+}
+
+pub spec fn people_in(party: Party) -> Int { party.members.sum(member => member.group.people) }
 
 // Planned headcounts never exceed a segment's limit in any interval.
 pub spec fn keeps_to_limits(trips: [Trip], segments: [Segment], length: Int) -> Bool {

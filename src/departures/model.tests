@@ -178,10 +178,15 @@ fn Model.walk(self, requests: [Request], route: Route, minute: Int) -> Walk {
   Walk { groups: groups.map(group => group.name), people, from, until: now, footfalls }
 }
 
-fn Model.planned(self, at: Footfall) -> Int {
-  @walks
-    .filter(walk => walk.footfalls.any(f => f.segment == at.segment and f.interval == at.interval))
-    .sum(walk => walk.people)
+// The people who'd be on a segment in an interval, if these groups joined those who are planned.
+fn Model.headcount(self, at: Footfall, joining: [Text] = []) -> Int {
+  there = @walks.filter(walk => {
+    walk.footfalls.any(f => f.segment == at.segment and f.interval == at.interval)
+  })
+
+  @p.groups
+    .filter(group => joining.has(group.name) or there.any(walk => walk.groups.has(group.name)))
+    .sum(group => group.people)
 }
 
 fn Model.limit(self, at: Footfall) -> Int {
@@ -215,8 +220,8 @@ fn Model.obstacles(self, requests: [Request], route: Route, minute: Int) -> List
     found.push(:another_trip(OtherTrip { route: route.name, departure: clock(minute) }))
   }
 
-  overfilled = walk.footfalls.filter(at => @planned(at) + walk.people > @limit(at))
-  for at in overfilled.sorted_by(at => (walk.people <= @limit(at), @limit(at) - @planned(at))) {
+  overfilled = walk.footfalls.filter(at => @headcount(at, walk.groups) > @limit(at))
+  for at in overfilled.sorted_by(at => (walk.people <= @limit(at), @limit(at) - @headcount(at))) {
     from = at.interval * @p.interval_minutes - requests[0].day.day * 1440
     found.push(:crowded(Crowding {
       route: route.name,
@@ -226,7 +231,7 @@ fn Model.obstacles(self, requests: [Request], route: Route, minute: Int) -> List
       from: clock(from),
       until: clock(from + @p.interval_minutes),
       limit: @limit(at),
-      planned: @planned(at),
+      planned: @headcount(at),
       people: walk.people,
     }))
   }
