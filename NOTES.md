@@ -4,8 +4,8 @@
 - **Does a window bound the departure or the whole trip?** It bounds the departure from camp. The
   stay and the walk back may run past it.
 - **Is a segment's limit a crowd or a flow?** It's a headcount: everyone who is on the segment at any
-  moment of an interval, in either direction. A group that goes out and comes back within one
-  interval is counted once, since they're the same people.
+  moment of an interval, in either direction. A group that passes twice within one interval, on one
+  trip or on two, is counted once, since they're the same people.
 - **What if a group's companions didn't ask for the same trip?** Then it's left unplaced, and the
   missing companion is named. It's never sent alone.
 - **How does a missed trip weigh against a moved one?** One missed trip outweighs any number of

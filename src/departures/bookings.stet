@@ -56,8 +56,6 @@ pub spec fn headcount(trips: [Trip], slot: Slot, length: Int) -> Int {
   headcount(earlier, slot, length) + added
 }
 
-pub spec fn people_in(party: Party) -> Int { party.members.sum(member => member.group.people) }
-
 // Planned headcounts never exceed a segment's limit in any interval.
 pub spec fn keeps_to_limits(trips: [Trip], segments: [Segment], length: Int) -> Bool {
   every slot: Slot {
@@ -80,7 +78,7 @@ pub spec fn suits(party: Party, course: Course, departure: Int, segments: [Segme
 }
 
 // A group is away from its camp from `from` until just before `until`.
-data Absence { from: Int, until: Int }
+data Absence { from: Int, until: Int, passes: List<Pass> }
 
 spec fn share_a_group(a: Party, b: Party) -> Bool {
   any one in a.members {
@@ -150,15 +148,17 @@ pub type Bookings {
   }
 
 spec fn is_noted(absences: Map<Name, List<Absence>>, group: Name, trip: Trip) -> Bool {
-  absences.get(group) is some(noted) and any absence in noted {
-    absence.from == start_of(trip) and absence.until == start_of(trip) + trip.course.finish
-  }
+  absences.get(group) is some(noted) and any absence in noted { records(absence, trip) }
+}
+
+spec fn records(absence: Absence, trip: Trip) -> Bool {
+  absence.from == start_of(trip)
+    and absence.until == start_of(trip) + trip.course.finish
+    and absence.passes == trip.course.passes
 }
 
 spec fn is_absence_for(trip: Trip, group: Name, absence: Absence) -> Bool {
-  (any member in trip.party.members { member.group.name == group })
-    and absence.from == start_of(trip)
-    and absence.until == start_of(trip) + trip.course.finish
+  (any member in trip.party.members { member.group.name == group }) and records(absence, trip)
 }
 
 pub fn Bookings.new(take segments: List<Segment>, interval_minutes: IntervalMinutes) -> Bookings {
@@ -177,13 +177,44 @@ pub fn Bookings.intervals(self, pass: Pass, start: Int) -> (Int, Int) {
   intervals_between(start + pass.enter, start + pass.leave, @interval_minutes)
 }
 
-// Whether these people could be added all along a course without going over any limit.
-pub spec fn Bookings.could_take(self, people: Int, course: Course, start: Int) -> Bool {
+// Whether one of a group's trips takes it through a slot.
+fn Bookings.counts(self, group: Name, slot: Slot) -> Bool {
+  claim result == is_counted(group, @trips, slot, @interval_minutes)
+
+  absences = @absences.get(group) else return false
+  absences.any(absence => absence.passes.any(pass => {
+    if pass.segment != slot.segment { return false }
+    (first, last) = @intervals(pass, absence.from)
+    first <= slot.interval <= last
+  }))
+}
+
+// How much of a slot's room a party would take. Its people take none if they're there already.
+fn Bookings.room_needed(self, party: Party, slot: Slot) -> Size {
+  claim result == people_added(party, @trips, slot, @interval_minutes)
+
+  party.members.sum(member => if @counts(member.group.name, slot) {
+    0
+  } else {
+    member.group.people
+  })
+}
+
+pub fn Bookings.fits(self, party: Party, slot: Slot) -> Bool {
+  claim result == (@room(slot) >= people_added(party, @trips, slot, @interval_minutes))
+
+  room = @room(slot)
+  room >= party.people() or room >= @room_needed(party, slot)
+}
+
+// Whether a party could be added all along these passes without going over any limit.
+pub spec fn Bookings.could_take(self, party: Party, passes: [Pass], start: Int) -> Bool {
   every slot: Slot {
-    if passes_through(course.passes, start, slot, @interval_minutes) {
+    if passes_through(passes, start, slot, @interval_minutes) {
       slot.segment < @segments.size
         and is_allowed(
-          headcount(@trips, slot, @interval_minutes) + people,
+          headcount(@trips, slot, @interval_minutes)
+            + people_added(party, @trips, slot, @interval_minutes),
           @segments[slot.segment],
           slot.interval,
           @interval_minutes,
@@ -192,13 +223,14 @@ pub spec fn Bookings.could_take(self, people: Int, course: Course, start: Int) -
   }
 }
 
-pub fn Bookings.has_room(self, people: Size, course: Course, start: Int) -> Bool {
-  claim result == @could_take(people, course, start)
+pub fn Bookings.has_room(self, party: Party, passes: [Pass], start: Int) -> Bool {
+  claim result == @could_take(party, passes, start)
 
-  for at, pass in course.passes {
+  for at, pass in passes {
     invariant every slot: Slot {
-      if passes_through(course.passes[..at], start, slot, @interval_minutes) {
-        slot.segment < @segments.size and @room(slot) >= people
+      if passes_through(passes[..at], start, slot, @interval_minutes) {
+        slot.segment < @segments.size
+          and @room(slot) >= people_added(party, @trips, slot, @interval_minutes)
       }
     }
 
@@ -206,11 +238,12 @@ pub fn Bookings.has_room(self, people: Size, course: Course, start: Int) -> Bool
     for interval in first..last + 1 {
       invariant every slot: Slot {
         if slot.segment == pass.segment and first <= slot.interval < interval {
-          slot.segment < @segments.size and @room(slot) >= people
+          slot.segment < @segments.size
+            and @room(slot) >= people_added(party, @trips, slot, @interval_minutes)
         }
       }
 
-      if @room(Slot { segment: pass.segment, interval }) < people { return false }
+      if not @fits(party, Slot { segment: pass.segment, interval }) { return false }
     }
   }
 
@@ -265,7 +298,7 @@ pub fn Bookings.allows(self, party: Party, course: Course, departure: ClockTime)
   claim result
     == (party.absent.is_empty()
       and suits(party, course, departure.minutes, @segments)
-      and @could_take(people_in(party), course, party.start(departure))
+      and @could_take(party, course.passes, party.start(departure))
       and not party.members.any(
         member => @is_away(member.group.name, course, party.start(departure))
       ))
@@ -277,7 +310,7 @@ pub fn Bookings.allows(self, party: Party, course: Course, departure: ClockTime)
   party.absent.is_empty()
     and party.accepts(departure.minutes)
     and (not party.needs_step_free() or @first_steps(course) is none)
-    and @has_room(party.people(), course, start)
+    and @has_room(party, course.passes, start)
     and not party.members.any(member => @is_away(member.group.name, course, start))
 }
 
@@ -286,18 +319,26 @@ pub fn Bookings.book(edit self, take trip: Trip) {
   claim identical(@trips, old @trips + [old trip])
   claim identical(@segments, old @segments) and @interval_minutes == old @interval_minutes
 
-  people = trip.party.people()
   start = trip.party.start(trip.departure)
   slots = @slots_used(trip.course, start)
-  for slot in slots {
+  needs = Map.of(slots.keys(), slot => (slot, @room_needed(trip.party, slot)))
+  prove every slot: Slot {
+    headcount(@trips + [trip], slot, @interval_minutes)
+      == headcount(@trips, slot, @interval_minutes) + (needs.get(slot) else 0)
+  } by {
+    prove (@trips + [trip])[..@trips.size] == @trips
+    prove needs.has(slot) == is_there(trip, slot, @interval_minutes)
+  }
+
+  for slot, people in needs {
     invariant every other, used in @usage {
       other.segment < @segments.size
         and used.limit == limit_in(@segments[other.segment], other.interval, @interval_minutes)
     }
 
     invariant every other: Slot {
-      if slots.has(other) and not _rest.has(other) {
-        @usage.get(other) is some(used) and used.room == (old self).room(other) - people
+      if needs.has(other) and not _rest.has(other) {
+        @usage.get(other) is some(used) and used.room == (old self).room(other) - needs[other]
       } else {
         @usage.get(other) == (old @usage).get(other)
       }
@@ -307,7 +348,7 @@ pub fn Bookings.book(edit self, take trip: Trip) {
     @usage.get_or_insert(slot, Usage { limit, room: limit }).room -= people
   }
 
-  absence = Absence { from: start, until: start + trip.course.finish }
+  absence = Absence { from: start, until: start + trip.course.finish, passes: trip.course.passes }
   for at, member in trip.party.members {
     invariant every booked in @trips {
       every other in booked.party.members { is_noted(@absences, other.group.name, booked) }

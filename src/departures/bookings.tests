@@ -1,6 +1,6 @@
 import ./course { ways_by_ends }
 import ./party { form_parties }
-import ./pilgrimage { Amount }
+import ./pilgrimage { Amount, PositiveAmount }
 import ./samples { at, group, may, over_the_bridge, request }
 
 // Sixty people cross the bridge, which takes ten minutes each way.
@@ -21,30 +21,32 @@ fn booked(take first: Trip) -> Bookings {
   bookings
 }
 
-fn Bookings.fits(self, people: Size, departure: Str, day: Int = 16) -> Bool {
-  @has_room(people, trip(departure).course, midnight(may(day)) + at(departure).minutes)
+// Whether another group of this size could cross.
+fn Bookings.takes(self, people: PositiveAmount, departure: Str, day: Int = 16) -> Bool {
+  party = form_parties(over_the_bridge([group("Badr", people)], [request("Badr")]))[0]
+  @has_room(party, trip(departure).course.passes, midnight(may(day)) + at(departure).minutes)
 }
 
 test "a segment can be filled to its limit, and no further" {
   bookings = booked(trip("06:00"))
-  expect bookings.fits(40, "06:00") and not bookings.fits(41, "06:00")
-  expect bookings.fits(100, "06:10") and not bookings.fits(101, "06:10")
+  expect bookings.takes(40, "06:00") and not bookings.takes(41, "06:00")
+  expect bookings.takes(100, "06:10") and not bookings.takes(101, "06:10")
 }
 
 test "one minute in an interval counts" {
   bookings = booked(trip("06:00"))
-  expect bookings.fits(60, "05:50") and not bookings.fits(60, "05:51")
-  expect not bookings.fits(60, "06:09")
+  expect bookings.takes(60, "05:50") and not bookings.takes(60, "05:51")
+  expect not bookings.takes(60, "06:09")
 }
 
 test "the way back takes room, and needs it" {
   bookings = booked(trip("06:00"))
-  expect not bookings.fits(60, "08:10")
-  expect not bookings.fits(60, "03:50")
+  expect not bookings.takes(60, "08:10")
+  expect not bookings.takes(60, "03:50")
 }
 
 test "a trip that comes back after midnight takes the next day's room" {
-  expect not booked(trip("23:00")).fits(60, "01:10", day: 17)
+  expect not booked(trip("23:00")).takes(60, "01:10", day: 17)
 }
 
 test "people who go out and back in one interval are counted once" {

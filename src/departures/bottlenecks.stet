@@ -40,15 +40,15 @@ pub data Companion { group: Name }
 // The pass and the interval with the least room for the party, if any has too little. One that
 // couldn't take the party even if it were empty comes first, since moving other groups wouldn't
 // help there.
-fn tightest(bookings: Bookings, people: Size, passes: [Pass], start: Int) -> (Pass, Int)? {
+fn tightest(bookings: Bookings, party: Party, passes: [Pass], start: Int) -> (Pass, Int)? {
+  people = party.people()
   var found: (Pass, Int)? = none, least = (true, people)
   for pass in passes {
     (first, last) = bookings.intervals(pass, start)
     for interval in first..=last {
       slot = Slot { segment: pass.segment, interval }
-      room = bookings.room(slot)
-      if room >= people { continue }
-      rank = (bookings.limit(slot) >= people, room)
+      if bookings.fits(party, slot) { continue }
+      rank = (bookings.limit(slot) >= people, bookings.room(slot))
       if rank < least { (found, least) = ((pass, interval), rank) }
     }
   }
@@ -64,7 +64,7 @@ fn crowding(
   passes: [Pass],
   departure: ClockTime,
 ) -> Crowding? {
-  (pass, interval) = try tightest(bookings, party.people(), passes, party.start(departure))
+  (pass, interval) = try tightest(bookings, party, passes, party.start(departure))
   slot = Slot { segment: pass.segment, interval }
   from = interval * bookings.interval_minutes - midnight(party.day())
   Crowding {
@@ -97,11 +97,11 @@ fn main_bottleneck(
     return :steps(Steps { route, segment: bookings.segments[segment].name })
   }
 
-  (people, starts) = (party.people(), times.map(departure => party.start(departure)))
+  starts = times.map(departure => party.start(departure))
   lost_to_trips = starts.count(start => is_busy(bookings, party, course, start))
   var lost_to_segment = Map<Size, Int>(), most = lost_to_trips
   for segment, passes in course.passes.group_by(pass => pass.segment) {
-    lost = starts.count(start => tightest(bookings, people, passes, start) is not none)
+    lost = starts.count(start => not bookings.has_room(party, passes, start))
     lost_to_segment[segment] = lost
     most = max(most, lost)
   }

@@ -63,6 +63,17 @@ test "a group that's back and leaves again within one interval isn't in its own 
   expect granted(p) == ["Amal 06:00 Main", "Amal 08:30 Main"]
 }
 
+test "a group that passes twice within one interval takes the room of one, and no less" {
+  (people, expected) = each((40, "Badr 08:00 Main"), (41, "Badr 09:00 Main"))
+  requests = [
+    request("Amal", "06:00", "06:00", "06:00"),
+    request("Amal", "08:30", "08:30", "08:30"),
+    request("Badr", "08:00", "08:00", "09:00"),
+  ]
+  p = over_the_bridge([group("Amal"), group("Badr", people)], requests)
+  expect granted(Pilgrimage { ..p, interval_minutes: 60 })[2] == expected
+}
+
 test "a mistake stops the draft" {
   expect Timetable.draft(over_the_bridge([], [request("Amal")])) fails :unknown_name(:group, "Amal")
 }
