@@ -24,12 +24,12 @@ pub spec fn start_of(trip: Trip) -> Int {
   midnight(trip.party.members[0].request.day) + trip.departure.minutes
 }
 
-spec fn is_there(trip: Trip, slot: Slot, length: Int) -> Bool {
+pub spec fn is_there(trip: Trip, slot: Slot, length: Int) -> Bool {
   passes_through(trip.course.passes, start_of(trip), slot, length)
 }
 
 // Whether any of these trips takes a group through a slot.
-spec fn is_counted(group: Name, trips: [Trip], slot: Slot, length: Int) -> Bool {
+pub spec fn is_counted(group: Name, trips: [Trip], slot: Slot, length: Int) -> Bool {
   any trip in trips {
     (any member in trip.party.members { member.group.name == group })
       and is_there(trip, slot, length)
@@ -37,7 +37,7 @@ spec fn is_counted(group: Name, trips: [Trip], slot: Slot, length: Int) -> Bool 
 }
 
 // The people of a party who aren't in a slot already, on one of these trips.
-spec fn people_added(party: Party, trips: [Trip], slot: Slot, length: Int) -> Int {
+pub spec fn people_added(party: Party, trips: [Trip], slot: Slot, length: Int) -> Int {
   party.members.sum(member => {
     if is_counted(member.group.name, trips, slot, length) { 0 } else { member.group.people }
   })

@@ -1,7 +1,10 @@
 // Drafts a timetable. Parties take turns, and each gets the best time that's still free. A trip
 // that has been granted is never moved.
 import time
-import ./bookings { Bookings, Trip, could_add, has_no_clash, keeps_to_limits, suits }
+import ./bookings {
+  Bookings, Slot, Trip, could_add, has_no_clash, headcount, is_counted, is_there, keeps_to_limits,
+  people_added, suits,
+}
 import ./bottlenecks { Bottleneck, why_moved, why_unplaced }
 import ./clock { ClockTime }
 import ./course {
@@ -254,6 +257,14 @@ pub fn Timetable.draft(pilgrimage: Pilgrimage) -> Timetable fails Mistake {
     keeps_to_limits(result.trips, pilgrimage.segments, pilgrimage.interval_minutes)
   }
 
+  // The headcount that's held to those limits has everyone who's there, and nobody twice.
+  claim if succeeds {
+    every slot: Slot {
+      headcount(result.trips, slot, pilgrimage.interval_minutes)
+        == crowd(pilgrimage.groups, result.trips, slot, pilgrimage.interval_minutes)
+    }
+  }
+
   claim if succeeds {
     every trip in result.trips {
       suits(trip.party, trip.course, trip.departure.minutes, pilgrimage.segments)
@@ -336,6 +347,13 @@ pub fn Timetable.draft(pilgrimage: Pilgrimage) -> Timetable fails Mistake {
 
   prove every trip in planner.bookings.trips { goes_where_asked(trip, pilgrimage) } by {
     true_trip_goes_where_asked(trip, pilgrimage)
+  }
+
+  prove every slot: Slot {
+    headcount(planner.bookings.trips, slot, pilgrimage.interval_minutes)
+      == crowd(pilgrimage.groups, planner.bookings.trips, slot, pilgrimage.interval_minutes)
+  } by {
+    headcount_is_the_crowd(planner.bookings.trips, slot, pilgrimage)
   }
 
   spec history = planner.history

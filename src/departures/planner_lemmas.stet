@@ -92,3 +92,71 @@ proof fn true_trip_goes_where_asked(trip: Trip, pilgrimage: Pilgrimage) {
 
   prove any route in routes_for(trip.party, pilgrimage) { route.name == trip.course.route }
 }
+
+// The people of those groups that have one of these names.
+spec fn people_named(groups: [Group], members: [Member]) -> Int {
+  groups.sum(group => {
+    if members.any(member => member.group.name == group.name) { group.people } else { 0 }
+  })
+}
+
+proof fn one_group_is_named(groups: [Group], members: [Member], added: Member) {
+  require groups.all_distinct(group => group.name)
+  require every member in members { member.group.name != added.group.name }
+  require every group in groups {
+    if group.name == added.group.name { group == added.group }
+  }
+
+  claim people_named(groups, members + [added])
+    == people_named(groups, members) + if groups.has(added.group) { added.group.people } else { 0 }
+
+  if groups.size > 0 {
+    one_group_is_named(groups[..groups.size - 1], members, added)
+  }
+}
+
+proof fn members_are_named(groups: [Group], members: [Member]) {
+  require groups.all_distinct(group => group.name)
+  require members.all_distinct(member => member.group.name)
+  require every member in members { groups.has(member.group) }
+  claim people_named(groups, members) == members.sum(member => member.group.people)
+
+  if members.last() is some(last) {
+    members_are_named(groups, members[..members.size - 1])
+    one_group_is_named(groups, members[..members.size - 1], last)
+    prove members[..members.size - 1] + [last] == members
+  }
+}
+
+proof fn headcount_is_the_crowd(trips: [Trip], slot: Slot, pilgrimage: Pilgrimage) {
+  require pilgrimage.groups.all_distinct(group => group.name)
+  require every trip in trips { is_true_party(trip.party, pilgrimage) }
+  claim headcount(trips, slot, pilgrimage.interval_minutes)
+    == crowd(pilgrimage.groups, trips, slot, pilgrimage.interval_minutes)
+
+  if trips.last() is some(last) {
+    (earlier, groups, length) =
+      (trips[..trips.size - 1], pilgrimage.groups, pilgrimage.interval_minutes)
+    headcount_is_the_crowd(earlier, slot, pilgrimage)
+    if is_there(last, slot, length) {
+      added = last.party.members.filter(
+        member => not is_counted(member.group.name, earlier, slot, length)
+      )
+      members_are_named(groups, added)
+      prove added.sum(member => member.group.people)
+        == people_added(last.party, earlier, slot, length)
+      prove every group in groups {
+        is_counted(group.name, trips, slot, length)
+          == (is_counted(group.name, earlier, slot, length)
+            or added.any(member => member.group.name == group.name))
+      }
+
+      prove crowd(groups, trips, slot, length)
+        == crowd(groups, earlier, slot, length) + people_named(groups, added)
+    } else {
+      prove every group in groups {
+        is_counted(group.name, trips, slot, length) == is_counted(group.name, earlier, slot, length)
+      }
+    }
+  }
+}

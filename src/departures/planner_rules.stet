@@ -45,6 +45,11 @@ spec fn goes_where_asked(trip: Trip, pilgrimage: Pilgrimage) -> Bool {
   }
 }
 
+// The people of those groups that any of the trips takes through a slot.
+spec fn crowd(groups: [Group], trips: [Trip], slot: Slot, length: Int) -> Int {
+  groups.sum(group => if is_counted(group.name, trips, slot, length) { group.people } else { 0 })
+}
+
 // How many of the setbacks give a request this answer.
 spec fn times_told(setbacks: [Setback], request: Request, departure: ClockTime?) -> Int {
   setbacks.count(setback => setback.request == request and setback.departure == departure)
