@@ -42,6 +42,9 @@ def draft(on_each_lane):
 
 CASES = {
     "by the hour": restrictions(DAYS, 60, 60),
+    "short and frequent": restrictions(DAYS, 30, 1),
+    "long and overlapping": restrictions(DAYS, 120, 1440),
+    "on other days": restrictions([f"2027-06-{day:02}" for day in range(1, 6)], 60, 60),
 }
 
 plain_output, plain_seconds = draft([])
