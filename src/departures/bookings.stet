@@ -2,7 +2,7 @@
 // timetable is booked here, so this is where its safety rules are stated.
 import ./clock { ClockTime, midnight }
 import ./course { Course, Pass }
-import ./limits { intervals_between, is_allowed, limit_in, overlaps }
+import ./limits { Limits, intervals_between, is_allowed, overlaps }
 import ./party { Party }
 import ./pilgrimage { IntervalMinutes, Name, Segment }
 
@@ -112,14 +112,12 @@ pub spec fn could_add(trip: Trip, trips: [Trip], segments: [Segment], length: In
     and has_no_clash(trips + [trip])
 }
 
-// The limit is kept, since working it out reads all of the segment's restrictions.
-data Usage { limit: Size, room: Size }
-
 pub type Bookings {
   pub readonly segments: List<Segment>,
   pub readonly interval_minutes: IntervalMinutes,
   pub readonly trips: List<Trip> = [],
-  usage: Map<Slot, Usage> = Map(),  // It has only the slots that a trip uses.
+  limits: List<Limits>,            // One for each segment.
+  rooms: Map<Slot, Size> = Map(),  // It has only the slots that a trip uses.
   absences: Map<Name, List<Absence>> = Map(),
 }
   claim every trip in @trips {
@@ -136,14 +134,13 @@ pub type Bookings {
     }
   }
   claim keeps_to_limits(@trips, @segments, @interval_minutes)
-  claim every slot, used in @usage {
-    slot.segment < @segments.size
-      and used.limit == limit_in(@segments[slot.segment], slot.interval, @interval_minutes)
-  }
+  claim @limits.size == @segments.size
+    and every i, segment in @segments { @limits[i].are_of(segment, @interval_minutes) }
+  claim every slot, _ in @rooms { slot.segment < @segments.size }
   claim every slot: Slot {
-    if slot.segment < @segments.size {
-      limit = limit_in(@segments[slot.segment], slot.interval, @interval_minutes)
-      (@usage.get(slot)?.room else limit) == limit - headcount(@trips, slot, @interval_minutes)
+    if slot.segment < @limits.size {
+      limit = @limits[slot.segment].at(slot.interval)
+      (@rooms.get(slot) else limit) == limit - headcount(@trips, slot, @interval_minutes)
     }
   }
 
@@ -162,15 +159,14 @@ spec fn is_absence_for(trip: Trip, group: Name, absence: Absence) -> Bool {
 }
 
 pub fn Bookings.new(take segments: List<Segment>, interval_minutes: IntervalMinutes) -> Bookings {
-  Bookings { segments, interval_minutes }
+  limits = segments.map(segment => Limits.new(segment, interval_minutes))
+  Bookings { segments, interval_minutes, limits }
 }
 
-pub fn Bookings.limit(self, slot: Slot) -> Size {
-  @usage.get(slot)?.limit else limit_in(@segments[slot.segment], slot.interval, @interval_minutes)
-}
+pub fn Bookings.limit(self, slot: Slot) -> Size { @limits[slot.segment].at(slot.interval) }
 
 // How many more people a slot can take.
-pub fn Bookings.room(self, slot: Slot) -> Size { @usage.get(slot)?.room else @limit(slot) }
+pub fn Bookings.room(self, slot: Slot) -> Size { @rooms.get(slot) else @limit(slot) }
 
 // The first and last intervals of a pass, on a course that begins at the minute `start`.
 pub fn Bookings.intervals(self, pass: Pass, start: Int) -> (Int, Int) {
@@ -331,21 +327,15 @@ pub fn Bookings.book(edit self, take trip: Trip) {
   }
 
   for slot, people in needs {
-    invariant every other, used in @usage {
-      other.segment < @segments.size
-        and used.limit == limit_in(@segments[other.segment], other.interval, @interval_minutes)
-    }
-
     invariant every other: Slot {
       if needs.has(other) and not _rest.has(other) {
-        @usage.get(other) is some(used) and used.room == (old self).room(other) - needs[other]
+        @rooms.get(other) is some(room) and room == (old self).room(other) - needs[other]
       } else {
-        @usage.get(other) == (old @usage).get(other)
+        @rooms.get(other) == (old @rooms).get(other)
       }
     }
 
-    limit = limit_in(@segments[slot.segment], slot.interval, @interval_minutes)
-    @usage.get_or_insert(slot, Usage { limit, room: limit }).room -= people
+    @rooms.get_or_insert(slot, @limits[slot.segment].at(slot.interval)) -= people
   }
 
   absence = Absence { from: start, until: start + trip.course.finish, passes: trip.course.passes }

@@ -30,16 +30,89 @@ pub spec fn is_allowed(headcount: Int, segment: Segment, interval: Int, length: 
   }
 }
 
-pub fn limit_in(segment: Segment, interval: Int, length: IntervalMinutes) -> Amount {
-  claim is_allowed(result, segment, interval, length)
-  claim not is_allowed(result + 1, segment, interval, length)
+// A restriction, with the first and last intervals that it applies to.
+data Cap { first: Int, last: Int, limit: Amount }
 
-  var limit = segment.limit
-  for restriction in segment.restrictions {
-    day = midnight(restriction.day)
-    (first, last) =
-      intervals_between(day + restriction.from.minutes, day + restriction.until.minutes, length)
-    if first <= interval <= last { limit = min(limit, restriction.limit) }
+spec fn is_cap_for(cap: Cap, restriction: Restriction, length: Int) -> Bool {
+  cap.limit == restriction.limit and every interval: Int {
+    (cap.first <= interval <= cap.last) == applies(restriction, interval, length)
+  }
+}
+
+fn Cap.of(restriction: Restriction, length: IntervalMinutes) -> Cap {
+  claim is_cap_for(result, restriction, length)
+
+  day = midnight(restriction.day)
+  (first, last) =
+    intervals_between(day + restriction.from.minutes, day + restriction.until.minutes, length)
+  Cap { first, last, limit: restriction.limit }
+}
+
+// Any size gives the same answers. Smaller blocks are quicker to search, and take more memory.
+const intervals_per_block = 32
+
+fn block_of(interval: Int) -> Int { interval.floor_div(intervals_per_block) }
+
+// One segment's limits. They're looked up for every minute that every party tries, so each
+// restriction is filed under the blocks of intervals that it touches, and the rest aren't read.
+pub type Limits { usual: Amount, caps_by_block: Map<Int, List<Cap>> }
+
+spec fn keeps_under(headcount: Int, caps: [Cap], interval: Int) -> Bool {
+  every cap in caps {
+    if cap.first <= interval <= cap.last { headcount <= cap.limit }
+  }
+}
+
+spec fn Limits.allow(self, headcount: Int, interval: Int) -> Bool {
+  headcount <= @usual
+    and keeps_under(headcount, @caps_by_block.get(block_of(interval)) else [], interval)
+}
+
+// They allow just the headcounts that the segment's limit and restrictions do.
+pub spec fn Limits.are_of(self, segment: Segment, length: Int) -> Bool {
+  every interval: Int {
+    every headcount: Int {
+      @allow(headcount, interval) == is_allowed(headcount, segment, interval, length)
+    }
+  }
+}
+
+pub fn Limits.new(segment: Segment, length: IntervalMinutes) -> Limits {
+  claim result.are_of(segment, length)
+
+  var caps_by_block = Map<Int, List<Cap>>()
+  for at, restriction in segment.restrictions {
+    invariant every interval: Int {
+      every headcount: Int {
+        keeps_under(headcount, caps_by_block.get(block_of(interval)) else [], interval)
+          == every done in segment.restrictions[..at] {
+            if applies(done, interval, length) { headcount <= done.limit }
+          }
+      }
+    }
+
+    cap = Cap.of(restriction, length)
+    spec before = caps_by_block
+    for block in block_of(cap.first)..block_of(cap.last) + 1 {
+      invariant every other: Int {
+        (caps_by_block.get(other) else [])
+          == (before.get(other) else [])
+            + if block_of(cap.first) <= other < block { [cap] } else { [] }
+      }
+
+      caps_by_block.get_or_insert(block, []).push(cap)
+    }
+  }
+
+  Limits { usual: segment.limit, caps_by_block }
+}
+
+pub fn Limits.at(self, interval: Int) -> Amount {
+  claim @allow(result, interval) and not @allow(result + 1, interval)
+
+  var limit = @usual
+  for cap in @caps_by_block.get(block_of(interval)) else [] {
+    if cap.first <= interval <= cap.last { limit = min(limit, cap.limit) }
   }
 
   limit

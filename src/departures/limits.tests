@@ -8,7 +8,7 @@ fn restricted(from: Str, until: Str, limit: Amount, day: time.Date = may(16)) ->
 fn limits_from_six(take restrictions: List<Restriction>, day: time.Date = may(16)) -> List<Amount> {
   segment = Segment { name: "Bridge", meters: 500, limit: 100, restrictions }
   first = (midnight(day) + 6 * 60) / 10
-  List.filled_by(4, i => limit_in(segment, first + i, 10))
+  List.filled_by(4, i => Limits(segment, 10).at(first + i))
 }
 
 expect intervals_between(0, 10, 10) == (0, 0)
