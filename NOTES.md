@@ -1,6 +1,16 @@
 # Notes
 
 ## Open questions about the spec
+- **Should the length of a group's column count?** A group walks as one point, so 2,000 people clear
+  a 40 m bridge in a minute, and the next 2,000 may follow at once. A real column would still be on
+  it, so short intervals need limits with room to spare. Counting it needs each walkway's width.
+- **Should a run be told of an earlier run's trips?** It isn't. If days are planned separately, a
+  trip that comes back after midnight can overfill a segment on the next day, with no warning.
+- **Should a granted trip move to let another in?** It never does. So a group with a wide window can
+  take the only time that another has. And one that could use the stairs can fill the ramp, and leave
+  a group that needs it unplaced. Listing the routes with steps first makes that less likely.
+- **Should a party with only one group be refused?** It's accepted, and names are compared exactly.
+  So "Noor" and "Noor " are two parties, and those companions may be sent apart, with no warning.
 - **Does a window bound the departure or the whole trip?** It bounds the departure from camp. The
   stay and the walk back may run past it.
 - **Is a segment's limit a crowd or a flow?** It's a headcount: everyone who is on the segment at any
@@ -10,6 +20,12 @@
   missing companion is named. It's never sent alone.
 - **How does a missed trip weigh against a moved one?** One missed trip outweighs any number of
   minutes moved.
+- **Should a request that could never be granted earn priority?** Any unplaced request is a missed
+  trip, whatever the cause. So a group that asks for a place with no route, or hands in a request
+  twice, chooses before those who were only moved on every later day.
+- **Is a longer route an inconvenience?** No, however long. Another route at the preferred time is
+  better than another time, and isn't reported as a change, even if it takes three hours in place of
+  ten minutes.
 
 ## Rules that must always hold
 1. No segment has more people planned on it than its limit, in any interval, counting the walk back.
@@ -23,23 +39,23 @@
 8. Every trip takes an approved route from its groups' camp to the place that they asked for.
 
 ## Other rules
-- A group walks at a steady speed as one point, so the length of its column isn't counted. Its
-  arrival is rounded up to a whole minute, and its stay begins then.
-- Routes are taken as approved: nothing checks that their segments join up.
-- Another route at the preferred time is better than another time, and isn't a change or an
-  inconvenience, even if it's longer. Of two times that are as near, the earlier is granted.
-- Inconvenience adds up over all days and never fades. Any unplaced request is a missed trip,
-  whatever the cause.
+- A group walks at a steady speed. Its arrival is rounded up to a whole minute, and its stay begins
+  then.
+- Routes are taken as approved: nothing checks that their segments join up. If one is left out of a
+  route, its limit and its steps are ignored.
+- Of two times that are as near, the earlier is granted.
+- Inconvenience adds up over all days and never fades.
 - Among equally inconvenienced parties, the one with the fewest acceptable minutes chooses first,
   and then names decide. The order of the groups and requests in the input doesn't.
 - A day's trips are all granted before the next day's, even those that leave after midnight.
 - Companions leave together on one route, walk at the slowest pace and stay for the longest stay.
   They aim for the preferred time of whichever of them has been inconvenienced most.
-- Companions' requests are matched by day and destination. Repeated visits that share an acceptable
-  time are paired either in order of preferred time, or starting with those that would be moved
-  least. The way that pairs more is used, then the one that moves them less in total, and then the
-  first. Room on the walkways plays no part. The requests that are left over have no time that suits
-  every companion, and are unplaced.
+- Companions' requests are matched by day and destination, so 25:00 on one day doesn't match 01:00
+  on the next.
+- Companions' repeated visits that share an acceptable time are paired either in order of preferred
+  time, or starting with those that would be moved least. The way that pairs more is used, then the
+  one that moves them less in total, and then the one in order. Room on the walkways plays no part.
+  The requests that are left over have no time that suits every companion, and are unplaced.
 - Of a group's two visits that prefer the same time, the one with the earlier windows counts as the
   first, and then the one with the shorter stay.
 - A restriction applies to every interval that it touches, and can only lower a limit.

@@ -60,7 +60,8 @@ every call that doesn't panic or run out of memory.
 
 The trips are safe:
 - No segment has more people planned on it than its limit or any restriction allows, in any
-  interval, counting the walk back.
+  interval, counting the walk back. Every group that's there is counted, and only once. A group is
+  taken to walk as one point, however long its column is.
 - Every group leaves within one of its request's windows.
 - A group that needs a step-free route is only on step-free segments, out and back.
 - A trip that has a group has all of its companions, and nobody else.
@@ -83,7 +84,8 @@ The times are shared fairly. The timetable is what comes of giving each party on
   worse than all of its own, and each aims for the preferred time of a member who has fared worst.
 - A party gets the nearest time at which any of its routes would keep the rules above, given the
   trips granted before it. It's unplaced only if there's none, or if a companion asked for fewer
-  visits to that place on that day.
+  visits to that place on that day. Which of companions' repeated visits make up a party is only
+  tested.
 - Each group's reported inconvenience is what it came with, plus its missed trips and minutes moved.
 
 The proofs begin at a `Pilgrimage` and end at a `Timetable`. They don't say that as many requests are
@@ -96,10 +98,12 @@ recount a printed timetable for two million people. These rest on tests alone:
 - That each bottleneck is true and is the one to name, and that there's one for each route.
 - Breaking ties between parties, companions, times and routes, and that the order of the groups and
   requests in the input changes no trip.
-- Which of their repeated visits companions make together.
+- Which of their repeated visits companions make together, and that the requests which are left
+  over have no time that suits them all.
 - That planning day by day gives the same timetable as one run, if no trip crosses midnight.
 - Reading the JSON input, and which mistake a refusal names.
 - Writing the text and JSON, and the exit codes.
+- That having many restrictions doesn't slow the draft much.
 
 ## What's checked at run time
 
