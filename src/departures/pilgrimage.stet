@@ -54,6 +54,7 @@ pub data Group {
   camp: Name,
   people: PositiveAmount,
   meters_per_minute: PositiveAmount,
+  column_meters: Amount = 0,  // How far its tail walks behind its head.
   needs_step_free: Bool = false,
   party: Name? = none,  // Groups that name the same party are companions.
 

@@ -16,6 +16,12 @@ test "a segment isn't step-free unless it says so" {
   expect not Pilgrimage.from_json(source).segments[0].step_free
 }
 
+test "a column has no length unless it's given" {
+  expect Pilgrimage.from_json(source).groups[0].column_meters == 0
+  longest = source.replace(`"people": 60`, `"people": 60, "column_meters": 4294967295`)
+  expect Pilgrimage.from_json(longest).groups[0].column_meters == 4_294_967_295
+}
+
 test "a window includes both of its ends" {
   request = Pilgrimage.from_json(source).requests[0]
   expect request.accepts(300) and request.accepts(420)
@@ -30,6 +36,9 @@ test "a value that makes no sense is refused, with its place" {
     (`["Bridge"]`, `[]`, "routes[0].out"),
     (`"meters_per_minute": 50`, `"meters_per_minute": 0`, "groups[0].meters_per_minute"),
     (`"people": 60`, `"people": 60, "need_step_free": true`, "groups[0].need_step_free"),
+    (`"people": 60`, `"people": 60, "column_meters": -1`, "groups[0].column_meters"),
+    (`"people": 60`, `"people": 60, "column_meters": 1.5`, "groups[0].column_meters"),
+    (`"people": 60`, `"people": 60, "column_meters": 4294967296`, "groups[0].column_meters"),
     (`"07:00"`, `"04:00"`, "requests[0].windows[0]"),
     (`"06:00"`, `"6am"`, "requests[0].preferred"),
   )
