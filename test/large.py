@@ -1,6 +1,6 @@
 #!/usr/bin/env python3
 # Drafts five days for two million pilgrims with the built program, $PROGRAM, and then recounts the
-# printed timetable against the input.
+# printed timetable against the input. It does so with no lengths for their columns, and then with.
 import collections
 import json
 import os
@@ -76,28 +76,39 @@ def recount(pilgrimage, report):
 
         # Time is counted in the meters that the party would walk in it, so nothing is rounded.
         speed, used = min(group["meters_per_minute"] for group in members), set()
+        column = sum(group.get("column_meters", 0) for group in members)
         for start, leg in ((trip["departure"], way), (trip["start_back"], way[::-1])):
             now = (DAYS.index(trip["day"]) * 1440 + minutes(start)) * speed
             for segment in leg:
                 first, now = now // (speed * INTERVAL), now + segment["meters"]
-                last = (now - 1) // (speed * INTERVAL)
+                last = (now + column - 1) // (speed * INTERVAL)
                 used.update((segment["name"], interval) for interval in range(first, last + 1))
         for slot in used:
             headcounts[slot] += sum(group["people"] for group in members)
 
-    assert all(count <= segments[name]["limit"] for (name, _), count in headcounts.items())
+    overfilled = [slot for slot, count in headcounts.items() if count > segments[slot[0]]["limit"]]
+    assert not overfilled, f"segments are over their limits in {len(overfilled)} intervals"
     explained = [(row["group"], row["day"]) for row in report["setbacks"] if row["bottlenecks"]]
     assert sorted(explained) == sorted(changed | set(waiting))
     assert changed and 0 < len(waiting) < len(pilgrimage["requests"]) / 2
     return len(changed), len(waiting)
 
 
-pilgrimage = make_pilgrimage(random.Random(1))
-with open("large.json", "w") as file:
-    json.dump(pilgrimage, file)
+def draft_and_recount(pilgrimage):
+    with open("large.json", "w") as file:
+        json.dump(pilgrimage, file)
 
-began = time.monotonic()
-output = subprocess.check_output([os.environ["PROGRAM"], "--json", "large.json"])
-seconds = time.monotonic() - began
-changed, unplaced = recount(pilgrimage, json.loads(output))
-print(f"{len(pilgrimage['requests'])} requests in {seconds:.1f} s: {changed} changed, {unplaced} unplaced")
+    began = time.monotonic()
+    output = subprocess.check_output([os.environ["PROGRAM"], "--json", "large.json"])
+    seconds = time.monotonic() - began
+    changed, unplaced = recount(pilgrimage, json.loads(output))
+    print(f"{len(pilgrimage['requests'])} requests in {seconds:.1f} s: {changed} changed, {unplaced} unplaced")
+
+
+pilgrimage = make_pilgrimage(random.Random(1))
+draft_and_recount(pilgrimage)
+
+# They walk four abreast, with a meter between rows.
+for group in pilgrimage["groups"]:
+    group["column_meters"] = group["people"] // 4
+draft_and_recount(pilgrimage)

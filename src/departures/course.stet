@@ -76,33 +76,34 @@ pub data Course { route: Name, passes: List<Pass>, arrive: Size, start_back: Siz
 
 spec fn meters(stretches: [Stretch]) -> Int { stretches.sum(stretch => stretch.meters) }
 
-// Each stretch has its pass, which covers all the time that a walker who sets off at `start` spends
-// on it, and less than a minute more at each end.
+// Each stretch has its pass, from when the head of a column that sets off at `start` enters it
+// until the tail leaves it, and less than a minute more at each end.
 spec fn follows(
   passes: [Pass],
   stretches: [Stretch],
   leg: Leg,
   start: Int,
   speed: PositiveAmount,
+  column: Int,
 ) -> Bool {
   passes.size == stretches.size and every i in 0..passes.size {
     passes[i].segment == stretches[i].segment
       and passes[i].leg == leg
       and passes[i].enter == start + meters(stretches[..i]) / speed
-      and passes[i].leave == start + (meters(stretches[..i + 1]) + speed - 1) / speed
+      and passes[i].leave == start + (meters(stretches[..i + 1]) + column + speed - 1) / speed
   }
 }
 
 // Returns the passes of one leg, and the minute by which it's over. Times are rounded from the
 // whole distance so far, so that rounding doesn't build up along the way.
 fn walk(stretches: [Stretch], leg: Leg, start: Size, speed: PositiveAmount) -> (List<Pass>, Size) {
-  claim follows(result.0, stretches, leg, start, speed)
+  claim follows(result.0, stretches, leg, start, speed, 0)
   claim result.1 == start + (meters(stretches) + speed - 1) / speed
 
   var passes = List<Pass>(), walked: Size = 0
   for at, stretch in stretches {
     invariant walked == meters(stretches[..at])
-    invariant follows(passes, stretches[..at], leg, start, speed)
+    invariant follows(passes, stretches[..at], leg, start, speed, 0)
 
     enter = start + walked / speed
     walked += stretch.meters
@@ -113,19 +114,25 @@ fn walk(stretches: [Stretch], leg: Leg, start: Size, speed: PositiveAmount) -> (
   (passes, start + walked.ceil_div(speed))
 }
 
-// The course is the whole of a way, out and back, at this speed and with this stay.
-pub spec fn is_along(course: Course, way: Way, speed: PositiveAmount, stay_minutes: Int) -> Bool {
+// The course is the whole of a way, out and back, at this speed and with this column and stay.
+pub spec fn is_along(
+  course: Course,
+  way: Way,
+  speed: PositiveAmount,
+  column: Int,
+  stay_minutes: Int,
+) -> Bool {
   course.route == way.route
     and course.passes.size == way.out.size + way.back.size
-    and follows(course.passes[..way.out.size], way.out, :out, 0, speed)
-    and course.arrive == (meters(way.out) + speed - 1) / speed
+    and follows(course.passes[..way.out.size], way.out, :out, 0, speed, column)
+    and course.arrive == (meters(way.out) + column + speed - 1) / speed
     and course.start_back == course.arrive + stay_minutes
-    and follows(course.passes[way.out.size..], way.back, :back, course.start_back, speed)
-    and course.finish == course.start_back + (meters(way.back) + speed - 1) / speed
+    and follows(course.passes[way.out.size..], way.back, :back, course.start_back, speed, column)
+    and course.finish == course.start_back + (meters(way.back) + column + speed - 1) / speed
 }
 
 pub fn Way.follow(self, speed: PositiveAmount, stay_minutes: Amount) -> Course {
-  claim is_along(result, self, speed, stay_minutes)
+  claim is_along(result, self, speed, 0, stay_minutes)
 
   (out, arrive) = walk(@out, :out, 0, speed)
   start_back = arrive + stay_minutes
@@ -133,8 +140,42 @@ pub fn Way.follow(self, speed: PositiveAmount, stay_minutes: Amount) -> Course {
   Course { route: @route, passes: out + back, arrive, start_back, finish }
 }
 
-// A route has only one course at each speed and stay, so a planner that tries it has tried them
-// all.
+// Wherever in the column someone walks, the party has a pass for each minute in which they set foot
+// on a stretch. Their place is `behind` meters after the head, which sets off at `start`.
+spec fn covers_everyone(
+  passes: [Pass],
+  stretches: [Stretch],
+  start: Int,
+  speed: PositiveAmount,
+  column: Int,
+) -> Bool {
+  passes.size == stretches.size and every i, pass in passes {
+    every behind in 0..=column {
+      every minute: Int {
+        walked = minute * speed - behind
+        if meters(stretches[..i]) < walked + speed and walked < meters(stretches[..i + 1]) {
+          pass.segment == stretches[i].segment and pass.enter <= start + minute < pass.leave
+        }
+      }
+    }
+  }
+}
+
+// Limits are held against the passes, so anyone that those left out could overfill a segment.
+pub proof fn nobody_walks_uncounted(
+  course: Course,
+  way: Way,
+  speed: PositiveAmount,
+  column: Int,
+  stay_minutes: Int,
+) {
+  require is_along(course, way, speed, column, stay_minutes)
+  claim covers_everyone(course.passes[..way.out.size], way.out, 0, speed, column)
+  claim covers_everyone(course.passes[way.out.size..], way.back, course.start_back, speed, column)
+}
+
+// A route has only one course at each speed, column and stay, so a planner that tries it has tried
+// them all.
 pub proof fn course_is_unique(
   a: Course,
   b: Course,
@@ -143,11 +184,12 @@ pub proof fn course_is_unique(
   route: Route,
   segments: [Segment],
   speed: PositiveAmount,
+  column: Int,
   stay_minutes: Int,
 ) {
   require segments.all_distinct(segment => segment.name)
-  require is_way_of(way_a, route, segments) and is_along(a, way_a, speed, stay_minutes)
-  require is_way_of(way_b, route, segments) and is_along(b, way_b, speed, stay_minutes)
+  require is_way_of(way_a, route, segments) and is_along(a, way_a, speed, column, stay_minutes)
+  require is_way_of(way_b, route, segments) and is_along(b, way_b, speed, column, stay_minutes)
   claim a == b
 
   prove way_a.out == way_b.out

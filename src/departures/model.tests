@@ -11,7 +11,7 @@ fn clock(minutes: Int) -> ClockTime { ClockTime { minutes } }
 
 data Footfall { segment: Text, interval: Int, leg: Leg }
 
-// Times are minutes since the end of April. The footfalls are in the order in which they're made.
+// Times are minutes since the end of April. The footfalls follow the route, and then the clock.
 data Walk { groups: List<Text>, people: Int, from: Int, until: Int, footfalls: List<Footfall> }
 
 // `setbacks` counts those of the timetable that have been accounted for.
@@ -144,33 +144,33 @@ fn acceptable_minutes(requests: [Request]) -> List<Int> {
   minutes
 }
 
-// Moves the party a minute at a time, and notes each segment that it sets foot on.
+// Moves the party a minute at a time, and notes each segment that any of its column sets foot on.
 fn Model.walk(self, requests: [Request], route: Route, minute: Int) -> Walk {
   groups = requests.map(request => @group(request.group))
   speed = groups.map(group => group.meters_per_minute).min() else panic("there's a group")
   stay = requests.map(request => request.stay_minutes).max() else panic("there's a request")
+  column = groups.sum(group => group.column_meters)
   from = requests[0].day.day * 1440 + minute
   var now = from, footfalls = List<Footfall>()
   for leg in Leg.all {
     if leg == :back { now += stay }
     names = if leg == :out { route.out } else { route.back else route.out.reversed() }
-    var ahead = names.map(name => (name, Int(@segment(name).meters)))
-    while not ahead.is_empty() {
-      var stride = Int(speed)
-      while stride > 0 and not ahead.is_empty() {
-        footfalls.push_unique(Footfall {
-          segment: ahead[0].0,
-          interval: now / @p.interval_minutes,
-          leg,
-        })
-
-        step = min(stride, ahead[0].1)
-        stride -= step
-        ahead[0].1 -= step
-        if ahead[0].1 == 0 { _ = ahead.remove(0) }
+    lengths = names.map(name => Int(@segment(name).meters))
+    var head = 0, trodden = names.map(_ => List<Int>())
+    while head - column < lengths.sum() {
+      for at, length in lengths {
+        entrance = lengths[..at].sum()
+        if entrance < head + speed and head - column < entrance + length {
+          trodden[at].push(now / @p.interval_minutes)
+        }
       }
 
+      head += speed
       now += 1
+    }
+
+    for at, segment in names {
+      for interval in trodden[at] { footfalls.push_unique(Footfall { segment, interval, leg }) }
     }
   }
 

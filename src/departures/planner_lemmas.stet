@@ -11,16 +11,16 @@ proof fn same_course(a: Course, b: Course, party: Party, route: Route, segments:
       every speed: PositiveAmount {
         every stay: Amount {
           if is_way_of(way_a, route, segments)
-              and is_along(a, way_a, speed, stay)
+              and is_along(a, way_a, speed, column_of(party), stay)
               and is_way_of(way_b, route, segments)
-              and is_along(b, way_b, speed, stay) {
+              and is_along(b, way_b, speed, column_of(party), stay) {
             a == b
           }
         }
       }
     }
   } by {
-    course_is_unique(a, b, way_a, way_b, route, segments, speed, stay)
+    course_is_unique(a, b, way_a, way_b, route, segments, speed, column_of(party), stay)
   }
 }
 

@@ -7,6 +7,9 @@ spec fn routes_for(party: Party, pilgrimage: Pilgrimage) -> [Route] {
   routes_between(pilgrimage.routes, lead.group.camp, lead.request.destination)
 }
 
+// Companions walk one behind another.
+spec fn column_of(party: Party) -> Int { party.members.sum(member => member.group.column_meters) }
+
 // The course is the party's walk along the whole of a route, out and back.
 spec fn is_course_of(course: Course, party: Party, route: Route, segments: [Segment]) -> Bool {
   opaque
@@ -16,7 +19,7 @@ spec fn is_course_of(course: Course, party: Party, route: Route, segments: [Segm
         is_way_of(way, route, segments)
           and party.has_speed(speed)
           and party.has_stay(stay)
-          and is_along(course, way, speed, stay)
+          and is_along(course, way, speed, column_of(party), stay)
       }
     }
   }

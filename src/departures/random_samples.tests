@@ -115,6 +115,7 @@ pub fn random_pilgrimage(seed: u64, days_meet: Bool = true) -> Pilgrimage {
       camp,
       people: 10 + rng.below(50),
       meters_per_minute: 30 + rng.below(50),
+      column_meters: if rng.below(3) == 0 { 0 } else { rng.below(120) },
       needs_step_free: rng.below(5) == 0,
       party: if rng.below(3) == 0 { some(camp) } else { none },
       earlier_missed_trips: Int(rng.below(8) == 0),
