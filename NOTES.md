@@ -1,9 +1,6 @@
 # Notes
 
 ## Open questions about the spec
-- **Should the length of a group's column count?** A group walks as one point, so 2,000 people clear
-  a 40 m bridge in a minute, and the next 2,000 may follow at once. A real column would still be on
-  it, so short intervals need limits with room to spare. Counting it needs each walkway's width.
 - **Should a run be told of an earlier run's trips?** It isn't. If days are planned separately, a
   trip that comes back after midnight can overfill a segment on the next day, with no warning.
 - **Should a granted trip move to let another in?** It never does. So a group with a wide window can
@@ -28,19 +25,19 @@
   ten minutes.
 
 ## Rules that must always hold
-1. No segment has more people planned on it than its limit, in any interval, counting the walk back.
+1. No segment has more people planned on it than its limit, in any interval, counting every
+   column to its tail, out and back.
 2. Nobody is told to leave at a time outside their acceptable windows.
 3. A group that needs a step-free route never meets a step, out or back.
 4. Companions go together or not at all.
-5. No group is on two trips at once.
+5. No group is on two trips at once. It's away until its party's tail is back.
 6. A group that was inconvenienced more on earlier days chooses first, and no party is moved further
    than it has to be when its turn comes.
 7. Every request is answered once, and a changed or unplaced one is told its bottleneck.
 8. Every trip takes an approved route from its groups' camp to the place that they asked for.
 
 ## Other rules
-- A group walks at a steady speed. Its arrival is rounded up to a whole minute, and its stay begins
-  then.
+- A group walks at a steady speed, and its column is as long on every segment.
 - Routes are taken as approved: nothing checks that their segments join up. If one is left out of a
   route, its limit and its steps are ignored.
 - Of two times that are as near, the earlier is granted.

@@ -34,8 +34,13 @@ Start from [examples/two_days.json](examples/two_days.json). Fields in *italics*
 | `camps` | The camps' names. |
 | `segments` | `name`, `meters`, `limit` (people per interval, both directions together), *`step_free`* (false unless given), and *`restrictions`*: lower limits, each with `day`, `from`, `until` and `limit`. |
 | `routes` | `name`, `camp`, `destination`, `out` (segment names), and *`back`* if it isn't `out` in reverse. List the better routes first. |
-| `groups` | `name`, `camp`, `people`, `meters_per_minute`, *`needs_step_free`*, and *`party`*: groups that name the same party are companions. |
+| `groups` | `name`, `camp`, `people`, `meters_per_minute`, *`column_meters`* (the length of its column, 0 unless given), *`needs_step_free`*, and *`party`*: groups that name the same party are companions. |
 | `requests` | `group`, `day`, `destination`, `preferred`, `stay_minutes`, and `windows` for leaving camp, each with `from` and `to`, both included. |
+
+A departure is when the head of the column leaves camp. Companions walk one behind another, so their
+columns add up. The whole party counts on a segment from when its head enters until its tail leaves.
+The arrival and the time back in camp are the tail's, rounded up to a whole minute. The stay begins
+at that arrival, and the head starts back when it ends.
 
 Times are local, and run on past midnight: `25:30` is 01:30 on the morning after `day`.
 
@@ -60,8 +65,8 @@ every call that doesn't panic or run out of memory.
 
 The trips are safe:
 - No segment has more people planned on it than its limit or any restriction allows, in any
-  interval, counting the walk back. Every group that's there is counted, and only once. A group is
-  taken to walk as one point, however long its column is.
+  interval, counting every column to its tail, out and back. Every group that's there is counted,
+  and only once.
 - Every group leaves within one of its request's windows.
 - A group that needs a step-free route is only on step-free segments, out and back.
 - A trip that has a group has all of its companions, and nobody else.
@@ -70,8 +75,8 @@ The trips are safe:
 They're the trips that were asked for:
 - Each is made of supplied groups with their own requests, and takes a supplied route from their
   camp to the place that they asked for, on that day.
-- Its times on each of that route's segments cover the whole walk, out and back, at the slowest
-  companion's speed and with the longest stay.
+- Its times on each of that route's segments cover the whole walk, out and back, of everyone from
+  the head of its columns to the tail, at the slowest companion's speed and with the longest stay.
 
 Everyone is answered:
 - A pilgrimage is refused only for a repeated or unknown name, companions in different camps, or a

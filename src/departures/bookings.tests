@@ -6,7 +6,7 @@ import ./samples { at, group, may, over_the_bridge, request }
 // Sixty people cross the bridge, which takes ten minutes each way.
 fn trip(departure: Str, stay_minutes: Amount = 120) -> Trip {
   p = over_the_bridge([group("Amal")], [request("Amal", from: "03:00", to: "23:00")])
-  course = ways_by_ends(p)[("North", "Shrine")][0].follow(50, stay_minutes)
+  course = ways_by_ends(p)[("North", "Shrine")][0].follow(50, 0, stay_minutes)
   Trip { party: form_parties(p)[0], course, departure: at(departure) }
 }
 

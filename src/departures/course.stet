@@ -71,7 +71,8 @@ pub type Leg = out | back
 // A party is on a segment from `enter` until just before `leave`, in minutes after its departure.
 pub data Pass { segment: Size, leg: Leg, enter: Size, leave: Size }
 
-// A whole round trip. Its times are in minutes after the departure.
+// A whole round trip. Its times are in minutes after the head leaves camp. `arrive` and `finish`
+// are the tail's, and `start_back` is the head's.
 pub data Course { route: Name, passes: List<Pass>, arrive: Size, start_back: Size, finish: Size }
 
 spec fn meters(stretches: [Stretch]) -> Int { stretches.sum(stretch => stretch.meters) }
@@ -96,22 +97,28 @@ spec fn follows(
 
 // Returns the passes of one leg, and the minute by which it's over. Times are rounded from the
 // whole distance so far, so that rounding doesn't build up along the way.
-fn walk(stretches: [Stretch], leg: Leg, start: Size, speed: PositiveAmount) -> (List<Pass>, Size) {
-  claim follows(result.0, stretches, leg, start, speed, 0)
-  claim result.1 == start + (meters(stretches) + speed - 1) / speed
+fn walk(
+  stretches: [Stretch],
+  leg: Leg,
+  start: Size,
+  speed: PositiveAmount,
+  column: Size,
+) -> (List<Pass>, Size) {
+  claim follows(result.0, stretches, leg, start, speed, column)
+  claim result.1 == start + (meters(stretches) + column + speed - 1) / speed
 
   var passes = List<Pass>(), walked: Size = 0
   for at, stretch in stretches {
     invariant walked == meters(stretches[..at])
-    invariant follows(passes, stretches[..at], leg, start, speed, 0)
+    invariant follows(passes, stretches[..at], leg, start, speed, column)
 
     enter = start + walked / speed
     walked += stretch.meters
-    leave = start + walked.ceil_div(speed)
+    leave = start + (walked + column).ceil_div(speed)
     passes.push(Pass { segment: stretch.segment, leg, enter, leave })
   }
 
-  (passes, start + walked.ceil_div(speed))
+  (passes, start + (walked + column).ceil_div(speed))
 }
 
 // The course is the whole of a way, out and back, at this speed and with this column and stay.
@@ -131,12 +138,12 @@ pub spec fn is_along(
     and course.finish == course.start_back + (meters(way.back) + column + speed - 1) / speed
 }
 
-pub fn Way.follow(self, speed: PositiveAmount, stay_minutes: Amount) -> Course {
-  claim is_along(result, self, speed, 0, stay_minutes)
+pub fn Way.follow(self, speed: PositiveAmount, column: Size, stay_minutes: Amount) -> Course {
+  claim is_along(result, self, speed, column, stay_minutes)
 
-  (out, arrive) = walk(@out, :out, 0, speed)
+  (out, arrive) = walk(@out, :out, 0, speed, column)
   start_back = arrive + stay_minutes
-  (back, finish) = walk(@back, :back, start_back, speed)
+  (back, finish) = walk(@back, :back, start_back, speed, column)
   Course { route: @route, passes: out + back, arrive, start_back, finish }
 }
 

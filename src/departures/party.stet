@@ -28,6 +28,9 @@ pub fn Party.destination(self) -> Name { @members[0].request.destination }
 
 pub fn Party.people(self) -> Size { @members.sum(member => member.group.people) }
 
+// Companions walk one behind another.
+pub fn Party.column_meters(self) -> Size { @members.sum(member => member.group.column_meters) }
+
 pub fn Party.needs_step_free(self) -> Bool { @members.any(member => member.group.needs_step_free) }
 
 pub fn Party.accepts(self, departure: Int) -> Bool {

@@ -42,7 +42,7 @@ fn courses_for(party: Party, ways: Map<(Name, Name), List<Way>>) -> List<Course>
   }
 
   approved = ways.get((party.camp(), party.destination())) else return []
-  approved.map(way => way.follow(party.speed(), party.stay_minutes()))
+  approved.map(way => way.follow(party.speed(), party.column_meters(), party.stay_minutes()))
 }
 
 // The time matters more than the route, so every route is tried before the party is moved.

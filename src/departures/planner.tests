@@ -53,6 +53,15 @@ test "companions aren't split to make them fit" {
   expect granted(all_at_six([companion("Amal", 60), companion("Badr", 60)])).is_empty()
 }
 
+test "companions' columns may add up to more than one group can give" {
+  longest = 4_294_967_295
+  p = all_at_six(["Amal", "Badr"].map(name => {
+    Group { ..companion(name), meters_per_minute: longest, column_meters: longest }
+  }))
+
+  expect Timetable.draft(p).trips is [trip] and trip.course.arrive == 3
+}
+
 test "a group that's back and leaves again within one interval isn't in its own way" {
   // It's back at 08:20.
   requests = [
