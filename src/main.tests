@@ -52,3 +52,13 @@ test "input that can't be used is refused, and nothing is drafted" with scenario
       == CommandResult { exit_code: 2, stderr: "departures: no segment is named \"Ramp\"\n" }
   })
 }
+
+test "a misspelled party is refused, with its name and its group" with scenarios {
+  with_tool(() => {
+    input = example.replace(`60, "party": "Noor"`, `60, "party": "Noor "`)
+    expect run_command("-", input: input) == CommandResult {
+      exit_code: 2,
+      stderr: "departures: party \"Noor\" is named only by group \"Elders\"\n",
+    }
+  })
+}
