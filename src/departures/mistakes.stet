@@ -51,6 +51,15 @@ pub spec fn companions_share_camps(groups: [Group]) -> Bool {
   }
 }
 
+// A party that only one group names is likely a misspelling of another's.
+pub spec fn has_no_lone_party(groups: [Group]) -> Bool {
+  every group in groups {
+    if group.party is not none {
+      any other in groups { other.party == group.party and other.name != group.name }
+    }
+  }
+}
+
 spec fn is_sound_request(request: Request, pilgrimage: Pilgrimage) -> Bool {
   (any group in pilgrimage.groups { group.name == request.group })
     and any window in request.windows {
@@ -64,6 +73,7 @@ pub spec fn is_sound(pilgrimage: Pilgrimage) -> Bool {
     and (every route in pilgrimage.routes { is_sound_route(route, pilgrimage) })
     and (every group in pilgrimage.groups { pilgrimage.camps.has(group.camp) })
     and companions_share_camps(pilgrimage.groups)
+    and has_no_lone_party(pilgrimage.groups)
     and every request in pilgrimage.requests { is_sound_request(request, pilgrimage) }
 }
 

@@ -295,6 +295,13 @@ pub fn Timetable.draft(pilgrimage: Pilgrimage) -> Timetable fails Mistake {
     }
   }
 
+  // A group that names a party is never sent alone.
+  claim if succeeds {
+    every trip in result.trips {
+      if trip.party.members is [only] { only.group.party is none }
+    }
+  }
+
   // Every request is answered once, and nothing else is.
   claim if succeeds {
     every request: Request {
