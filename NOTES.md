@@ -6,8 +6,6 @@
 - **Should a granted trip move to let another in?** It never does. So a group with a wide window can
   take the only time that another has. And one that could use the stairs can fill the ramp, and leave
   a group that needs it unplaced. Listing the routes with steps first makes that less likely.
-- **Should a party with only one group be refused?** It's accepted, and names are compared exactly.
-  So "Noor" and "Noor " are two parties, and those companions may be sent apart, with no warning.
 - **Does a window bound the departure or the whole trip?** It bounds the departure from camp. The
   stay and the walk back may run past it.
 - **Is a segment's limit a crowd or a flow?** It's a headcount: everyone who is on the segment at any

@@ -42,6 +42,9 @@ columns add up. The whole party counts on a segment from when its head enters un
 The arrival and the time back in camp are the tail's, rounded up to a whole minute. The stay begins
 at that arrival, and the head starts back when it ends.
 
+The input is refused if a party is named by only one group. Names are compared exactly, so a
+misspelling that two groups share isn't caught: they become a party of their own.
+
 Times are local, and run on past midnight: `25:30` is 01:30 on the morning after `day`.
 
 To plan further days in a later run, copy each group's reported inconvenience into its
@@ -69,7 +72,8 @@ The trips are safe:
   and only once.
 - Every group leaves within one of its request's windows.
 - A group that needs a step-free route is only on step-free segments, out and back.
-- A trip that has a group has all of its companions, and nobody else.
+- A trip that has a group has all of its companions, and nobody else. A group that names a party
+  is never sent alone.
 - No group is on two trips at once.
 
 They're the trips that were asked for:
@@ -79,8 +83,8 @@ They're the trips that were asked for:
   the head of its columns to the tail, at the slowest companion's speed and with the longest stay.
 
 Everyone is answered:
-- A pilgrimage is refused only for a repeated or unknown name, companions in different camps, or a
-  preferred time outside its windows, and it's always refused for those.
+- A pilgrimage is refused only for a repeated or unknown name, companions in different camps, a
+  party of one group, or a preferred time outside its windows, and it's always refused for those.
 - Every request is either on one trip or reported once as unplaced. It's reported as changed, once
   and with its new time, exactly if its trip isn't at its preferred time.
 

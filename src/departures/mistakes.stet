@@ -10,6 +10,7 @@ pub type Mistake =
   | unknown_name(kind: Kind, name: Name)
   | companions_in_different_camps(party: Name)
   | preferred_outside_windows(group: Name, day: time.Date)
+  | lone_party(party: Name, group: Name)
 
 pub Mistake is Shown {
   fn text(self) -> Text {
@@ -20,6 +21,7 @@ pub Mistake is Shown {
         "the companions in party \"{party}\" can't leave together, as their camps differ"
       :preferred_outside_windows(group, day) =>
         "group \"{group}\" prefers a time on {day} that's in none of its windows"
+      :lone_party(party, group) => "party \"{party}\" is named only by group \"{group}\""
     }
   }
 }
@@ -101,6 +103,18 @@ fn Names.look_up(self, name: Name) fails Mistake {
   if not @known.has(name) { fail :unknown_name(@kind, name) }
 }
 
+fn refuse_lone_parties(groups: [Group]) fails Mistake {
+  claim succeeds == has_no_lone_party(groups)
+
+  by_party = groups.group_by(group => group.party)
+  for group in groups {
+    party = group.party else continue
+    if by_party[group.party].all(other => other.name == group.name) {
+      fail :lone_party(party, group.name)
+    }
+  }
+}
+
 // Fails with the first mistake that it finds.
 pub fn refuse_mistakes(pilgrimage: Pilgrimage) fails Mistake {
   claim succeeds == is_sound(pilgrimage)
@@ -143,4 +157,6 @@ pub fn refuse_mistakes(pilgrimage: Pilgrimage) fails Mistake {
       fail :preferred_outside_windows(request.group, request.day)
     }
   }
+
+  refuse_lone_parties(pilgrimage.groups)
 }

@@ -48,6 +48,24 @@ test "companions have to share a camp" {
   expect refuse_mistakes(p) fails :companions_in_different_camps("Family")
 }
 
+test "a party needs a second group, which spells it the same way" {
+  var p = sound()
+  p.groups[0].party = "Noor"
+  p.groups[1].party = each<Name?>(none, "Noor ", "noor", "Amal")
+  expect refuse_mistakes(p) fails :lone_party("Noor", "Amal")
+
+  p.groups[1].party = "Noor"
+  refuse_mistakes(p)
+}
+
+test "a misspelled party is caught beside a real one, though its group asks for nothing" {
+  var p = sound()
+  p.groups.push(group("Dina"))
+  for edit companion in p.groups { companion.party = "Noor" }
+  p.groups[1].party = "Nour"
+  expect refuse_mistakes(p) fails :lone_party("Nour", "Badr")
+}
+
 test "a preferred time has to be acceptable" {
   var p = sound()
   if each(true, false) { p.requests[0].preferred = at("07:01") } else { p.requests[0].windows = [] }

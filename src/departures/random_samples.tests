@@ -127,6 +127,12 @@ pub fn random_pilgrimage(seed: u64, days_meet: Bool = true) -> Pilgrimage {
     }
   }
 
+  // A party of one group would be refused.
+  named = p.groups.map(group => group.party)
+  for edit group in p.groups {
+    if named.count(party => party == group.party) == 1 { group.party = none }
+  }
+
   rng.shuffle(edit p.routes)
   rng.shuffle(edit p.groups)
   rng.shuffle(edit p.requests)
