@@ -249,3 +249,79 @@ test "a group doesn't leave again until its tail is back" {
 
     """
 }
+
+test "asking for a place with no route doesn't buy first choice on the next day" {
+  var requests: List<Request> = [
+    Request { ..request("Amal", "12:00", "11:00", "13:00"), destination: "Shrien" },
+  ]
+  for day in 16..=17 {
+    for name in ["Amal", "Badr"] { requests.push(request(name, from: "05:30", day: day)) }
+  }
+
+  p = hour_visits([group("Amal", 200), group("Badr", 200)], requests)
+  expect as_text(Timetable.draft(p)) == """
+    DRAFT TIMETABLE
+    Day         Leave  Arrive  Start back  In camp  Destination  Route  People  Groups
+    2027-05-16  05:50  06:00   07:00       07:10    Shrine       Main   200     Badr
+    2027-05-16  06:00  06:10   07:10       07:20    Shrine       Main   200     Amal
+    2027-05-17  05:50  06:00   07:00       07:10    Shrine       Main   200     Amal
+    2027-05-17  06:00  06:10   07:10       07:20    Shrine       Main   200     Badr
+
+    CHANGED REQUESTS: 2
+    2027-05-16  Badr to Shrine at 06:00: moved to 05:50
+      by Main at 06:00: no room on Bridge at 06:00-06:10 on the way out (limit 300, 200 planned, 200 more asked)
+    2027-05-17  Amal to Shrine at 06:00: moved to 05:50
+      by Main at 06:00: no room on Bridge at 06:00-06:10 on the way out (limit 300, 200 planned, 200 more asked)
+
+    UNPLACED REQUESTS: 1
+    2027-05-16  Amal to Shrien at 12:00: unplaced
+      no approved route goes there from its camp
+
+    INCONVENIENCE SO FAR
+    Group  Missed trips  Minutes moved
+    Amal              0             10
+    Badr              0             10
+
+    """
+}
+
+test "a closed bridge costs a missed trip, and companions who don't agree miss none" {
+  groups: List<Group> = [
+    companion("Elders", 40),
+    companion("Helpers", 30),
+    Group { ..group("Amal", 200), earlier_missed_trips: 2 },
+  ]
+  requests: List<Request> = [
+    request("Elders", "06:00", "06:00", "06:30"),
+    request("Elders", "06:00", "06:00", "06:30", day: 17),
+    request("Helpers", "09:00", "09:00", "09:30", day: 17),
+    request("Amal", "12:00", "12:00", "12:30"),
+  ]
+  var p = hour_visits(groups, requests)
+  p.segments[0].restrictions = [
+    Restriction { day: may(16), from: at("12:00"), until: at("13:00"), limit: 0 },
+  ]
+  expect as_text(Timetable.draft(p)) == """
+    DRAFT TIMETABLE
+    Day  Leave  Arrive  Start back  In camp  Destination  Route  People  Groups
+
+    CHANGED REQUESTS: 0
+
+    UNPLACED REQUESTS: 4
+    2027-05-16  Amal to Shrine at 12:00: unplaced
+      by Main at 12:00: no room on Bridge at 12:00-12:10 on the way out (limit 0, 0 planned, 200 more asked)
+    2027-05-16  Elders to Shrine at 06:00: unplaced
+      its companion Helpers didn't ask for this trip
+    2027-05-17  Elders to Shrine at 06:00: unplaced
+      no time is acceptable to all its companions
+    2027-05-17  Helpers to Shrine at 09:00: unplaced
+      no time is acceptable to all its companions
+
+    INCONVENIENCE SO FAR
+    Group    Missed trips  Minutes moved
+    Elders              0              0
+    Helpers             0              0
+    Amal                3              0
+
+    """
+}
