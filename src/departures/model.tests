@@ -302,23 +302,20 @@ fn Model.why_unplaced(self, requests: [Request]) -> List<Bottleneck> {
 fn Model.take_turn(edit self, requests: [Request], timetable: Timetable) {
   best = @best(requests)
   departure = best.map(((minute, _)) => clock(minute))
+  why_unplaced: List<Bottleneck> = if best is none { @why_unplaced(requests) } else { [] }
   for request in requests {
     if departure != request.preferred {
       setback = timetable.setbacks[@setbacks]
       @setbacks += 1
       expect setback.request == request and setback.departure == departure
       expect setback.bottlenecks
-        == if best is none {
-          @why_unplaced(requests)
-        } else {
-          @why_moved(requests, request.preferred.minutes)
-        }
+        == if best is none { why_unplaced } else { @why_moved(requests, request.preferred.minutes) }
     }
 
     edit total = @totals[request.group]
     if departure is some(granted) {
       total.1 += (granted.minutes - request.preferred.minutes).abs()
-    } else {
+    } else if why_unplaced[0] is :crowded(_) | :steps(_) | :another_trip(_) {
       total.0 += 1
     }
   }

@@ -130,7 +130,8 @@ fn setbacks_of(
 fn record_turn(edit tally: Tally, party: Party, trip: Trip?) {
   claim every group, before in old tally.by_group {
     tally.by_group.get(group) is some(total)
-      and total.missed_trips == before.missed_trips + trips_missed_in(party.members, trip, group)
+      and total.missed_trips
+        == before.missed_trips + trips_missed_in(party.members, trip is none, group)
       and total.minutes_moved == before.minutes_moved + minutes_moved_in(party.members, trip, group)
   }
 
@@ -138,7 +139,7 @@ fn record_turn(edit tally: Tally, party: Party, trip: Trip?) {
     invariant every group, before in old tally.by_group {
       tally.by_group.get(group) is some(total)
         and total.missed_trips
-          == before.missed_trips + trips_missed_in(party.members[..at], trip, group)
+          == before.missed_trips + trips_missed_in(party.members[..at], trip is none, group)
         and total.minutes_moved
           == before.minutes_moved + minutes_moved_in(party.members[..at], trip, group)
     }
@@ -158,6 +159,7 @@ type Planner {
 }
   claim @pilgrimage.segments.all_distinct(segment => segment.name)
   claim @bookings.trips == trips_of(@history.turns)
+  claim marks_the_missed(@history.turns, @pilgrimage)
   claim are_totals(@tally.by_group, @pilgrimage.groups, @history.turns)
   claim worst_off_go_first(@history.turns)
   claim each_gets_the_nearest(@history.turns, @pilgrimage)
@@ -199,7 +201,12 @@ fn Planner.take_turn(edit self, party: Party) {
 
   courses = courses_for(party, @ways)
   best = best_trip(@bookings, party, courses)
-  spec turn = Turn { party, trip: best }
+  spec turn = Turn {
+    party,
+    trip: best,
+    is_missed: best is none and could_ever_go(party, @pilgrimage),
+  }
+
   prove gets_the_nearest(turn, @bookings.trips, @pilgrimage) by {
     has_every_course(courses, party, @pilgrimage)
   }

@@ -81,7 +81,7 @@ spec fn is_true_party(party: Party, pilgrimage: Pilgrimage) -> Bool {
 }
 
 // What a party got when its turn came.
-spec data Turn { party: Party, trip: Trip? }
+spec data Turn { party: Party, trip: Trip?, is_missed: Bool }
 spec data History { turns: List<Turn> }
 
 spec fn trips_of(turns: [Turn]) -> [Trip] { turns.filter_map(turn => turn.trip) }
@@ -111,8 +111,27 @@ spec fn times_in_turns(turns: [Turn], request: Request) -> Int {
   turns.sum(turn => times_among(turn.party.members, request))
 }
 
-spec fn trips_missed_in(members: [Member], trip: Trip?, group: Name) -> Int {
-  if trip is none { members.count(member => member.request.group == group) } else { 0 }
+// The party has a route, all of its companions, and a time that every one of them accepts.
+spec fn could_ever_go(party: Party, pilgrimage: Pilgrimage) -> Bool {
+  opaque
+  routes_for(party, pilgrimage).size > 0 and party.absent.is_empty() and any departure: ClockTime {
+    every member in party.members {
+      any window in member.request.windows {
+        window.from.minutes <= departure.minutes <= window.to.minutes
+      }
+    }
+  }
+}
+
+// An unplaced party has missed a trip, unless what it asked for could never be granted.
+spec fn marks_the_missed(turns: [Turn], pilgrimage: Pilgrimage) -> Bool {
+  every turn in turns {
+    turn.is_missed == (turn.trip is none and could_ever_go(turn.party, pilgrimage))
+  }
+}
+
+spec fn trips_missed_in(members: [Member], is_missed: Bool, group: Name) -> Int {
+  if is_missed { members.count(member => member.request.group == group) } else { 0 }
 }
 
 spec fn minutes_moved_in(members: [Member], trip: Trip?, group: Name) -> Int {
@@ -126,7 +145,7 @@ spec fn minutes_moved_in(members: [Member], trip: Trip?, group: Name) -> Int {
 // A group's inconvenience is what it came with, and what these turns have added.
 spec fn trips_missed(group: Group, turns: [Turn]) -> Int {
   group.earlier_missed_trips
-    + turns.sum(turn => trips_missed_in(turn.party.members, turn.trip, group.name))
+    + turns.sum(turn => trips_missed_in(turn.party.members, turn.is_missed, group.name))
 }
 
 spec fn minutes_moved(group: Group, turns: [Turn]) -> Int {
@@ -177,6 +196,7 @@ spec fn comes_from(timetable: Timetable, history: History, pilgrimage: Pilgrimag
     and (every request: Request {
       times_in_turns(history.turns, request) == times_in(pilgrimage.requests, request)
     })
+    and marks_the_missed(history.turns, pilgrimage)
     and are_totals(timetable.inconvenience, pilgrimage.groups, history.turns)
     and worst_off_go_first(history.turns)
     and each_gets_the_nearest(history.turns, pilgrimage)
