@@ -15,9 +15,6 @@
   missing companion is named. It's never sent alone.
 - **How does a missed trip weigh against a moved one?** One missed trip outweighs any number of
   minutes moved.
-- **Should a request that could never be granted earn priority?** Any unplaced request is a missed
-  trip, whatever the cause. So a group that asks for a place with no route, or hands in a request
-  twice, chooses before those who were only moved on every later day.
 - **Is a longer route an inconvenience?** No, however long. Another route at the preferred time is
   better than another time, and isn't reported as a change, even if it takes three hours in place of
   ten minutes.
@@ -33,6 +30,7 @@
    than it has to be when its turn comes.
 7. Every request is answered once, and a changed or unplaced one is told its bottleneck.
 8. Every trip takes an approved route from its groups' camp to the place that they asked for.
+9. A request for a place that no route reaches changes no trip and nobody's inconvenience.
 
 ## Other rules
 - A group walks at a steady speed, and its column is as long on every segment.

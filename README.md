@@ -8,6 +8,9 @@ Each day, groups take turns, starting with those that were inconvenienced most o
 gets the acceptable minute nearest to its preferred one at which an approved route has room. A
 granted trip is never moved, so a request may be left unplaced that another arrangement would fit.
 
+An unplaced request counts as a missed trip, unless it has no route, a companion didn't ask for it,
+or no time suits all its companions. Those are listed, but add to nobody's inconvenience.
+
 ## The command
 
     stet build
@@ -96,6 +99,8 @@ The times are shared fairly. The timetable is what comes of giving each party on
   visits to that place on that day. Which of companions' repeated visits make up a party is only
   tested.
 - Each group's reported inconvenience is what it came with, plus its missed trips and minutes moved.
+  An unplaced party has missed a trip exactly if it has a route, all its companions, and a time that
+  they all accept.
 
 The proofs begin at a `Pilgrimage` and end at a `Timetable`. They don't say that as many requests are
 placed as could be.
@@ -107,6 +112,7 @@ recount a printed timetable for two million people. These rest on tests alone:
 - That each bottleneck is true and is the one to name, and that there's one for each route.
 - Breaking ties between parties, companions, times and routes, and that the order of the groups and
   requests in the input changes no trip.
+- That a request for a place that no route reaches changes no other party's trip.
 - Which of their repeated visits companions make together, and that the requests which are left
   over have no time that suits them all.
 - That planning day by day gives the same timetable as one run, if no trip crosses midnight.

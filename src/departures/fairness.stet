@@ -25,7 +25,7 @@ pub fn Tally.new(groups: [Group]) -> Tally {
   }
 }
 
-// `departure` is none if the request is unplaced.
+// `departure` is none for a missed trip.
 pub fn Tally.record(edit self, request: Request, departure: ClockTime?) {
   edit total = @by_group[request.group]
   if departure is some(granted) {

@@ -127,6 +127,15 @@ fn setbacks_of(
   setbacks
 }
 
+// Whether there's any trip to try for a party, however much room it would find.
+fn is_grantable(party: Party, courses: [Course]) -> Bool {
+  claim every pilgrimage: Pilgrimage {
+    if are_courses_of(courses, party, pilgrimage) { result == could_ever_go(party, pilgrimage) }
+  }
+
+  not courses.is_empty() and party.absent.is_empty() and not party.acceptable_times().is_empty()
+}
+
 fn record_turn(edit tally: Tally, party: Party, trip: Trip?) {
   claim every group, before in old tally.by_group {
     tally.by_group.get(group) is some(total)
@@ -213,7 +222,7 @@ fn Planner.take_turn(edit self, party: Party) {
 
   @history = proof_only(History { turns: @history.turns + [turn] })
   @setbacks.append(setbacks_of(@bookings, party, courses, best?.departure))
-  record_turn(edit @tally, party, best)
+  if best is not none or is_grantable(party, courses) { record_turn(edit @tally, party, best) }
   if best is some(trip) { @bookings.book(trip) }
 }
 
