@@ -62,3 +62,15 @@ test "a misspelled party is refused, with its name and its group" with scenarios
     }
   })
 }
+
+test "a request that's entered twice is refused, whatever its windows and stay" with scenarios {
+  with_tool(() => {
+    again = `{"group": "Amal", "day": "2027-05-16", "destination": "Shrine", "preferred": "6:00", `
+      + `"windows": [{"from": "05:00", "to": "09:00"}], "stay_minutes": 45},`
+    input = example.replace(`"requests": [`, `"requests": [` + again)
+    expect run_command("-", input: input) == CommandResult {
+      exit_code: 2,
+      stderr: "departures: group \"Amal\" asks more than once for \"Shrine\" at 06:00 on 2027-05-16\n",
+    }
+  })
+}
