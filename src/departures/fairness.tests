@@ -1,4 +1,5 @@
 import random
+import ./bookings { Trip }
 import ./pilgrimage { Pilgrimage }
 import ./planner { Timetable }
 import ./random_samples { random_pilgrimage }
@@ -74,12 +75,25 @@ test "the order of the input doesn't choose between two visits that prefer the s
     and trip.party.lead().request == request("Amal")
 }
 
-test "shuffling the groups and the requests changes no trip" (seed: u64) {
+// A trip holds its requests, so their windows are sorted for it to be compared.
+fn trips_granted(p: Pilgrimage) -> List<Trip> {
+  var trips = Timetable.draft(p).trips
+  for edit trip in trips {
+    for edit member in trip.party.members {
+      member.request.windows.sort_by(window => (window.from.minutes, window.to.minutes))
+    }
+  }
+
+  trips
+}
+
+test "shuffling the groups, the requests and their windows changes no trip" (seed: u64) {
   p = random_pilgrimage(seed)
   var shuffled = copy p, rng = random.new(seed)
   rng.shuffle(edit shuffled.groups)
   rng.shuffle(edit shuffled.requests)
-  expect Timetable.draft(shuffled).trips == Timetable.draft(p).trips
+  for edit ask in shuffled.requests { rng.shuffle(edit ask.windows) }
+  expect trips_granted(shuffled) == trips_granted(p)
 }
 
 test "requests for a place that no route reaches change no trip and no inconvenience" (seed: u64) {

@@ -69,6 +69,20 @@ spec fn is_sound_request(request: Request, pilgrimage: Pilgrimage) -> Bool {
     }
 }
 
+// They're one request entered twice, whatever their windows and stays.
+pub spec fn is_same_wish(a: Request, b: Request) -> Bool {
+  a.group == b.group
+    and a.day == b.day
+    and a.destination == b.destination
+    and a.preferred == b.preferred
+}
+
+pub spec fn has_no_repeated_request(requests: [Request]) -> Bool {
+  every j, later in requests {
+    every i in 0..j { not is_same_wish(requests[i], later) }
+  }
+}
+
 // Whether a pilgrimage has none of the mistakes.
 pub spec fn is_sound(pilgrimage: Pilgrimage) -> Bool {
   has_unique_names(pilgrimage)
@@ -76,6 +90,7 @@ pub spec fn is_sound(pilgrimage: Pilgrimage) -> Bool {
     and (every group in pilgrimage.groups { pilgrimage.camps.has(group.camp) })
     and companions_share_camps(pilgrimage.groups)
     and has_no_lone_party(pilgrimage.groups)
+    and has_no_repeated_request(pilgrimage.requests)
     and every request in pilgrimage.requests { is_sound_request(request, pilgrimage) }
 }
 

@@ -11,7 +11,9 @@ import ./course {
   Course, Way, course_is_unique, has_ways_of, is_along, is_way_of, routes_between, ways_by_ends,
 }
 import ./fairness { Inconvenience, Tally }
-import ./mistakes { Mistake, companions_share_camps, is_sound, refuse_mistakes }
+import ./mistakes {
+  Mistake, companions_share_camps, has_no_repeated_request, is_same_wish, is_sound, refuse_mistakes,
+}
 import ./party {
   Member, Party, form_parties, is_accounted_for, is_as_supplied, times_among, times_in,
   times_in_parties,
@@ -325,6 +327,9 @@ pub fn Timetable.draft(pilgrimage: Pilgrimage) -> Timetable fails Mistake {
         == times_in(pilgrimage.requests, request)
     }
   }
+
+  // A group's wish for one place at one time never gets a second trip, or a second refusal.
+  claim if succeeds { answers_no_wish_twice(result.trips, result.setbacks) }
 
   claim if succeeds { tells_every_change(result.trips, result.setbacks) }
 

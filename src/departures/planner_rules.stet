@@ -63,6 +63,17 @@ spec fn times_answered(trips: [Trip], setbacks: [Setback], request: Request) -> 
   trips.sum(trip => times_among(trip.party.members, request)) + times_told(setbacks, request, none)
 }
 
+spec fn answers_no_wish_twice(trips: [Trip], setbacks: [Setback]) -> Bool {
+  opaque
+  every one: Request {
+    times_answered(trips, setbacks, one) <= 1 and every other: Request {
+      if other != one and is_same_wish(one, other) {
+        times_answered(trips, setbacks, one) + times_answered(trips, setbacks, other) <= 1
+      }
+    }
+  }
+}
+
 // The setbacks that give a new time are just those of the requests that were moved to it.
 spec fn tells_every_change(trips: [Trip], setbacks: [Setback]) -> Bool {
   every request: Request {
