@@ -31,6 +31,7 @@
 7. Every request is answered once, and a changed or unplaced one is told its bottleneck.
 8. Every trip takes an approved route from its groups' camp to the place that they asked for.
 9. A request for a place that no route reaches changes no trip and nobody's inconvenience.
+10. The order of the groups, the requests and each request's windows changes no trip.
 
 ## Other rules
 - A group walks at a steady speed, and its column is as long on every segment.
@@ -39,7 +40,7 @@
 - Of two times that are as near, the earlier is granted.
 - Inconvenience adds up over all days and never fades.
 - Among equally inconvenienced parties, the one with the fewest acceptable minutes chooses first,
-  and then names decide. The order of the groups and requests in the input doesn't.
+  and then names decide.
 - A day's trips are all granted before the next day's, even those that leave after midnight.
 - Companions leave together on one route, walk at the slowest pace and stay for the longest stay.
   They aim for the preferred time of whichever of them has been inconvenienced most.
@@ -49,8 +50,8 @@
   time, or starting with those that would be moved least. The way that pairs more is used, then the
   one that moves them less in total, and then the one in order. Room on the walkways plays no part.
   The requests that are left over have no time that suits every companion, and are unplaced.
-- Of a group's two visits that prefer the same time, the one with the earlier windows counts as the
-  first, and then the one with the shorter stay.
+- Requests are only repeats if they give the same day, so 30:00 on one day doesn't repeat 06:00 on
+  the next.
 - A restriction applies to every interval that it touches, and can only lower a limit.
 - If a request is stopped by having no route, by an absent companion or by the companions' windows,
   it's told the first of those. Otherwise it's told one thing for each route.

@@ -46,7 +46,9 @@ The arrival and the time back in camp are the tail's, rounded up to a whole minu
 at that arrival, and the head starts back when it ends.
 
 The input is refused if a party is named by only one group. Names are compared exactly, so a
-misspelling that two groups share isn't caught: they become a party of their own.
+misspelling that two groups share isn't caught: they become a party of their own. It's also refused if
+two requests have the same group, day, destination and preferred time, whatever their windows and
+stays.
 
 Times are local, and run on past midnight: `25:30` is 01:30 on the morning after `day`.
 
@@ -87,9 +89,11 @@ They're the trips that were asked for:
 
 Everyone is answered:
 - A pilgrimage is refused only for a repeated or unknown name, companions in different camps, a
-  party of one group, or a preferred time outside its windows, and it's always refused for those.
+  party of one group, a repeated request, or a preferred time outside its windows, and it's always
+  refused for those.
 - Every request is either on one trip or reported once as unplaced. It's reported as changed, once
   and with its new time, exactly if its trip isn't at its preferred time.
+- A group's wish for one place at one time of one day is never answered twice.
 
 The times are shared fairly. The timetable is what comes of giving each party one turn, in which:
 - Days go in order. Going by earlier days, no party chooses before one with a member who has fared
@@ -110,8 +114,8 @@ placed as could be.
 The tests compare every trip, setback and bottleneck with a plain model on random pilgrimages, and
 recount a printed timetable for two million people. These rest on tests alone:
 - That each bottleneck is true and is the one to name, and that there's one for each route.
-- Breaking ties between parties, companions, times and routes, and that the order of the groups and
-  requests in the input changes no trip.
+- Breaking ties between parties, companions, times and routes, and that the order of the groups, the
+  requests and each request's windows changes no trip.
 - That a request for a place that no route reaches changes no other party's trip.
 - Which of their repeated visits companions make together, and that the requests which are left
   over have no time that suits them all.

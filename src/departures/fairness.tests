@@ -64,17 +64,6 @@ test "companions who prefer different times take turns too" {
   expect trips.map(trip => "{trip.departure}") == ["06:00", "06:30", "06:00"]
 }
 
-test "the order of the input doesn't choose between two visits that prefer the same time" {
-  other = each(
-    Request { ..request("Amal"), stay_minutes: 130 },
-    request("Amal", from: "05:30", to: "07:30"),
-  )
-  var requests: List<Request> = [request("Amal"), other]
-  if each(false, true) { requests.reverse() }
-  expect Timetable.draft(over_the_bridge([group("Amal")], requests)).trips is [trip]
-    and trip.party.lead().request == request("Amal")
-}
-
 // A trip holds its requests, so their windows are sorted for it to be compared.
 fn trips_granted(p: Pilgrimage) -> List<Trip> {
   var trips = Timetable.draft(p).trips

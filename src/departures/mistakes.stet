@@ -1,6 +1,7 @@
 // Finds the mistakes in a pilgrimage that no single value shows, such as a misspelled name. A
 // timetable that was drafted around one would look right and be wrong, so none is drafted.
 import time
+import ./clock { ClockTime }
 import ./pilgrimage { Group, Name, Pilgrimage, Request, Route }
 
 pub type Kind = camp | segment | route | group
@@ -11,6 +12,7 @@ pub type Mistake =
   | companions_in_different_camps(party: Name)
   | preferred_outside_windows(group: Name, day: time.Date)
   | lone_party(party: Name, group: Name)
+  | repeated_request(group: Name, day: time.Date, destination: Name, preferred: ClockTime)
 
 pub Mistake is Shown {
   fn text(self) -> Text {
@@ -22,6 +24,8 @@ pub Mistake is Shown {
       :preferred_outside_windows(group, day) =>
         "group \"{group}\" prefers a time on {day} that's in none of its windows"
       :lone_party(party, group) => "party \"{party}\" is named only by group \"{group}\""
+      :repeated_request(group, day, destination, preferred) =>
+        "group \"{group}\" asks more than once for \"{destination}\" at {preferred} on {day}"
     }
   }
 }
@@ -130,6 +134,27 @@ fn refuse_lone_parties(groups: [Group]) fails Mistake {
   }
 }
 
+fn refuse_repeated_requests(requests: [Request]) fails Mistake {
+  claim succeeds == has_no_repeated_request(requests)
+
+  var wishes = Set<(Name, time.Date, Name, ClockTime)>()
+  for at, ask in requests {
+    invariant has_no_repeated_request(requests[..at])
+    invariant every wish: (Name, time.Date, Name, ClockTime) {
+      wishes.has(wish) == any done in requests[..at] {
+        wish == (done.group, done.day, done.destination, done.preferred)
+      }
+    }
+
+    wish = (ask.group, ask.day, ask.destination, ask.preferred)
+    if wishes.has(wish) {
+      fail :repeated_request(ask.group, ask.day, ask.destination, ask.preferred)
+    }
+
+    wishes.add(wish)
+  }
+}
+
 // Fails with the first mistake that it finds.
 pub fn refuse_mistakes(pilgrimage: Pilgrimage) fails Mistake {
   claim succeeds == is_sound(pilgrimage)
@@ -174,4 +199,5 @@ pub fn refuse_mistakes(pilgrimage: Pilgrimage) fails Mistake {
   }
 
   refuse_lone_parties(pilgrimage.groups)
+  refuse_repeated_requests(pilgrimage.requests)
 }

@@ -71,3 +71,30 @@ test "a preferred time has to be acceptable" {
   if each(true, false) { p.requests[0].preferred = at("07:01") } else { p.requests[0].windows = [] }
   expect mistake_in(p) == :preferred_outside_windows("Amal", may(16))
 }
+
+test "a request can't be entered twice, whatever its windows and stay and wherever it's listed" {
+  var p = sound()
+  p.requests.push(request("Badr"))
+  again = each(
+    request("Amal"),
+    request("Amal", from: "05:30", to: "07:30"),
+    Request { ..request("Amal"), stay_minutes: 130 },
+    Request { ..request("Amal", "6:00", to: "09:00"), stay_minutes: 45 },
+  )
+  p.requests.insert(each(0..=2), again)
+  expect mistake_in(p) == :repeated_request("Amal", may(16), "Shrine", at("06:00"))
+}
+
+test "a request for another group, day, place or time isn't a repeat" {
+  var p = sound()
+  p.requests.push(
+    each(
+      request("Badr"),
+      request("Amal", day: 17),
+      Request { ..request("Amal"), destination: "Well" },
+      request("Amal", "06:01"),
+      request("Amal", "30:00", "29:00", "31:00", day: 15),
+    )
+  )
+  refuse_mistakes(p)
+}

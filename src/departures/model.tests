@@ -37,14 +37,11 @@ fn Model.companions(self, name: Str) -> List<Group> {
 
 // A group's requests for one place on one day, from its first visit to its last.
 fn Model.visits(self, name: Str, day: Int, destination: Str) -> List<Request> {
-  var visits = @p.requests.filter(request => {
+  visits = @p.requests.filter(request => {
     request.group == name and request.day == may(day) and request.destination == destination
   })
 
-  visits.sort_by(request => request.stay_minutes)
-  visits.sort_by(request => request.windows.flat_map(w => [w.from.minutes, w.to.minutes]))
-  visits.sort_by(request => request.preferred.minutes)
-  visits
+  visits.sorted_by(request => request.preferred.minutes)
 }
 
 // The least that these requests could be moved in total, and the earliest time that does it.

@@ -6,12 +6,8 @@ import ./pilgrimage { Group, Name, Request }
 // that they could be moved in total.
 data Meeting { requests: List<Request>, minutes_moved: Int }
 
-// The key has all that two such requests can differ in, so that the input's order never decides.
-fn visit_order(request: Request) -> (Int, List<(Int, Int)>, Int) {
-  windows: List<(Int, Int)> =
-    request.windows.map(window => (window.from.minutes, window.to.minutes))
-  (request.preferred.minutes, windows, request.stay_minutes)
-}
+// A group's visits to one place on one day all prefer different times, so this never ties.
+fn visit_order(request: Request) -> Int { request.preferred.minutes }
 
 fn distance(request: Request, minute: Int) -> Int { (request.preferred.minutes - minute).abs() }
 

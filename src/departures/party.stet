@@ -144,7 +144,7 @@ pub spec fn is_as_supplied(party: Party, pilgrimage: Pilgrimage) -> Bool {
     }
 }
 
-// How many times a request is in a list. A group may hand in the very same request twice.
+// How many times a request is in a list.
 pub spec fn times_in(requests: [Request], request: Request) -> Int {
   requests.count(other => other == request)
 }

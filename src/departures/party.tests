@@ -48,14 +48,6 @@ test "the nearest visits aren't paired if that would lose another" {
     == ["Amal 06:00, Badr 07:50", "Amal 08:00, Badr 12:00"]
 }
 
-test "visits that prefer the same time are paired by their windows, whatever the input's order" {
-  var requests: List<Request> = [request("Amal", to: "06:00"), request("Amal", from: "06:00")]
-  if each(false, true) { requests.reverse() }
-  requests.append([request("Badr", to: "06:00"), request("Badr", from: "06:00")])
-  parties = form_parties(over_the_bridge([companion("Amal"), companion("Badr")], requests))
-  expect parties.map(party => party.acceptable_times().size) == [61, 61]
-}
-
 test "a party has the needs of all its members" {
   slow = Group { ..companion("Badr", 5), meters_per_minute: 20, needs_step_free: true }
   requests = [Request { ..request("Amal", from: "05:30"), stay_minutes: 200 }, request("Badr")]

@@ -384,6 +384,7 @@ pub fn Timetable.draft(pilgrimage: Pilgrimage) -> Timetable fails Mistake {
     headcount_is_the_crowd(planner.bookings.trips, slot, pilgrimage)
   }
 
+  proof wishes_are_answered_once(planner.bookings.trips, planner.setbacks, pilgrimage.requests)
   spec history = planner.history
   timetable = Timetable {
     trips: planner.bookings.trips,

@@ -93,6 +93,41 @@ proof fn true_trip_goes_where_asked(trip: Trip, pilgrimage: Pilgrimage) {
   prove any route in routes_for(trip.party, pilgrimage) { route.name == trip.course.route }
 }
 
+proof fn wish_is_asked_once(requests: [Request], one: Request, other: Request) {
+  require has_no_repeated_request(requests)
+  claim times_in(requests, one) <= 1
+  claim if other != one and is_same_wish(one, other) {
+    times_in(requests, one) + times_in(requests, other) <= 1
+  }
+
+  if requests.size > 0 {
+    wish_is_asked_once(requests[..requests.size - 1], one, other)
+  }
+}
+
+proof fn wishes_are_answered_once(trips: [Trip], setbacks: [Setback], requests: [Request]) {
+  require has_no_repeated_request(requests)
+  require every ask: Request {
+    times_answered(trips, setbacks, ask) == times_in(requests, ask)
+  }
+
+  claim answers_no_wish_twice(trips, setbacks)
+
+  prove every one: Request { times_in(requests, one) <= 1 } by {
+    wish_is_asked_once(requests, one, one)
+  }
+
+  prove every one: Request {
+    every other: Request {
+      if other != one and is_same_wish(one, other) {
+        times_in(requests, one) + times_in(requests, other) <= 1
+      }
+    }
+  } by {
+    wish_is_asked_once(requests, one, other)
+  }
+}
+
 // The people of those groups that have one of these names.
 spec fn people_named(groups: [Group], members: [Member]) -> Int {
   groups.sum(group => {

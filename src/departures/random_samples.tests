@@ -44,10 +44,11 @@ fn random_requests(
     requests.push(random_request(edit rng, group, day, preferred))
   }
 
-  // A second visit may be for the same time as the first, or even be the very same request.
+  // A second visit may be only a minute after the first, and even have the same windows and stay.
   match rng.below(if is_feast { 9 } else { 50 }) {
-    0 => requests.append(copy requests)
-    1 => requests.push(random_request(edit rng, group, day, preferred))
+    0 if requests is [first] and first.accepts(preferred + 1) =>
+      requests.push(Request { ..first, preferred: clock(preferred + 1) })
+    0 | 1 => requests.push(random_request(edit rng, group, day, preferred + 1))
     2..=7 => requests.push(random_request(edit rng, group, day, preferred + 50))
     else => {}
   }
