@@ -1,23 +1,7 @@
 # Notes
 
 ## Open questions about the spec
-- **Should a run be told of an earlier run's trips?** It isn't. If days are planned separately, a
-  trip that comes back after midnight can overfill a segment on the next day, with no warning.
-- **Should a granted trip move to let another in?** It never does. So a group with a wide window can
-  take the only time that another has. And one that could use the stairs can fill the ramp, and leave
-  a group that needs it unplaced. Listing the routes with steps first makes that less likely.
-- **Does a window bound the departure or the whole trip?** It bounds the departure from camp. The
-  stay and the walk back may run past it.
-- **Is a segment's limit a crowd or a flow?** It's a headcount: everyone who is on the segment at any
-  moment of an interval, in either direction. A group that passes twice within one interval, on one
-  trip or on two, is counted once, since they're the same people.
-- **What if a group's companions didn't ask for the same trip?** Then it's left unplaced, and the
-  missing companion is named. It's never sent alone.
-- **How does a missed trip weigh against a moved one?** One missed trip outweighs any number of
-  minutes moved.
-- **Is a longer route an inconvenience?** No, however long. Another route at the preferred time is
-  better than another time, and isn't reported as a change, even if it takes three hours in place of
-  ten minutes.
+None.
 
 ## Rules that must always hold
 1. No segment has more people planned on it than its limit, in any interval, counting every
@@ -34,6 +18,18 @@
 10. The order of the groups, the requests and each request's windows changes no trip.
 
 ## Other rules
+- A window bounds the departure from camp. The stay and the walk back may run past it.
+- A limit is a headcount: everyone who is on the segment at any moment of an interval, in either
+  direction. A group that passes twice within one interval, on one trip or on two, is counted once.
+- A group whose companion didn't ask for the same trip is unplaced, and that companion is named.
+- One missed trip outweighs any number of minutes moved.
+- A group that's too large for its routes, or can't take their steps, still has a route. So its
+  unplaced request is a missed trip.
+- A longer approved route is no inconvenience, however long. Another route at the preferred time is
+  better than another time, and isn't reported as a change.
+- A granted trip doesn't move to let another in. So a group that could use the stairs can fill the
+  ramp, and leave a group that needs it unplaced. Listing the routes with steps first makes that less
+  likely.
 - A group walks at a steady speed, and its column is as long on every segment.
 - Routes are taken as approved: nothing checks that their segments join up. If one is left out of a
   route, its limit and its steps are ignored.

@@ -8,6 +8,9 @@ Each day, groups take turns, starting with those that were inconvenienced most o
 gets the acceptable minute nearest to its preferred one at which an approved route has room. A
 granted trip is never moved, so a request may be left unplaced that another arrangement would fit.
 
+If companions ask for one place more than once in a day, their visits are paired by the times that
+they share. That doesn't always find the most visits possible.
+
 An unplaced request counts as a missed trip, unless it has no route, a companion didn't ask for it,
 or no time suits all its companions. Those are listed, but add to nobody's inconvenience.
 
@@ -54,7 +57,7 @@ Times are local, and run on past midnight: `25:30` is 01:30 on the morning after
 
 To plan further days in a later run, copy each group's reported inconvenience into its
 *`earlier_missed_trips`* and *`earlier_minutes_moved`*. A run knows nothing of another run's trips,
-so plan days together if their trips cross midnight.
+so plan days together if their trips cross midnight, or a segment may be overfilled with no warning.
 
 ## The library
 
