@@ -28,7 +28,9 @@ The first run prints [examples/two_days.txt](examples/two_days.txt), which has l
 Give `-` to read standard input. It exits with 0 if it made a draft, even one with unplaced requests,
 with 2 if it refused the input, and with 3 if it couldn't write the output. Five days for 10,000
 groups take about 3 seconds with intervals of ten minutes, and 9 with intervals of one. It takes
-longer if many requests are unplaced, since all of their times are tried.
+longer if many requests are unplaced, since all of their times are tried. Time and memory also grow
+with the intervals that a trip spans: the longest column that can be given takes 7 seconds and 1.6 GB
+at 50 meters a minute with intervals of ten minutes, and far more at a crawl.
 
 ## The input
 
