@@ -58,6 +58,6 @@ None.
   room, and then the one that it reaches first.
 - A bottleneck's `planned` headcount is as it was at that party's turn.
 - The whole input is refused for an unknown field, an unknown or repeated name, companions in
-  different camps, or a preferred time outside its own windows. A destination with no route only
-  leaves its requests unplaced.
+  different camps, a party of one group, a repeated request, or a preferred time outside its own
+  windows. A destination with no route only leaves its requests unplaced.
 - Times in the input go up to 99:59, and its numbers are whole and go up to 4,294,967,295.

@@ -58,7 +58,7 @@ pub spec fn companions_share_camps(groups: [Group]) -> Bool {
 }
 
 // A party that only one group names is likely a misspelling of another's.
-pub spec fn has_no_lone_party(groups: [Group]) -> Bool {
+spec fn has_no_lone_party(groups: [Group]) -> Bool {
   every group in groups {
     if group.party is not none {
       any other in groups { other.party == group.party and other.name != group.name }
