@@ -11,11 +11,16 @@ None.
 4. Companions go together or not at all.
 5. No group is on two trips at once. It's away until its party's tail is back.
 6. A group that was inconvenienced more on earlier days chooses first, and no party is moved further
-   than it has to be when its turn comes.
+   than it has to be when its turn comes. The one exception is that a redraft tries the announced
+   trips before anyone chooses.
 7. Every request is answered once, and a changed or unplaced one is told its bottleneck.
 8. Every trip takes an approved route from its groups' camp to the place that they asked for.
 9. A request for a place that no route reaches changes no trip and nobody's inconvenience.
 10. The order of the groups, the requests and each request's windows changes no trip.
+11. An announced trip that its party may keep is given up only if it would break a rule beside the
+    kept trips, and never for a new request.
+12. A redraft keeps to all of these rules, whatever the announced draft says.
+13. Redrafting an unchanged input from its own draft changes no trip and nobody's inconvenience.
 
 ## Other rules
 - A window bounds the departure from camp. The stay and the walk back may run past it.
@@ -37,7 +42,8 @@ None.
 - Inconvenience adds up over all days and never fades.
 - Among equally inconvenienced parties, the one with the fewest acceptable minutes chooses first,
   and then names decide.
-- A day's trips are all granted before the next day's, even those that leave after midnight.
+- Apart from kept trips, a day's trips are all granted before the next day's, even those that leave
+  after midnight.
 - Companions leave together on one route, walk at the slowest pace and stay for the longest stay.
   They aim for the preferred time of whichever of them has been inconvenienced most.
 - Companions' requests are matched by day and destination, so 25:00 on one day doesn't match 01:00
@@ -52,7 +58,8 @@ None.
 - If a request is stopped by having no route, by an absent companion or by the companions' windows,
   it's told the first of those. Otherwise it's told one thing for each route.
 - For a changed request, that's what stops its preferred time. For an unplaced one, it's what would
-  rule out the most of its acceptable times by itself, shown at the nearest time that it does.
+  rule out the most of its acceptable times by itself, shown at the nearest time that it does. A
+  request that's changed because its trip was kept is told only that.
 - Of several such things, the one at the nearest time is named. Then steps come first, then another
   of its own trips, then a segment that's too small even when empty, then the one with the least
   room, and then the one that it reaches first.
@@ -61,3 +68,15 @@ None.
   different camps, a party of one group, a repeated request, or a preferred time outside its own
   windows. A destination with no route only leaves its requests unplaced.
 - Times in the input go up to 99:59, and its numbers are whole and go up to 4,294,967,295.
+- An announced trip answered, for each of its groups, the request for that day and destination that
+  the draft reports as moved to its departure, or else the one that preferred that time.
+- Announced trips are tried across all days. First come those with no more people than announced and
+  the same arrival, start back and time in camp. Then the worst off come first, by the announced
+  totals of each party's worst-off member. Day, departure and the first group's name settle the rest.
+- A kept trip adds to inconvenience on its own day, so it only changes who chooses first on later
+  days. The announced totals aren't added.
+- If a group has gained a companion who didn't ask for its announced trip, that trip is tried and
+  given up, and its difference names each absent companion.
+- An announced draft is refused for a missing or unknown field, a request with two trips, a request
+  that's moved to a time at which it has no trip, or a trip whose group has no totals. Its own
+  bottlenecks and differences aren't read, and its times may run past 99:59.
