@@ -17,14 +17,31 @@ pub ClockTime is FromText {
   misfit = "must be a time such as 06:30"
 
   fn read(text: Str) -> ClockTime? {
-    (hour_digits, rest) = text.cut(':')
-    minute_digits = try rest
-    if hour_digits.size > 2 or minute_digits.size != 2 { return none }
-    hours = try hour_digits.parse_digits(10)
-    minutes = try minute_digits.parse_digits(10)
-    if minutes >= 60 { return none }
-    ClockTime { minutes: Size(hours * 60 + minutes) }
+    if text.size > "99:59".size { none } else { parse_time(text) }
   }
+}
+
+// A time in a printed draft. A long walk or stay takes it past the 99:59 that the input allows.
+pub data PrintedTime { time: ClockTime }
+
+pub PrintedTime is Shown {
+  fn text(self) -> Text { "{@time}" }
+}
+
+pub PrintedTime is FromText {
+  misfit = "must be a time such as 06:30"
+
+  fn read(text: Str) -> PrintedTime? { PrintedTime { time: try parse_time(text) } }
+}
+
+fn parse_time(text: Str) -> ClockTime? {
+  (hour_digits, rest) = text.cut(':')
+  minute_digits = try rest
+  if minute_digits.size != 2 { return none }
+  hours = try Size.of(try hour_digits.parse_digits(10))
+  minutes = try minute_digits.parse_digits(10)
+  if minutes >= 60 { return none }
+  ClockTime { minutes: try Size.of(hours * 60 + Int(minutes)) }
 }
 
 // The minute at which a day begins, on one timeline that all days share.
@@ -48,3 +65,9 @@ test "every time up to 99:59 reads back as it's printed" {
 test "what isn't a time is refused" {
   expect ClockTime.read(each("", "6", ":30", "6:3", "06:60", "-1:00", "100:00", "06:30:00")) is none
 }
+
+test "a printed time reads back, however late it is" (late: ClockTime) {
+  expect PrintedTime.read("{late}")?.time == late
+}
+
+expect PrintedTime.read(each("72057594037927936:00", "18446744073709551615:00")) is none

@@ -2,6 +2,7 @@
 
 pub module
 
+import ./announced
 import ./bookings
 import ./bottlenecks
 import ./clock
@@ -31,6 +32,12 @@ pub type IntervalMinutes = pilgrimage.IntervalMinutes
 // Why a pilgrimage is refused.
 pub type Mistake = mistakes.Mistake
 pub type Kind = mistakes.Kind
+
+// A draft that has been given out, and why one is refused.
+pub type Announced = announced.Announced
+pub type AnnouncedTrip = announced.AnnouncedTrip
+pub type Wish = pilgrimage.Wish
+pub type Flaw = announced.Flaw
 
 // What they get back from `Timetable.draft`.
 pub type Timetable = planner.Timetable

@@ -77,6 +77,13 @@ pub data Request {
   stay_minutes: Amount,
 }
 
+// What a request is known by, from one draft to the next.
+pub data Wish { day: time.Date, group: Name, destination: Name, preferred: ClockTime }
+
+pub fn Request.wish(self) -> Wish {
+  Wish { day: @day, group: @group, destination: @destination, preferred: @preferred }
+}
+
 pub fn Request.accepts(self, departure: Int) -> Bool {
   @windows.any(window => window.from.minutes <= departure <= window.to.minutes)
 }

@@ -1,0 +1,128 @@
+// Reads back a draft that was printed as JSON, and works out which requests its trips answered.
+import json { Json }
+import time
+import ./clock { ClockTime, PrintedTime }
+import ./fairness { Inconvenience }
+import ./pilgrimage { Name, Wish }
+
+// These are the rows that report.stet writes. The earlier explanations play no part in a redraft,
+// so they're left unread.
+data PrintedDraft {
+  trips: List<PrintedTrip>,
+  setbacks: List<PrintedSetback>,
+  inconvenience: Map<Name, Inconvenience>,
+  differences: List<json.RawJson> = [],
+}
+
+PrintedDraft is Json
+
+type GroupNames = List<Name> where not it.is_empty(), "can't be empty"
+
+data PrintedTrip {
+  day: time.Date,
+  groups: GroupNames,
+  people: Size,
+  camp: Name,
+  destination: Name,
+  route: Name,
+  departure: PrintedTime,
+  arrival: PrintedTime,
+  start_back: PrintedTime,
+  back_in_camp: PrintedTime,
+}
+
+data PrintedSetback {
+  day: time.Date,
+  group: Name,
+  destination: Name,
+  preferred: PrintedTime,
+  departure: PrintedTime?,
+  bottlenecks: List<json.RawJson>,
+}
+
+// Why a file that has the fields of a draft can't be redrafted from.
+pub type Flaw = two_trips(Wish) | moved_without_trip(Wish) | no_totals(group: Name)
+
+pub Flaw is Shown {
+  fn text(self) -> Text {
+    match self {
+      :two_trips(wish) => "{describe(wish)} has two trips"
+      :moved_without_trip(wish) => "{describe(wish)} is moved to a time at which it has no trip"
+      :no_totals(group) => "group \"{group}\" has a trip, but its inconvenience isn't given"
+    }
+  }
+}
+
+fn describe(wish: Wish) -> Text {
+  "the request of group \"{wish.group}\" for \"{wish.destination}\" at {wish.preferred} on {wish.day}"
+}
+
+pub data AnnouncedTrip {
+  wishes: Set<Wish>,  // The requests that it answered.
+  people: Size,
+  route: Name,
+  departure: ClockTime,
+  arrival: ClockTime,
+  start_back: ClockTime,
+  back_in_camp: ClockTime,
+}
+
+// A draft whose times have been given out.
+pub type Announced {
+  pub readonly trips: List<AnnouncedTrip> = [],
+  pub readonly totals: Map<Name, Inconvenience>,
+  positions: Map<Wish, Size> = Map(),  // Where each request's trip is in `trips`.
+}
+
+pub fn Announced.trip_of(self, wish: Wish) -> read AnnouncedTrip? {
+  @trips[try @positions.get(wish)]
+}
+
+fn PrintedSetback.wish(self) -> Wish {
+  Wish { day: @day, group: @group, destination: @destination, preferred: @preferred.time }
+}
+
+// `moved` has the request that was moved to each group's departure. It comes before a request that
+// preferred that time, which may itself have been moved away.
+fn Announced.add(edit self, row: PrintedTrip, moved: Map<Wish, Wish>) fails Flaw {
+  var wishes = Set<Wish>()
+  for group in row.groups {
+    on_time = Wish {
+      day: row.day,
+      group,
+      destination: row.destination,
+      preferred: row.departure.time,
+    }
+
+    wish = moved.get(on_time) else on_time
+    if @positions.has(wish) or wishes.has(wish) { fail :two_trips(wish) }
+    if not @totals.has(group) { fail :no_totals(group) }
+    wishes.add(wish)
+  }
+
+  for wish in wishes { @positions[wish] = @trips.size }
+  @trips.push(AnnouncedTrip {
+    wishes,
+    people: row.people,
+    route: row.route,
+    departure: row.departure.time,
+    arrival: row.arrival.time,
+    start_back: row.start_back.time,
+    back_in_camp: row.back_in_camp.time,
+  })
+}
+
+// Reads what `as_json` wrote, for a draft or for a redraft.
+pub fn Announced.from_json(source: [u8]) -> Announced fails json.Error | Flaw {
+  printed = json.decode_strict<PrintedDraft>(source)
+  moves = printed.setbacks.filter_map(row => (row.wish(), (try row.departure).time))
+  moved = Map.of(moves, ((wish, departure)) => (Wish { ..wish, preferred: departure }, wish))
+
+  var announced = Announced { totals: printed.inconvenience }
+  for row in printed.trips { announced.add(row, moved) }
+  for (wish, departure) in moves {
+    if announced.trip_of(wish)?.departure != departure { fail Flaw.moved_without_trip(wish) }
+  }
+
+  announced
+}
