@@ -69,12 +69,12 @@ pub data AnnouncedTrip {
 
 // A draft whose times have been given out.
 pub type Announced {
-  pub readonly trips: List<AnnouncedTrip> = [],
-  pub readonly totals: Map<Name, Inconvenience>,
+  internal readonly trips: List<AnnouncedTrip> = [],
+  internal readonly totals: Map<Name, Inconvenience>,
   positions: Map<Wish, Size> = Map(),  // Where each request's trip is in `trips`.
 }
 
-pub fn Announced.trip_of(self, wish: Wish) -> read AnnouncedTrip? {
+internal fn Announced.trip_of(self, wish: Wish) -> read AnnouncedTrip? {
   @trips[try @positions.get(wish)]
 }
 

@@ -9,6 +9,16 @@ import ./pilgrimage { IntervalMinutes, Name, Segment }
 // The whole party leaves at once, on the party's day, and follows one course.
 pub data Trip { party: Party, course: Course, departure: ClockTime }
 
+// When its tail arrives, its head starts back, and its tail is in camp again.
+internal fn Trip.times(self) -> (ClockTime, ClockTime, ClockTime) {
+  start = @departure.minutes
+  (
+    ClockTime { minutes: start + @course.arrive },
+    ClockTime { minutes: start + @course.start_back },
+    ClockTime { minutes: start + @course.finish },
+  )
+}
+
 // One segment, in one interval.
 pub data Slot { segment: Size, interval: Int }
 

@@ -16,6 +16,7 @@ pub type Bottleneck =
   | companion_absent(Companion)
   | companion_window(Companion)      // The preferred time is in none of this companion's windows.
   | companion_preference(Companion)  // The time was free, but it was this companion's turn.
+  | announced                        // A redraft kept its trip, though another time may be free.
 
 pub Bottleneck is Json { tag = :member("type") }
 

@@ -35,7 +35,6 @@ pub type Kind = mistakes.Kind
 
 // A draft that has been given out, and why one is refused.
 pub type Announced = announced.Announced
-pub type AnnouncedTrip = announced.AnnouncedTrip
 pub type Wish = pilgrimage.Wish
 pub type Flaw = announced.Flaw
 

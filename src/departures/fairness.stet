@@ -8,6 +8,9 @@ pub data Inconvenience { missed_trips: Size, minutes_moved: Size }
 
 pub Inconvenience is Json
 
+// It sorts the most inconvenienced first. One missed trip outweighs any number of minutes.
+internal fn Inconvenience.rank(self) -> (Int, Int) { (-@missed_trips, -@minutes_moved) }
+
 pub type Tally { pub readonly by_group: Map<Name, Inconvenience> }
 
 pub fn Tally.new(groups: [Group]) -> Tally {
@@ -35,11 +38,7 @@ pub fn Tally.record(edit self, request: Request, departure: ClockTime?) {
   }
 }
 
-// It sorts the most inconvenienced first. One missed trip outweighs any number of minutes.
-fn Tally.rank(self, member: Member) -> (Int, Int) {
-  total = @by_group[member.group.name]
-  (-total.missed_trips, -total.minutes_moved)
-}
+fn Tally.rank(self, member: Member) -> (Int, Int) { @by_group[member.group.name].rank() }
 
 pub spec fn Tally.has_fared_worse(self, a: Member, b: Member) -> Bool {
   @by_group.get(a.group.name) is some(one)

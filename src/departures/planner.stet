@@ -1,6 +1,7 @@
 // Drafts a timetable. Parties take turns, and each gets the best time that's still free. A trip
 // that has been granted is never moved.
 import time
+import ./announced { Announced }
 import ./bookings {
   Bookings, Slot, Trip, could_add, has_no_clash, headcount, is_counted, is_there, keeps_to_limits,
   people_added, suits,
@@ -20,7 +21,7 @@ import ./party {
 }
 import ./pilgrimage { Amount, Group, Name, Pilgrimage, PositiveAmount, Request, Route, Segment }
 
-part planner_rules, planner_lemmas
+part redraft, planner_rules, planner_lemmas
 
 pub data Timetable {
   trips: List<Trip>,  // In the order in which they were granted.
@@ -267,6 +268,71 @@ fn Planner.plan_day(edit self, parties: [Party], day: ProofOnly<time.Date>) {
   }
 }
 
+// A kept trip counts as though it were granted on its own day, so it only changes who chooses first
+// on later ones.
+fn Planner.count_kept(edit self, trips: [Trip]) {
+  for trip in trips { record_turn(edit @tally, trip.party, trip) }
+}
+
+// Gives these parties their turns, day by day, in the room that any kept trips have left.
+fn finish(take planner: Planner, parties: [Party]) -> Timetable {
+  spec pilgrimage = planner.pilgrimage
+  kept_by_day = planner.bookings.trips.group_by(trip => trip.party.day())
+  parties_by_day = parties.group_by(party => party.day())
+  days = Set.of(parties_by_day.keys() + kept_by_day.keys()).keys().sorted()
+  prove every ask: Request {
+    days.sum(day => times_in_parties(parties_by_day.get(day) else [], ask))
+      == times_in_parties(parties, ask)
+  } by {
+    sum_by_groups(
+      parties,
+      party => party.day(),
+      parties_by_day,
+      party => times_among(party.members, ask),
+    )
+    prove parties_by_day.keys().sum(day => times_in_parties(parties_by_day.get(day) else [], ask))
+      == parties_by_day.entry_list().sum(entry => times_in_parties(entry.value, ask))
+  }
+
+  prove every i in 1..days.size { days[i - 1] < days[i] }
+  for at, day in days {
+    invariant planner.pilgrimage == pilgrimage
+    invariant if at < days.size {
+      every turn in planner.history.turns { day_of(turn.party) < days[at] }
+    }
+
+    invariant every ask: Request {
+      planner.answers(ask)
+        == days[..at].sum(done => times_in_parties(parties_by_day.get(done) else [], ask))
+    }
+
+    planner.plan_day(parties_by_day.get(day) else [], proof_only(day))
+    planner.count_kept(kept_by_day.get(day) else [])
+  }
+
+  prove every trip in planner.bookings.trips { goes_where_asked(trip, pilgrimage) } by {
+    true_trip_goes_where_asked(trip, pilgrimage)
+  }
+
+  prove every slot: Slot {
+    headcount(planner.bookings.trips, slot, pilgrimage.interval_minutes)
+      == crowd(pilgrimage.groups, planner.bookings.trips, slot, pilgrimage.interval_minutes)
+  } by {
+    headcount_is_the_crowd(planner.bookings.trips, slot, pilgrimage)
+  }
+
+  proof wishes_are_answered_once(planner.bookings.trips, planner.setbacks, pilgrimage.requests)
+  spec history = planner.history
+  timetable = Timetable {
+    trips: planner.bookings.trips,
+    setbacks: planner.setbacks,
+    inconvenience: planner.tally.by_group,
+  }
+
+  prove comes_from(timetable, history, pilgrimage)
+  timetable
+}
+
 pub fn Timetable.draft(pilgrimage: Pilgrimage) -> Timetable fails Mistake {
   // Only a mistake stops the draft, and every mistake does.
   claim succeeds == is_sound(pilgrimage)
@@ -340,58 +406,5 @@ pub fn Timetable.draft(pilgrimage: Pilgrimage) -> Timetable fails Mistake {
   }
 
   refuse_mistakes(pilgrimage)
-  var planner = Planner.new(pilgrimage)
-  parties = form_parties(pilgrimage)
-  parties_by_day = parties.group_by(party => party.day())
-  days = parties_by_day.keys().sorted()
-  prove every ask: Request {
-    days.sum(day => times_in_parties(parties_by_day.get(day) else [], ask))
-      == times_in_parties(parties, ask)
-  } by {
-    sum_by_groups(
-      parties,
-      party => party.day(),
-      parties_by_day,
-      party => times_among(party.members, ask),
-    )
-    prove parties_by_day.keys().sum(day => times_in_parties(parties_by_day.get(day) else [], ask))
-      == parties_by_day.entry_list().sum(entry => times_in_parties(entry.value, ask))
-  }
-
-  prove every i in 1..days.size { days[i - 1] < days[i] }
-  for at, day in days {
-    invariant planner.pilgrimage == pilgrimage
-    invariant if at < days.size {
-      every turn in planner.history.turns { day_of(turn.party) < days[at] }
-    }
-
-    invariant every ask: Request {
-      planner.answers(ask)
-        == days[..at].sum(done => times_in_parties(parties_by_day.get(done) else [], ask))
-    }
-
-    planner.plan_day(parties_by_day[day], proof_only(day))
-  }
-
-  prove every trip in planner.bookings.trips { goes_where_asked(trip, pilgrimage) } by {
-    true_trip_goes_where_asked(trip, pilgrimage)
-  }
-
-  prove every slot: Slot {
-    headcount(planner.bookings.trips, slot, pilgrimage.interval_minutes)
-      == crowd(pilgrimage.groups, planner.bookings.trips, slot, pilgrimage.interval_minutes)
-  } by {
-    headcount_is_the_crowd(planner.bookings.trips, slot, pilgrimage)
-  }
-
-  proof wishes_are_answered_once(planner.bookings.trips, planner.setbacks, pilgrimage.requests)
-  spec history = planner.history
-  timetable = Timetable {
-    trips: planner.bookings.trips,
-    setbacks: planner.setbacks,
-    inconvenience: planner.tally.by_group,
-  }
-
-  prove comes_from(timetable, history, pilgrimage)
-  timetable
+  finish(Planner.new(pilgrimage), form_parties(pilgrimage))
 }

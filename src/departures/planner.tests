@@ -1,5 +1,5 @@
 import ./pilgrimage { Group, Request, Route, Segment }
-import ./samples { companion, group, over_the_bridge, request, window, with_ramp }
+import ./samples { all_at_six, companion, group, over_the_bridge, request, window, with_ramp }
 
 // Describes each trip, as in "Amal 06:00 Main".
 fn granted(p: Pilgrimage) -> List<Text> {
@@ -7,10 +7,6 @@ fn granted(p: Pilgrimage) -> List<Text> {
     names = trip.party.members.map(member => member.group.name).join("+")
     "{names} {trip.departure} {trip.course.route}"
   })
-}
-
-fn all_at_six(take groups: List<Group>) -> Pilgrimage {
-  over_the_bridge(groups, groups.map(group => request(group.name)))
 }
 
 test "nothing asked, nothing granted" { expect granted(all_at_six([])).is_empty() }

@@ -162,6 +162,7 @@ test "the random pilgrimages meet every kind of bottleneck, and place most reque
           :companion_absent(_) => 6
           :companion_window(_) => 7
           :companion_preference(_) => 8
+          :announced => panic("only a redraft keeps a trip")
         })
       }
     }

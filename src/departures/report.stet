@@ -43,7 +43,7 @@ data Report {
 Report is Json
 
 fn trip_row(trip: Trip) -> TripRow {
-  start = trip.departure.minutes
+  (arrival, start_back, back_in_camp) = trip.times()
   TripRow {
     day: trip.party.day(),
     groups: trip.party.members.map(member => member.group.name).sorted(),
@@ -52,9 +52,9 @@ fn trip_row(trip: Trip) -> TripRow {
     destination: trip.party.destination(),
     route: trip.course.route,
     departure: trip.departure,
-    arrival: ClockTime { minutes: start + trip.course.arrive },
-    start_back: ClockTime { minutes: start + trip.course.start_back },
-    back_in_camp: ClockTime { minutes: start + trip.course.finish },
+    arrival,
+    start_back,
+    back_in_camp,
   }
 }
 
@@ -98,6 +98,7 @@ fn describe(bottleneck: Bottleneck) -> Text {
     :companion_absent(other) => "its companion {other.group} didn't ask for this trip"
     :companion_window(other) => "its companion {other.group} can't leave at that time"
     :companion_preference(other) => "it was its companion {other.group}'s turn to choose the time"
+    :announced => "it keeps its announced time"
   }
 }
 

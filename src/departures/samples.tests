@@ -1,7 +1,10 @@
 // Small pilgrimages for the tests to start from.
 import time
+import ./announced { Announced }
 import ./clock { ClockTime }
 import ./pilgrimage { Group, Name, Pilgrimage, PositiveAmount, Request, Route, Segment, Window }
+import ./planner { Timetable }
+import ./report { as_json }
 
 pub fn at(text: Str) -> ClockTime { ClockTime.read(text) else panic("that's a time") }
 
@@ -52,4 +55,12 @@ pub fn with_ramp(take p: Pilgrimage) -> Pilgrimage {
   p.segments.push(Segment { name: "Ramp", meters: 500, limit: 100, step_free: true })
   p.routes.push(Route { name: "Level", camp: "North", destination: "Shrine", out: ["Ramp"] })
   p
+}
+
+// Drafts a timetable, and reads it back as the stewards would after giving it out.
+pub fn announce(p: Pilgrimage) -> Announced { Announced.from_json(as_json(Timetable.draft(p))) }
+
+// Each of these groups asks to leave at 06:00.
+pub fn all_at_six(take groups: List<Group>) -> Pilgrimage {
+  over_the_bridge(groups, groups.map(group => request(group.name)))
 }

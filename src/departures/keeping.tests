@@ -1,0 +1,105 @@
+// Which announced trips a redraft keeps, and what the other parties get.
+import ./fairness { Inconvenience }
+import ./pilgrimage { Group, Pilgrimage, Request, Route }
+import ./planner { Timetable }
+import ./samples {
+  all_at_six, announce, companion, group, over_the_bridge, request, window, with_ramp,
+}
+
+// Describes each trip, as in "16 Amal 06:00 Main", with the kept ones first.
+fn redrafted(before: Pilgrimage, after: Pilgrimage) -> List<Text> {
+  Timetable.redraft(after, announce(before)).trips.map(trip => {
+    names = trip.party.members.map(member => member.group.name).join("+")
+    "{trip.party.day().day} {names} {trip.departure} {trip.course.route}"
+  })
+}
+
+fn worst_off(take asker: Group) -> Group { Group { ..asker, earlier_missed_trips: 1 } }
+
+fn with_limit(take p: Pilgrimage, limit: u8) -> Pilgrimage {
+  p.segments[0].limit = limit
+  p
+}
+
+test "a new request pushes nobody out, even if its group is the worst off" {
+  after = all_at_six([group("Amal"), worst_off(group("Dina"))])
+  expect redrafted(all_at_six([group("Amal")]), after)
+    == ["16 Amal 06:00 Main", "16 Dina 05:50 Main"]
+}
+
+test "a trip is kept though a better time has come free, and counts once as a move" {
+  before = all_at_six([group("Amal"), group("Badr")])
+  timetable = Timetable.redraft(all_at_six([group("Badr")]), announce(before))
+  expect timetable.setbacks is [setback]
+    and setback.departure?.minutes == 350
+    and setback.bottlenecks == [:announced]
+  expect timetable.inconvenience
+    == Map.of_pairs([("Badr", Inconvenience { missed_trips: 0, minutes_moved: 10 })])
+}
+
+test "a group that grew, slowed or stays longer can't push out one that didn't" {
+  before = with_limit(all_at_six([worst_off(group("Amal")), group("Badr")]), 120)
+  var after = with_limit(before, 100)
+  match each(0..3) {
+    0 => after.groups[0].people = 61
+    1 => after.groups[0].meters_per_minute = 49
+    else => after.requests[0].stay_minutes = 121
+  }
+
+  expect redrafted(before, after)[0] == "16 Badr 06:00 Main"
+}
+
+test "among unchanged trips, the announced totals of the worst-off member decide" {
+  groups = [group("Amal"), companion("Badr"), worst_off(companion("Dina"))]
+  after = all_at_six([worst_off(group("Amal")), companion("Badr"), companion("Dina", 29)])
+  expect redrafted(with_limit(all_at_six(groups), 120), after)
+    == ["16 Badr+Dina 06:00 Main", "16 Amal 05:50 Main"]
+}
+
+test "a trip isn't kept if its route has gone, or its time is no longer accepted" {
+  before = with_ramp(all_at_six([group("Amal"), group("Badr"), group("Dina")]))
+  var after = with_ramp(all_at_six([group("Badr"), group("Dina", 40)]))
+  after.routes[1] =
+    each(Route { ..after.routes[1], name: "New" }, Route { ..after.routes[1], destination: "Well" })
+  after.requests[1].windows = [window("05:51", "07:00")]
+  expect redrafted(before, after) == ["16 Dina 06:00 Main", "16 Badr 06:00 Main"]
+}
+
+test "a party doesn't keep a trip that answered more requests than its own, or fewer" {
+  apart = all_at_six([group("Amal", 30), group("Badr", 30), worst_off(group("Dina", 100))])
+  together = all_at_six([companion("Amal"), companion("Badr"), apart.groups[2]])
+  expect redrafted(apart, all_at_six(together.groups[..2])) == ["16 Amal+Badr 06:00 Main"]
+  expect redrafted(together, all_at_six(apart.groups[..2]))
+    == ["16 Amal 06:00 Main", "16 Badr 06:00 Main"]
+}
+
+test "a group doesn't keep its trip without a new companion" {
+  after = over_the_bridge([companion("Amal"), companion("Badr")], [request("Amal")])
+  expect redrafted(all_at_six([group("Amal")]), after).is_empty()
+}
+
+test "a kept move earns first choice on later days, and not on its own or earlier ones" {
+  before = all_at_six([group("Amal"), group("Badr")])
+  (day, first) = each((15, "Amal"), (16, "Amal"), (17, "Badr"))
+  var after = copy before
+  for name in ["Amal", "Badr"] {
+    after.requests.push(request(name, "12:00", "12:00", "12:00", day))
+  }
+
+  expect redrafted(before, after)[2..] == ["{day} {first} 12:00 Main"]
+}
+
+test "a day that's added keeps clear of an announced trip that crosses midnight" {
+  groups = [group("Amal"), group("Badr")]
+  late = request("Amal", "23:00", "23:00", "23:00", day: 1)
+  early = request("Badr", "01:10", "01:10", day: 2)
+  expect redrafted(over_the_bridge(groups, [late]), over_the_bridge(groups, [late, early]))
+    == ["1 Amal 23:00 Main", "2 Badr 01:20 Main"]
+}
+
+test "a mistake stops a redraft too" {
+  expect Timetable.redraft(
+    over_the_bridge([], [request("Amal")]),
+    announce(all_at_six([])),
+  ) fails :unknown_name(:group, "Amal")
+}
