@@ -74,6 +74,9 @@ pub type Announced {
   positions: Map<Wish, Size> = Map(),  // Where each request's trip is in `trips`.
 }
 
+// The requests that have a trip.
+internal fn Announced.wishes(self) -> List<Wish> { @positions.keys() }
+
 internal fn Announced.trip_of(self, wish: Wish) -> read AnnouncedTrip? {
   @trips[try @positions.get(wish)]
 }

@@ -1,7 +1,7 @@
 // Says why a request didn't get its preferred time. It looks at the bookings as they are when the
 // party's turn comes, before its own trip is booked.
 import json { Json }
-import ./bookings { Bookings, Slot }
+import ./bookings { Bookings, Slot, Trip }
 import ./clock { ClockTime, midnight }
 import ./course { Course, Leg, Pass }
 import ./party { Party }
@@ -140,13 +140,20 @@ pub fn why_moved(
   courses.map(course => main_bottleneck(bookings, party, course, [preferred]))
 }
 
+fn absent_companions(party: Party) -> List<Bottleneck> {
+  party.absent.map(group => Bottleneck.companion_absent(Companion { group }))
+}
+
 pub fn why_unplaced(bookings: Bookings, party: Party, courses: [Course]) -> List<Bottleneck> {
   if courses.is_empty() { return [:no_route] }
-  if not party.absent.is_empty() {
-    return party.absent.map(group => Bottleneck.companion_absent(Companion { group }))
-  }
-
+  if not party.absent.is_empty() { return absent_companions(party) }
   times = party.times_by_preference()
   if times.is_empty() { return [:no_shared_window] }
   courses.map(course => main_bottleneck(bookings, party, course, times))
+}
+
+// Why an announced trip, whose departure its members all accept, can't be kept.
+pub fn why_given_up(bookings: Bookings, trip: Trip) -> List<Bottleneck> {
+  if not trip.party.absent.is_empty() { return absent_companions(trip.party) }
+  [main_bottleneck(bookings, trip.party, trip.course, [trip.departure])]
 }

@@ -7,6 +7,7 @@ import ./bookings
 import ./bottlenecks
 import ./clock
 import ./course
+import ./differences
 import ./fairness
 import ./mistakes
 import ./party
@@ -38,7 +39,7 @@ pub type Announced = announced.Announced
 pub type Wish = pilgrimage.Wish
 pub type Flaw = announced.Flaw
 
-// What they get back from `Timetable.draft`.
+// What they get back from `Timetable.draft` and `Timetable.redraft`.
 pub type Timetable = planner.Timetable
 pub type Trip = bookings.Trip
 pub type Party = party.Party
@@ -55,6 +56,8 @@ pub type Steps = bottlenecks.Steps
 pub type OtherTrip = bottlenecks.OtherTrip
 pub type Companion = bottlenecks.Companion
 pub type Inconvenience = fairness.Inconvenience
+pub type Difference = differences.Difference
+pub type Placement = differences.Placement
 
 // The timetable as the command prints it, for people to read.
 pub fn as_text(timetable: Timetable) -> Text { report.as_text(timetable) }

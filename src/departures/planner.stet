@@ -6,11 +6,12 @@ import ./bookings {
   Bookings, Slot, Trip, could_add, has_no_clash, headcount, is_counted, is_there, keeps_to_limits,
   people_added, suits,
 }
-import ./bottlenecks { Bottleneck, why_moved, why_unplaced }
+import ./bottlenecks { Bottleneck, why_given_up, why_moved, why_unplaced }
 import ./clock { ClockTime }
 import ./course {
   Course, Way, course_is_unique, has_ways_of, is_along, is_way_of, routes_between, ways_by_ends,
 }
+import ./differences { Difference, find_differences }
 import ./fairness { Inconvenience, Tally }
 import ./mistakes {
   Mistake, companions_share_camps, has_no_repeated_request, is_same_wish, is_sound, refuse_mistakes,
@@ -19,7 +20,9 @@ import ./party {
   Member, Party, form_parties, is_accounted_for, is_as_supplied, times_among, times_in,
   times_in_parties,
 }
-import ./pilgrimage { Amount, Group, Name, Pilgrimage, PositiveAmount, Request, Route, Segment }
+import ./pilgrimage {
+  Amount, Group, Name, Pilgrimage, PositiveAmount, Request, Route, Segment, Wish,
+}
 
 part redraft, planner_rules, planner_lemmas
 
@@ -27,6 +30,7 @@ pub data Timetable {
   trips: List<Trip>,  // In the order in which they were granted.
   setbacks: List<Setback>,  // One for each request that didn't get its preferred time.
   inconvenience: Map<Name, Inconvenience>,  // Each group's total, after the last day.
+  differences: List<Difference>? = none,  // Whom to tell. It's none unless this is a redraft.
 }
 
 pub data Setback {

@@ -43,14 +43,17 @@ fn Planner.keep(edit self, trip: Trip) {
   @bookings.book(trip)
 }
 
-// Keeps each announced trip that breaks no rule, and returns the parties that are left.
-fn Planner.keep_announced(edit self, parties: [Party], announced: Announced) -> List<Party> {
-  var candidates = List<Candidate>(), rest = List<Party>()
+// The parties that keep no trip, and what stopped those of their trips that were tried.
+data Unkept { parties: List<Party> = [], stopped: Map<Wish, List<Bottleneck>> = Map() }
+
+// Keeps each announced trip that breaks no rule beside those that were kept before it.
+fn Planner.keep_announced(edit self, parties: [Party], announced: Announced) -> Unkept {
+  var candidates = List<Candidate>(), unkept = Unkept {}
   for party in parties {
     if candidate_for(party, courses_for(party, @ways), announced) is some(candidate) {
       candidates.push(candidate)
     } else {
-      rest.push(party)
+      unkept.parties.push(party)
     }
   }
 
@@ -60,16 +63,20 @@ fn Planner.keep_announced(edit self, parties: [Party], announced: Announced) -> 
     if @bookings.allows(trip.party, trip.course, trip.departure) {
       @keep(trip)
     } else {
-      rest.push(trip.party)
+      bottlenecks = why_given_up(@bookings, trip)
+      for member in trip.party.members { unkept.stopped[member.request.wish()] = bottlenecks }
+      unkept.parties.push(trip.party)
     }
   }
 
-  rest
+  unkept
 }
 
 pub fn Timetable.redraft(pilgrimage: Pilgrimage, announced: Announced) -> Timetable fails Mistake {
   refuse_mistakes(pilgrimage)
   var planner = Planner.new(pilgrimage)
-  rest = planner.keep_announced(form_parties(pilgrimage), announced)
-  finish(planner, rest)
+  unkept = planner.keep_announced(form_parties(pilgrimage), announced)
+  timetable = finish(planner, unkept.parties)
+  differences = find_differences(announced, timetable.trips, unkept.stopped)
+  Timetable { ..timetable, differences }
 }

@@ -6,6 +6,7 @@ import unicode
 import ./bookings { Trip }
 import ./bottlenecks { Bottleneck, Crowding }
 import ./clock { ClockTime }
+import ./differences { Difference, Placement }
 import ./fairness { Inconvenience }
 import ./pilgrimage { Name }
 import ./planner { Setback, Timetable }
@@ -34,10 +35,24 @@ data SetbackRow {
 
 SetbackRow is Json { writes_null = true }
 
+data DifferenceRow {
+  day: time.Date,
+  group: Name,
+  destination: Name,
+  preferred: ClockTime,
+  was: Placement?,
+  now: Placement?,
+  bottlenecks: List<Bottleneck>,
+}
+
+DifferenceRow is Json { writes_null = true }
+
+// Stewards keep these for a later redraft, so announced.stet has to read whatever is written here.
 data Report {
   trips: List<TripRow>,
   setbacks: List<SetbackRow>,
   inconvenience: Map<Name, Inconvenience>,
+  differences: List<DifferenceRow>?,
 }
 
 Report is Json
@@ -69,6 +84,18 @@ fn setback_row(setback: Setback) -> SetbackRow {
   }
 }
 
+fn difference_row(difference: Difference) -> DifferenceRow {
+  DifferenceRow {
+    day: difference.wish.day,
+    group: difference.wish.group,
+    destination: difference.wish.destination,
+    preferred: difference.wish.preferred,
+    was: difference.was,
+    now: difference.now,
+    bottlenecks: difference.bottlenecks,
+  }
+}
+
 fn Report.new(timetable: Timetable) -> Report {
   trips = timetable.trips.map(trip_row)
   setbacks = timetable.setbacks.map(setback_row)
@@ -76,6 +103,7 @@ fn Report.new(timetable: Timetable) -> Report {
     trips: trips.sorted_by(row => (row.day, row.departure.minutes, row.groups[0][..])),
     setbacks: setbacks.sorted_by(row => (row.day, row.group[..], row.preferred.minutes)),
     inconvenience: timetable.inconvenience,
+    differences: timetable.differences.map(differences => differences.map(difference_row)),
   }
 }
 
@@ -123,12 +151,32 @@ fn trips_text(trips: [TripRow]) -> Text {
   unicode.format_table(rows, [])
 }
 
+// One line, with an indented one below it for each bottleneck.
+fn explained(headline: Str, bottlenecks: [Bottleneck]) -> Text {
+  var lines: List<Text> = [headline]
+  for bottleneck in bottlenecks { lines.push("  {describe(bottleneck)}") }
+  lines.map(line => "{printf.replace_control_chars(line)}\n").join("")
+}
+
 fn setback_text(setback: SetbackRow) -> Text {
   outcome = if setback.departure is some(departure) { "moved to {departure}" } else { "unplaced" }
   wish = "{setback.group} to {setback.destination} at {setback.preferred}"
-  var lines: List<Text> = ["{setback.day}  {wish}: {outcome}"]
-  for bottleneck in setback.bottlenecks { lines.push("  {describe(bottleneck)}") }
-  lines.map(line => "{printf.replace_control_chars(line)}\n").join("")
+  explained("{setback.day}  {wish}: {outcome}", setback.bottlenecks)
+}
+
+fn placement_text(placement: Placement?) -> Text {
+  if placement is some(trip) { "{trip.departure} by {trip.route}" } else { "no trip" }
+}
+
+fn difference_text(row: DifferenceRow) -> Text {
+  wish = "{row.group} to {row.destination} at {row.preferred}"
+  change = "was {placement_text(row.was)}, now {placement_text(row.now)}"
+  explained("{row.day}  {wish}: {change}", row.bottlenecks)
+}
+
+fn differences_text(differences: List<DifferenceRow>?) -> Text {
+  rows = differences else return ""
+  "\nDIFFERENCES: {rows.size}\n{rows.map(difference_text).join("")}"
 }
 
 fn inconvenience_text(totals: Map<Name, Inconvenience>) -> Text {
@@ -150,4 +198,5 @@ pub fn as_text(timetable: Timetable) -> Text {
     + "\nCHANGED REQUESTS: {changed.size}\n{changed.map(setback_text).join("")}"
     + "\nUNPLACED REQUESTS: {unplaced.size}\n{unplaced.map(setback_text).join("")}"
     + "\nINCONVENIENCE SO FAR\n{inconvenience_text(report.inconvenience)}"
+    + differences_text(report.differences)
 }
