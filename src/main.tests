@@ -1,9 +1,11 @@
 // These tests run the real main on a simulated machine.
 import json
-import server/scenarios { CommandResult, run_command }
+import server/scenarios { CommandResult, run_command, write_file }
 
 const example: Str = embed "../examples/two_days.json"
 const example_output: Str = embed "../examples/two_days.txt"
+const changed: Str = embed "../examples/two_days_changed.json"
+const changed_output: Str = embed "../examples/two_days_changed.txt"
 
 fn with_tool(scene: fn()) {
   scenarios.run(main, autostart: false, files: [("in", example)], scene)
@@ -72,5 +74,37 @@ test "a request that's entered twice is refused, whatever its windows and stay" 
       exit_code: 2,
       stderr: "departures: group \"Amal\" asks more than once for \"Shrine\" at 06:00 on 2027-05-16\n",
     }
+  })
+}
+
+test "--keep redrafts from a draft, and then from that redraft" with scenarios {
+  with_tool(() => {
+    write_file("announced", run_command("--json in").stdout)
+    expect run_command("--keep announced -", input: changed)
+      == CommandResult { stdout: changed_output }
+
+    write_file("again", run_command("--json --keep announced -", input: changed).stdout)
+    output = run_command("--keep again -", input: changed).stdout
+    expect output.cut_text("\n\nCHANGED").0 == changed_output.cut_text("\n\nCHANGED").0
+    expect output.ends_with("\n\nDIFFERENCES: 0\n")
+  })
+}
+
+fn refusal(message: Str) -> CommandResult {
+  CommandResult { exit_code: 2, stderr: "departures: {message}\n" }
+}
+
+test "an announced draft that can't be used is named, and nothing is drafted" with scenarios {
+  with_tool(() => {
+    expect run_command("--keep x in") == refusal(`"x": no such file or folder`)
+    expect run_command("--keep in -", input: example) == refusal(
+      `"in" isn't a draft that can be kept: line 2: the name at column 3 isn't allowed here`
+    )
+
+    write_file("twice", run_command("--json in").stdout.replace(`"Helpers"` + "\n", `"Amal"`))
+    expect run_command("--keep twice in") == refusal(
+      `"twice" isn't a draft that can be kept: the request of group "Amal" for "Shrine" at 06:00 `
+        + "on 2027-05-16 has two trips"
+    )
   })
 }
