@@ -1,7 +1,11 @@
 // Which announced trips a redraft keeps, and what the other parties get.
+import random
+import ./announced { Announced }
 import ./fairness { Inconvenience }
 import ./pilgrimage { Group, Pilgrimage, Request, Route }
 import ./planner { Timetable }
+import ./random_samples { random_pilgrimage, with_changes }
+import ./report { as_text, as_json }
 import ./samples {
   all_at_six, announce, companion, group, over_the_bridge, request, window, with_ramp,
 }
@@ -102,4 +106,44 @@ test "a mistake stops a redraft too" {
     over_the_bridge([], [request("Amal")]),
     announce(all_at_six([])),
   ) fails :unknown_name(:group, "Amal")
+}
+
+fn printed_trips(timetable: Timetable) -> Text { as_text(timetable).cut_text("\n\n").0 }
+
+test "an unchanged input keeps its trips and totals, from a draft or a redraft" (seed: u64) {
+  before = random_pilgrimage(seed)
+  p = with_changes(before, seed)
+  for own in [Timetable.draft(p), Timetable.redraft(p, announce(before))] {
+    again = Timetable.redraft(p, Announced.from_json(as_json(own)))
+    expect printed_trips(again) == printed_trips(own) and again.inconvenience == own.inconvenience
+    expect again.differences is some([])
+  }
+}
+
+test "shuffling the groups and the requests changes no trip of a redraft" (seed: u64) {
+  before = random_pilgrimage(seed)
+  (p, announced) = (with_changes(before, seed), announce(before))
+  var shuffled = copy p, rng = random.new(seed)
+  rng.shuffle(edit shuffled.groups)
+  rng.shuffle(edit shuffled.requests)
+  expect printed_trips(Timetable.redraft(shuffled, announced))
+    == printed_trips(Timetable.redraft(p, announced))
+}
+
+test "if a group was announced on two trips at once, the order of its requests doesn't decide" {
+  shrine = request("Amal", "06:00", "06:00", "06:00")
+  well = Request { ..request("Amal", "12:00", "12:00", "12:00"), destination: "Well" }
+  var p = over_the_bridge([group("Amal", 10)], [shrine, well])
+  p.routes.push(Route { ..p.routes[0], name: "Side", destination: "Well" })
+  text = as_json(Timetable.draft(p)).replace(`"12:`, `"06:`).replace(`"14:`, `"08:`)
+  p.requests[1] = Request { ..shrine, destination: "Well" }
+  if each(true, false) { p.requests.reverse() }
+  expect Timetable.redraft(p, Announced.from_json(text)).trips is [trip]
+    and trip.course.route == "Main"
+}
+
+test "keeping a draft with no trips is the same as drafting afresh" (seed: u64) {
+  p = random_pilgrimage(seed)
+  timetable = Timetable.redraft(p, announce(all_at_six([])))
+  expect Timetable { ..timetable, differences: none } == Timetable.draft(p)
 }

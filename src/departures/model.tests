@@ -1,10 +1,14 @@
 // Compares whole timetables with a slow, plain model, which calls none of the library's logic.
+import ./announced { Announced }
+import ./bookings { Trip }
 import ./bottlenecks { Bottleneck, Companion, Crowding, OtherTrip, Steps }
 import ./clock { ClockTime }
 import ./course { Leg }
-import ./pilgrimage { Group, Pilgrimage, Request, Route, Segment }
+import ./differences { Difference, Placement }
+import ./pilgrimage { Group, Pilgrimage, Request, Route, Segment, Wish }
 import ./planner { Timetable }
-import ./random_samples { random_pilgrimage }
+import ./random_samples { random_pilgrimage, with_changes }
+import ./report { as_json }
 import ./samples { may }
 
 fn clock(minutes: Int) -> ClockTime { ClockTime { minutes } }
@@ -12,7 +16,15 @@ fn clock(minutes: Int) -> ClockTime { ClockTime { minutes } }
 data Footfall { segment: Text, interval: Int, leg: Leg }
 
 // Times are minutes since the end of April. The footfalls follow the route, and then the clock.
-data Walk { groups: List<Text>, people: Int, from: Int, until: Int, footfalls: List<Footfall> }
+data Walk {
+  groups: List<Text>,
+  people: Int,
+  from: Int,
+  arrival: Int,
+  start_back: Int,
+  until: Int,
+  footfalls: List<Footfall>,
+}
 
 // `setbacks` counts those of the timetable that have been accounted for.
 data Model {
@@ -20,6 +32,18 @@ data Model {
   walks: List<Walk> = [],
   setbacks: Int = 0,
   totals: Map<Text, (Int, Int)>,
+  kept: Map<Request, Int> = Map(),  // The minute at which each request's kept trip leaves.
+  stopped: Map<Wish, List<Bottleneck>> = Map(),
+}
+
+fn Model.new(p: Pilgrimage) -> Model {
+  Model {
+    p,
+    totals: Map.of(
+      p.groups,
+      g => (g.name, (Int(g.earlier_missed_trips), Int(g.earlier_minutes_moved))),
+    ),
+  }
 }
 
 fn Model.group(self, name: Str) -> Group {
@@ -148,9 +172,9 @@ fn Model.walk(self, requests: [Request], route: Route, minute: Int) -> Walk {
   stay = requests.map(request => request.stay_minutes).max() else panic("there's a request")
   column = groups.sum(group => group.column_meters)
   from = requests[0].day.day * 1440 + minute
-  var now = from, footfalls = List<Footfall>()
+  var now = from, arrival = from, footfalls = List<Footfall>()
   for leg in Leg.all {
-    if leg == :back { now += stay }
+    if leg == :back { (arrival, now) = (now, now + stay) }
     names = if leg == :out { route.out } else { route.back else route.out.reversed() }
     lengths = names.map(name => Int(@segment(name).meters))
     var head = 0, trodden = names.map(_ => List<Int>())
@@ -172,7 +196,15 @@ fn Model.walk(self, requests: [Request], route: Route, minute: Int) -> Walk {
   }
 
   people = groups.sum(group => group.people)
-  Walk { groups: groups.map(group => group.name), people, from, until: now, footfalls }
+  Walk {
+    groups: groups.map(group => group.name),
+    people,
+    from,
+    arrival,
+    start_back: arrival + stay,
+    until: now,
+    footfalls,
+  }
 }
 
 // The people who'd be on a segment in an interval, if these groups joined those who are planned.
@@ -273,14 +305,15 @@ fn segment_in(bottleneck: Bottleneck) -> Text {
   }
 }
 
+fn Model.absences(self, requests: [Request]) -> List<Bottleneck> {
+  absent = @companions(requests[0].group).filter(group => requests.all(r => r.group != group.name))
+  absent.map(group => Bottleneck.companion_absent(Companion { group: group.name }))
+}
+
 fn Model.why_unplaced(self, requests: [Request]) -> List<Bottleneck> {
   routes = @routes(requests[0])
   if routes.is_empty() { return [:no_route] }
-  absent = @companions(requests[0].group).filter(group => requests.all(r => r.group != group.name))
-  if not absent.is_empty() {
-    return absent.map(group => Bottleneck.companion_absent(Companion { group: group.name }))
-  }
-
+  if not @absences(requests).is_empty() { return @absences(requests) }
   minutes = acceptable_minutes(requests)
   if minutes.is_empty() { return [:no_shared_window] }
   routes.map(route => {
@@ -327,26 +360,130 @@ fn Model.take_turn(edit self, requests: [Request], timetable: Timetable) {
   }
 }
 
+fn Model.take_turns(edit self, timetable: Timetable) {
+  for day in 1..=3 {
+    queue = @queue(day)
+    for requests in queue {
+      if not @kept.has(requests[0]) {
+        @take_turn(requests, timetable)
+        continue
+      }
+
+      for request in requests {
+        @totals[request.group].1 += (@kept[request] - request.preferred.minutes).abs()
+      }
+    }
+  }
+
+  expect timetable.trips.size == @walks.size and timetable.setbacks.size == @setbacks
+  expect timetable.inconvenience.size == @p.groups.size
+  for name, total in timetable.inconvenience {
+    expect (total.missed_trips, total.minutes_moved) == @totals[name]
+  }
+}
+
 test "every request gets the model's answer" (seed: u64) {
   set_time_limit(120s)
   p = random_pilgrimage(seed)
-  timetable = Timetable.draft(p)
-  var model = Model {
-    p,
-    totals: Map.of(
-      p.groups,
-      g => (g.name, (Int(g.earlier_missed_trips), Int(g.earlier_minutes_moved))),
-    ),
+  var model = Model.new(p)
+  model.take_turns(Timetable.draft(p))
+}
+
+fn wish_of(ask: Request) -> Wish {
+  Wish { day: ask.day, group: ask.group, destination: ask.destination, preferred: ask.preferred }
+}
+
+fn wishes_on(trip: Trip) -> Set<Wish> {
+  Set.of(trip.party.members.map(member => wish_of(member.request)))
+}
+
+// A party's requests, with the announced trip that it may keep.
+data Offer { requests: List<Request>, route: Route, was: Trip }
+
+// In the order in which they're tried. The model is given the earlier timetable itself, so it knows
+// which requests each trip answered without working that out from what was printed.
+fn Model.offers(self, earlier: Timetable) -> List<Offer> {
+  offers = [1, 2, 3].flat_map(day => @queue(day)).filter_map(requests => {
+    was = try earlier.trips.first_where(trip => wishes_on(trip) == Set.of(requests.map(wish_of)))
+    route = try @routes(requests[0]).first_where(route => route.name == was.course.route)
+    if is_acceptable(requests, was.departure.minutes) {
+      Offer { requests, route, was }
+    } else {
+      none
+    }
+  })
+
+  offers.sorted_by(offer => {
+    (minute, course) = (offer.was.departure.minutes, offer.was.course)
+    walk = @walk(offer.requests, offer.route, minute)
+    has_changed = walk.people > offer.was.party.members.sum(member => member.group.people)
+      or walk.arrival != walk.from + course.arrive
+      or walk.start_back != walk.from + course.start_back
+      or walk.until != walk.from + course.finish
+    totals = walk.groups.map(name => earlier.inconvenience[name])
+    (missed, moved) = totals.map(total => (total.missed_trips, total.minutes_moved)).max()
+      else panic("there's a group")
+    (has_changed, -missed, -moved, offer.requests[0].day, minute, walk.groups.sorted()[0])
+  })
+}
+
+fn Model.try_to_keep(edit self, offer: Offer, timetable: Timetable) {
+  (requests, departure) = (offer.requests, offer.was.departure)
+  var stops = @absences(requests)
+  if stops.is_empty() {
+    stops.extend(@obstacles(requests, offer.route, departure.minutes).first_items(1))
   }
 
-  for day in 1..=3 {
-    queue = model.queue(day)
-    for requests in queue { model.take_turn(requests, timetable) }
+  if not stops.is_empty() {
+    for request in requests { @stopped[wish_of(request)] = stops }
+    return
   }
 
-  expect timetable.trips.size == model.walks.size and timetable.setbacks.size == model.setbacks
-  expect timetable.inconvenience.size == p.groups.size
-  for name, total in timetable.inconvenience {
-    expect (total.missed_trips, total.minutes_moved) == model.totals[name]
+  trip = timetable.trips[@walks.size]
+  expect Set.of(trip.party.members.map(member => member.request)) == Set.of(requests)
+  expect trip.departure == departure and trip.course.route == offer.route.name
+  @walks.push(@walk(requests, offer.route, departure.minutes))
+  for member in trip.party.members {
+    @kept[member.request] = departure.minutes
+    if member.request.preferred != departure {
+      setback = timetable.setbacks[@setbacks]
+      @setbacks += 1
+      expect setback.request == member.request and setback.departure == departure
+      expect setback.bottlenecks == [:announced]
+    }
   }
+}
+
+fn placement_in(timetable: Timetable, wish: Wish) -> Placement? {
+  trip = try timetable.trips.first_where(trip => wishes_on(trip).has(wish))
+  Placement { departure: trip.departure, route: trip.course.route }
+}
+
+fn Model.differences(self, earlier: Timetable, timetable: Timetable) -> List<Difference> {
+  wishes = Set.of((earlier.trips + timetable.trips).flat_map(trip => wishes_on(trip).keys())).keys()
+  wishes
+    .sorted_by(wish => (wish.day, wish.group[..], wish.preferred.minutes, wish.destination[..]))
+    .map(wish => Difference {
+      wish,
+      was: placement_in(earlier, wish),
+      now: placement_in(timetable, wish),
+      bottlenecks: @stopped.get(wish) else [],
+    })
+    .filter(difference => difference.was != difference.now)
+}
+
+fn checked_redraft(p: Pilgrimage, earlier: Timetable) -> Timetable {
+  timetable = Timetable.redraft(p, Announced.from_json(as_json(earlier)))
+  var model = Model.new(p)
+  offers = model.offers(earlier)
+  for offer in offers { model.try_to_keep(offer, timetable) }
+  model.take_turns(timetable)
+  expect timetable.differences == model.differences(earlier, timetable)
+  timetable
+}
+
+test "a redraft gets the model's answer, and so does changing the plans back" (seed: u64) {
+  set_time_limit(120s)
+  p = random_pilgrimage(seed)
+  _ = checked_redraft(p, checked_redraft(with_changes(p, seed), Timetable.draft(p)))
 }

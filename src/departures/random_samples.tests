@@ -3,7 +3,7 @@ import random
 import ./clock { ClockTime }
 import ./pilgrimage { Group, Pilgrimage, Request, Restriction, Route, Segment, Window }
 import ./planner { Timetable }
-import ./samples { may }
+import ./samples { announce, may }
 
 fn clock(minutes: Int) -> ClockTime { ClockTime { minutes } }
 
@@ -84,6 +84,14 @@ fn random_segment(edit rng: random.Rng, name: Str, rushes: [Int]) -> Segment {
   }
 }
 
+// A party of one group would be refused.
+fn end_lone_parties(edit groups: List<Group>) {
+  named = groups.map(group => group.party)
+  for edit group in groups {
+    if named.count(party => party == group.party) == 1 { group.party = none }
+  }
+}
+
 // If the days meet, the first day's trips leave around midnight, among the second day's.
 pub fn random_pilgrimage(seed: u64, days_meet: Bool = true) -> Pilgrimage {
   rushes = [if days_meet { 1420 } else { 360 }, 20, 50]
@@ -128,16 +136,63 @@ pub fn random_pilgrimage(seed: u64, days_meet: Bool = true) -> Pilgrimage {
     }
   }
 
-  // A party of one group would be refused.
-  named = p.groups.map(group => group.party)
-  for edit group in p.groups {
-    if named.count(party => party == group.party) == 1 { group.party = none }
-  }
-
+  end_lone_parties(edit p.groups)
   rng.shuffle(edit p.routes)
   rng.shuffle(edit p.groups)
   rng.shuffle(edit p.requests)
   p
+}
+
+fn change_group(edit rng: random.Rng, edit group: Group) {
+  match rng.below(20) {
+    0 | 1 => group.people = 10 + rng.below(70)
+    2 => group.meters_per_minute = 30 + rng.below(50)
+    3 => group.column_meters = rng.below(120)
+    4 => group.needs_step_free = true
+    5 => group.party = if group.party is none { some(group.camp) } else { none }
+    6 => (group.camp, group.party) = ("North", none)
+    7 => group.earlier_missed_trips = 2
+    else => {}
+  }
+}
+
+// Returns what stands in a request's place, which is nothing if it's withdrawn.
+fn changed_request(edit rng: random.Rng, ask: Request) -> Request? {
+  match rng.below(20) {
+    0 => none
+    1 => Request { ..ask, stay_minutes: rng.below(60) }
+    2 => Request { ..ask, windows: [Window { from: ask.preferred, to: ask.preferred }] }
+    else => ask
+  }
+}
+
+// The same pilgrimage after a few of its plans have changed, in any of the ways that they can.
+pub fn with_changes(take p: Pilgrimage, seed: u64) -> Pilgrimage {
+  var rng = random.new(~seed)
+  if rng.below(8) == 0 { p.interval_minutes = 10 }
+  if rng.below(4) == 0 { p.routes.remove(0) }
+  if rng.below(4) == 0 { p.routes[0].destination = "Well" }
+  for edit segment in p.segments {
+    if rng.below(4) == 0 { segment.limit = 40 + rng.below(60) }
+  }
+
+  var requests = List<Request>()
+  if rng.below(3) == 0 { p.groups.remove(0) }
+  for ask in p.requests {
+    if p.groups.any(group => group.name == ask.group)
+        and changed_request(edit rng, ask) is some(now) {
+      requests.push(now)
+    }
+  }
+
+  p.groups.push(Group { ..p.groups[0], name: "late", party: none, earlier_missed_trips: 1 })
+  for day, rush in [1420, 20, 50] {
+    requests.append(random_requests(edit rng, "late", day + 1, rush, false))
+  }
+
+  for edit group in p.groups { change_group(edit rng, edit group) }
+  end_lone_parties(edit p.groups)
+  Pilgrimage { ..p, requests }
 }
 
 fn is_same_visit(a: Request, b: Request) -> Bool {
@@ -195,4 +250,26 @@ test "companions make second visits, trips go to earlier windows, and restrictio
   }
 
   expect second_visits >= 5 and earlier_windows >= 5 and overlaps >= 5
+}
+
+test "the changes keep most trips, and give others up for every reason" {
+  var kinds = Set<Int>(), announced = 0, changed = 0
+  for seed in 0..100 {
+    before = random_pilgrimage(u64(seed))
+    announced += Timetable.draft(before).trips.sum(trip => trip.party.members.size)
+    timetable = Timetable.redraft(with_changes(before, u64(seed)), announce(before))
+    for difference in timetable.differences else [] {
+      if difference.was is none { continue }
+      changed += 1
+      kinds.add(match difference.bottlenecks.first() {
+        some(:crowded(_)) => 0
+        some(:steps(_)) => 1
+        some(:another_trip(_)) => 2
+        some(:companion_absent(_)) => 3
+        else => 4
+      })
+    }
+  }
+
+  expect kinds.size == 5 and changed < announced / 2
 }
