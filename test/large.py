@@ -1,6 +1,7 @@
 #!/usr/bin/env python3
 # Drafts five days for two million pilgrims with the built program, $PROGRAM, and then recounts the
 # printed timetable against the input. It does so with no lengths for their columns, and then with.
+# Last, it redrafts after some plans have changed.
 import collections
 import json
 import os
@@ -94,15 +95,35 @@ def recount(pilgrimage, report):
     return len(changed), len(waiting)
 
 
-def draft_and_recount(pilgrimage):
+def draft_and_recount(pilgrimage, *options):
     with open("large.json", "w") as file:
         json.dump(pilgrimage, file)
 
     began = time.monotonic()
-    output = subprocess.check_output([os.environ["PROGRAM"], "--json", "large.json"])
+    output = subprocess.check_output([os.environ["PROGRAM"], "--json", *options, "large.json"])
     seconds = time.monotonic() - began
-    changed, unplaced = recount(pilgrimage, json.loads(output))
+    report = json.loads(output)
+    changed, unplaced = recount(pilgrimage, report)
     print(f"{len(pilgrimage['requests'])} requests in {seconds:.1f} s: {changed} changed, {unplaced} unplaced")
+    return report
+
+
+def placements(report):
+    return {(name, trip["day"]): {"departure": trip["departure"], "route": trip["route"]}
+            for trip in report["trips"] for name in trip["groups"]}
+
+
+def redraft_and_recount(pilgrimage, announced):
+    with open("announced.json", "w") as file:
+        json.dump(announced, file)
+
+    report = draft_and_recount(pilgrimage, "--keep", "announced.json")
+    was, now = placements(announced), placements(report)
+    assert [((row["group"], row["day"]), row["was"], row["now"]) for row in report["differences"]] == [
+        (key, was.get(key), now.get(key))
+        for key in sorted(was.keys() | now.keys(), key=lambda key: key[::-1])
+        if was.get(key) != now.get(key)]
+    return report
 
 
 pilgrimage = make_pilgrimage(random.Random(1))
@@ -111,4 +132,15 @@ draft_and_recount(pilgrimage)
 # They walk four abreast, with a meter between rows.
 for group in pilgrimage["groups"]:
     group["column_meters"] = group["people"] // 4
-draft_and_recount(pilgrimage)
+announced = draft_and_recount(pilgrimage)
+
+# One lone group in a hundred grows, and nobody else loses a trip for it.
+grown = pilgrimage["groups"][50::100]
+for group in grown:
+    group["people"] += 100
+redraft = redraft_and_recount(pilgrimage, announced)
+moved = {row["group"] for row in redraft["differences"] if row["was"]}
+assert moved and moved <= {group["name"] for group in grown}
+
+again = redraft_and_recount(pilgrimage, redraft)
+assert (again["trips"], again["inconvenience"]) == (redraft["trips"], redraft["inconvenience"])
