@@ -73,11 +73,21 @@ pub type Announced {
   internal readonly totals: Map<Name, Inconvenience>,
   positions: Map<Wish, Size> = Map(),  // Where each request's trip is in `trips`.
 }
+  // No request has two trips.
+  claim every at, trip in @trips {
+    every wish in trip.wishes { @positions.get(wish) == at }
+  }
+  claim every wish, at in @positions { at < @trips.size and @trips[at].wishes.has(wish) }
 
 // The requests that have a trip.
 internal fn Announced.wishes(self) -> List<Wish> { @positions.keys() }
 
 internal fn Announced.trip_of(self, wish: Wish) -> read AnnouncedTrip? {
+  claim if result is some(trip) { @trips.has(trip) and trip.wishes.has(wish) }
+  claim every trip in @trips {
+    if trip.wishes.has(wish) { result is some(found) and identical(found, trip) }
+  }
+
   @trips[try @positions.get(wish)]
 }
 
@@ -90,6 +100,8 @@ fn PrintedSetback.wish(self) -> Wish {
 fn Announced.add(edit self, row: PrintedTrip, moved: Map<Wish, Wish>) fails Flaw {
   var wishes = Set<Wish>()
   for group in row.groups {
+    invariant every wish in wishes { not @positions.has(wish) }
+
     on_time = Wish {
       day: row.day,
       group,
@@ -103,7 +115,19 @@ fn Announced.add(edit self, row: PrintedTrip, moved: Map<Wish, Wish>) fails Flaw
     wishes.add(wish)
   }
 
-  for wish in wishes { @positions[wish] = @trips.size }
+  for wish in wishes {
+    invariant every other: Wish {
+      @positions.get(other)
+        == if wishes.has(other) and not _rest.has(other) {
+          some(@trips.size)
+        } else {
+          (old @positions).get(other)
+        }
+    }
+
+    @positions[wish] = @trips.size
+  }
+
   @trips.push(AnnouncedTrip {
     wishes,
     people: row.people,

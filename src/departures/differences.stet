@@ -16,15 +16,69 @@ pub data Difference {
   bottlenecks: List<Bottleneck>,  // What stopped its announced trip, if that was tried.
 }
 
+// One of the trips places the request so, or else it's on none of them and has no placement.
+spec fn is_placed_as(placement: Placement?, wish: Wish, trips: [Trip]) -> Bool {
+  if placement is some(told) {
+    any trip in trips {
+      trip.party.has_wish(wish)
+        and trip.departure == told.departure
+        and trip.course.route == told.route
+    }
+  } else {
+    every trip in trips { not trip.party.has_wish(wish) }
+  }
+}
+
+spec fn is_true_difference(difference: Difference, announced: Announced, trips: [Trip]) -> Bool {
+  difference.was == announced_placement(announced, difference.wish)
+    and is_placed_as(difference.now, difference.wish, trips)
+    and difference.was != difference.now
+}
+
+// Every difference is a real one, and whoever isn't listed can go by what was announced.
+pub spec fn tells_who_differs(
+  differences: [Difference],
+  announced: Announced,
+  trips: [Trip],
+) -> Bool {
+  opaque
+  (every difference in differences { is_true_difference(difference, announced, trips) })
+    and every wish: Wish {
+      (any difference in differences { difference.wish == wish })
+        or is_placed_as(announced_placement(announced, wish), wish, trips)
+    }
+}
+
 fn announced_placement(announced: Announced, wish: Wish) -> Placement? {
+  // The claims on differences call this too, so they wouldn't notice a slip in it.
+  claim (result is none) == every was in announced.trips { not was.wishes.has(wish) }
+  claim every was in announced.trips {
+    if was.wishes.has(wish) {
+      result == Placement { departure: was.departure, route: was.route }
+    }
+  }
+
   trip = try announced.trip_of(wish)
   Placement { departure: trip.departure, route: trip.route }
 }
 
 fn placements(trips: [Trip]) -> Map<Wish, Placement> {
+  claim every wish: Wish { is_placed_as(result.get(wish), wish, trips) }
+
   var placed = Map<Wish, Placement>()
-  for trip in trips {
-    for member in trip.party.members {
+  for at, trip in trips {
+    invariant every wish: Wish { is_placed_as(placed.get(wish), wish, trips[..at]) }
+
+    spec before = placed
+    for done, member in trip.party.members {
+      invariant every wish: Wish {
+        if any other in trip.party.members[..done] { other.request.wish() == wish } {
+          placed.get(wish) == Placement { departure: trip.departure, route: trip.course.route }
+        } else {
+          placed.get(wish) == before.get(wish)
+        }
+      }
+
       placed[member.request.wish()] = Placement {
         departure: trip.departure,
         route: trip.course.route,
@@ -40,9 +94,19 @@ pub fn find_differences(
   trips: [Trip],
   stopped: Map<Wish, List<Bottleneck>>,
 ) -> List<Difference> {
+  claim tells_who_differs(result, announced, trips)
+
   placed = placements(trips)
   var differences = List<Difference>()
-  for wish in Set.of(announced.wishes() + placed.keys()) {
+  wishes = Set.of(announced.wishes() + placed.keys())
+  for wish in wishes {
+    invariant every difference in differences { is_true_difference(difference, announced, trips) }
+    invariant every other: Wish {
+      _rest.has(other)
+        or announced_placement(announced, other) == placed.get(other)
+        or any difference in differences { difference.wish == other }
+    }
+
     (was, now) = (announced_placement(announced, wish), placed.get(wish))
     if was != now {
       differences.push(Difference { wish, was, now, bottlenecks: stopped.get(wish) else [] })

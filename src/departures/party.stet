@@ -4,7 +4,7 @@ import time
 import ./clock { ClockTime, midnight }
 import ./mistakes { is_sound }
 import ./pairing { Pairing }
-import ./pilgrimage { Amount, Group, Name, Pilgrimage, PositiveAmount, Request }
+import ./pilgrimage { Amount, Group, Name, Pilgrimage, PositiveAmount, Request, Wish }
 
 part party_lemmas
 
@@ -35,6 +35,14 @@ pub fn Party.needs_step_free(self) -> Bool { @members.any(member => member.group
 
 pub fn Party.accepts(self, departure: Int) -> Bool {
   @members.all(member => member.request.accepts(departure))
+}
+
+pub spec fn Party.has_wish(self, wish: Wish) -> Bool {
+  any member in @members {
+    ask = member.request
+    (wish.day, wish.group, wish.destination, wish.preferred)
+      == (ask.day, ask.group, ask.destination, ask.preferred)
+  }
 }
 
 // The member whose preferred time the party aims for.

@@ -11,7 +11,7 @@ import ./clock { ClockTime }
 import ./course {
   Course, Way, course_is_unique, has_ways_of, is_along, is_way_of, routes_between, ways_by_ends,
 }
-import ./differences { Difference, find_differences }
+import ./differences { Difference, find_differences, tells_who_differs }
 import ./fairness { Inconvenience, Tally }
 import ./mistakes {
   Mistake, companions_share_camps, has_no_repeated_request, is_same_wish, is_sound, refuse_mistakes,
@@ -171,16 +171,23 @@ type Planner {
   bookings: Bookings,
   tally: Tally,
   setbacks: List<Setback> = [],
-  history: ProofOnly<History> = proof_only(History { turns: [] }),
+  history: ProofOnly<History> = proof_only(History { kept: [], turns: [] }),
+  days_counted: ProofOnly<List<time.Date>> = proof_only([]),  // The tally has their kept trips.
 }
   claim @pilgrimage.segments.all_distinct(segment => segment.name)
-  claim @bookings.trips == trips_of(@history.turns)
+  claim @bookings.trips == @history.kept + trips_of(@history.turns)
   claim marks_the_missed(@history.turns, @pilgrimage)
-  claim are_totals(@tally.by_group, @pilgrimage.groups, @history.turns)
-  claim worst_off_go_first(@history.turns)
-  claim each_gets_the_nearest(@history.turns, @pilgrimage)
+  claim are_totals(
+    @tally.by_group,
+    @pilgrimage.groups,
+    trips_on(@history.kept, @days_counted),
+    @history.turns,
+  )
+  claim worst_off_go_first(@history.kept, @history.turns)
+  claim each_gets_the_nearest(@history.kept, @history.turns, @pilgrimage)
   claim every ask: Request {
-    times_in_turns(@history.turns, ask) == times_answered(@bookings.trips, @setbacks, ask)
+    times_in_trips(@history.kept, ask) + times_in_turns(@history.turns, ask)
+      == times_answered(@bookings.trips, @setbacks, ask)
   }
   claim has_ways_of(@ways, @pilgrimage.routes, @pilgrimage.segments)
   claim @bookings.segments == @pilgrimage.segments
@@ -195,6 +202,9 @@ spec fn Planner.answers(self, request: Request) -> Int {
   times_answered(@bookings.trips, @setbacks, request)
 }
 
+// No day has been planned yet.
+spec fn Planner.has_only_kept(self) -> Bool { @history.turns.size == 0 and @days_counted.size == 0 }
+
 fn Planner.new(pilgrimage: Pilgrimage) -> Planner {
   proved require is_sound(pilgrimage)
 
@@ -207,7 +217,9 @@ fn Planner.new(pilgrimage: Pilgrimage) -> Planner {
 }
 
 fn Planner.take_turn(edit self, party: Party) {
-  proved require is_true_party(party, @pilgrimage) and may_go_next(party, @history.turns)
+  proved require is_true_party(party, @pilgrimage)
+    and may_go_next(party, @history.kept, @history.turns)
+  claim @history.kept == old @history.kept and @days_counted == old @days_counted
   claim @history.turns.size == old @history.turns.size + 1
   claim @history.turns[..old @history.turns.size] == old @history.turns
   claim @history.turns[old @history.turns.size].party == party
@@ -227,7 +239,7 @@ fn Planner.take_turn(edit self, party: Party) {
     has_every_course(courses, party, @pilgrimage)
   }
 
-  @history = proof_only(History { turns: @history.turns + [turn] })
+  @history = proof_only(History { ..@history, turns: @history.turns + [turn] })
   @setbacks.append(setbacks_of(@bookings, party, courses, best?.departure))
   if best is not none or is_grantable(party, courses) { record_turn(edit @tally, party, best) }
   if best is some(trip) { @bookings.book(trip) }
@@ -239,6 +251,8 @@ fn Planner.plan_day(edit self, parties: [Party], day: ProofOnly<time.Date>) {
   }
 
   proved require every turn in @history.turns { day_of(turn.party) < day }
+  proved require trips_on(@history.kept, @days_counted) == trips_before(@history.kept, day)
+  claim @history.kept == old @history.kept and @days_counted == old @days_counted
   claim every turn in @history.turns { day_of(turn.party) <= day }
   claim every ask: Request {
     @answers(ask) == (old self).answers(ask) + times_in_parties(parties, ask)
@@ -249,12 +263,13 @@ fn Planner.plan_day(edit self, parties: [Party], day: ProofOnly<time.Date>) {
   prove every party in queue { is_true_party(party, @pilgrimage) }
   prove every party in queue { day_of(party) == day }
   spec earlier_days = @history.turns
+  spec kept_earlier = trips_before(@history.kept, day)
   prove every j, later in queue {
     every i in 0..=j {
-      is_no_worse_off(later, queue[i].members[0].group, earlier_days)
+      is_no_worse_off(later, queue[i].members[0].group, kept_earlier, earlier_days)
     }
   } by {
-    tally_agrees(@tally, later, queue[i], earlier_days, @pilgrimage)
+    tally_agrees(@tally, later, queue[i], kept_earlier, earlier_days, @pilgrimage)
   }
 
   for at, party in queue {
@@ -262,11 +277,19 @@ fn Planner.plan_day(edit self, parties: [Party], day: ProofOnly<time.Date>) {
     invariant @history.turns[..earlier_days.size] == earlier_days
     invariant every i, turn in @history.turns[earlier_days.size..] { turn.party == queue[i] }
     invariant @pilgrimage == old @pilgrimage
+    invariant @history.kept == old @history.kept and @days_counted == old @days_counted
     invariant every ask: Request {
       @answers(ask) == (old self).answers(ask) + times_in_parties(queue[..at], ask)
     }
 
-    proof next_in_queue(queue, at, day, earlier_days, @history.turns[earlier_days.size..])
+    proof next_in_queue(
+      queue,
+      at,
+      day,
+      @history.kept,
+      earlier_days,
+      @history.turns[earlier_days.size..],
+    )
     prove earlier_days + @history.turns[earlier_days.size..] == @history.turns
     @take_turn(party)
   }
@@ -274,58 +297,110 @@ fn Planner.plan_day(edit self, parties: [Party], day: ProofOnly<time.Date>) {
 
 // A kept trip counts as though it were granted on its own day, so it only changes who chooses first
 // on later ones.
-fn Planner.count_kept(edit self, trips: [Trip]) {
-  for trip in trips { record_turn(edit @tally, trip.party, trip) }
+fn Planner.count_kept(edit self, trips: [Trip], day: ProofOnly<time.Date>) {
+  proved require not @days_counted.has(day)
+  proved require trips == @history.kept.filter(trip => day_of(trip.party) == day)
+  claim @history == old @history and @days_counted == old @days_counted + [day]
+
+  for at, trip in trips {
+    invariant every group, before in old @tally.by_group {
+      @tally.by_group.get(group) is some(total)
+        and total.missed_trips == before.missed_trips
+        and total.minutes_moved == before.minutes_moved + minutes_moved_on(trips[..at], group)
+    }
+
+    record_turn(edit @tally, trip.party, trip)
+  }
+
+  prove every group: Name {
+    minutes_moved_on(trips_on(@history.kept, @days_counted + [day]), group)
+      == minutes_moved_on(trips_on(@history.kept, @days_counted), group)
+        + minutes_moved_on(trips, group)
+  } by {
+    trips_of_one_more_day(@history.kept, @days_counted, day, group)
+  }
+
+  @days_counted = proof_only(@days_counted + [day])
+}
+
+fn trips_by_day(trips: [Trip]) -> Map<time.Date, List<Trip>> {
+  claim every trip in trips { result.has(day_of(trip.party)) }
+  claim every day: time.Date {
+    (result.get(day) else []) == trips.filter(trip => day_of(trip.party) == day)
+  }
+
+  trips.group_by(trip => trip.party.day())
+}
+
+// In order, and each once.
+fn days_of_either(some_days: [time.Date], others: [time.Date]) -> List<time.Date> {
+  claim every day: time.Date { result.has(day) == (some_days.has(day) or others.has(day)) }
+  claim is_in_order(result)
+
+  Set.of(some_days + others).keys().sorted()
 }
 
 // Gives these parties their turns, day by day, in the room that any kept trips have left.
 fn finish(take planner: Planner, parties: [Party]) -> Timetable {
-  spec pilgrimage = planner.pilgrimage
-  kept_by_day = planner.bookings.trips.group_by(trip => trip.party.day())
-  parties_by_day = parties.group_by(party => party.day())
-  days = Set.of(parties_by_day.keys() + kept_by_day.keys()).keys().sorted()
-  prove every ask: Request {
-    days.sum(day => times_in_parties(parties_by_day.get(day) else [], ask))
-      == times_in_parties(parties, ask)
-  } by {
-    sum_by_groups(
-      parties,
-      party => party.day(),
-      parties_by_day,
-      party => times_among(party.members, ask),
-    )
-    prove parties_by_day.keys().sum(day => times_in_parties(parties_by_day.get(day) else [], ask))
-      == parties_by_day.entry_list().sum(entry => times_in_parties(entry.value, ask))
+  proved require is_sound(planner.pilgrimage) and planner.has_only_kept()
+  proved require every party in parties { is_true_party(party, planner.pilgrimage) }
+  proved require every ask: Request {
+    planner.answers(ask) + times_in_parties(parties, ask)
+      == times_in(planner.pilgrimage.requests, ask)
   }
 
-  prove every i in 1..days.size { days[i - 1] < days[i] }
+  claim keeps_every_rule(result.trips, result.setbacks, old planner.pilgrimage)
+  claim any history: History {
+    history.kept == old planner.history.kept and comes_from(result, history, old planner.pilgrimage)
+  }
+
+  spec pilgrimage = planner.pilgrimage
+  spec kept = planner.history.kept
+  prove planner.bookings.trips == kept
+  kept_by_day = trips_by_day(planner.bookings.trips)
+  parties_by_day = parties.group_by(party => party.day())
+  days = days_of_either(parties_by_day.keys(), kept_by_day.keys())
+  prove every party in parties { days.has(day_of(party)) } by {
+    prove parties_by_day.has(party.day())
+  }
+
+  prove every trip in kept { days.has(day_of(trip.party)) } by {
+    prove kept_by_day.has(trip.party.day())
+  }
+
   for at, day in days {
     invariant planner.pilgrimage == pilgrimage
+    invariant planner.history.kept == kept and planner.days_counted == days[..at]
     invariant if at < days.size {
       every turn in planner.history.turns { day_of(turn.party) < days[at] }
     }
 
     invariant every ask: Request {
       planner.answers(ask)
-        == days[..at].sum(done => times_in_parties(parties_by_day.get(done) else [], ask))
+        == times_in_trips(kept, ask) + times_in_parties(parties_on(parties, days[..at]), ask)
+    }
+
+    proof days_so_far(kept, days, at)
+    prove (parties_by_day.get(day) else []) == parties.filter(party => party.day() == day)
+    prove parties.filter(party => party.day() == day)
+      == parties.filter(party => day_of(party) == day)
+    prove every ask: Request {
+      times_in_parties(parties_on(parties, days[..at + 1]), ask)
+        == times_in_parties(parties_on(parties, days[..at]), ask)
+          + times_in_parties(parties_by_day.get(day) else [], ask)
+    } by {
+      parties_of_one_more_day(parties, days[..at], day, ask)
+      prove days[..at + 1] == days[..at] + [day]
     }
 
     planner.plan_day(parties_by_day.get(day) else [], proof_only(day))
-    planner.count_kept(kept_by_day.get(day) else [])
+    planner.count_kept(kept_by_day.get(day) else [], proof_only(day))
   }
 
-  prove every trip in planner.bookings.trips { goes_where_asked(trip, pilgrimage) } by {
-    true_trip_goes_where_asked(trip, pilgrimage)
-  }
-
-  prove every slot: Slot {
-    headcount(planner.bookings.trips, slot, pilgrimage.interval_minutes)
-      == crowd(pilgrimage.groups, planner.bookings.trips, slot, pilgrimage.interval_minutes)
-  } by {
-    headcount_is_the_crowd(planner.bookings.trips, slot, pilgrimage)
-  }
-
-  proof wishes_are_answered_once(planner.bookings.trips, planner.setbacks, pilgrimage.requests)
+  prove planner.days_counted == days
+  prove trips_on(kept, days) == kept
+  prove parties_on(parties, days) == parties
+  proof rules_are_kept(planner.bookings, planner.setbacks, pilgrimage)
   spec history = planner.history
   timetable = Timetable {
     trips: planner.bookings.trips,
@@ -406,7 +481,9 @@ pub fn Timetable.draft(pilgrimage: Pilgrimage) -> Timetable fails Mistake {
   // The timetable is what comes of taking turns. The worst off go first, and each gets the nearest
   // time that's left.
   claim if succeeds {
-    any history: History { comes_from(result, history, pilgrimage) }
+    any history: History {
+      history.kept.size == 0 and comes_from(result, history, pilgrimage)
+    }
   }
 
   refuse_mistakes(pilgrimage)

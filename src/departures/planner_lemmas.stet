@@ -1,4 +1,4 @@
-// Lemmas for the proofs in planner.stet.
+// Lemmas for the proofs in planner.stet and redraft.stet.
 part of planner
 
 proof fn same_course(a: Course, b: Course, party: Party, route: Route, segments: [Segment]) {
@@ -45,19 +45,21 @@ proof fn tally_agrees(
   tally: Tally,
   party: Party,
   first: Party,
+  kept: [Trip],
   turns: [Turn],
   pilgrimage: Pilgrimage,
 ) {
-  require are_totals(tally.by_group, pilgrimage.groups, turns)
+  require are_totals(tally.by_group, pilgrimage.groups, kept, turns)
   require is_true_party(party, pilgrimage) and is_true_party(first, pilgrimage)
   require every member in party.members { not tally.has_fared_worse(member, first.members[0]) }
-  claim is_no_worse_off(party, first.members[0].group, turns)
+  claim is_no_worse_off(party, first.members[0].group, kept, turns)
 }
 
 proof fn next_in_queue(
   queue: [Party],
   at: Int,
   day: time.Date,
+  kept: [Trip],
   earlier_days: [Turn],
   today: [Turn],
 ) {
@@ -66,10 +68,10 @@ proof fn next_in_queue(
   require every party in queue { day_of(party) == day }
   require every i, turn in today { turn.party == queue[i] }
   require every i in 0..=at {
-    is_no_worse_off(queue[at], queue[i].members[0].group, earlier_days)
+    is_no_worse_off(queue[at], queue[i].members[0].group, trips_before(kept, day), earlier_days)
   }
 
-  claim may_go_next(queue[at], earlier_days + today)
+  claim may_go_next(queue[at], kept, earlier_days + today)
 
   prove earlier_days.filter(turn => day_of(turn.party) < day) == earlier_days
   prove today.filter(turn => day_of(turn.party) < day).size == 0
@@ -194,4 +196,132 @@ proof fn headcount_is_the_crowd(trips: [Trip], slot: Slot, pilgrimage: Pilgrimag
       }
     }
   }
+}
+
+proof fn trips_of_one_more_day(trips: [Trip], days: [time.Date], day: time.Date, group: Name) {
+  require not days.has(day)
+  claim minutes_moved_on(trips_on(trips, days + [day]), group)
+    == minutes_moved_on(trips_on(trips, days), group)
+      + minutes_moved_on(trips.filter(trip => day_of(trip.party) == day), group)
+
+  if trips.size > 0 {
+    trips_of_one_more_day(trips[..trips.size - 1], days, day, group)
+  }
+}
+
+proof fn parties_of_one_more_day(
+  parties: [Party],
+  days: [time.Date],
+  day: time.Date,
+  ask: Request,
+) {
+  require not days.has(day)
+  claim times_in_parties(parties_on(parties, days + [day]), ask)
+    == times_in_parties(parties_on(parties, days), ask)
+      + times_in_parties(parties.filter(party => day_of(party) == day), ask)
+
+  if parties.size > 0 {
+    parties_of_one_more_day(parties[..parties.size - 1], days, day, ask)
+  }
+}
+
+spec fn parties_on(parties: [Party], days: [time.Date]) -> [Party] {
+  parties.filter(party => days.has(day_of(party)))
+}
+
+spec fn is_in_order(days: [time.Date]) -> Bool {
+  every j, later in days {
+    every i in 0..j { days[i] < later }
+  }
+}
+
+proof fn days_so_far(trips: [Trip], days: [time.Date], at: Int) {
+  require is_in_order(days) and 0 <= at < days.size
+  require every trip in trips { days.has(day_of(trip.party)) }
+  claim trips_on(trips, days[..at]) == trips_before(trips, days[at])
+  claim not days[..at].has(days[at])
+
+  prove every day in days { days[..at].has(day) == (day < days[at]) }
+  prove every trip in trips {
+    days[..at].has(day_of(trip.party)) == (day_of(trip.party) < days[at])
+  }
+}
+
+proof fn nobody_goes_alone(party: Party, pilgrimage: Pilgrimage) {
+  require is_sound(pilgrimage) and is_true_party(party, pilgrimage) and party.absent.is_empty()
+  claim if party.members is [only] { only.group.party is none }
+}
+
+proof fn rules_are_kept(bookings: Bookings, setbacks: [Setback], pilgrimage: Pilgrimage) {
+  require is_sound(pilgrimage)
+  require bookings.segments == pilgrimage.segments
+    and bookings.interval_minutes == pilgrimage.interval_minutes
+  require every trip in bookings.trips {
+    is_true_party(trip.party, pilgrimage) and takes_approved_route(trip, pilgrimage)
+  }
+
+  require every ask: Request {
+    times_answered(bookings.trips, setbacks, ask) == times_in(pilgrimage.requests, ask)
+  }
+
+  require tells_every_change(bookings.trips, setbacks)
+  claim keeps_every_rule(bookings.trips, setbacks, pilgrimage)
+
+  prove every trip in bookings.trips { goes_where_asked(trip, pilgrimage) } by {
+    true_trip_goes_where_asked(trip, pilgrimage)
+  }
+
+  prove every trip in bookings.trips {
+    if trip.party.members is [only] { only.group.party is none }
+  } by {
+    nobody_goes_alone(trip.party, pilgrimage)
+  }
+
+  prove every slot: Slot {
+    headcount(bookings.trips, slot, pilgrimage.interval_minutes)
+      == crowd(pilgrimage.groups, bookings.trips, slot, pilgrimage.interval_minutes)
+  } by {
+    headcount_is_the_crowd(bookings.trips, slot, pilgrimage)
+  }
+
+  wishes_are_answered_once(bookings.trips, setbacks, pilgrimage.requests)
+}
+
+// Keeping one more trip never makes room for another.
+proof fn stays_settled(trip: Trip, kept: [Trip], added: Trip, pilgrimage: Pilgrimage) {
+  require pilgrimage.groups.all_distinct(group => group.name)
+  require every other in kept { is_true_party(other.party, pilgrimage) }
+  require is_true_party(trip.party, pilgrimage) and is_true_party(added.party, pilgrimage)
+  require is_settled(trip, kept, pilgrimage)
+  claim is_settled(trip, kept + [added], pilgrimage)
+
+  (fewer, more, length) = (kept + [trip], kept + [added] + [trip], pilgrimage.interval_minutes)
+  prove every slot: Slot {
+    headcount(fewer, slot, length) <= headcount(more, slot, length)
+  } by {
+    headcount_is_the_crowd(fewer, slot, pilgrimage)
+    headcount_is_the_crowd(more, slot, pilgrimage)
+    prove every group in pilgrimage.groups {
+      if is_counted(group.name, fewer, slot, length) { is_counted(group.name, more, slot, length) }
+    }
+
+    prove crowd(pilgrimage.groups, fewer, slot, length)
+      <= crowd(pilgrimage.groups, more, slot, length)
+  }
+
+  prove if keeps_to_limits(more, pilgrimage.segments, length) {
+    keeps_to_limits(fewer, pilgrimage.segments, length)
+  }
+
+  prove if has_no_clash(more) { has_no_clash(fewer) }
+}
+
+// A party has one course for each route's name.
+proof fn courses_differ_in_name(courses: [Course], party: Party, pilgrimage: Pilgrimage) {
+  require pilgrimage.routes.all_distinct(route => route.name)
+  require are_courses_of(courses, party, pilgrimage)
+  claim courses.all_distinct(course => course.route)
+
+  prove routes_for(party, pilgrimage).all_distinct(route => route.name)
+  prove every i, course in courses { course.route == routes_for(party, pilgrimage)[i].name }
 }

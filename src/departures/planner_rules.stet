@@ -1,4 +1,5 @@
-// The terms in which `Timetable.draft` states its claims. None of this runs.
+// The terms in which `Timetable.draft` and `Timetable.redraft` state their claims. None of this
+// runs.
 part of planner
 
 // The supplied routes from the party's camp to its destination, in the planners' order.
@@ -93,7 +94,9 @@ spec fn is_true_party(party: Party, pilgrimage: Pilgrimage) -> Bool {
 
 // What a party got when its turn came.
 spec data Turn { party: Party, trip: Trip?, is_missed: Bool }
-spec data History { turns: List<Turn> }
+
+// The announced trips that were kept, and then the turns of the other parties.
+spec data History { kept: List<Trip>, turns: List<Turn> }
 
 spec fn trips_of(turns: [Turn]) -> [Trip] { turns.filter_map(turn => turn.trip) }
 
@@ -111,11 +114,15 @@ spec fn gets_the_nearest(turn: Turn, earlier: [Trip], pilgrimage: Pilgrimage) ->
   }
 }
 
-spec fn each_gets_the_nearest(turns: [Turn], pilgrimage: Pilgrimage) -> Bool {
+spec fn each_gets_the_nearest(kept: [Trip], turns: [Turn], pilgrimage: Pilgrimage) -> Bool {
   every at, turn in turns {
     is_true_party(turn.party, pilgrimage)
-      and gets_the_nearest(turn, trips_of(turns[..at]), pilgrimage)
+      and gets_the_nearest(turn, kept + trips_of(turns[..at]), pilgrimage)
   }
+}
+
+spec fn times_in_trips(trips: [Trip], request: Request) -> Int {
+  trips.sum(trip => times_among(trip.party.members, request))
 }
 
 spec fn times_in_turns(turns: [Turn], request: Request) -> Int {
@@ -153,62 +160,142 @@ spec fn minutes_moved_in(members: [Member], trip: Trip?, group: Name) -> Int {
   })
 }
 
-// A group's inconvenience is what it came with, and what these turns have added.
+spec fn minutes_moved_on(trips: [Trip], group: Name) -> Int {
+  trips.sum(trip => minutes_moved_in(trip.party.members, trip, group))
+}
+
+spec fn trips_before(trips: [Trip], day: time.Date) -> [Trip] {
+  trips.filter(trip => day_of(trip.party) < day)
+}
+
+spec fn trips_on(trips: [Trip], days: [time.Date]) -> [Trip] {
+  trips.filter(trip => days.has(day_of(trip.party)))
+}
+
+// A group's inconvenience is what it came with, and what these kept trips and turns have added.
 spec fn trips_missed(group: Group, turns: [Turn]) -> Int {
   group.earlier_missed_trips
     + turns.sum(turn => trips_missed_in(turn.party.members, turn.is_missed, group.name))
 }
 
-spec fn minutes_moved(group: Group, turns: [Turn]) -> Int {
+spec fn minutes_moved(group: Group, kept: [Trip], turns: [Turn]) -> Int {
   group.earlier_minutes_moved
+    + minutes_moved_on(kept, group.name)
     + turns.sum(turn => minutes_moved_in(turn.party.members, turn.trip, group.name))
 }
 
-spec fn are_totals(totals: Map<Name, Inconvenience>, groups: [Group], turns: [Turn]) -> Bool {
+spec fn are_totals(
+  totals: Map<Name, Inconvenience>,
+  groups: [Group],
+  kept: [Trip],
+  turns: [Turn],
+) -> Bool {
   every group in groups {
     totals.get(group.name) is some(total)
       and total.missed_trips == trips_missed(group, turns)
-      and total.minutes_moved == minutes_moved(group, turns)
+      and total.minutes_moved == minutes_moved(group, kept, turns)
   }
 }
 
 spec fn day_of(party: Party) -> time.Date { party.members[0].request.day }
 
-// Nobody in the party has been inconvenienced more by these turns than the lead has.
-spec fn is_no_worse_off(party: Party, lead: Group, turns: [Turn]) -> Bool {
+// Nobody in the party has been inconvenienced more by these kept trips and turns than the lead has.
+spec fn is_no_worse_off(party: Party, lead: Group, kept: [Trip], turns: [Turn]) -> Bool {
   opaque
   every member in party.members {
     (missed, missed_by_lead) = (trips_missed(member.group, turns), trips_missed(lead, turns))
     missed < missed_by_lead
       or (missed == missed_by_lead
-        and minutes_moved(member.group, turns) <= minutes_moved(lead, turns))
+        and minutes_moved(member.group, kept, turns) <= minutes_moved(lead, kept, turns))
   }
 }
 
 // Days are planned in order. Going by the earlier days alone, nobody in the party is worse off than
 // its own lead, or than the lead of a party that has already chosen today.
-spec fn may_go_next(party: Party, earlier: [Turn]) -> Bool {
+spec fn may_go_next(party: Party, kept: [Trip], earlier: [Turn]) -> Bool {
   opaque
+  kept_earlier = trips_before(kept, day_of(party))
   earlier_days = earlier.filter(turn => day_of(turn.party) < day_of(party))
-  is_no_worse_off(party, party.members[0].group, earlier_days) and every turn in earlier {
-    day_of(turn.party) < day_of(party)
-      or (day_of(turn.party) == day_of(party)
-        and is_no_worse_off(party, turn.party.members[0].group, earlier_days))
+  is_no_worse_off(party, party.members[0].group, kept_earlier, earlier_days)
+    and every turn in earlier {
+      day_of(turn.party) < day_of(party)
+        or (day_of(turn.party) == day_of(party)
+          and is_no_worse_off(party, turn.party.members[0].group, kept_earlier, earlier_days))
+    }
+}
+
+spec fn worst_off_go_first(kept: [Trip], turns: [Turn]) -> Bool {
+  every at, turn in turns { may_go_next(turn.party, kept, turns[..at]) }
+}
+
+// Every request has a kept trip or had one turn, and the timetable's trips and totals are those
+// that they gave.
+spec fn comes_from(timetable: Timetable, history: History, pilgrimage: Pilgrimage) -> Bool {
+  timetable.trips == history.kept + trips_of(history.turns)
+    and (every request: Request {
+      times_in_trips(history.kept, request) + times_in_turns(history.turns, request)
+        == times_in(pilgrimage.requests, request)
+    })
+    and marks_the_missed(history.turns, pilgrimage)
+    and are_totals(timetable.inconvenience, pilgrimage.groups, history.kept, history.turns)
+    and worst_off_go_first(history.kept, history.turns)
+    and each_gets_the_nearest(history.kept, history.turns, pilgrimage)
+}
+
+// The rules that `Timetable.draft` claims one by one, apart from the order of turns.
+spec fn keeps_every_rule(trips: [Trip], setbacks: [Setback], pilgrimage: Pilgrimage) -> Bool {
+  length = pilgrimage.interval_minutes
+  keeps_to_limits(trips, pilgrimage.segments, length)
+    and (every slot: Slot {
+      headcount(trips, slot, length) == crowd(pilgrimage.groups, trips, slot, length)
+    })
+    and has_no_clash(trips)
+    and (every trip in trips {
+      suits(trip.party, trip.course, trip.departure.minutes, pilgrimage.segments)
+        and is_as_supplied(trip.party, pilgrimage)
+        and takes_approved_route(trip, pilgrimage)
+        and goes_where_asked(trip, pilgrimage)
+        and trip.party.absent.is_empty()
+        and is_accounted_for(trip.party, pilgrimage.groups)
+        and if trip.party.members is [only] { only.group.party is none }
+    })
+    and (every request: Request {
+      times_answered(trips, setbacks, request) == times_in(pilgrimage.requests, request)
+    })
+    and answers_no_wish_twice(trips, setbacks)
+    and tells_every_change(trips, setbacks)
+}
+
+// The trip has the departure and route of an announced one that answered exactly its requests.
+spec fn is_announced(trip: Trip, announced: Announced) -> Bool {
+  opaque
+  any was in announced.trips {
+    was.departure == trip.departure
+      and was.route == trip.course.route
+      and every wish: Wish { was.wishes.has(wish) == trip.party.has_wish(wish) }
   }
 }
 
-spec fn worst_off_go_first(turns: [Turn]) -> Bool {
-  every at, turn in turns { may_go_next(turn.party, turns[..at]) }
+// An announced trip that a party may keep is given up only if it would break a rule beside those
+// that are kept. A new request has no kept trip, so it's never the cause.
+spec fn keeps_what_it_can(
+  kept: [Trip],
+  parties: [Party],
+  announced: Announced,
+  pilgrimage: Pilgrimage,
+) -> Bool {
+  opaque
+  (every trip in kept { is_announced(trip, announced) }) and every party in parties {
+    every trip: Trip {
+      if trip.party == party
+          and is_announced(trip, announced)
+          and takes_approved_route(trip, pilgrimage) {
+        is_settled(trip, kept, pilgrimage)
+      }
+    }
+  }
 }
 
-// Every request had one turn, and the timetable's trips and totals are those that the turns gave.
-spec fn comes_from(timetable: Timetable, history: History, pilgrimage: Pilgrimage) -> Bool {
-  timetable.trips == trips_of(history.turns)
-    and (every request: Request {
-      times_in_turns(history.turns, request) == times_in(pilgrimage.requests, request)
-    })
-    and marks_the_missed(history.turns, pilgrimage)
-    and are_totals(timetable.inconvenience, pilgrimage.groups, history.turns)
-    and worst_off_go_first(history.turns)
-    and each_gets_the_nearest(history.turns, pilgrimage)
+spec fn is_settled(trip: Trip, kept: [Trip], pilgrimage: Pilgrimage) -> Bool {
+  kept.has(trip) or not could_add(trip, kept, pilgrimage.segments, pilgrimage.interval_minutes)
 }

@@ -8,7 +8,49 @@ data Candidate {
   is_unchanged: Bool,  // It has no more people than announced, and the same times.
 }
 
+spec fn may_keep(trip: Trip, announced: Announced, pilgrimage: Pilgrimage) -> Bool {
+  is_true_party(trip.party, pilgrimage)
+    and takes_approved_route(trip, pilgrimage)
+    and is_announced(trip, announced)
+}
+
+spec fn has_its_candidate(
+  party: Party,
+  candidates: [Candidate],
+  announced: Announced,
+  pilgrimage: Pilgrimage,
+) -> Bool {
+  every trip: Trip {
+    if trip.party == party
+        and may_keep(trip, announced, pilgrimage)
+        and party.accepts(trip.departure.minutes) {
+      any candidate in candidates { candidate.trip == trip }
+    }
+  }
+}
+
+spec fn times_in_candidates(candidates: [Candidate], request: Request) -> Int {
+  candidates.sum(candidate => times_among(candidate.trip.party.members, request))
+}
+
 fn candidate_for(party: Party, courses: [Course], announced: Announced) -> Candidate? {
+  claim if result is some(found) {
+    identical(found.trip.party, party)
+      and courses.has(found.trip.course)
+      and is_announced(found.trip, announced)
+  }
+
+  // No announced trip that the party could take is overlooked.
+  claim every trip: Trip {
+    if trip.party == party
+        and courses.all_distinct(course => course.route)
+        and courses.has(trip.course)
+        and is_announced(trip, announced)
+        and party.accepts(trip.departure.minutes) {
+      result is some(found) and found.trip == trip
+    }
+  }
+
   was = try announced.trip_of(party.lead().request.wish())
   if was.wishes != Set.of(party.members.map(member => member.request.wish())) { return none }
   if not party.accepts(was.departure.minutes) { return none }
@@ -32,35 +74,128 @@ fn Candidate.precedence(
 }
 
 fn Planner.keep(edit self, trip: Trip) {
-  requests = trip.party.members.map(member => member.request)
-  moved = requests.filter(request => request.preferred != trip.departure)
-  @setbacks.append(moved.map(request => Setback {
-    request,
-    departure: trip.departure,
-    bottlenecks: [:announced],
-  }))
+  proved require @has_only_kept() and @bookings.allows(trip.party, trip.course, trip.departure)
+  proved require is_true_party(trip.party, @pilgrimage) and takes_approved_route(trip, @pilgrimage)
+  claim @has_only_kept() and @history.kept == old @history.kept + [trip]
+  claim every ask: Request {
+    @answers(ask) == (old self).answers(ask) + times_among(trip.party.members, ask)
+  }
 
+  @history = proof_only(History { ..@history, kept: @history.kept + [trip] })
+  @setbacks.append(setbacks_of_kept(trip))
   @bookings.book(trip)
 }
 
-// The parties that keep no trip, and what stopped those of their trips that were tried.
-data Unkept { parties: List<Party> = [], stopped: Map<Wish, List<Bottleneck>> = Map() }
+fn setbacks_of_kept(trip: Trip) -> List<Setback> {
+  claim every request: Request {
+    every answer: ClockTime? {
+      is_owed = answer == trip.departure and trip.departure != request.preferred
+      times_told(result, request, answer)
+        == if is_owed { times_among(trip.party.members, request) } else { 0 }
+    }
+  }
 
-// Keeps each announced trip that breaks no rule beside those that were kept before it.
-fn Planner.keep_announced(edit self, parties: [Party], announced: Announced) -> Unkept {
-  var candidates = List<Candidate>(), unkept = Unkept {}
-  for party in parties {
-    if candidate_for(party, courses_for(party, @ways), announced) is some(candidate) {
+  requests = trip.party.members.map(member => member.request)
+  moved = requests.filter(request => request.preferred != trip.departure)
+  setbacks =
+    moved.map(request => Setback { request, departure: trip.departure, bottlenecks: [:announced] })
+  prove every i, setback in setbacks {
+    setback.request == moved[i] and setback.departure == trip.departure
+  }
+
+  prove every request: Request {
+    times_told(setbacks, request, trip.departure) == times_in(moved, request)
+  }
+
+  prove every request: Request {
+    times_in(requests, request) == times_among(trip.party.members, request)
+  }
+
+  prove every request: Request {
+    times_in(moved, request)
+      == if trip.departure != request.preferred { times_in(requests, request) } else { 0 }
+  }
+
+  setbacks
+}
+
+// The announced trips to try, in order, and the parties that have none.
+fn Planner.match_announced(
+  self,
+  parties: [Party],
+  announced: Announced,
+) -> (List<Candidate>, List<Party>) {
+  proved require @pilgrimage.routes.all_distinct(route => route.name)
+  proved require every party in parties { is_true_party(party, @pilgrimage) }
+  claim every candidate in result.0 { may_keep(candidate.trip, announced, @pilgrimage) }
+  claim every party in result.1 { is_true_party(party, @pilgrimage) }
+  claim every party in parties { has_its_candidate(party, result.0, announced, @pilgrimage) }
+  claim every ask: Request {
+    times_in_candidates(result.0, ask) + times_in_parties(result.1, ask)
+      == times_in_parties(parties, ask)
+  }
+
+  var candidates = List<Candidate>(), others = List<Party>()
+  for at, party in parties {
+    invariant every candidate in candidates { may_keep(candidate.trip, announced, @pilgrimage) }
+    invariant every other in others { is_true_party(other, @pilgrimage) }
+    invariant every done in parties[..at] {
+      has_its_candidate(done, candidates, announced, @pilgrimage)
+    }
+
+    invariant every ask: Request {
+      times_in_candidates(candidates, ask) + times_in_parties(others, ask)
+        == times_in_parties(parties[..at], ask)
+    }
+
+    courses = courses_for(party, @ways)
+    proof has_every_course(courses, party, @pilgrimage)
+    proof courses_differ_in_name(courses, party, @pilgrimage)
+    if candidate_for(party, courses, announced) is some(candidate) {
       candidates.push(candidate)
     } else {
-      unkept.parties.push(party)
+      others.push(party)
     }
   }
 
   candidates.sort_by(candidate => candidate.precedence(announced))
-  for candidate in candidates {
+  (candidates, others)
+}
+
+// The parties that keep no trip, and what stopped those of their trips that were tried.
+data Unkept { parties: List<Party>, stopped: Map<Wish, List<Bottleneck>> = Map() }
+
+// Keeps each announced trip that breaks no rule beside those that were kept before it.
+fn Planner.keep_announced(edit self, parties: [Party], announced: Announced) -> Unkept {
+  proved require is_sound(@pilgrimage) and @has_only_kept() and @history.kept.size == 0
+  proved require every party in parties { is_true_party(party, @pilgrimage) }
+  claim @has_only_kept() and keeps_what_it_can(@history.kept, parties, announced, @pilgrimage)
+  claim every party in result.parties { is_true_party(party, @pilgrimage) }
+  claim every ask: Request {
+    @answers(ask) + times_in_parties(result.parties, ask) == times_in_parties(parties, ask)
+  }
+
+  (candidates, others) = @match_announced(parties, announced)
+  spec untried = others
+  var unkept = Unkept { parties: others }
+  for at, candidate in candidates {
+    invariant @pilgrimage == old @pilgrimage and @has_only_kept()
+    invariant every kept in @history.kept { is_announced(kept, announced) }
+    invariant every tried in candidates[..at] { is_settled(tried.trip, @history.kept, @pilgrimage) }
+    invariant every party in unkept.parties { is_true_party(party, @pilgrimage) }
+    invariant every ask: Request {
+      @answers(ask) + times_in_parties(unkept.parties, ask)
+        == times_in_candidates(candidates[..at], ask) + times_in_parties(untried, ask)
+    }
+
     trip = candidate.trip
     if @bookings.allows(trip.party, trip.course, trip.departure) {
+      prove every tried in candidates[..at] {
+        is_settled(tried.trip, @history.kept + [trip], @pilgrimage)
+      } by {
+        stays_settled(tried.trip, @history.kept, trip, @pilgrimage)
+      }
+
       @keep(trip)
     } else {
       bottlenecks = why_given_up(@bookings, trip)
@@ -73,6 +208,24 @@ fn Planner.keep_announced(edit self, parties: [Party], announced: Announced) -> 
 }
 
 pub fn Timetable.redraft(pilgrimage: Pilgrimage, announced: Announced) -> Timetable fails Mistake {
+  claim succeeds == is_sound(pilgrimage)
+
+  // It's as safe and as complete as any draft, whatever was announced.
+  claim if succeeds { keeps_every_rule(result.trips, result.setbacks, pilgrimage) }
+
+  // The announced trips are kept where they can be, and everyone else then takes turns.
+  claim if succeeds {
+    any history: History {
+      keeps_what_it_can(history.kept, form_parties(pilgrimage), announced, pilgrimage)
+        and comes_from(result, history, pilgrimage)
+    }
+  }
+
+  claim if succeeds {
+    result.differences is some(differences)
+      and tells_who_differs(differences, announced, result.trips)
+  }
+
   refuse_mistakes(pilgrimage)
   var planner = Planner.new(pilgrimage)
   unkept = planner.keep_announced(form_parties(pilgrimage), announced)
