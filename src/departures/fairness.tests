@@ -130,7 +130,7 @@ test "planning day by day gives the trips, setbacks and totals of one run" (seed
   expect by_day[2].at("inconvenience").json() == whole.at("inconvenience").json()
 }
 
-// This is why README.md says to plan such days together.
+// This is why README.md says to plan such days together, or to add them by a redraft.
 test "only a single run keeps the next day clear of a trip that crosses midnight" {
   p = over_the_bridge(
     [group("Amal"), group("Badr")],

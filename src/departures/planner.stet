@@ -27,7 +27,7 @@ import ./pilgrimage {
 part redraft, planner_rules, planner_lemmas
 
 pub data Timetable {
-  trips: List<Trip>,  // In the order in which they were granted.
+  trips: List<Trip>,  // In the order in which they were granted, with any kept ones first.
   setbacks: List<Setback>,  // One for each request that didn't get its preferred time.
   inconvenience: Map<Name, Inconvenience>,  // Each group's total, after the last day.
   differences: List<Difference>? = none,  // Whom to tell. It's none unless this is a redraft.

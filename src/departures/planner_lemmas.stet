@@ -325,3 +325,28 @@ proof fn courses_differ_in_name(courses: [Course], party: Party, pilgrimage: Pil
   prove routes_for(party, pilgrimage).all_distinct(route => route.name)
   prove every i, course in courses { course.route == routes_for(party, pilgrimage)[i].name }
 }
+
+spec fn is_candidate(trip: Trip, announced: Announced, pilgrimage: Pilgrimage) -> Bool {
+  is_true_party(trip.party, pilgrimage)
+    and takes_approved_route(trip, pilgrimage)
+    and is_announced(trip, announced)
+}
+
+spec fn has_its_candidate(
+  party: Party,
+  candidates: [Candidate],
+  announced: Announced,
+  pilgrimage: Pilgrimage,
+) -> Bool {
+  every trip: Trip {
+    if trip.party == party
+        and is_candidate(trip, announced, pilgrimage)
+        and party.accepts(trip.departure.minutes) {
+      any candidate in candidates { candidate.trip == trip }
+    }
+  }
+}
+
+spec fn times_in_candidates(candidates: [Candidate], request: Request) -> Int {
+  candidates.sum(candidate => times_among(candidate.trip.party.members, request))
+}

@@ -8,31 +8,6 @@ data Candidate {
   is_unchanged: Bool,  // It has no more people than announced, and the same times.
 }
 
-spec fn may_keep(trip: Trip, announced: Announced, pilgrimage: Pilgrimage) -> Bool {
-  is_true_party(trip.party, pilgrimage)
-    and takes_approved_route(trip, pilgrimage)
-    and is_announced(trip, announced)
-}
-
-spec fn has_its_candidate(
-  party: Party,
-  candidates: [Candidate],
-  announced: Announced,
-  pilgrimage: Pilgrimage,
-) -> Bool {
-  every trip: Trip {
-    if trip.party == party
-        and may_keep(trip, announced, pilgrimage)
-        and party.accepts(trip.departure.minutes) {
-      any candidate in candidates { candidate.trip == trip }
-    }
-  }
-}
-
-spec fn times_in_candidates(candidates: [Candidate], request: Request) -> Int {
-  candidates.sum(candidate => times_among(candidate.trip.party.members, request))
-}
-
 fn candidate_for(party: Party, courses: [Course], announced: Announced) -> Candidate? {
   claim if result is some(found) {
     identical(found.trip.party, party)
@@ -127,7 +102,7 @@ fn Planner.match_announced(
 ) -> (List<Candidate>, List<Party>) {
   proved require @pilgrimage.routes.all_distinct(route => route.name)
   proved require every party in parties { is_true_party(party, @pilgrimage) }
-  claim every candidate in result.0 { may_keep(candidate.trip, announced, @pilgrimage) }
+  claim every candidate in result.0 { is_candidate(candidate.trip, announced, @pilgrimage) }
   claim every party in result.1 { is_true_party(party, @pilgrimage) }
   claim every party in parties { has_its_candidate(party, result.0, announced, @pilgrimage) }
   claim every ask: Request {
@@ -137,7 +112,7 @@ fn Planner.match_announced(
 
   var candidates = List<Candidate>(), others = List<Party>()
   for at, party in parties {
-    invariant every candidate in candidates { may_keep(candidate.trip, announced, @pilgrimage) }
+    invariant every candidate in candidates { is_candidate(candidate.trip, announced, @pilgrimage) }
     invariant every other in others { is_true_party(other, @pilgrimage) }
     invariant every done in parties[..at] {
       has_its_candidate(done, candidates, announced, @pilgrimage)
