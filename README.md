@@ -32,6 +32,42 @@ longer if many requests are unplaced, since all of their times are tried. Time a
 with the intervals that a trip spans: the longest column that can be given takes 7 seconds and 1.6 GB
 at 50 meters a minute with intervals of ten minutes, and far more at a crawl.
 
+## Redrafting
+
+If plans change after the times are given out, a new draft would reshuffle everyone. So save the
+draft that you announce as JSON, and pass it to `--keep` with the changed input:
+
+    tmp/main --json examples/two_days.json > tmp/announced.json
+    tmp/main --keep tmp/announced.json examples/two_days_changed.json
+
+There, the stairs close for ten minutes and Dana asks late. The redraft,
+[examples/two_days_changed.txt](examples/two_days_changed.txt), ends with whom to tell:
+
+    DIFFERENCES: 2
+    2027-05-16  Badr to Shrine at 06:00: was 05:50 by North stairs, now 06:10 by North stairs
+      by North stairs at 05:50: no room on Stairs at 07:10-07:20 on the way back (limit 0, 0 planned, 180 more asked)
+    2027-05-17  Dana to Shrine at 06:00: was no trip, now 06:10 by North stairs
+
+A request is known by its group, day, destination and preferred time, so one that prefers another
+time is a new request. A party may keep the departure and route of the trip that answered exactly its
+requests, if that route still goes there from its camp and every member still accepts the time.
+Companions' repeated visits are paired afresh, so adding one can change which requests a party has.
+
+Those trips are tried first, and each is kept if it breaks no rule, even if a better time has come
+free. Trips that have grown, or whose later times have changed, are tried last, so they can't push
+out the others. Everyone else then takes turns in the room that's left. Inconvenience is worked out
+afresh, and a kept trip that isn't at its preferred time is listed as changed, with the bottleneck
+`it keeps its announced time` (`announced` in JSON).
+
+With `--json`, a redraft ends with `differences`, and can be kept in its turn. Each has `day`,
+`group`, `destination`, `preferred`, `was`, `now` and `bottlenecks`. `was` and `now` each have
+`departure` and `route`, or are null. The command exits with 2 if the announced file can't be read,
+isn't such a draft, or gives one request two trips. It may name groups and routes that have gone.
+
+Further days can be added this way without overfilling a segment across midnight. Add their requests
+to the same input, and leave the groups' earlier inconvenience as it was. Leave the announced days'
+requests in too: a trip whose request is gone counts as withdrawn, and holds no room.
+
 ## The input
 
 Start from [examples/two_days.json](examples/two_days.json). Fields in *italics* are optional.
@@ -59,7 +95,8 @@ Times are local, and run on past midnight: `25:30` is 01:30 on the morning after
 
 To plan further days in a later run, copy each group's reported inconvenience into its
 *`earlier_missed_trips`* and *`earlier_minutes_moved`*. A run knows nothing of another run's trips,
-so plan days together if their trips cross midnight, or a segment may be overfilled with no warning.
+so if trips cross midnight, plan the days together or add them with `--keep`. Otherwise a segment may
+be overfilled with no warning.
 
 ## The library
 
@@ -71,9 +108,13 @@ it to `Timetable.draft`. The result has `trips`, `setbacks` and `inconvenience`,
     stet build examples/demo/main.stet -o tmp/demo
     tmp/demo
 
+To redraft, read what `as_json` wrote with `Announced.from_json`, and call
+`Timetable.redraft(pilgrimage, announced)`. That timetable also has `differences`.
+
 ## What's proved
 
-These are claims on `Timetable.draft`, in [planner.stet](src/departures/planner.stet). They cover
+These are claims on `Timetable.draft`, in [planner.stet](src/departures/planner.stet), and on
+`Timetable.redraft`, in [redraft.stet](src/departures/redraft.stet), whatever was announced. They cover
 every call that doesn't panic or run out of memory.
 
 The trips are safe:
@@ -100,7 +141,8 @@ Everyone is answered:
   and with its new time, exactly if its trip isn't at its preferred time.
 - A group's wish for one place at one time of one day is never answered twice.
 
-The times are shared fairly. The timetable is what comes of giving each party one turn, in which:
+The times are shared fairly. The timetable is what comes of giving one turn to each party that keeps no
+trip, in which:
 - Days go in order. Going by earlier days, no party chooses before one with a member who has fared
   worse than all of its own, and each aims for the preferred time of a member who has fared worst.
 - A party gets the nearest time at which any of its routes would keep the rules above, given the
@@ -111,13 +153,21 @@ The times are shared fairly. The timetable is what comes of giving each party on
   An unplaced party has missed a trip exactly if it has a route, all its companions, and a time that
   they all accept.
 
-The proofs begin at a `Pilgrimage` and end at a `Timetable`. They don't say that as many requests are
-placed as could be.
+A redraft keeps what it can:
+- A kept trip has the departure and route of an announced one that answered exactly its requests. It's
+  granted before any turn, and its minutes moved count from its own day.
+- An announced trip that its party may keep is given up only if it would break a rule beside the kept
+  trips, so never for a new request.
+- Each difference has a request's announced departure and route and its new ones, and they differ. A
+  request that isn't listed has just what was announced.
+
+The proofs begin at a `Pilgrimage` and an `Announced`, and end at a `Timetable`. They don't say that as
+many requests are placed as could be.
 
 ## What's only tested
 
-The tests compare every trip, setback and bottleneck with a plain model on random pilgrimages, and
-recount a printed timetable for two million people. These rest on tests alone:
+The tests compare every trip, setback and bottleneck with a plain model on random pilgrimages and
+their redrafts, and recount a printed draft and redraft for two million people. These rest on tests alone:
 - That each bottleneck is true and is the one to name, and that there's one for each route.
 - Breaking ties between parties, companions, times and routes, and that the order of the groups, the
   requests and each request's windows changes no trip.
@@ -125,6 +175,9 @@ recount a printed timetable for two million people. These rest on tests alone:
 - Which of their repeated visits companions make together, and that the requests which are left
   over have no time that suits them all.
 - That planning day by day gives the same timetable as one run, if no trip crosses midnight.
+- Reading an announced draft, which requests its trips answered, and which drafts are refused.
+- The order in which announced trips are tried, and the order of the differences.
+- That redrafting an unchanged input from its own draft changes no trip and nobody's inconvenience.
 - Reading the JSON input, and which mistake a refusal names.
 - Writing the text and JSON, and the exit codes.
 - That having many restrictions doesn't slow the draft much.
