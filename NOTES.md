@@ -1,7 +1,13 @@
 # Notes
 
 ## Open questions about the spec
-None.
+1. Is it a missed trip if a party accepts some times, but no round one, as with a window from 06:01
+   to 06:04 and departures every 5 minutes? For now it is, since it's none of the three kinds of
+   unplaced request that the owner excepted. But no draft could grant it, and it earns first choice
+   on later days. It's unplaced, and is told how often departures are.
+2. What if the round time nearest to a preferred one is outside that request's own windows? For now
+   "nearest" means among those that the request accepts. So one that prefers 06:02 and can't leave
+   before 06:01 is told about 06:05, and not 06:00.
 
 ## Rules that must always hold
 1. No segment has more people planned on it than its limit, in any interval, counting every
@@ -11,8 +17,8 @@ None.
 4. Companions go together or not at all.
 5. No group is on two trips at once. It's away until its party's tail is back.
 6. A group that was inconvenienced more on earlier days chooses first, and no party is moved further
-   than it has to be when its turn comes. The one exception is that a redraft tries the announced
-   trips before anyone chooses.
+   than it has to be for a round time when its turn comes. The one exception is that a redraft tries
+   the announced trips before anyone chooses.
 7. Every request is answered once, and a changed or unplaced one is told its bottleneck.
 8. Every trip takes an approved route from its groups' camp to the place that they asked for.
 9. A request for a place that no route reaches changes no trip and nobody's inconvenience.
@@ -21,6 +27,8 @@ None.
     kept trips, and never for a new request.
 12. A redraft keeps to all of these rules, whatever the announced draft says.
 13. Redrafting an unchanged input from its own draft changes no trip and nobody's inconvenience.
+14. Apart from kept trips, every trip leaves at a round time.
+15. Without `round_to_minutes`, or with 1, rounding changes no answer and costs no time.
 
 ## Other rules
 - A window bounds the departure from camp. The stay and the walk back may run past it.
@@ -40,8 +48,8 @@ None.
   route, its limit and its steps are ignored.
 - Of two times that are as near, the earlier is granted.
 - Inconvenience adds up over all days and never fades.
-- Among equally inconvenienced parties, the one with the fewest acceptable minutes chooses first,
-  and then names decide.
+- Among equally inconvenienced parties, the one with the fewest acceptable round times chooses
+  first, and then names decide.
 - Apart from kept trips, a day's trips are all granted before the next day's, even those that leave
   after midnight.
 - Companions leave together on one route, walk at the slowest pace and stay for the longest stay.
@@ -50,16 +58,19 @@ None.
   on the next.
 - Companions' repeated visits that share an acceptable time are paired either in order of preferred
   time, or starting with those that would be moved least. The way that pairs more is used, then the
-  one that moves them less in total, and then the one in order. Room on the walkways plays no part.
-  The requests that are left over have no time that suits every companion, and are unplaced.
+  one that moves them less in total, and then the one in order. Room on the walkways plays no part,
+  and nor does whether the shared times are round. The requests that are left over have no time that
+  suits every companion, and are unplaced.
 - Requests are only repeats if they give the same day, so 30:00 on one day doesn't repeat 06:00 on
   the next.
 - A restriction applies to every interval that it touches, and can only lower a limit.
-- If a request is stopped by having no route, by an absent companion or by the companions' windows,
-  it's told the first of those. Otherwise it's told one thing for each route.
-- For a changed request, that's what stops its preferred time. For an unplaced one, it's what would
-  rule out the most of its acceptable times by itself, shown at the nearest time that it does. A
-  request that's changed because its trip was kept is told only that.
+- If a request is stopped by having no route, by an absent companion, by the companions' windows or
+  by accepting no round time, it's told the first of those. Otherwise it's told one thing for each
+  route.
+- For a changed request, that's what stops the round time nearest to its preferred one, the earlier
+  of two. For an unplaced one, it's what would rule out the most of its acceptable round times by
+  itself, shown at the nearest time that it does. A request that's changed because its trip was
+  kept, or that leaves at its own nearest round time, is told only that.
 - Of several such things, the one at the nearest time is named. Then steps come first, then another
   of its own trips, then a segment that's too small even when empty, then the one with the least
   room, and then the one that it reaches first.
