@@ -55,6 +55,14 @@ test "input that can't be used is refused, and nothing is drafted" with scenario
   })
 }
 
+test "round times that don't divide an hour are refused, and the field is named" with scenarios {
+  with_tool(() => {
+    input = example.replace(`"camps"`, `"round_to_minutes": 8, "camps"`)
+    expect run_command("-", input: input)
+      == refusal(`"round_to_minutes": must divide an hour evenly`)
+  })
+}
+
 test "a misspelled party is refused, with its name and its group" with scenarios {
   with_tool(() => {
     input = example.replace(`60, "party": "Noor"`, `60, "party": "Noor "`)

@@ -29,6 +29,7 @@ pub type SegmentNames = pilgrimage.SegmentNames
 pub type Amount = pilgrimage.Amount
 pub type PositiveAmount = pilgrimage.PositiveAmount
 pub type IntervalMinutes = pilgrimage.IntervalMinutes
+pub type RoundMinutes = pilgrimage.RoundMinutes
 
 // Why a pilgrimage is refused.
 pub type Mistake = mistakes.Mistake

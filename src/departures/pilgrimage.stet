@@ -13,8 +13,12 @@ pub type PositiveAmount = Int where 1 <= it <= 4_294_967_295
 pub type IntervalMinutes = Int
   where 1 <= it <= minutes_per_day and minutes_per_day % it == 0, "must divide a day evenly"
 
+// A round time is a multiple of this many minutes after midnight, so every hour has the same ones.
+pub type RoundMinutes = Int where 1 <= it <= 60 and 60 % it == 0, "must divide an hour evenly"
+
 pub data Pilgrimage {
   interval_minutes: IntervalMinutes,
+  round_to_minutes: RoundMinutes = 1,
   camps: List<Name>,
   segments: List<Segment>,
   routes: List<Route>,  // If several would do, the one that's listed first is used.

@@ -22,6 +22,22 @@ test "a column has no length unless it's given" {
   expect Pilgrimage.from_json(longest).groups[0].column_meters == 4_294_967_295
 }
 
+test "every minute is round unless it's said otherwise" {
+  expect Pilgrimage.from_json(source).round_to_minutes == 1
+}
+
+test "round times have to divide an hour evenly" {
+  minutes = each(-60..=120)
+  divides = [1, 2, 3, 4, 5, 6, 10, 12, 15, 20, 30, 60].has(minutes)
+  input = source.replace(`"camps"`, "\"round_to_minutes\": {minutes}, \"camps\"")
+  p = Pilgrimage.from_json(input) catch e {
+    expect not divides and e.path == "round_to_minutes"
+    return
+  }
+
+  expect divides and p.round_to_minutes == minutes
+}
+
 test "a window includes both of its ends" {
   request = Pilgrimage.from_json(source).requests[0]
   expect request.accepts(300) and request.accepts(420)
@@ -32,6 +48,7 @@ test "a value that makes no sense is refused, with its place" {
   (good, bad, place) = each(
     (`"interval_minutes": 10`, `"interval_minutes": 7`, "interval_minutes"),
     (`"interval_minutes": 10`, `"interval_minutes": 0`, "interval_minutes"),
+    (`"camps"`, `"round_to_minutes": 7.5, "camps"`, "round_to_minutes"),
     (`"limit": 100`, `"limit": -1`, "segments[0].limit"),
     (`["Bridge"]`, `[]`, "routes[0].out"),
     (`"meters_per_minute": 50`, `"meters_per_minute": 0`, "groups[0].meters_per_minute"),
