@@ -5,7 +5,7 @@ import ./bookings { Bookings, Slot, Trip }
 import ./clock { ClockTime, midnight }
 import ./course { Course, Leg, Pass }
 import ./party { Party }
-import ./pilgrimage { Name }
+import ./pilgrimage { Name, Request, RoundMinutes }
 
 pub type Bottleneck =
   | crowded(Crowding)
@@ -14,9 +14,10 @@ pub type Bottleneck =
   | no_route
   | no_shared_window
   | companion_absent(Companion)
-  | companion_window(Companion)      // The preferred time is in none of this companion's windows.
+  | companion_window(Companion)      // The time is in none of this companion's windows.
   | companion_preference(Companion)  // The time was free, but it was this companion's turn.
   | announced                        // A redraft kept its trip, though another time may be free.
+  | round_time(RoundTime)            // It got its nearest round time, or the party accepts none.
 
 pub Bottleneck is Json { tag = :member("type") }
 
@@ -37,6 +38,7 @@ pub data Crowding {
 pub data Steps { route: Name, segment: Name }
 pub data OtherTrip { route: Name, departure: ClockTime }
 pub data Companion { group: Name }
+pub data RoundTime { minutes: RoundMinutes }
 
 // The pass and the interval with the least room for the party, if any has too little. One that
 // couldn't take the party even if it were empty comes first, since moving other groups wouldn't
@@ -121,34 +123,47 @@ fn main_bottleneck(
   panic("only a trip that was refused is explained")
 }
 
-// Why a party that's placed isn't leaving at a time that one of its members prefers.
+// Why a party leaves at `departure`, and not at the time that one of its requests prefers. The
+// round time that's nearest to that stands in for it.
 pub fn why_moved(
   bookings: Bookings,
   party: Party,
   courses: [Course],
-  preferred: ClockTime,
+  request: Request,
+  departure: ClockTime,
+  round_to: RoundMinutes,
 ) -> List<Bottleneck> {
-  if party.members.first_where(other => not other.request.accepts(preferred.minutes))
-      is some(other) {
+  nearest = request.nearest_round_time(round_to) else panic("it accepts its trip's round time")
+  if departure == nearest { return [:round_time(RoundTime { minutes: round_to })] }
+  if party.members.first_where(other => not other.request.accepts(nearest.minutes)) is some(other) {
     return [:companion_window(Companion { group: other.group.name })]
   }
 
-  if courses.any(course => bookings.allows(party, course, preferred)) {
+  if courses.any(course => bookings.allows(party, course, nearest)) {
     return [:companion_preference(Companion { group: party.lead().group.name })]
   }
 
-  courses.map(course => main_bottleneck(bookings, party, course, [preferred]))
+  courses.map(course => main_bottleneck(bookings, party, course, [nearest]))
 }
 
 fn absent_companions(party: Party) -> List<Bottleneck> {
   party.absent.map(group => Bottleneck.companion_absent(Companion { group }))
 }
 
-pub fn why_unplaced(bookings: Bookings, party: Party, courses: [Course]) -> List<Bottleneck> {
+pub fn why_unplaced(
+  bookings: Bookings,
+  party: Party,
+  courses: [Course],
+  round_to: RoundMinutes,
+) -> List<Bottleneck> {
   if courses.is_empty() { return [:no_route] }
   if not party.absent.is_empty() { return absent_companions(party) }
-  times = party.times_by_preference()
-  if times.is_empty() { return [:no_shared_window] }
+  times = party.times_by_preference(round_to)
+  if times.is_empty() {
+    if party.acceptable_times().is_empty() { return [:no_shared_window] }
+    return [:round_time(RoundTime { minutes: round_to })]
+  }
+
   courses.map(course => main_bottleneck(bookings, party, course, times))
 }
 

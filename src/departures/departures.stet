@@ -56,6 +56,7 @@ pub type Crowding = bottlenecks.Crowding
 pub type Steps = bottlenecks.Steps
 pub type OtherTrip = bottlenecks.OtherTrip
 pub type Companion = bottlenecks.Companion
+pub type RoundTime = bottlenecks.RoundTime
 pub type Inconvenience = fairness.Inconvenience
 pub type Difference = differences.Difference
 pub type Placement = differences.Placement

@@ -2,7 +2,7 @@
 import json { Json }
 import ./clock { ClockTime }
 import ./party { Member, Party, times_among, times_in_parties }
-import ./pilgrimage { Group, Name, Request }
+import ./pilgrimage { Group, Name, Request, RoundMinutes }
 
 pub data Inconvenience { missed_trips: Size, minutes_moved: Size }
 
@@ -62,10 +62,10 @@ fn Tally.choose_lead(self, party: Party) -> Party {
 data Turn { party: Party, choices: Size }
 
 // Puts one day's parties in the order in which they choose. Each is led by its most inconvenienced
-// member. Among equals, the party with the fewest acceptable times goes first, as it's the
+// member. Among equals, the party with the fewest acceptable round times goes first, as it's the
 // likeliest to be left out. Names settle the rest, so that it doesn't pay to hand in a request
 // early.
-pub fn Tally.turn_order(self, parties: [Party]) -> List<Party> {
+pub fn Tally.turn_order(self, parties: [Party], round_to: RoundMinutes) -> List<Party> {
   claim result.size == parties.size
   claim every ask: Request {
     times_in_parties(result, ask) == times_in_parties(parties, ask)
@@ -86,7 +86,7 @@ pub fn Tally.turn_order(self, parties: [Party]) -> List<Party> {
 
   var turns = parties.map(party => Turn {
     party: @choose_lead(party),  // allow(slow-guard): it costs less than sorting the members
-    choices: party.acceptable_times().size,
+    choices: party.acceptable_times(round_to).size,
   })
 
   prove every ask: Request {

@@ -4,7 +4,7 @@ import time
 import ./clock { ClockTime, midnight }
 import ./mistakes { is_sound }
 import ./pairing { Pairing }
-import ./pilgrimage { Amount, Group, Name, Pilgrimage, PositiveAmount, Request, Wish }
+import ./pilgrimage { Amount, Group, Name, Pilgrimage, PositiveAmount, Request, RoundMinutes, Wish }
 
 part party_lemmas
 
@@ -48,17 +48,21 @@ pub spec fn Party.has_wish(self, wish: Wish) -> Bool {
 // The member whose preferred time the party aims for.
 pub fn Party.lead(self) -> read Member { @members[0] }
 
-// The times that every member accepts, in order.
-pub fn Party.acceptable_times(self) -> List<ClockTime> {
-  claim every departure: ClockTime { result.has(departure) == @accepts(departure.minutes) }
+pub spec fn Party.may_leave(self, departure: ClockTime, round_to: RoundMinutes) -> Bool {
+  departure.minutes % round_to == 0 and @accepts(departure.minutes)
+}
+
+// The round times that every member accepts, in order.
+pub fn Party.acceptable_times(self, round_to: RoundMinutes = 1) -> List<ClockTime> {
+  claim every departure: ClockTime { result.has(departure) == @may_leave(departure, round_to) }
 
   windows = @lead().request.windows
   first = windows.map(window => window.from.minutes).min() else return []
   last = windows.map(window => window.to.minutes).max() else return []
   var times = List<ClockTime>()
-  for minutes in first..last + 1 {
+  for minutes in first.round_up(round_to)..last + 1 by round_to {
     invariant every departure: ClockTime {
-      times.has(departure) == (departure.minutes < minutes and @accepts(departure.minutes))
+      times.has(departure) == (departure.minutes < minutes and @may_leave(departure, round_to))
     }
 
     if @accepts(minutes) { times.push(ClockTime { minutes }) }
@@ -72,13 +76,13 @@ pub spec fn Party.distance(self, departure: ClockTime) -> Int {
 }
 
 // The nearest to the lead's preferred time comes first. Of two that are as near, the earlier does.
-pub fn Party.times_by_preference(self) -> List<ClockTime> {
-  claim every departure: ClockTime { result.has(departure) == @accepts(departure.minutes) }
+pub fn Party.times_by_preference(self, round_to: RoundMinutes = 1) -> List<ClockTime> {
+  claim every departure: ClockTime { result.has(departure) == @may_leave(departure, round_to) }
   claim every j, later in result {
     every i in 0..j { @distance(result[i]) <= @distance(later) }
   }
 
-  @acceptable_times().sorted_by(departure => @lead().request.minutes_moved(departure))
+  @acceptable_times(round_to).sorted_by(departure => @lead().request.minutes_moved(departure))
 }
 
 // Companions walk at the pace of the slowest.

@@ -96,6 +96,20 @@ pub fn Request.minutes_moved(self, departure: ClockTime) -> Size {
   (departure.minutes - @preferred.minutes).abs()
 }
 
+// Of the round times in a window, the nearest to a preferred time, or the earlier of two.
+fn Window.nearest_round_time(self, preferred: ClockTime, round_to: RoundMinutes) -> ClockTime? {
+  (first, last) = (@from.minutes.round_up(round_to), @to.minutes - @to.minutes % round_to)
+  if first > last { return none }
+  nearest = (preferred.minutes - round_to / 2).round_up(round_to)
+  ClockTime { minutes: nearest.clamp(first, last) }
+}
+
+// Of the round times that it accepts, the nearest to its preferred one, or the earlier of two.
+internal fn Request.nearest_round_time(self, round_to: RoundMinutes) -> ClockTime? {
+  times = @windows.filter_map(window => window.nearest_round_time(@preferred, round_to))
+  times.min_by(departure => (@minutes_moved(departure), departure.minutes))
+}
+
 // An unknown field is refused, since a misspelled `needs_step_free` would send a group up stairs.
 pub fn Pilgrimage.from_json(source: [u8]) -> Pilgrimage fails json.Error {
   json.decode_strict<Pilgrimage>(source)

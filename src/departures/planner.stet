@@ -21,7 +21,7 @@ import ./party {
   times_in_parties,
 }
 import ./pilgrimage {
-  Amount, Group, Name, Pilgrimage, PositiveAmount, Request, Route, Segment, Wish,
+  Amount, Group, Name, Pilgrimage, PositiveAmount, Request, RoundMinutes, Route, Segment, Wish,
 }
 
 part redraft, planner_rules, planner_lemmas
@@ -53,7 +53,7 @@ fn courses_for(party: Party, ways: Map<(Name, Name), List<Way>>) -> List<Course>
 }
 
 // The time matters more than the route, so every route is tried before the party is moved.
-fn best_trip(bookings: Bookings, party: Party, courses: [Course]) -> Trip? {
+fn best_trip(bookings: Bookings, party: Party, courses: [Course], round_to: RoundMinutes) -> Trip? {
   claim if result is some(trip) {
     identical(trip.party, party)
       and courses.has(trip.course)
@@ -69,7 +69,7 @@ fn best_trip(bookings: Bookings, party: Party, courses: [Course]) -> Trip? {
     }
   }
 
-  times = party.times_by_preference()
+  times = party.times_by_preference(round_to)
   for at, departure in times {
     invariant every i in 0..at {
       every course in courses {
@@ -90,6 +90,7 @@ fn setbacks_of(
   party: Party,
   courses: [Course],
   departure: ClockTime?,
+  round_to: RoundMinutes,
 ) -> List<Setback> {
   claim every request: Request {
     every answer: ClockTime? {
@@ -100,8 +101,8 @@ fn setbacks_of(
   }
 
   requests = party.members.map(member => member.request)
-  if departure is none {
-    bottlenecks = why_unplaced(bookings, party, courses)
+  granted = departure else {
+    bottlenecks = why_unplaced(bookings, party, courses, round_to)
     return requests.map(request => Setback { request, departure, bottlenecks })
   }
 
@@ -110,7 +111,7 @@ fn setbacks_of(
     Setback {
       request,
       departure,
-      bottlenecks: why_moved(bookings, party, courses, request.preferred),
+      bottlenecks: why_moved(bookings, party, courses, request, granted, round_to),
     }
   })
 
@@ -134,7 +135,8 @@ fn setbacks_of(
   setbacks
 }
 
-// Whether there's any trip to try for a party, however much room it would find.
+// Whether there's any trip to try for a party, however much room it would find. A party that only
+// rounding leaves with no time has still missed a trip, so this counts every minute.
 fn is_grantable(party: Party, courses: [Course]) -> Bool {
   claim every pilgrimage: Pilgrimage {
     if are_courses_of(courses, party, pilgrimage) { result == could_ever_go(party, pilgrimage) }
@@ -168,6 +170,7 @@ fn record_turn(edit tally: Tally, party: Party, trip: Trip?) {
 type Planner {
   pilgrimage: ProofOnly<Pilgrimage>,
   ways: Map<(Name, Name), List<Way>>,
+  round_to: RoundMinutes,
   bookings: Bookings,
   tally: Tally,
   setbacks: List<Setback> = [],
@@ -211,6 +214,7 @@ fn Planner.new(pilgrimage: Pilgrimage) -> Planner {
   Planner {
     pilgrimage: proof_only(pilgrimage),
     ways: ways_by_ends(pilgrimage),
+    round_to: pilgrimage.round_to_minutes,
     bookings: Bookings.new(pilgrimage.segments, pilgrimage.interval_minutes),
     tally: Tally.new(pilgrimage.groups),
   }
@@ -228,7 +232,7 @@ fn Planner.take_turn(edit self, party: Party) {
   }
 
   courses = courses_for(party, @ways)
-  best = best_trip(@bookings, party, courses)
+  best = best_trip(@bookings, party, courses, @round_to)
   spec turn = Turn {
     party,
     trip: best,
@@ -240,7 +244,7 @@ fn Planner.take_turn(edit self, party: Party) {
   }
 
   @history = proof_only(History { ..@history, turns: @history.turns + [turn] })
-  @setbacks.append(setbacks_of(@bookings, party, courses, best?.departure))
+  @setbacks.append(setbacks_of(@bookings, party, courses, best?.departure, @round_to))
   if best is not none or is_grantable(party, courses) { record_turn(edit @tally, party, best) }
   if best is some(trip) { @bookings.book(trip) }
 }
@@ -259,7 +263,7 @@ fn Planner.plan_day(edit self, parties: [Party], day: ProofOnly<time.Date>) {
   }
 
   // The order is settled before the day begins, so only earlier days count toward it.
-  queue = @tally.turn_order(parties)
+  queue = @tally.turn_order(parties, @round_to)
   prove every party in queue { is_true_party(party, @pilgrimage) }
   prove every party in queue { day_of(party) == day }
   spec earlier_days = @history.turns

@@ -218,6 +218,7 @@ test "the random pilgrimages meet every kind of bottleneck, and place most reque
           :companion_window(_) => 7
           :companion_preference(_) => 8
           :announced => panic("only a redraft keeps a trip")
+          :round_time(_) => panic("every minute is round")
         })
       }
     }

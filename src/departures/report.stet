@@ -127,6 +127,7 @@ fn describe(bottleneck: Bottleneck) -> Text {
     :companion_window(other) => "its companion {other.group} can't leave at that time"
     :companion_preference(other) => "it was its companion {other.group}'s turn to choose the time"
     :announced => "it keeps its announced time"
+    :round_time(round) => "departures are every {round.minutes} minutes"
   }
 }
 

@@ -2,7 +2,9 @@
 import time
 import ./announced { Announced }
 import ./clock { ClockTime }
-import ./pilgrimage { Group, Name, Pilgrimage, PositiveAmount, Request, Route, Segment, Window }
+import ./pilgrimage {
+  Group, Name, Pilgrimage, PositiveAmount, Request, RoundMinutes, Route, Segment, Window,
+}
 import ./planner { Timetable }
 import ./report { as_json }
 
@@ -55,6 +57,10 @@ pub fn with_ramp(take p: Pilgrimage) -> Pilgrimage {
   p.segments.push(Segment { name: "Ramp", meters: 500, limit: 100, step_free: true })
   p.routes.push(Route { name: "Level", camp: "North", destination: "Shrine", out: ["Ramp"] })
   p
+}
+
+pub fn rounded_to(minutes: RoundMinutes, take p: Pilgrimage) -> Pilgrimage {
+  Pilgrimage { ..p, round_to_minutes: minutes }
 }
 
 // Drafts a timetable, and reads it back as the stewards would after giving it out.

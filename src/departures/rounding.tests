@@ -1,0 +1,141 @@
+// Which round time a party gets, and what it's told.
+import ./bottlenecks { Bottleneck, Companion, RoundTime }
+import ./pilgrimage { Pilgrimage, Request, Restriction, RoundMinutes, Segment }
+import ./planner { Timetable }
+import ./samples {
+  announce, at, companion, group, may, over_the_bridge, request, rounded_to, window,
+}
+
+// Describes each trip, as in "Amal 06:00".
+fn departures(timetable: Timetable) -> List<Text> {
+  timetable.trips.map(trip => "{trip.party.lead().group.name} {trip.departure}")
+}
+
+fn reasons(timetable: Timetable, name: Str) -> List<Bottleneck> {
+  setbacks = timetable.setbacks.filter(setback => setback.request.group == name)
+  setbacks.flat_map(setback => setback.bottlenecks)
+}
+
+fn round_time(minutes: RoundMinutes) -> Bottleneck { :round_time(RoundTime { minutes }) }
+
+fn alone(take ask: Request, minutes: RoundMinutes) -> Pilgrimage {
+  rounded_to(minutes, over_the_bridge([group("Amal")], [ask]))
+}
+
+fn together(take amal: Request, take badr: Request) -> Timetable {
+  family = [companion("Amal"), companion("Badr")]
+  Timetable.draft(rounded_to(5, over_the_bridge(family, [amal, badr])))
+}
+
+fn closure(from: Str, until: Str) -> Restriction {
+  Restriction { day: may(16), from: at(from), until: at(until), limit: 0 }
+}
+
+fn closed(take p: Pilgrimage, from: Str, until: Str) -> Pilgrimage {
+  p.segments[0].restrictions.push(closure(from, until))
+  p
+}
+
+test "a party gets the nearest round time, or the earlier of two, and is told only that" {
+  (preferred, minutes, granted) = each(
+    ("06:02", 5, "06:00"),
+    ("06:03", 5, "06:05"),
+    ("06:05", 10, "06:00"),
+    ("06:06", 10, "06:10"),
+    ("00:01", 60, "00:00"),
+    ("23:31", 60, "24:00"),
+    ("99:59", 60, "99:00"),
+  )
+  timetable = Timetable.draft(alone(request("Amal", preferred, "00:00", "99:59"), minutes))
+  expect departures(timetable) == ["Amal {granted}"]
+  expect reasons(timetable, "Amal") == [round_time(minutes)]
+}
+
+test "a round preferred time that's granted isn't a change" {
+  expect Timetable.draft(alone(request("Amal"), each(1, 5, 60))).setbacks.is_empty()
+}
+
+test "the next best time is measured from the preferred one, and not from its round time" {
+  p = closed(alone(request("Amal", "06:01"), 10), "06:00", "06:10")
+  timetable = Timetable.draft(p)
+  expect departures(timetable) == ["Amal 06:10"]
+  expect reasons(timetable, "Amal") is [:crowded(found)] and found.departure == at("06:00")
+  expect timetable.inconvenience["Amal"].minutes_moved == 9
+}
+
+test "a round time outside a request's own windows is neither granted nor explained" {
+  p = alone(request("Amal", "06:02", from: "06:01"), 5)
+  expect departures(Timetable.draft(p)) == ["Amal 06:05"]
+  expect reasons(Timetable.draft(p), "Amal") == [round_time(5)]
+
+  timetable = Timetable.draft(closed(p, "06:00", "06:10"))
+  expect departures(timetable) == ["Amal 06:10"]
+  expect reasons(timetable, "Amal") is [:crowded(found)] and found.departure == at("06:05")
+}
+
+test "the nearest round time may be in another window" {
+  windows = [window("09:00", "10:00"), window("06:01", "06:04"), window("02:00", "02:58")]
+  timetable = Timetable.draft(alone(Request { ..request("Amal", "06:02"), windows }, 5))
+  expect departures(timetable) == ["Amal 09:00"] and reasons(timetable, "Amal") == [round_time(5)]
+}
+
+test "a request that accepts no round time is told so, and has missed a trip" {
+  timetable = Timetable.draft(alone(request("Amal", "06:02", "06:01", "06:04"), 5))
+  expect timetable.trips.is_empty() and reasons(timetable, "Amal") == [round_time(5)]
+  expect timetable.inconvenience["Amal"].missed_trips == 1
+}
+
+test "companions who share no round time are told apart from those who share no time" {
+  (from, reason, missed) =
+    each(("06:01", round_time(5), 1), ("06:05", Bottleneck.no_shared_window, 0))
+  timetable = together(request("Amal", to: "06:04"), request("Badr", "06:30", from))
+  expect timetable.trips.is_empty() and reasons(timetable, "Badr") == [reason]
+  expect timetable.inconvenience["Badr"].missed_trips == missed
+}
+
+test "a companion's window can stop the nearest round time, though it has the preferred one" {
+  timetable = together(request("Amal", "06:02"), request("Badr", "06:04", from: "06:01"))
+  expect departures(timetable) == ["Amal 06:05"]
+  expect reasons(timetable, "Amal") == [:companion_window(Companion { group: "Badr" })]
+  expect reasons(timetable, "Badr") == [round_time(5)]
+}
+
+test "an unplaced request is told what rules out the most of its round times" {
+  // The bridge stops the departures from 06:01 to 06:29, and the gate those at 06:00 and 06:30.
+  var p = alone(request("Amal", "06:14", "06:00", "06:30"), 15)
+  p.interval_minutes = 1
+  p.segments = [
+    Segment { name: "Gate", meters: 50, limit: 100 },
+    Segment { name: "Bridge", meters: 50, limit: 100 },
+  ]
+  p.segments[0].restrictions = [closure("06:00", "06:01"), closure("06:30", "06:31")]
+  p.segments[1].restrictions = [closure("06:02", "06:31")]
+  p.routes[0].out = ["Gate", "Bridge"]
+  expect reasons(Timetable.draft(rounded_to(1, p)), "Amal") is [:crowded(by_minute)]
+    and by_minute.segment == "Bridge"
+  expect reasons(Timetable.draft(p), "Amal") is [:crowded(found)]
+    and found.segment == "Gate"
+    and found.departure == at("06:00")
+}
+
+test "among equals, the party with fewer round times goes first, though it has more minutes" {
+  requests = [
+    request("Amal", from: "05:50", to: "06:00"),
+    request("Badr", from: "05:51", to: "06:09"),
+  ]
+  p = rounded_to(10, over_the_bridge([group("Amal"), group("Badr")], requests))
+  expect departures(Timetable.draft(p)) == ["Badr 06:00", "Amal 05:50"]
+}
+
+test "a redraft keeps a time that isn't round, but gives a round one for a trip that's stopped" {
+  requests = [request("Amal", "06:02"), request("Badr", "12:02", "11:00", "13:00")]
+  before = over_the_bridge([group("Amal"), group("Badr")], requests)
+  timetable = Timetable.redraft(closed(rounded_to(5, before), "12:10", "12:20"), announce(before))
+  expect departures(timetable) == ["Amal 06:02", "Badr 12:00"]
+  expect reasons(timetable, "Amal").is_empty() and reasons(timetable, "Badr") == [round_time(5)]
+}
+
+test "a trip that's kept at its nearest round time is told that it was kept" {
+  p = alone(request("Amal", "06:02"), 5)
+  expect reasons(Timetable.redraft(p, announce(p)), "Amal") == [:announced]
+}
