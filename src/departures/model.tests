@@ -1,7 +1,7 @@
 // Compares whole timetables with a slow, plain model, which calls none of the library's logic.
 import ./announced { Announced }
 import ./bookings { Trip }
-import ./bottlenecks { Bottleneck, Companion, Crowding, OtherTrip, Steps }
+import ./bottlenecks { Bottleneck, Companion, Crowding, OtherTrip, RoundTime, Steps }
 import ./clock { ClockTime }
 import ./course { Leg }
 import ./differences { Difference, Placement }
@@ -141,7 +141,7 @@ fn Model.queue(self, day: Int) -> List<List<Request>> {
 
   parties.sorted_by(requests => {
     lead = requests[0]
-    choices = acceptable_minutes(requests).size
+    choices = @round_times(requests).size
     (@rank(lead.group), choices, lead.group[..], lead.preferred.minutes, lead.destination[..])
   })
 }
@@ -164,6 +164,13 @@ fn acceptable_minutes(requests: [Request]) -> List<Int> {
 
   minutes
 }
+
+// From the best to the worst.
+fn Model.round_times(self, requests: [Request]) -> List<Int> {
+  acceptable_minutes(requests).filter(minute => minute % @p.round_to_minutes == 0)
+}
+
+fn Model.rounding(self) -> Bottleneck { :round_time(RoundTime { minutes: @p.round_to_minutes }) }
 
 // Moves the party a minute at a time, and notes each segment that any of its column sets foot on.
 fn Model.walk(self, requests: [Request], route: Route, minute: Int) -> Walk {
@@ -275,7 +282,7 @@ fn Model.routes(self, request: Request) -> List<Route> {
 
 fn Model.best(self, requests: [Request]) -> (Int, Route)? {
   if requests.size < @companions(requests[0].group).size { return none }
-  for minute in acceptable_minutes(requests) {
+  for minute in @round_times(requests) {
     for route in @routes(requests[0]) {
       if @obstacles(requests, route, minute).is_empty() { return (minute, route) }
     }
@@ -284,15 +291,17 @@ fn Model.best(self, requests: [Request]) -> (Int, Route)? {
   none
 }
 
-fn Model.why_moved(self, requests: [Request], preferred: Int) -> List<Bottleneck> {
+fn Model.why_moved(self, requests: [Request], request: Request, granted: Int) -> List<Bottleneck> {
+  nearest = @round_times([request])[0]
+  if granted == nearest { return [@rounding()] }
   for other in requests {
-    if not is_acceptable([other], preferred) {
+    if not is_acceptable([other], nearest) {
       return [:companion_window(Companion { group: other.group })]
     }
   }
 
   routes = @routes(requests[0])
-  obstacles = routes.filter_map(route => @obstacles(requests, route, preferred).first())
+  obstacles = routes.filter_map(route => @obstacles(requests, route, nearest).first())
   if obstacles.size == routes.size { return obstacles }
   [:companion_preference(Companion { group: requests[0].group })]
 }
@@ -314,8 +323,9 @@ fn Model.why_unplaced(self, requests: [Request]) -> List<Bottleneck> {
   routes = @routes(requests[0])
   if routes.is_empty() { return [:no_route] }
   if not @absences(requests).is_empty() { return @absences(requests) }
-  minutes = acceptable_minutes(requests)
-  if minutes.is_empty() { return [:no_shared_window] }
+  if acceptable_minutes(requests).is_empty() { return [:no_shared_window] }
+  minutes = @round_times(requests)
+  if minutes.is_empty() { return [@rounding()] }
   routes.map(route => {
     by_minute = minutes.map(minute => @obstacles(requests, route, minute))
     var ruled_out = Map<Text, Int>()
@@ -339,13 +349,17 @@ fn Model.take_turn(edit self, requests: [Request], timetable: Timetable) {
       @setbacks += 1
       expect setback.request == request and setback.departure == departure
       expect setback.bottlenecks
-        == if best is none { why_unplaced } else { @why_moved(requests, request.preferred.minutes) }
+        == if best is some((minute, _)) {
+          @why_moved(requests, request, minute)
+        } else {
+          why_unplaced
+        }
     }
 
     edit total = @totals[request.group]
     if departure is some(granted) {
       total.1 += (granted.minutes - request.preferred.minutes).abs()
-    } else if why_unplaced[0] is :crowded(_) | :steps(_) | :another_trip(_) {
+    } else if why_unplaced[0] is :crowded(_) | :steps(_) | :another_trip(_) | :round_time(_) {
       total.0 += 1
     }
   }

@@ -1,7 +1,9 @@
 // Small, busy pilgrimages that are drawn from a seed. They cover the first three days of May.
 import random
 import ./clock { ClockTime }
-import ./pilgrimage { Group, Pilgrimage, Request, Restriction, Route, Segment, Window }
+import ./pilgrimage {
+  Group, Pilgrimage, Request, Restriction, RoundMinutes, Route, Segment, Window,
+}
 import ./planner { Timetable }
 import ./samples { announce, may }
 
@@ -92,6 +94,11 @@ fn end_lone_parties(edit groups: List<Group>) {
   }
 }
 
+// Half of the time, every minute is round.
+fn random_rounding(edit rng: random.Rng) -> RoundMinutes {
+  if rng.below(2) == 0 { 1 } else { [2, 3, 5, 5, 10, 15, 20, 60][rng.below(8)] }
+}
+
 // If the days meet, the first day's trips leave around midnight, among the second day's.
 pub fn random_pilgrimage(seed: u64, days_meet: Bool = true) -> Pilgrimage {
   rushes = [if days_meet { 1420 } else { 360 }, 20, 50]
@@ -140,6 +147,7 @@ pub fn random_pilgrimage(seed: u64, days_meet: Bool = true) -> Pilgrimage {
   rng.shuffle(edit p.routes)
   rng.shuffle(edit p.groups)
   rng.shuffle(edit p.requests)
+  p.round_to_minutes = random_rounding(edit rng)
   p
 }
 
@@ -192,6 +200,7 @@ pub fn with_changes(take p: Pilgrimage, seed: u64) -> Pilgrimage {
 
   for edit group in p.groups { change_group(edit rng, edit group) }
   end_lone_parties(edit p.groups)
+  if rng.below(3) == 0 { p.round_to_minutes = random_rounding(edit rng) }
   Pilgrimage { ..p, requests }
 }
 
@@ -218,13 +227,13 @@ test "the random pilgrimages meet every kind of bottleneck, and place most reque
           :companion_window(_) => 7
           :companion_preference(_) => 8
           :announced => panic("only a redraft keeps a trip")
-          :round_time(_) => panic("every minute is round")
+          :round_time(_) => 9 + Int(setback.departure is none)
         })
       }
     }
   }
 
-  expect kinds.size == 9 and unplaced < asked / 2
+  expect kinds.size == 11 and unplaced < asked / 2
 }
 
 test "companions make second visits, trips go to earlier windows, and restrictions overlap" {

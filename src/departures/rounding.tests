@@ -2,6 +2,7 @@
 import ./bottlenecks { Bottleneck, Companion, RoundTime }
 import ./pilgrimage { Pilgrimage, Request, Restriction, RoundMinutes, Segment }
 import ./planner { Timetable }
+import ./random_samples { random_pilgrimage }
 import ./samples {
   announce, at, companion, group, may, over_the_bridge, request, rounded_to, window,
 }
@@ -138,4 +139,18 @@ test "a redraft keeps a time that isn't round, but gives a round one for a trip 
 test "a trip that's kept at its nearest round time is told that it was kept" {
   p = alone(request("Amal", "06:02"), 5)
   expect reasons(Timetable.redraft(p, announce(p)), "Amal") == [:announced]
+}
+
+test "no request is told that it's its own companion, or about a time it can't take" (seed: u64) {
+  for setback in Timetable.draft(rounded_to(each(5, 15), random_pilgrimage(seed))).setbacks {
+    for bottleneck in setback.bottlenecks {
+      match bottleneck {
+        :companion_window(other) | :companion_preference(other) =>
+          expect other.group != setback.request.group
+        :crowded(found) => expect setback.request.accepts(found.departure.minutes)
+        :another_trip(other) => expect setback.request.accepts(other.departure.minutes)
+        else => {}
+      }
+    }
+  }
 }
