@@ -1,7 +1,7 @@
 #!/usr/bin/env python3
 # Drafts five days for two million pilgrims with the built program, $PROGRAM, and then recounts the
 # printed timetable against the input. It does so with no lengths for their columns, and then with.
-# Last, it redrafts after some plans have changed.
+# It redrafts after some plans have changed, and last it drafts and redrafts at round times.
 import collections
 import json
 import os
@@ -144,3 +144,10 @@ assert moved and moved <= {group["name"] for group in grown}
 
 again = redraft_and_recount(pilgrimage, redraft)
 assert (again["trips"], again["inconvenience"]) == (redraft["trips"], redraft["inconvenience"])
+
+# At round times, only a trip that's as it was announced leaves at any other minute.
+pilgrimage["round_to_minutes"] = 15
+assert all(minutes(trip["departure"]) % 15 == 0 for trip in draft_and_recount(pilgrimage)["trips"])
+was, now = placements(announced), placements(redraft_and_recount(pilgrimage, announced))
+odd = [key for key, trip in now.items() if minutes(trip["departure"]) % 15]
+assert odd and all(now[key] == was.get(key) for key in odd)
