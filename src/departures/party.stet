@@ -4,7 +4,9 @@ import time
 import ./clock { ClockTime, midnight }
 import ./mistakes { is_sound }
 import ./pairing { Pairing }
-import ./pilgrimage { Amount, Group, Name, Pilgrimage, PositiveAmount, Request, RoundMinutes, Wish }
+import ./pilgrimage {
+  Amount, Group, Name, Pilgrimage, PositiveAmount, Request, RoundMinutes, Wish, is_round,
+}
 
 part party_lemmas
 
@@ -49,7 +51,7 @@ pub spec fn Party.has_wish(self, wish: Wish) -> Bool {
 pub fn Party.lead(self) -> read Member { @members[0] }
 
 pub spec fn Party.may_leave(self, departure: ClockTime, round_to: RoundMinutes) -> Bool {
-  departure.minutes % round_to == 0 and @accepts(departure.minutes)
+  is_round(departure, round_to) and @accepts(departure.minutes)
 }
 
 // The round times that every member accepts, in order.
@@ -61,10 +63,12 @@ pub fn Party.acceptable_times(self, round_to: RoundMinutes = 1) -> List<ClockTim
   last = windows.map(window => window.to.minutes).max() else return []
   var times = List<ClockTime>()
   for minutes in first.round_up(round_to)..last + 1 by round_to {
+    invariant minutes % round_to == 0
     invariant every departure: ClockTime {
       times.has(departure) == (departure.minutes < minutes and @may_leave(departure, round_to))
     }
 
+    proof next_round_time(minutes, round_to)
     if @accepts(minutes) { times.push(ClockTime { minutes }) }
   }
 

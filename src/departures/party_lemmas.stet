@@ -50,3 +50,12 @@ proof fn one_group_asks(
       == if last.name == ask.group { times_in(requests, ask) } else { 0 }
   }
 }
+
+// Stepping from one round time lands on the next, and skips none.
+proof fn next_round_time(minutes: Int, round_to: RoundMinutes) {
+  require minutes >= 0 and minutes % round_to == 0
+  claim (minutes + round_to) % round_to == 0
+  claim every departure: ClockTime {
+    if minutes < departure.minutes < minutes + round_to { not is_round(departure, round_to) }
+  }
+}

@@ -16,6 +16,10 @@ pub type IntervalMinutes = Int
 // A round time is a multiple of this many minutes after midnight, so every hour has the same ones.
 pub type RoundMinutes = Int where 1 <= it <= 60 and 60 % it == 0, "must divide an hour evenly"
 
+pub spec fn is_round(departure: ClockTime, round_to: RoundMinutes) -> Bool {
+  departure.minutes % round_to == 0
+}
+
 pub data Pilgrimage {
   interval_minutes: IntervalMinutes,
   round_to_minutes: RoundMinutes = 1,
@@ -96,8 +100,25 @@ pub fn Request.minutes_moved(self, departure: ClockTime) -> Size {
   (departure.minutes - @preferred.minutes).abs()
 }
 
+// It's nearer to the preferred time than the other is, or as near and no later.
+spec fn is_as_good(departure: ClockTime, other: ClockTime, preferred: ClockTime) -> Bool {
+  moved = (departure.minutes - preferred.minutes).abs()
+  other_moved = (other.minutes - preferred.minutes).abs()
+  moved < other_moved or (moved == other_moved and departure.minutes <= other.minutes)
+}
+
 // Of the round times in a window, the nearest to a preferred time, or the earlier of two.
 fn Window.nearest_round_time(self, preferred: ClockTime, round_to: RoundMinutes) -> ClockTime? {
+  claim if result is some(found) {
+    is_round(found, round_to) and @from.minutes <= found.minutes <= @to.minutes
+  }
+
+  claim every other: ClockTime {
+    if is_round(other, round_to) and @from.minutes <= other.minutes <= @to.minutes {
+      result is some(found) and is_as_good(found, other, preferred)
+    }
+  }
+
   (first, last) = (@from.minutes.round_up(round_to), @to.minutes - @to.minutes % round_to)
   if first > last { return none }
   nearest = (preferred.minutes - round_to / 2).round_up(round_to)
@@ -106,6 +127,13 @@ fn Window.nearest_round_time(self, preferred: ClockTime, round_to: RoundMinutes)
 
 // Of the round times that it accepts, the nearest to its preferred one, or the earlier of two.
 internal fn Request.nearest_round_time(self, round_to: RoundMinutes) -> ClockTime? {
+  claim if result is some(found) { is_round(found, round_to) and @accepts(found.minutes) }
+  claim every other: ClockTime {
+    if is_round(other, round_to) and @accepts(other.minutes) {
+      result is some(found) and is_as_good(found, other, @preferred)
+    }
+  }
+
   times = @windows.filter_map(window => window.nearest_round_time(@preferred, round_to))
   times.min_by(departure => (@minutes_moved(departure), departure.minutes))
 }

@@ -22,6 +22,7 @@ import ./party {
 }
 import ./pilgrimage {
   Amount, Group, Name, Pilgrimage, PositiveAmount, Request, RoundMinutes, Route, Segment, Wish,
+  is_round,
 }
 
 part redraft, planner_rules, planner_lemmas
@@ -57,13 +58,15 @@ fn best_trip(bookings: Bookings, party: Party, courses: [Course], round_to: Roun
   claim if result is some(trip) {
     identical(trip.party, party)
       and courses.has(trip.course)
+      and is_round(trip.departure, round_to)
       and bookings.allows(party, trip.course, trip.departure)
   }
 
-  // If any trip would keep the rules, the party gets one that's as near to the preferred time.
+  // If any trip at a round time would keep the rules, the party gets one that's as near to the
+  // preferred time.
   claim every departure: ClockTime {
     every course in courses {
-      if bookings.could_book(Trip { party, course, departure }) {
+      if is_round(departure, round_to) and bookings.could_book(Trip { party, course, departure }) {
         result is some(trip) and party.distance(trip.departure) <= party.distance(departure)
       }
     }
@@ -142,7 +145,10 @@ fn is_grantable(party: Party, courses: [Course]) -> Bool {
     if are_courses_of(courses, party, pilgrimage) { result == could_ever_go(party, pilgrimage) }
   }
 
-  not courses.is_empty() and party.absent.is_empty() and not party.acceptable_times().is_empty()
+  if courses.is_empty() or not party.absent.is_empty() { return false }
+  times = party.acceptable_times()
+  prove if times.size > 0 { party.accepts(times[0].minutes) }
+  not times.is_empty()
 }
 
 fn record_turn(edit tally: Tally, party: Party, trip: Trip?) {
@@ -193,6 +199,7 @@ type Planner {
       == times_answered(@bookings.trips, @setbacks, ask)
   }
   claim has_ways_of(@ways, @pilgrimage.routes, @pilgrimage.segments)
+  claim @round_to == @pilgrimage.round_to_minutes
   claim @bookings.segments == @pilgrimage.segments
     and @bookings.interval_minutes == @pilgrimage.interval_minutes
   claim every trip in @bookings.trips {
@@ -440,6 +447,10 @@ pub fn Timetable.draft(pilgrimage: Pilgrimage) -> Timetable fails Mistake {
 
   claim if succeeds { has_no_clash(result.trips) }
 
+  claim if succeeds {
+    every trip in result.trips { trip.departure.minutes % pilgrimage.round_to_minutes == 0 }
+  }
+
   // The parties that those rules judge are made of the supplied groups and requests.
   claim if succeeds {
     every trip in result.trips { is_as_supplied(trip.party, pilgrimage) }
@@ -483,7 +494,7 @@ pub fn Timetable.draft(pilgrimage: Pilgrimage) -> Timetable fails Mistake {
   claim if succeeds { tells_every_change(result.trips, result.setbacks) }
 
   // The timetable is what comes of taking turns. The worst off go first, and each gets the nearest
-  // time that's left.
+  // round time that's left.
   claim if succeeds {
     any history: History {
       history.kept.size == 0 and comes_from(result, history, pilgrimage)

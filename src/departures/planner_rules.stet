@@ -100,18 +100,23 @@ spec data History { kept: List<Trip>, turns: List<Turn> }
 
 spec fn trips_of(turns: [Turn]) -> [Trip] { turns.filter_map(turn => turn.trip) }
 
-// If any trip by an approved route could join the earlier ones, the party gets one that's as near
-// to its preferred time.
+// The party's trip is at a round time. If any such trip by an approved route could join the earlier
+// ones, it gets one that's as near to its preferred time.
 spec fn gets_the_nearest(turn: Turn, earlier: [Trip], pilgrimage: Pilgrimage) -> Bool {
   opaque
-  (if turn.trip is some(trip) { trip.party == turn.party }) and every other: Trip {
-    if other.party == turn.party
-        and takes_approved_route(other, pilgrimage)
-        and could_add(other, earlier, pilgrimage.segments, pilgrimage.interval_minutes) {
-      turn.trip is some(trip)
-        and turn.party.distance(trip.departure) <= turn.party.distance(other.departure)
+  round_to = pilgrimage.round_to_minutes
+  (if turn.trip is some(trip) {
+    trip.party == turn.party and is_round(trip.departure, round_to)
+  })
+    and every other: Trip {
+      if other.party == turn.party
+          and is_round(other.departure, round_to)
+          and takes_approved_route(other, pilgrimage)
+          and could_add(other, earlier, pilgrimage.segments, pilgrimage.interval_minutes) {
+        turn.trip is some(trip)
+          and turn.party.distance(trip.departure) <= turn.party.distance(other.departure)
+      }
     }
-  }
 }
 
 spec fn each_gets_the_nearest(kept: [Trip], turns: [Turn], pilgrimage: Pilgrimage) -> Bool {

@@ -188,6 +188,13 @@ pub fn Timetable.redraft(pilgrimage: Pilgrimage, announced: Announced) -> Timeta
   // It's as safe and as complete as any draft, whatever was announced.
   claim if succeeds { keeps_every_rule(result.trips, result.setbacks, pilgrimage) }
 
+  // Nobody is given a time that isn't round, unless they've already been told it.
+  claim if succeeds {
+    every trip in result.trips {
+      trip.departure.minutes % pilgrimage.round_to_minutes == 0 or is_announced(trip, announced)
+    }
+  }
+
   // The announced trips are kept where they can be, and everyone else then takes turns.
   claim if succeeds {
     any history: History {
