@@ -5,8 +5,9 @@ whose routes use the same walkways. It follows each group out and back, grants t
 segment, and returns a draft timetable with the bottleneck behind each changed or unplaced request.
 
 Each day, groups take turns, starting with those that were inconvenienced most on earlier days. Each
-gets the acceptable minute nearest to its preferred one at which an approved route has room. A
-granted trip is never moved, so a request may be left unplaced that another arrangement would fit.
+gets the acceptable [round time](#round-times) nearest to its preferred one at which an approved
+route has room. A granted trip is never moved, so a request may be left unplaced that another
+arrangement would fit.
 
 If companions ask for one place more than once in a day, their visits are paired by the times that
 they share. That doesn't always find the most visits possible.
@@ -31,6 +32,22 @@ groups take about 3 seconds with intervals of ten minutes, and 9 with intervals 
 longer if many requests are unplaced, since all of their times are tried. Time and memory also grow
 with the intervals that a trip spans: the longest column that can be given takes 7 seconds and 1.6 GB
 at 50 meters a minute with intervals of ten minutes, and far more at a crawl.
+
+## Round times
+
+Every minute is a round time, unless the input has `round_to_minutes`. With 5, trips leave at 06:00,
+06:05 and so on, and of two times that are as near, a party gets the earlier. Arrivals, stays and
+returns aren't rounded, and a redraft keeps announced trips whether they're round or not.
+
+A preferred time needn't be round. A request that leaves at the nearest round time in its own windows
+is listed as changed, with one bottleneck (`round_time` in JSON, with `minutes`):
+
+    2027-05-16  Amal to Shrine at 06:02: moved to 06:00
+      departures are every 5 minutes
+
+If it leaves at another time, it's told what stopped that nearest one. Either way, its minutes moved
+count from the time that it preferred. A party that accepts some times, but no round one, is unplaced
+with the same bottleneck, and has missed a trip.
 
 ## Redrafting
 
@@ -75,6 +92,7 @@ Start from [examples/two_days.json](examples/two_days.json). Fields in *italics*
 | Field | What it holds |
 |-|-|
 | `interval_minutes` | The length of the intervals in which people are counted. It has to divide a day evenly. |
+| *`round_to_minutes`* | Trips leave at multiples of this many minutes after midnight. It's 1 unless given, and has to divide an hour evenly. |
 | `camps` | The camps' names. |
 | `segments` | `name`, `meters`, `limit` (people per interval, both directions together), *`step_free`* (false unless given), and *`restrictions`*: lower limits, each with `day`, `from`, `until` and `limit`. |
 | `routes` | `name`, `camp`, `destination`, `out` (segment names), and *`back`* if it isn't `out` in reverse. List the better routes first. |
@@ -122,6 +140,7 @@ The trips are safe:
   interval, counting every column to its tail, out and back. Every group that's there is counted,
   and only once.
 - Every group leaves within one of its request's windows.
+- Every trip leaves at a round time, unless a redraft kept it.
 - A group that needs a step-free route is only on step-free segments, out and back.
 - A trip that has a group has all of its companions, and nobody else. A group that names a party
   is never sent alone.
@@ -145,13 +164,13 @@ The times are shared fairly. The timetable is what comes of giving one turn to e
 trip, in which:
 - Days go in order. Going by earlier days, no party chooses before one with a member who has fared
   worse than all of its own, and each aims for the preferred time of a member who has fared worst.
-- A party gets the nearest time at which any of its routes would keep the rules above, given the
-  trips granted before it. It's unplaced only if there's none, or if a companion asked for fewer
+- A party gets the nearest round time at which any of its routes would keep the rules above, given
+  the trips granted before it. It's unplaced only if there's none, or if a companion asked for fewer
   visits to that place on that day. Which of companions' repeated visits make up a party is only
   tested.
 - Each group's reported inconvenience is what it came with, plus its missed trips and minutes moved.
   An unplaced party has missed a trip exactly if it has a route, all its companions, and a time that
-  they all accept.
+  they all accept, round or not.
 
 A redraft keeps what it can:
 - A kept trip has the departure and route of an announced one that answered exactly its requests. It's
@@ -167,7 +186,7 @@ many requests are placed as could be.
 ## What's only tested
 
 The tests compare every trip, setback and bottleneck with a plain model on random pilgrimages and
-their redrafts, and recount a printed draft and redraft for two million people. These rest on tests alone:
+their redrafts, and recount printed drafts and redrafts for two million people. These rest on tests alone:
 - That each bottleneck is true and is the one to name, and that there's one for each route.
 - Breaking ties between parties, companions, times and routes, and that the order of the groups, the
   requests and each request's windows changes no trip.
@@ -178,7 +197,7 @@ their redrafts, and recount a printed draft and redraft for two million people. 
 - Reading an announced draft, which requests its trips answered, and which drafts are refused.
 - The order in which announced trips are tried, and the order of the differences.
 - That redrafting an unchanged input from its own draft changes no trip and nobody's inconvenience.
-- Reading the JSON input, and which mistake a refusal names.
+- Reading the JSON input, refusing a bad `round_to_minutes`, and which mistake a refusal names.
 - Writing the text and JSON, and the exit codes.
 - That having many restrictions doesn't slow the draft much.
 
