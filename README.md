@@ -131,57 +131,60 @@ To redraft, read what `as_json` wrote with `Announced.from_json`, and call
 
 ## What's proved
 
-These are claims on `Timetable.draft`, in [planner.stet](src/departures/planner.stet), and on
-`Timetable.redraft`, in [redraft.stet](src/departures/redraft.stet), whatever was announced. They cover
-every call that doesn't panic or run out of memory.
+These rules are proved of every draft and every redraft, whatever was announced, unless the program
+panics or runs out of memory. Here, a party is companions who go together, or a group that has none.
+The claims are on `Timetable.draft`, in [planner.stet](src/departures/planner.stet), and
+`Timetable.redraft`, in [redraft.stet](src/departures/redraft.stet).
 
 The trips are safe:
 - No segment has more people planned on it than its limit or any restriction allows, in any
-  interval, counting every column to its tail, out and back. Every group that's there is counted,
-  and only once.
+  interval, counting every column to its tail, out and back. Every group that this timetable puts
+  there is counted, and only once.
 - Every group leaves within one of its request's windows.
 - Every trip leaves at a round time, unless a redraft kept it.
 - A group that needs a step-free route is only on step-free segments, out and back.
-- A trip that has a group has all of its companions, and nobody else. A group that names a party
-  is never sent alone.
+- A group travels with all of its companions, and with nobody else. One that names a party is never
+  sent alone.
 - No group is on two trips at once.
 
 They're the trips that were asked for:
-- Each is made of supplied groups with their own requests, and takes a supplied route from their
-  camp to the place that they asked for, on that day.
-- Its times on each of that route's segments cover the whole walk, out and back, of everyone from
-  the head of its columns to the tail, at the slowest companion's speed and with the longest stay.
+- Every group on a trip asked for that place on that day, and takes an approved route there from its
+  own camp.
+- A trip's times cover everyone's whole walk, out and back, at the slowest companion's speed and with
+  the longest stay.
 
 Everyone is answered:
-- A pilgrimage is refused only for a repeated or unknown name, companions in different camps, a
-  party of one group, a repeated request, or a preferred time outside its windows, and it's always
-  refused for those.
-- Every request is either on one trip or reported once as unplaced. It's reported as changed, once
-  and with its new time, exactly if its trip isn't at its preferred time.
+- Once it has been read, a pilgrimage is refused for these mistakes, and for no others: a repeated
+  name, an unknown camp, segment or group, companions in different camps, a party that only one group
+  names, a repeated request, and a preferred time outside its windows. A misspelled destination isn't
+  refused.
+- Every request is either on one trip or reported once as unplaced. If its trip isn't at its preferred
+  time, it's reported once as changed, with the new time. No other request is reported as changed.
 - A group's wish for one place at one time of one day is never answered twice.
 
-The times are shared fairly. The timetable is what comes of giving one turn to each party that keeps no
-trip, in which:
-- Days go in order. Going by earlier days, no party chooses before one with a member who has fared
-  worse than all of its own, and each aims for the preferred time of a member who has fared worst.
-- A party gets the nearest round time at which any of its routes would keep the rules above, given
-  the trips granted before it. It's unplaced only if there's none, or if a companion asked for fewer
-  visits to that place on that day. Which of companions' repeated visits make up a party is only
-  tested.
+The times are shared fairly. Each party gets one turn, unless it keeps an announced trip:
+- Days go in order. Within a day, the party whose worst-off member was inconvenienced most on earlier
+  days chooses first. Each party aims for its worst-off member's preferred time.
+- It gets the nearest round time at which one of its routes is safe, given the trips granted so far.
+  It's unplaced only if there's no such time, or if a companion asked for fewer visits to that place
+  on that day.
 - Each group's reported inconvenience is what it came with, plus its missed trips and minutes moved.
-  An unplaced party has missed a trip exactly if it has a route, all its companions, and a time that
-  they all accept, round or not.
+  An unplaced party has missed a trip if it has a route, all its companions, and a time that they all
+  accept, round or not. Otherwise it hasn't.
 
 A redraft keeps what it can:
-- A kept trip has the departure and route of an announced one that answered exactly its requests. It's
-  granted before any turn, and its minutes moved count from its own day.
-- An announced trip that its party may keep is given up only if it would break a rule beside the kept
-  trips, so never for a new request.
-- Each difference has a request's announced departure and route and its new ones, and they differ. A
-  request that isn't listed has just what was announced.
+- A kept trip has the departure and route that were announced for exactly its requests. It's granted
+  before any turn, and its minutes moved count from its own day.
+- If a party still has exactly those requests, and that route, it loses the trip only if keeping it
+  beside the other kept trips would break a rule. So another party's new request never takes its
+  room. But a new companion, or a companion's new visit, can change the party and cost it the trip.
+- The differences list just the requests whose departure or route isn't as announced, with the old
+  and the new. Nothing else is compared: a group that isn't listed may now have to start back at
+  another time, or walk other segments under the same route name.
 
-The proofs begin at a `Pilgrimage` and an `Announced`, and end at a `Timetable`. They don't say that as
-many requests are placed as could be.
+The proofs don't cover reading the files or printing the timetable. They take companions' repeated
+visits as they were paired, and that pairing is only tested. Nor do they say that as many requests
+are placed as could be.
 
 ## What's only tested
 
