@@ -68,3 +68,84 @@ there's one lane of ten minutes with a limit of 100, and stays are 30 minutes.
 These gaps, which the owner has already accepted, are still as described: a group that could use the
 stairs can fill the ramp, pairing can miss a visit, a misspelled party that two groups share isn't
 caught, and an announced trip whose request is left out holds no room after midnight.
+
+## 2027-01-09, a second look
+
+Two more bugs were found, both with companions. No timetable broke a rule, and nothing panicked. The
+code hasn't changed since the review above, so its bug and its cases are still open.
+
+### What was tried
+- Companions' repeated visits, which the last model left out: 1,500 random pilgrimages with parties
+  of up to four, each shuffled and then redrafted three times in a row after random changes. Every
+  departure, route and total matched a new model, as did the list of whom to tell. That model has no
+  bottlenecks, so those of left-over visits were checked separately, which found bug 1.
+- Other shapes of large input: parties of 10 to 200 that have to move, 40 visits a day, 365 days, 50
+  routes, routes of 100 segments, and 100,000 groups.
+- Nulls, strings, fractions and exponents for numbers or flags; a byte order mark; UTF-16; escaped
+  keys; the years 0000 and 9999; and names with direction marks or joiners.
+- `--keep` through a link, with a folder, with sorted keys or CRLF, and with both files on standard
+  input. Closed standard input and output.
+
+Unless it says otherwise, each case below has one lane of ten minutes with a limit of 100, and stays
+of 30 minutes.
+
+### Bug 1: a companion is said not to have asked for a trip that it did ask for
+- **Input:** A, B and C, of 30 each, are one party. On one day, A asks for the Shrine at 06:00 and at
+  18:00, B only at 18:00, and C only at 06:00. Each window is half an hour either way.
+- **Right answer:** All four are unplaced. The two at 06:00 should name B, and the two at 18:00 should
+  name C. NOTES.md says that the companion who didn't ask for the same trip is named.
+- **What it did:** It blamed B at 18:00, though B's request is the same as A's but for the name. It
+  never said that B is missing at 06:00. The JSON says the same.
+
+      2027-05-16  A to Shrine at 06:00: unplaced
+        no time is acceptable to all its companions
+      2027-05-16  A to Shrine at 18:00: unplaced
+        its companion B didn't ask for this trip
+        its companion C didn't ask for this trip
+      2027-05-16  B to Shrine at 18:00: unplaced
+        no time is acceptable to all its companions
+      2027-05-16  C to Shrine at 06:00: unplaced
+        no time is acceptable to all its companions
+
+  A steward who adds the request that B is said to lack has the input refused, as a repeat. B is
+  also blamed at 18:00 if C asks for nothing at all. No trip or total is wrong.
+
+### Bug 2: large parties that have to move take minutes
+- **Input:** 1,000 groups of 50, in ten parties of 100, walk at 50 meters a minute with columns of 12
+  meters. Three separate routes each have ten segments of 300 meters, with limits of 6,000. Intervals
+  are one minute. For five days, every group asks for 06:00 and 16:00, with four hours either way.
+- **Right answer:** A draft in a few seconds. README.md gives 9 for ten times as many groups, and
+  nothing here is unplaced. With each party entered as one group of 5,000, the same 100 trips take 0.1
+  seconds. With no parties, the 1,000 groups take 0.8.
+- **What it did:** It took 80 seconds. Parties of 50 took 25, and parties of 20 took 6. A similar input
+  with parties of 200 and limits of 12,000 took nearly four minutes, beside two other runs. With
+  intervals of ten minutes, parties of 100 took 11 seconds. Parties this large may be rare.
+
+### For the owner to decide
+These follow the tickets or the notes, but could hurt someone. Each was seen.
+
+1. **If one companion goes home, the rest lose their announced trip.** A, B and C, of 30 each, were
+   told 06:00, and accept until 06:05. C is taken out of the input, and a new group of 100 asks for
+   06:00. The new group gets it, and A and B are unplaced, though their trip only got smaller. README.md
+   warns only of a new companion or visit. Should a party that shrinks keep its trip?
+2. **A group that takes its announced time as its preferred one can lose it.** B preferred 06:00 and
+   was told 05:50, so it now prefers 05:50. That's a new request. A late group that accepts only 05:50
+   gets the time, and B is unplaced.
+3. **A redraft rewrites days that are over.** README.md says to leave announced days in the input, but
+   a group has one size for all days. If A grows from 60 to 110 before the second day, its first
+   day's trip becomes "no trip" too, and counts as missed. Should there be a day before which nothing
+   changes?
+4. **A group's own clashing requests buy first choice.** Z asks for exactly 12:00 and exactly 12:01.
+   The second overlaps the first, so it's a missed trip, though no draft could grant both. The next
+   day Z chooses before B, who really was moved, and B is moved again.
+5. **Pairing ignores closures, so companions can lose their only visit.** The lane is closed from 05:00
+   to 08:00. A prefers 06:00 and accepts 05:00 to 19:00. B asks for 06:00 (until 06:10) and for 18:00.
+   All three are unplaced, and both groups miss a trip, though they could go at 18:00.
+6. **A misspelled destination on a route silently removes the route.** In `examples/two_days.json`, give
+   South ramp the destination "Shrien". The Elders and Helpers are unplaced on both days, and are told
+   only that the stairs aren't step-free. Should a route that no request uses be pointed out?
+7. **Saving a redraft over the announced file loses it.** With `--json --keep a.json in.json > a.json`,
+   the shell empties the file first, and the command then refuses it. README.md says that a redraft
+   "can be kept in its turn", and could say to use a new name.
+8. **A long season is slow even if nothing is unplaced.** Fifty groups in parties of five, going twice a
+   day for a year, took 45 seconds beside two other runs. This is like case 8 of the review above.
