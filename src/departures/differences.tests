@@ -1,5 +1,6 @@
 // Stewards go round the camps with this list, so these tests spell it out.
 import json
+import ./announced { Announced }
 import ./pilgrimage { Group, Pilgrimage, Request, Route }
 import ./planner { Timetable }
 import ./report { as_json, as_text }
@@ -68,6 +69,22 @@ test "a difference has both sides and its bottleneck in JSON" {
     `{"day":"2027-05-16","group":"Badr","destination":"Shrine","preferred":"06:00",`
       + `"was":{"departure":"05:50","route":"Main"},"now":null,"bottlenecks":[]}`,
   ]
+}
+
+test "a redraft whose differences had no start back can be kept, and the new ones have it" {
+  older = `{"trips": [{"day": "2027-05-16", "groups": ["A"], "people": 60, "camp": "North", `
+    + `"destination": "Shrine", "route": "Main", "departure": "06:00", "arrival": "06:10", `
+    + `"start_back": "06:40", "back_in_camp": "06:50"}], "setbacks": [], `
+    + `"inconvenience": {"A": {"missed_trips": 0, "minutes_moved": 0}}, `
+    + `"differences": [{"day": "2027-05-16", "group": "A", "destination": "Shrine", `
+    + `"preferred": "06:00", "was": null, "now": {"departure": "06:00", "route": "Main"}, `
+    + `"bottlenecks": []}]}`
+  after = over_the_bridge([group("A")], [Request { ..request("A"), stay_minutes: 20 }])
+  timetable = Timetable.redraft(after, Announced.from_json(older))
+  expect json.parse(as_json(timetable)).at("differences").json()
+    == `[{"day":"2027-05-16","group":"A","destination":"Shrine","preferred":"06:00",`
+      + `"was":{"departure":"06:00","route":"Main","start_back":"06:40"},`
+      + `"now":{"departure":"06:00","route":"Main","start_back":"06:30"},"bottlenecks":[]}]`
 }
 
 test "an announced name can't add a line, or control the terminal" {

@@ -245,3 +245,38 @@ test "an earlier day that is added keeps clear of the trips after midnight" {
       + `"group":"Badr","destination":"Shrine","preferred":"21:50","was":null,`
       + `"now":{"departure":"21:40","route":"Main"},"bottlenecks":[]}]}`
 }
+
+fn short_visit(name: Text, preferred: Str, from: Str, to: Str) -> Request {
+  Request { ..request(name, preferred, from, to), stay_minutes: 30 }
+}
+
+test "companions are told that they start back later, as a new group has their old time" {
+  requests = ["A", "B"].map(name => short_visit(name, "06:00", "06:00", "06:00"))
+  before = over_the_bridge([companion("A", 50), companion("B", 50)], requests)
+  var after = copy before
+  after.requests[1].stay_minutes = 60
+  after.groups.push(group("N", 100))
+  after.requests.push(short_visit("N", "06:40", "06:40", "06:40"))
+  expect redrafted(before, after) == """
+    DRAFT TIMETABLE
+    Day         Leave  Arrive  Start back  In camp  Destination  Route  People  Groups
+    2027-05-16  06:00  06:10   07:10       07:20    Shrine       Main   100     A + B
+    2027-05-16  06:40  06:50   07:20       07:30    Shrine       Main   100     N
+
+    CHANGED REQUESTS: 0
+
+    UNPLACED REQUESTS: 0
+
+    INCONVENIENCE SO FAR
+    Group  Missed trips  Minutes moved
+    A                 0              0
+    B                 0              0
+    N                 0              0
+
+    DIFFERENCES: 3
+    2027-05-16  A to Shrine at 06:00: still 06:00 by Main, but starts back at 07:10, not 06:40
+    2027-05-16  B to Shrine at 06:00: still 06:00 by Main, but starts back at 07:10, not 06:40
+    2027-05-16  N to Shrine at 06:40: was no trip, now 06:40 by Main
+
+    """
+}
