@@ -49,6 +49,26 @@ pub spec fn tells_who_differs(
     }
 }
 
+// A group that hears nothing does as it was told. That has to be what's planned, or it would walk
+// where no room is held for it.
+pub spec fn unlisted_go_as_announced(
+  differences: [Difference],
+  announced: Announced,
+  trips: [Trip],
+) -> Bool {
+  opaque
+  every was in announced.trips {
+    every wish in was.wishes {
+      (any difference in differences { difference.wish == wish }) or any trip in trips {
+        trip.party.has_wish(wish)
+          and trip.departure == was.departure
+          and trip.course.route == was.route
+          and trip.departure.minutes + trip.course.start_back == was.start_back.minutes
+      }
+    }
+  }
+}
+
 fn announced_placement(announced: Announced, wish: Wish) -> Placement? {
   // The claims on differences call this too, so they wouldn't notice a slip in it.
   claim (result is none) == every was in announced.trips { not was.wishes.has(wish) }
@@ -95,6 +115,7 @@ pub fn find_differences(
   stopped: Map<Wish, List<Bottleneck>>,
 ) -> List<Difference> {
   claim tells_who_differs(result, announced, trips)
+  claim unlisted_go_as_announced(result, announced, trips)
 
   placed = placements(trips)
   var differences = List<Difference>()

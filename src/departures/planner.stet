@@ -11,7 +11,7 @@ import ./clock { ClockTime }
 import ./course {
   Course, Way, course_is_unique, has_ways_of, is_along, is_way_of, routes_between, ways_by_ends,
 }
-import ./differences { Difference, find_differences, tells_who_differs }
+import ./differences { Difference, find_differences, tells_who_differs, unlisted_go_as_announced }
 import ./fairness { Inconvenience, Tally }
 import ./mistakes {
   Mistake, companions_share_camps, has_no_repeated_request, is_same_wish, is_sound, refuse_mistakes,

@@ -206,6 +206,7 @@ pub fn Timetable.redraft(pilgrimage: Pilgrimage, announced: Announced) -> Timeta
   claim if succeeds {
     result.differences is some(differences)
       and tells_who_differs(differences, announced, result.trips)
+      and unlisted_go_as_announced(differences, announced, result.trips)
   }
 
   refuse_mistakes(pilgrimage)
