@@ -29,6 +29,7 @@
 13. Redrafting an unchanged input from its own draft changes no trip and nobody's inconvenience.
 14. Apart from kept trips, every trip leaves at a round time.
 15. Without `round_to_minutes`, or with 1, rounding changes no answer and costs no time.
+16. After a redraft, a request that isn't listed has its announced departure, route and start back.
 
 ## Other rules
 - A window bounds the departure from camp. The stay and the walk back may run past it.

@@ -76,10 +76,15 @@ out the others. Everyone else then takes turns in the room that's left. Inconven
 afresh, and a kept trip that isn't at its preferred time is listed as changed, with the bottleneck
 `it keeps its announced time` (`announced` in JSON).
 
+A request is also listed if only its start back has changed, as when a companion stays longer:
+
+    2027-05-16  A to Shrine at 06:00: still 06:00 by Main, but starts back at 07:10, not 06:40
+
 With `--json`, a redraft ends with `differences`, and can be kept in its turn. Each has `day`,
 `group`, `destination`, `preferred`, `was`, `now` and `bottlenecks`. `was` and `now` each have
-`departure` and `route`, or are null. The command exits with 2 if the announced file can't be read,
-isn't such a draft, or gives one request two trips. It may name groups and routes that have gone.
+`departure`, `route` and `start_back`, or are null. The command exits with 2 if the announced file
+can't be read, isn't such a draft, or gives one request two trips. It may name groups and routes that
+have gone.
 
 Further days can be added this way without overfilling a segment across midnight. Add their requests
 to the same input, and leave the groups' earlier inconvenience as it was. Leave the announced days'
@@ -178,9 +183,9 @@ A redraft keeps what it can:
 - If a party still has exactly those requests, and that route, it loses the trip only if keeping it
   beside the other kept trips would break a rule. So another party's new request never takes its
   room. But a new companion, or a companion's new visit, can change the party and cost it the trip.
-- The differences list just the requests whose departure or route isn't as announced, with the old
-  and the new. Nothing else is compared: a group that isn't listed may now have to start back at
-  another time, or walk other segments under the same route name.
+- The differences list just the requests whose departure, route or start back isn't as announced,
+  with the old and the new. Nothing else is compared: a group that isn't listed may now arrive or be
+  back in camp at another time, or walk other segments under the same route name.
 
 The proofs don't cover reading the files or printing the timetable. They take companions' repeated
 visits as they were paired, and that pairing is only tested. Nor do they say that as many requests

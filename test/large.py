@@ -109,7 +109,7 @@ def draft_and_recount(pilgrimage, *options):
 
 
 def placements(report):
-    return {(name, trip["day"]): {"departure": trip["departure"], "route": trip["route"]}
+    return {(name, trip["day"]): {key: trip[key] for key in ("departure", "route", "start_back")}
             for trip in report["trips"] for name in trip["groups"]}
 
 

@@ -6,9 +6,9 @@ import ./clock { ClockTime }
 import ./pilgrimage { Name, Wish }
 
 // What a group is told of its trip.
-pub data Placement { departure: ClockTime, route: Name }
+pub data Placement { departure: ClockTime, route: Name, start_back: ClockTime }
 
-// A request whose departure or route isn't as announced. A side that has no trip is none.
+// A request whose placement isn't as announced. A side that has no trip is none.
 pub data Difference {
   wish: Wish,
   was: Placement?,
@@ -23,6 +23,7 @@ spec fn is_placed_as(placement: Placement?, wish: Wish, trips: [Trip]) -> Bool {
       trip.party.has_wish(wish)
         and trip.departure == told.departure
         and trip.course.route == told.route
+        and trip.departure.minutes + trip.course.start_back == told.start_back.minutes
     }
   } else {
     every trip in trips { not trip.party.has_wish(wish) }
@@ -74,12 +75,12 @@ fn announced_placement(announced: Announced, wish: Wish) -> Placement? {
   claim (result is none) == every was in announced.trips { not was.wishes.has(wish) }
   claim every was in announced.trips {
     if was.wishes.has(wish) {
-      result == Placement { departure: was.departure, route: was.route }
+      result == Placement { departure: was.departure, route: was.route, start_back: was.start_back }
     }
   }
 
   trip = try announced.trip_of(wish)
-  Placement { departure: trip.departure, route: trip.route }
+  Placement { departure: trip.departure, route: trip.route, start_back: trip.start_back }
 }
 
 fn placements(trips: [Trip]) -> Map<Wish, Placement> {
@@ -89,20 +90,19 @@ fn placements(trips: [Trip]) -> Map<Wish, Placement> {
   for at, trip in trips {
     invariant every wish: Wish { is_placed_as(placed.get(wish), wish, trips[..at]) }
 
+    (_, start_back, _) = trip.times()
+    placement = Placement { departure: trip.departure, route: trip.course.route, start_back }
     spec before = placed
     for done, member in trip.party.members {
       invariant every wish: Wish {
         if any other in trip.party.members[..done] { other.request.wish() == wish } {
-          placed.get(wish) == Placement { departure: trip.departure, route: trip.course.route }
+          placed.get(wish) == placement
         } else {
           placed.get(wish) == before.get(wish)
         }
       }
 
-      placed[member.request.wish()] = Placement {
-        departure: trip.departure,
-        route: trip.course.route,
-      }
+      placed[member.request.wish()] = placement
     }
   }
 

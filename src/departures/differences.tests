@@ -64,10 +64,11 @@ test "a difference has both sides and its bottleneck in JSON" {
   rows = json.parse(as_json(timetable)).at("differences").items().map(row => row.json())
   expect rows == [
     `{"day":"2027-05-16","group":"Amal","destination":"Shrine","preferred":"06:00",`
-      + `"was":{"departure":"06:00","route":"Main"},"now":{"departure":"06:00","route":"Level"},`
+      + `"was":{"departure":"06:00","route":"Main","start_back":"08:10"},`
+      + `"now":{"departure":"06:00","route":"Level","start_back":"08:10"},`
       + `"bottlenecks":[{"type":"steps","route":"Main","segment":"Bridge"}]}`,
     `{"day":"2027-05-16","group":"Badr","destination":"Shrine","preferred":"06:00",`
-      + `"was":{"departure":"05:50","route":"Main"},"now":null,"bottlenecks":[]}`,
+      + `"was":{"departure":"05:50","route":"Main","start_back":"08:00"},"now":null,"bottlenecks":[]}`,
   ]
 }
 

@@ -470,7 +470,8 @@ fn Model.try_to_keep(edit self, offer: Offer, timetable: Timetable) {
 
 fn placement_in(timetable: Timetable, wish: Wish) -> Placement? {
   trip = try timetable.trips.first_where(trip => wishes_on(trip).has(wish))
-  Placement { departure: trip.departure, route: trip.course.route }
+  start_back = clock(trip.departure.minutes + trip.course.start_back)
+  Placement { departure: trip.departure, route: trip.course.route, start_back }
 }
 
 fn Model.differences(self, earlier: Timetable, timetable: Timetable) -> List<Difference> {

@@ -243,7 +243,10 @@ test "an earlier day that is added keeps clear of the trips after midnight" {
       + `"minutes_moved":0},"Dana":{"missed_trips":0,"minutes_moved":10},`
       + `"Badr":{"missed_trips":0,"minutes_moved":10}},"differences":[{"day":"2027-05-16",`
       + `"group":"Badr","destination":"Shrine","preferred":"21:50","was":null,`
-      + `"now":{"departure":"21:40","route":"Main"},"bottlenecks":[]}]}`
+      + `"now":{"departure":"21:40","route":"Main","start_back":"23:50"},"bottlenecks":[]},`
+      + `{"day":"2027-05-17","group":"Amal","destination":"Shrine","preferred":"00:00",`
+      + `"was":{"departure":"00:00","route":"Main","start_back":"02:10"},`
+      + `"now":{"departure":"00:00","route":"Main","start_back":"01:40"},"bottlenecks":[]}]}`
 }
 
 fn short_visit(name: Text, preferred: Str, from: Str, to: Str) -> Request {

@@ -169,10 +169,19 @@ fn placement_text(placement: Placement?) -> Text {
   if placement is some(trip) { "{trip.departure} by {trip.route}" } else { "no trip" }
 }
 
+fn change_text(row: DifferenceRow) -> Text {
+  if row.was is some(was)
+      and row.now is some(now)
+      and (was.departure, was.route) == (now.departure, now.route) {
+    "still {placement_text(now)}, but starts back at {now.start_back}, not {was.start_back}"
+  } else {
+    "was {placement_text(row.was)}, now {placement_text(row.now)}"
+  }
+}
+
 fn difference_text(row: DifferenceRow) -> Text {
   wish = "{row.group} to {row.destination} at {row.preferred}"
-  change = "was {placement_text(row.was)}, now {placement_text(row.now)}"
-  explained("{row.day}  {wish}: {change}", row.bottlenecks)
+  explained("{row.day}  {wish}: {change_text(row)}", row.bottlenecks)
 }
 
 fn differences_text(differences: List<DifferenceRow>?) -> Text {
