@@ -283,3 +283,62 @@ test "companions are told that they start back later, as a new group has their o
 
     """
 }
+
+test "companions keep their trip when one of them goes home" {
+  requests = ["A", "B", "C"].map(name => short_visit(name, "06:00", "06:00", "06:05"))
+  before = over_the_bridge(requests.map(ask => companion(ask.group)), requests)
+  var after = copy before
+  after.groups[2] = group("N", 100)
+  after.requests[2] = short_visit("N", "06:00", "06:00", "06:00")
+  expect redrafted(before, after) == """
+    DRAFT TIMETABLE
+    Day         Leave  Arrive  Start back  In camp  Destination  Route  People  Groups
+    2027-05-16  06:00  06:10   06:40       06:50    Shrine       Main   60      A + B
+
+    CHANGED REQUESTS: 0
+
+    UNPLACED REQUESTS: 1
+    2027-05-16  N to Shrine at 06:00: unplaced
+      by Main at 06:00: no room on Bridge at 06:00-06:10 on the way out (limit 100, 60 planned, 100 more asked)
+
+    INCONVENIENCE SO FAR
+    Group  Missed trips  Minutes moved
+    A                 0              0
+    B                 0              0
+    N                 1              0
+
+    DIFFERENCES: 1
+    2027-05-16  C to Shrine at 06:00: was 06:00 by Main, now no trip
+
+    """
+}
+
+test "the parts of a party that has split and grown can't push out a trip that hasn't" {
+  requests = ["A", "B", "X"].map(name => short_visit(name, "06:00", "06:00", "06:30"))
+  before = over_the_bridge([companion("A"), companion("B"), group("X", 40)], requests)
+  after = over_the_bridge([group("A", 50), group("B", 50), group("X", 40)], requests)
+  expect redrafted(before, after) == """
+    DRAFT TIMETABLE
+    Day         Leave  Arrive  Start back  In camp  Destination  Route  People  Groups
+    2027-05-16  06:00  06:10   06:40       06:50    Shrine       Main   50      A
+    2027-05-16  06:00  06:10   06:40       06:50    Shrine       Main   40      X
+    2027-05-16  06:10  06:20   06:50       07:00    Shrine       Main   50      B
+
+    CHANGED REQUESTS: 1
+    2027-05-16  B to Shrine at 06:00: moved to 06:10
+      by Main at 06:00: no room on Bridge at 06:00-06:10 on the way out (limit 100, 90 planned, 50 more asked)
+
+    UNPLACED REQUESTS: 0
+
+    INCONVENIENCE SO FAR
+    Group  Missed trips  Minutes moved
+    A                 0              0
+    B                 0             10
+    X                 0              0
+
+    DIFFERENCES: 1
+    2027-05-16  B to Shrine at 06:00: was 06:00 by Main, now 06:10 by Main
+      by Main at 06:00: no room on Bridge at 06:00-06:10 on the way out (limit 100, 90 planned, 50 more asked)
+
+    """
+}
