@@ -4,7 +4,7 @@ import ./announced { Announced }
 import ./fairness { Inconvenience }
 import ./pilgrimage { Group, Pilgrimage, Request, Route }
 import ./planner { Timetable }
-import ./random_samples { random_pilgrimage, with_changes }
+import ./random_samples { end_lone_parties, random_pilgrimage, with_changes }
 import ./report { as_text, as_json }
 import ./samples {
   all_at_six, announce, companion, group, over_the_bridge, request, window, with_ramp,
@@ -117,6 +117,44 @@ test "an unchanged input keeps its trips and totals, from a draft or a redraft" 
     again = Timetable.redraft(p, Announced.from_json(as_json(own)))
     expect printed_trips(again) == printed_trips(own) and again.inconvenience == own.inconvenience
     expect again.differences is some([])
+  }
+}
+
+// Some groups go home, and others leave their parties. Each that goes is replaced by a late group,
+// which is the worst off and makes the same requests.
+fn with_leavers(p: Pilgrimage, seed: u64) -> Pilgrimage {
+  var after = copy p, rng = random.new(~seed)
+  for edit leaver in after.groups {
+    match rng.below(4) {
+      0 => leaver.party = none
+      1 => {
+        name = "late {leaver.name}"
+        for edit ask in after.requests {
+          if ask.group == leaver.name { ask.group = name }
+        }
+
+        leaver = Group { ..leaver, name, party: none, earlier_missed_trips: 9 }
+      }
+      else => {}
+    }
+  }
+
+  end_lone_parties(edit after.groups)
+  after
+}
+
+test "whoever goes home or leaves a party, those who stay keep their times" (seed: u64) {
+  // Everyone walks alike and visits a place once a day, so no trip is retimed or paired afresh.
+  var before = random_pilgrimage(seed)
+  for edit walker in before.groups { (walker.meters_per_minute, walker.column_meters) = (50, 0) }
+  for edit ask in before.requests { ask.stay_minutes = 10 }
+  before.requests =
+    Map.of(before.requests, ask => ((ask.group, ask.day, ask.destination), ask)).values()
+
+  after = with_leavers(before, seed)
+  differences = Timetable.redraft(after, announce(before)).differences else panic("it's a redraft")
+  for difference in differences {
+    expect difference.was is none or after.groups.all(other => other.name != difference.wish.group)
   }
 }
 

@@ -271,18 +271,19 @@ spec fn keeps_every_rule(trips: [Trip], setbacks: [Setback], pilgrimage: Pilgrim
     and tells_every_change(trips, setbacks)
 }
 
-// The trip has the departure and route of an announced one that answered exactly its requests.
+// The trip has the departure and route of an announced one that answered all of its requests.
 spec fn is_announced(trip: Trip, announced: Announced) -> Bool {
   opaque
   any was in announced.trips {
-    was.departure == trip.departure
-      and was.route == trip.course.route
-      and every wish: Wish { was.wishes.has(wish) == trip.party.has_wish(wish) }
+    was.departure == trip.departure and was.route == trip.course.route and every wish: Wish {
+      if trip.party.has_wish(wish) { was.wishes.has(wish) }
+    }
   }
 }
 
 // An announced trip that a party may keep is given up only if it would break a rule beside those
-// that are kept. A new request has no kept trip, so it's never the cause.
+// that are kept. A new request has no kept trip, so it's never the cause. That holds for a party
+// that has shrunk or split, too.
 spec fn keeps_what_it_can(
   kept: [Trip],
   parties: [Party],

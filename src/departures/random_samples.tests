@@ -87,7 +87,7 @@ fn random_segment(edit rng: random.Rng, name: Str, rushes: [Int]) -> Segment {
 }
 
 // A party of one group would be refused.
-fn end_lone_parties(edit groups: List<Group>) {
+pub fn end_lone_parties(edit groups: List<Group>) {
   named = groups.map(group => group.party)
   for edit group in groups {
     if named.count(party => party == group.party) == 1 { group.party = none }
