@@ -24,7 +24,7 @@
 9. A request for a place that no route reaches changes no trip and nobody's inconvenience.
 10. The order of the groups, the requests and each request's windows changes no trip.
 11. An announced trip that its party may keep is given up only if it would break a rule beside the
-    kept trips, and never for a new request.
+    kept trips, and never for a new request. That includes a party that has shrunk or split.
 12. A redraft keeps to all of these rules, whatever the announced draft says.
 13. Redrafting an unchanged input from its own draft changes no trip and nobody's inconvenience.
 14. Apart from kept trips, every trip leaves at a round time.
@@ -83,12 +83,14 @@
 - An announced trip answered, for each of its groups, the request for that day and destination that
   the draft reports as moved to its departure, or else the one that preferred that time.
 - Announced trips are tried across all days. First come those with no more people than announced and
-  the same arrival, start back and time in camp. Then the worst off come first, by the announced
-  totals of each party's worst-off member. Day, departure and the first group's name settle the rest.
+  the same arrival, start back and time in camp. So a party that has shrunk is tried late if it now
+  walks faster or has a shorter column. Then the worst off come first, by the announced totals of
+  each party's worst-off member. Day, departure and the first group's name settle the rest.
+- A part of a split party counts toward its trip's growth even if it's then given up.
 - A kept trip adds to inconvenience on its own day, so it only changes who chooses first on later
   days. The announced totals aren't added.
-- If a group has gained a companion who didn't ask for its announced trip, that trip is tried and
-  given up, and its difference names each absent companion.
+- If a group has gained a companion who didn't ask for its announced trip, or a companion has
+  withdrawn its request, that trip is tried and given up. Its difference names each absent companion.
 - An announced draft is refused for a missing or unknown field, a request with two trips, a request
   that's moved to a time at which it has no trip, or a trip whose group has no totals. Its own
   bottlenecks and differences aren't read, and its times may run past 99:59.

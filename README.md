@@ -66,15 +66,18 @@ There, the stairs close for ten minutes and Dana asks late. The redraft,
     2027-05-17  Dana to Shrine at 06:00: was no trip, now 06:10 by North stairs
 
 A request is known by its group, day, destination and preferred time, so one that prefers another
-time is a new request. A party may keep the departure and route of the trip that answered exactly its
-requests, if that route still goes there from its camp and every member still accepts the time.
+time is a new request. A party may keep the departure and route of the trip that answered all of its
+requests, if that route still goes there from its camp and every member still accepts the time. The
+trip may have had other groups too, so companions keep it when one of them goes home. To send a group
+home, take it out of its party: if it only withdraws its request, the others can't go without it.
 Companions' repeated visits are paired afresh, so adding one can change which requests a party has.
 
 Those trips are tried first, and each is kept if it breaks no rule, even if a better time has come
 free. Trips that have grown, or whose later times have changed, are tried last, so they can't push
-out the others. Everyone else then takes turns in the room that's left. Inconvenience is worked out
-afresh, and a kept trip that isn't at its preferred time is listed as changed, with the bottleneck
-`it keeps its announced time` (`announced` in JSON).
+out the others. If a party has split, each part is tried separately, and the trip has grown if the
+parts that may keep it add up to more people than were announced. Everyone else then takes turns in
+the room that's left. Inconvenience is worked out afresh, and a kept trip that isn't at its preferred
+time is listed as changed, with the bottleneck `it keeps its announced time` (`announced` in JSON).
 
 A request is also listed if only its start back has changed, as when a companion stays longer:
 
@@ -178,11 +181,12 @@ The times are shared fairly. Each party gets one turn, unless it keeps an announ
   accept, round or not. Otherwise it hasn't.
 
 A redraft keeps what it can:
-- A kept trip has the departure and route that were announced for exactly its requests. It's granted
-  before any turn, and its minutes moved count from its own day.
-- If a party still has exactly those requests, and that route, it loses the trip only if keeping it
-  beside the other kept trips would break a rule. So another party's new request never takes its
-  room. But a new companion, or a companion's new visit, can change the party and cost it the trip.
+- A kept trip has the departure and route of an announced trip that answered all of its requests. It's
+  granted before any turn, and its minutes moved count from its own day.
+- If an announced trip answered all of a party's requests, and it still has that route, it loses the
+  trip only if keeping it beside the other kept trips would break a rule. So another party's new
+  request never takes its room, even if it has shrunk or split. But a new companion, or a companion's
+  new visit, can change the party and cost it the trip.
 - The differences list just the requests whose departure, route or start back isn't as announced,
   with the old and the new. Nothing else is compared: a group that isn't listed may now arrive or be
   back in camp at another time, or walk other segments under the same route name.

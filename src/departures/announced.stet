@@ -82,13 +82,22 @@ pub type Announced {
 // The requests that have a trip.
 internal fn Announced.wishes(self) -> List<Wish> { @positions.keys() }
 
+internal fn Announced.position_of(self, wish: Wish) -> Size? {
+  claim if result is some(at) { at < @trips.size and @trips[at].wishes.has(wish) }
+  claim every at, trip in @trips {
+    if trip.wishes.has(wish) { result == at }
+  }
+
+  @positions.get(wish)
+}
+
 internal fn Announced.trip_of(self, wish: Wish) -> read AnnouncedTrip? {
   claim if result is some(trip) { @trips.has(trip) and trip.wishes.has(wish) }
   claim every trip in @trips {
     if trip.wishes.has(wish) { result is some(found) and identical(found, trip) }
   }
 
-  @trips[try @positions.get(wish)]
+  @trips[try @position_of(wish)]
 }
 
 fn PrintedSetback.wish(self) -> Wish {

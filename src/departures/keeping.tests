@@ -4,7 +4,7 @@ import ./announced { Announced }
 import ./fairness { Inconvenience }
 import ./pilgrimage { Group, Pilgrimage, Request, Route }
 import ./planner { Timetable }
-import ./random_samples { end_lone_parties, random_pilgrimage, with_changes }
+import ./random_samples { random_pilgrimage, with_changes, with_leavers }
 import ./report { as_text, as_json }
 import ./samples {
   all_at_six, announce, companion, group, over_the_bridge, request, window, with_ramp,
@@ -69,12 +69,27 @@ test "a trip isn't kept if its route has gone, or its time is no longer accepted
   expect redrafted(before, after) == ["16 Dina 06:00 Main", "16 Badr 06:00 Main"]
 }
 
-test "a party doesn't keep a trip that answered more requests than its own, or fewer" {
+test "a party keeps a trip that answered more requests than its own, but not fewer" {
   apart = all_at_six([group("Amal", 30), group("Badr", 30), worst_off(group("Dina", 100))])
   together = all_at_six([companion("Amal"), companion("Badr"), apart.groups[2]])
   expect redrafted(apart, all_at_six(together.groups[..2])) == ["16 Amal+Badr 06:00 Main"]
   expect redrafted(together, all_at_six(apart.groups[..2]))
-    == ["16 Amal 06:00 Main", "16 Badr 06:00 Main"]
+    == ["16 Amal 05:50 Main", "16 Badr 05:50 Main"]
+}
+
+test "a group that's left on its own keeps its trip" {
+  before = all_at_six([companion("Amal"), companion("Badr")])
+  after = all_at_six([group("Amal", 30), worst_off(group("Dina", 100))])
+  expect redrafted(before, after) == ["16 Amal 06:00 Main", "16 Dina 05:50 Main"]
+}
+
+test "only the parts that may keep a trip are added up to say whether it has grown" {
+  before = all_at_six([companion("Amal"), companion("Badr"), group("Dina", 40)])
+  var after = with_limit(all_at_six([group("Amal", 50), group("Badr", 50), group("Dina", 40)]), 80)
+  expect redrafted(before, after)[0] == "16 Dina 06:00 Main"
+
+  after.requests[1] = request("Badr", "12:00", "12:00", "12:00")
+  expect redrafted(before, after)[0] == "16 Amal 06:00 Main"
 }
 
 test "a group doesn't keep its trip without a new companion" {
@@ -118,29 +133,6 @@ test "an unchanged input keeps its trips and totals, from a draft or a redraft" 
     expect printed_trips(again) == printed_trips(own) and again.inconvenience == own.inconvenience
     expect again.differences is some([])
   }
-}
-
-// Some groups go home, and others leave their parties. Each that goes is replaced by a late group,
-// which is the worst off and makes the same requests.
-fn with_leavers(p: Pilgrimage, seed: u64) -> Pilgrimage {
-  var after = copy p, rng = random.new(~seed)
-  for edit leaver in after.groups {
-    match rng.below(4) {
-      0 => leaver.party = none
-      1 => {
-        name = "late {leaver.name}"
-        for edit ask in after.requests {
-          if ask.group == leaver.name { ask.group = name }
-        }
-
-        leaver = Group { ..leaver, name, party: none, earlier_missed_trips: 9 }
-      }
-      else => {}
-    }
-  }
-
-  end_lone_parties(edit after.groups)
-  after
 }
 
 test "whoever goes home or leaves a party, those who stay keep their times" (seed: u64) {

@@ -7,7 +7,7 @@ import ./course { Leg }
 import ./differences { Difference, Placement }
 import ./pilgrimage { Group, Pilgrimage, Request, Route, Segment, Wish }
 import ./planner { Timetable }
-import ./random_samples { random_pilgrimage, with_changes }
+import ./random_samples { random_pilgrimage, with_changes, with_leavers }
 import ./report { as_json }
 import ./samples { may }
 
@@ -418,7 +418,9 @@ data Offer { requests: List<Request>, route: Route, was: Trip }
 // which requests each trip answered without working that out from what was printed.
 fn Model.offers(self, earlier: Timetable) -> List<Offer> {
   offers = [1, 2, 3].flat_map(day => @queue(day)).filter_map(requests => {
-    was = try earlier.trips.first_where(trip => wishes_on(trip) == Set.of(requests.map(wish_of)))
+    was = try earlier.trips.first_where(
+      trip => requests.all(ask => wishes_on(trip).has(wish_of(ask)))
+    )
     route = try @routes(requests[0]).first_where(route => route.name == was.course.route)
     if is_acceptable(requests, was.departure.minutes) {
       Offer { requests, route, was }
@@ -430,7 +432,9 @@ fn Model.offers(self, earlier: Timetable) -> List<Offer> {
   offers.sorted_by(offer => {
     (minute, course) = (offer.was.departure.minutes, offer.was.course)
     walk = @walk(offer.requests, offer.route, minute)
-    has_changed = walk.people > offer.was.party.members.sum(member => member.group.people)
+    parts = offers.filter(other => other.was == offer.was).flat_map(other => other.requests)
+    people = parts.sum(request => @group(request.group).people)
+    has_changed = people > offer.was.party.members.sum(member => member.group.people)
       or walk.arrival != walk.from + course.arrive
       or walk.start_back != walk.from + course.start_back
       or walk.until != walk.from + course.finish
@@ -501,4 +505,10 @@ test "a redraft gets the model's answer, and so does changing the plans back" (s
   set_time_limit(120s)
   p = random_pilgrimage(seed)
   _ = checked_redraft(p, checked_redraft(with_changes(p, seed), Timetable.draft(p)))
+}
+
+test "a redraft gets the model's answer after parties have shrunk or split" (seed: u64) {
+  set_time_limit(120s)
+  p = random_pilgrimage(seed)
+  _ = checked_redraft(with_changes(with_leavers(p, seed), seed), Timetable.draft(p))
 }

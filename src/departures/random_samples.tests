@@ -87,7 +87,7 @@ fn random_segment(edit rng: random.Rng, name: Str, rushes: [Int]) -> Segment {
 }
 
 // A party of one group would be refused.
-pub fn end_lone_parties(edit groups: List<Group>) {
+fn end_lone_parties(edit groups: List<Group>) {
   named = groups.map(group => group.party)
   for edit group in groups {
     if named.count(party => party == group.party) == 1 { group.party = none }
@@ -202,6 +202,29 @@ pub fn with_changes(take p: Pilgrimage, seed: u64) -> Pilgrimage {
   end_lone_parties(edit p.groups)
   if rng.below(3) == 0 { p.round_to_minutes = random_rounding(edit rng) }
   Pilgrimage { ..p, requests }
+}
+
+// Some groups go home, and others leave their parties. Each that goes is replaced by a late group,
+// which is the worst off and makes the same requests.
+pub fn with_leavers(p: Pilgrimage, seed: u64) -> Pilgrimage {
+  var after = copy p, rng = random.new(~seed)
+  for edit leaver in after.groups {
+    match rng.below(4) {
+      0 => leaver.party = none
+      1 => {
+        name = "late {leaver.name}"
+        for edit ask in after.requests {
+          if ask.group == leaver.name { ask.group = name }
+        }
+
+        leaver = Group { ..leaver, name, party: none, earlier_missed_trips: 9 }
+      }
+      else => {}
+    }
+  }
+
+  end_lone_parties(edit after.groups)
+  after
 }
 
 fn is_same_visit(a: Request, b: Request) -> Bool {

@@ -5,7 +5,7 @@ part of planner
 // An announced trip that its party may keep, as it would be walked now.
 data Candidate {
   trip: Trip,
-  is_unchanged: Bool,  // It has no more people than announced, and the same times.
+  position: Size,  // Where it is among the announced trips. The parts of a split party share one.
 }
 
 fn candidate_for(party: Party, courses: [Course], announced: Announced) -> Candidate? {
@@ -26,14 +26,22 @@ fn candidate_for(party: Party, courses: [Course], announced: Announced) -> Candi
     }
   }
 
-  was = try announced.trip_of(party.lead().request.wish())
-  if was.wishes != Set.of(party.members.map(member => member.request.wish())) { return none }
+  position = try announced.position_of(party.lead().request.wish())
+  was = announced.trips[position]
+  if not party.members.all(member => was.wishes.has(member.request.wish())) { return none }
   if not party.accepts(was.departure.minutes) { return none }
   course = try courses.first_where(course => course.route == was.route)
-  trip = Trip { party, course, departure: was.departure }
-  is_unchanged =
-    party.people() <= was.people and trip.times() == (was.arrival, was.start_back, was.back_in_camp)
-  Candidate { trip, is_unchanged }
+  Candidate { trip: Trip { party, course, departure: was.departure }, position }
+}
+
+// How many people may keep each announced trip, in all the parts of its party.
+fn people_by_position(candidates: [Candidate]) -> Map<Size, Size> {
+  var people = Map<Size, Size>()
+  for candidate in candidates {
+    people.get_or_insert(candidate.position, 0) += candidate.trip.party.people()
+  }
+
+  people
 }
 
 // The order in which trips are tried. Destinations only decide if the announced draft has a group
@@ -41,11 +49,14 @@ fn candidate_for(party: Party, courses: [Course], announced: Announced) -> Candi
 fn Candidate.precedence(
   self,
   announced: Announced,
+  people: Map<Size, Size>,
 ) -> (Bool, (Int, Int), time.Date, Int, Name, Name) {
-  party = @trip.party
+  (party, was) = (@trip.party, announced.trips[@position])
+  has_changed = people[@position] > was.people
+    or @trip.times() != (was.arrival, was.start_back, was.back_in_camp)
   names = party.members.map(member => member.group.name).sorted()
   worst = names.map(name => announced.totals[name].rank()).min() else panic("a party has members")
-  (not @is_unchanged, worst, party.day(), @trip.departure.minutes, names[0], party.destination())
+  (has_changed, worst, party.day(), @trip.departure.minutes, names[0], party.destination())
 }
 
 fn Planner.keep(edit self, trip: Trip) {
@@ -133,7 +144,8 @@ fn Planner.match_announced(
     }
   }
 
-  candidates.sort_by(candidate => candidate.precedence(announced))
+  people = people_by_position(candidates)
+  candidates.sort_by(candidate => candidate.precedence(announced, people))
   (candidates, others)
 }
 

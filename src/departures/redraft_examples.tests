@@ -212,6 +212,7 @@ test "companions lose a trip to steps, and another that one of them withdraws" {
     2027-05-16  Elders to Shrine at 06:00: was 06:00 by Main, now 06:00 by Level
       by Main: Bridge isn't step-free
     2027-05-16  Elders to Shrine at 12:00: was 12:00 by Main, now no trip
+      its companion Helpers didn't ask for this trip
     2027-05-16  Helpers to Shrine at 06:20: was 06:00 by Main, now 06:00 by Level
       by Main: Bridge isn't step-free
     2027-05-16  Helpers to Shrine at 12:00: was 12:00 by Main, now no trip
