@@ -1,0 +1,70 @@
+// Whom a request names, if pairing has left it over.
+import ./pilgrimage { Pilgrimage, Request }
+import ./planner { Timetable }
+import ./report { as_text }
+import ./samples { companion, over_the_bridge, request }
+
+fn morning(name: Text, day: Int = 16) -> Request { request(name, "06:00", "05:30", "06:30", day) }
+
+fn evening(name: Text, day: Int = 16) -> Request { request(name, "18:00", "17:30", "18:30", day) }
+
+fn of_three(take requests: List<Request>) -> Pilgrimage {
+  over_the_bridge([companion("A"), companion("B"), companion("C")], requests)
+}
+
+fn unplaced(p: Pilgrimage) -> Text {
+  rest = as_text(Timetable.draft(p)).cut_text("UNPLACED REQUESTS: ").1 else panic("it's a heading")
+  rest.cut_text("\n\n").0
+}
+
+test "each request names the companion who is missing at its own time" {
+  expect as_text(Timetable.draft(of_three([
+    morning("A"),
+    evening("A"),
+    evening("B"),
+    morning("C"),
+  ]))) == """
+    DRAFT TIMETABLE
+    Day  Leave  Arrive  Start back  In camp  Destination  Route  People  Groups
+
+    CHANGED REQUESTS: 0
+
+    UNPLACED REQUESTS: 4
+    2027-05-16  A to Shrine at 06:00: unplaced
+      its companion B didn't ask for this trip
+    2027-05-16  A to Shrine at 18:00: unplaced
+      its companion C didn't ask for this trip
+    2027-05-16  B to Shrine at 18:00: unplaced
+      its companion C didn't ask for this trip
+    2027-05-16  C to Shrine at 06:00: unplaced
+      its companion B didn't ask for this trip
+
+    INCONVENIENCE SO FAR
+    Group  Missed trips  Minutes moved
+    A                 0              0
+    B                 0              0
+    C                 0              0
+
+    """
+}
+
+test "one who asked for nothing is always named, and nobody is if all asked for as many visits" {
+  first_day = [morning("A"), evening("A"), evening("B")]
+  second_day = [morning("A", 17), evening("B", 17), morning("C", 17)]
+  expect unplaced(of_three(first_day[..] + second_day)) == """
+    6
+    2027-05-16  A to Shrine at 06:00: unplaced
+      its companion B didn't ask for this trip
+      its companion C didn't ask for this trip
+    2027-05-16  A to Shrine at 18:00: unplaced
+      its companion C didn't ask for this trip
+    2027-05-16  B to Shrine at 18:00: unplaced
+      its companion C didn't ask for this trip
+    2027-05-17  A to Shrine at 06:00: unplaced
+      no time is acceptable to all its companions
+    2027-05-17  B to Shrine at 18:00: unplaced
+      no time is acceptable to all its companions
+    2027-05-17  C to Shrine at 06:00: unplaced
+      no time is acceptable to all its companions
+    """
+}
