@@ -1,10 +1,12 @@
 // Companions who visit one place several times in a day. These tests judge the parties that are
 // formed, and know nothing of how the visits are paired.
 import random
+import ./bottlenecks { Bottleneck, Companion }
 import ./clock { ClockTime }
 import ./party { Party, form_parties }
 import ./pilgrimage { Name, Request, Window }
-import ./samples { companion, over_the_bridge, request }
+import ./planner { Timetable }
+import ./samples { companion, over_the_bridge, request, rounded_to }
 
 fn span(from: Int, to: Int) -> Window {
   Window { from: ClockTime { minutes: from }, to: ClockTime { minutes: to } }
@@ -73,6 +75,28 @@ test "the requests that are left over never have a time that suits every compani
     expect not names.all(name => {
       left_over.any(member => member.group.name == name and member.request.accepts(minute))
     })
+  }
+}
+
+test "a left-over request names just the companions who couldn't come with it" (seed: u64) {
+  var rng = random.new(seed)
+  names = random_names(edit rng)
+  asks = random_asks(edit rng, names)
+  p = over_the_bridge(names.map(name => companion(name)), asks.flat_map(own => own))
+  parties = formed(edit rng, names, p.requests).filter(party => not can_go(party))
+  left_over = parties.flat_map(party => party.members.map(member => member.request))
+  setbacks = Timetable.draft(rounded_to(each(1, 15), p)).setbacks
+  for ask in left_over {
+    missing = names.filter(name => every minute in 0..220 {
+      not (ask.accepts(minute) and left_over.any(own => own.group == name and own.accepts(minute)))
+    })
+
+    told = setbacks.first_where(setback => setback.request == ask)?.bottlenecks else []
+    if missing.is_empty() or asks.all(own => own.size == asks[0].size) {
+      expect told == [:no_shared_window]
+    } else {
+      expect told == missing.map(group => Bottleneck.companion_absent(Companion { group }))
+    }
   }
 }
 
