@@ -35,7 +35,6 @@
 - A window bounds the departure from camp. The stay and the walk back may run past it.
 - A limit is a headcount: everyone who is on the segment at any moment of an interval, in either
   direction. A group that passes twice within one interval, on one trip or on two, is counted once.
-- A group whose companion didn't ask for the same trip is unplaced, and that companion is named.
 - One missed trip outweighs any number of minutes moved.
 - A group that's too large for its routes, or can't take their steps, still has a route. So its
   unplaced request is a missed trip.
@@ -90,7 +89,8 @@
 - A kept trip adds to inconvenience on its own day, so it only changes who chooses first on later
   days. The announced totals aren't added.
 - If a group has gained a companion who didn't ask for its announced trip, or a companion has
-  withdrawn its request, that trip is tried and given up. Its difference names each absent companion.
+  withdrawn its request, that trip is tried and given up. Its difference gives the same reason as its
+  unplaced request.
 - An announced draft is refused for a missing or unknown field, a request with two trips, a request
   that's moved to a time at which it has no trip, or a trip whose group has no totals. Its own
   bottlenecks and differences aren't read, and its times may run past 99:59.

@@ -10,7 +10,10 @@ route has room. A granted trip is never moved, so a request may be left unplaced
 arrangement would fit.
 
 If companions ask for one place more than once in a day, their visits are paired by the times that
-they share. That doesn't always find the most visits possible.
+they share. That doesn't always find the most visits possible. The requests that are left over are
+unplaced. If the companions asked for different numbers of visits, each names those who have no
+left-over request there that shares a minute with it, round or not. If there are none, or all asked
+for as many visits, it's told that no time is acceptable to all its companions.
 
 An unplaced request counts as a missed trip, unless it has no route, a companion didn't ask for it,
 or no time suits all its companions. Those are listed, but add to nobody's inconvenience.
@@ -203,8 +206,8 @@ their redrafts, and recount printed drafts and redrafts for two million people. 
 - Breaking ties between parties, companions, times and routes, and that the order of the groups, the
   requests and each request's windows changes no trip.
 - That a request for a place that no route reaches changes no other party's trip.
-- Which of their repeated visits companions make together, and that the requests which are left
-  over have no time that suits them all.
+- Which of their repeated visits companions make together, that the requests which are left over
+  have no time that suits them all, and which companions those name.
 - That planning day by day gives the same timetable as one run, if no trip crosses midnight.
 - Reading an announced draft, which requests its trips answered, and which drafts are refused.
 - The order in which announced trips are tried, and the order of the differences.

@@ -2,7 +2,7 @@
 import ./pilgrimage { Pilgrimage, Request }
 import ./planner { Timetable }
 import ./report { as_text }
-import ./samples { companion, over_the_bridge, request }
+import ./samples { announce, companion, group, over_the_bridge, request }
 
 fn morning(name: Text, day: Int = 16) -> Request { request(name, "06:00", "05:30", "06:30", day) }
 
@@ -66,5 +66,38 @@ test "one who asked for nothing is always named, and nobody is if all asked for 
       no time is acceptable to all its companions
     2027-05-17  C to Shrine at 06:00: unplaced
       no time is acceptable to all its companions
+    """
+}
+
+test "nobody is named if each companion could come, though not all at once" {
+  requests: List<Request> = [
+    request("A"),
+    evening("A"),
+    request("B", "05:00", "05:00", "05:00"),
+    request("C", "07:00", "07:00", "07:00"),
+  ]
+  expect Timetable.draft(of_three(requests)).setbacks
+      .first_where(setback => { setback.request == requests[0] })?.bottlenecks
+    == [:no_shared_window]
+}
+
+test "having no route comes first" {
+  var p = of_three([morning("A"), evening("A"), evening("B"), morning("C")])
+  p.routes.clear()
+  expect Timetable.draft(p).setbacks.all(setback => setback.bottlenecks == [:no_route])
+}
+
+fn listed(before: Pilgrimage, after: Pilgrimage) -> Text {
+  text = as_text(Timetable.redraft(after, announce(before)))
+  text.cut_text("\n\nDIFFERENCES: ").1 else panic("a redraft lists its differences")
+}
+
+test "a trip that's given up names the same companions" {
+  after = of_three([morning("A"), evening("A"), evening("B"), morning("C")])
+  expect listed(over_the_bridge([group("A")], [evening("A")]), after) == """
+    1
+    2027-05-16  A to Shrine at 18:00: was 18:00 by Main, now no trip
+      its companion C didn't ask for this trip
+
     """
 }

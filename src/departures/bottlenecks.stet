@@ -4,7 +4,8 @@ import json { Json }
 import ./bookings { Bookings, Slot, Trip }
 import ./clock { ClockTime, midnight }
 import ./course { Course, Leg, Pass }
-import ./party { Party }
+import ./left_over { LeftOver }
+import ./party { Member, Party }
 import ./pilgrimage { Name, Request, RoundMinutes }
 
 pub type Bottleneck =
@@ -146,29 +147,30 @@ pub fn why_moved(
   courses.map(course => main_bottleneck(bookings, party, course, [nearest]))
 }
 
-fn absent_companions(party: Party) -> List<Bottleneck> {
-  party.absent.map(group => Bottleneck.companion_absent(Companion { group }))
+pub fn why_left_over(left_over: LeftOver, member: Member) -> List<Bottleneck> {
+  missing = left_over.missing_for(member)
+  if missing.is_empty() { return [:no_shared_window] }
+  missing.map(group => Bottleneck.companion_absent(Companion { group }))
 }
 
+// What stops a whole party. It's none if each of its requests has its own reason, in
+// `why_left_over`.
 pub fn why_unplaced(
   bookings: Bookings,
   party: Party,
   courses: [Course],
   round_to: RoundMinutes,
-) -> List<Bottleneck> {
+) -> List<Bottleneck>? {
   if courses.is_empty() { return [:no_route] }
-  if not party.absent.is_empty() { return absent_companions(party) }
+  if party.is_left_over() { return none }
   times = party.times_by_preference(round_to)
-  if times.is_empty() {
-    if party.acceptable_times().is_empty() { return [:no_shared_window] }
-    return [:round_time(RoundTime { minutes: round_to })]
-  }
-
+  if times.is_empty() { return [:round_time(RoundTime { minutes: round_to })] }
   courses.map(course => main_bottleneck(bookings, party, course, times))
 }
 
-// Why an announced trip, whose departure its members all accept, can't be kept.
-pub fn why_given_up(bookings: Bookings, trip: Trip) -> List<Bottleneck> {
-  if not trip.party.absent.is_empty() { return absent_companions(trip.party) }
+// Why an announced trip, whose departure its members all accept, can't be kept. It's none if each
+// of its requests has its own reason, in `why_left_over`.
+pub fn why_given_up(bookings: Bookings, trip: Trip) -> List<Bottleneck>? {
+  if not trip.party.absent.is_empty() { return none }
   [main_bottleneck(bookings, trip.party, trip.course, [trip.departure])]
 }

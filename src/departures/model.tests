@@ -314,16 +314,28 @@ fn segment_in(bottleneck: Bottleneck) -> Text {
   }
 }
 
-fn Model.absences(self, requests: [Request]) -> List<Bottleneck> {
-  absent = @companions(requests[0].group).filter(group => requests.all(r => r.group != group.name))
-  absent.map(group => Bottleneck.companion_absent(Companion { group: group.name }))
+fn Model.is_left_over(self, requests: [Request]) -> Bool {
+  requests.size < @companions(requests[0].group).size or acceptable_minutes(requests).is_empty()
 }
 
-fn Model.why_unplaced(self, requests: [Request]) -> List<Bottleneck> {
+fn Model.why_left_over(self, ask: Request) -> List<Bottleneck> {
+  names = @companions(ask.group).map(group => group.name)
+  counts = Set.of(names.map(name => @visits(name, ask.day.day, ask.destination).size))
+  left = @outings(ask.group, ask.day.day, ask.destination)
+    .filter(requests => @is_left_over(requests))
+    .flat_map(requests => requests)
+  missing = names.filter(name => {
+    not left.any(other => other.group == name and not acceptable_minutes([ask, other]).is_empty())
+  })
+
+  if counts.size == 1 or missing.is_empty() { return [:no_shared_window] }
+  missing.map(group => Bottleneck.companion_absent(Companion { group }))
+}
+
+fn Model.why_unplaced(self, requests: [Request], request: Request) -> List<Bottleneck> {
   routes = @routes(requests[0])
   if routes.is_empty() { return [:no_route] }
-  if not @absences(requests).is_empty() { return @absences(requests) }
-  if acceptable_minutes(requests).is_empty() { return [:no_shared_window] }
+  if @is_left_over(requests) { return @why_left_over(request) }
   minutes = @round_times(requests)
   if minutes.is_empty() { return [@rounding()] }
   routes.map(route => {
@@ -342,8 +354,13 @@ fn Model.why_unplaced(self, requests: [Request]) -> List<Bottleneck> {
 fn Model.take_turn(edit self, requests: [Request], timetable: Timetable) {
   best = @best(requests)
   departure = best.map(((minute, _)) => clock(minute))
-  why_unplaced: List<Bottleneck> = if best is none { @why_unplaced(requests) } else { [] }
   for request in requests {
+    why_unplaced: List<Bottleneck> = if best is none {
+      @why_unplaced(requests, request)
+    } else {
+      []
+    }
+
     if departure != request.preferred {
       setback = timetable.setbacks[@setbacks]
       @setbacks += 1
@@ -447,13 +464,13 @@ fn Model.offers(self, earlier: Timetable) -> List<Offer> {
 
 fn Model.try_to_keep(edit self, offer: Offer, timetable: Timetable) {
   (requests, departure) = (offer.requests, offer.was.departure)
-  var stops = @absences(requests)
-  if stops.is_empty() {
-    stops.extend(@obstacles(requests, offer.route, departure.minutes).first_items(1))
+  if @is_left_over(requests) {
+    for request in requests { @stopped[wish_of(request)] = @why_left_over(request) }
+    return
   }
 
-  if not stops.is_empty() {
-    for request in requests { @stopped[wish_of(request)] = stops }
+  if @obstacles(requests, offer.route, departure.minutes).first() is some(obstacle) {
+    for request in requests { @stopped[wish_of(request)] = [obstacle] }
     return
   }
 

@@ -16,7 +16,7 @@ pub type Members = List<Member> where it.size > 0
 // The members ask for the same destination on the same day, and share a camp.
 pub data Party {
   members: Members,
-  absent: List<Name>,  // The companions who didn't ask for this trip.
+  absent: List<Name>,  // The companions who have no request in it.
 }
 
 pub fn Party.day(self) -> time.Date { @members[0].request.day }
@@ -74,6 +74,9 @@ pub fn Party.acceptable_times(self, round_to: RoundMinutes = 1) -> List<ClockTim
 
   times
 }
+
+// Pairing found no visit of every companion's for its requests, so it can never go.
+pub fn Party.is_left_over(self) -> Bool { not @absent.is_empty() or @acceptable_times().is_empty() }
 
 pub spec fn Party.distance(self, departure: ClockTime) -> Int {
   (departure.minutes - @members[0].request.preferred.minutes).abs()

@@ -6,13 +6,14 @@ import ./bookings {
   Bookings, Slot, Trip, could_add, has_no_clash, headcount, is_counted, is_there, keeps_to_limits,
   people_added, suits,
 }
-import ./bottlenecks { Bottleneck, why_given_up, why_moved, why_unplaced }
+import ./bottlenecks { Bottleneck, why_given_up, why_left_over, why_moved, why_unplaced }
 import ./clock { ClockTime }
 import ./course {
   Course, Way, course_is_unique, has_ways_of, is_along, is_way_of, routes_between, ways_by_ends,
 }
 import ./differences { Difference, find_differences, tells_who_differs, unlisted_go_as_announced }
 import ./fairness { Inconvenience, Tally }
+import ./left_over { LeftOver }
 import ./mistakes {
   Mistake, companions_share_camps, has_no_repeated_request, is_same_wish, is_sound, refuse_mistakes,
 }
@@ -90,6 +91,7 @@ fn best_trip(bookings: Bookings, party: Party, courses: [Course], round_to: Roun
 
 fn setbacks_of(
   bookings: Bookings,
+  left_over: LeftOver,
   party: Party,
   courses: [Course],
   departure: ClockTime?,
@@ -103,12 +105,16 @@ fn setbacks_of(
     }
   }
 
-  requests = party.members.map(member => member.request)
   granted = departure else {
-    bottlenecks = why_unplaced(bookings, party, courses, round_to)
-    return requests.map(request => Setback { request, departure, bottlenecks })
+    shared = why_unplaced(bookings, party, courses, round_to)
+    return party.members.map(member => Setback {
+      request: member.request,
+      departure,
+      bottlenecks: shared else why_left_over(left_over, member),
+    })
   }
 
+  requests = party.members.map(member => member.request)
   moved = requests.filter(request => request.preferred != departure)
   setbacks = moved.map(request => {
     Setback {
@@ -177,6 +183,7 @@ type Planner {
   pilgrimage: ProofOnly<Pilgrimage>,
   ways: Map<(Name, Name), List<Way>>,
   round_to: RoundMinutes,
+  left_over: LeftOver,
   bookings: Bookings,
   tally: Tally,
   setbacks: List<Setback> = [],
@@ -215,13 +222,14 @@ spec fn Planner.answers(self, request: Request) -> Int {
 // No day has been planned yet.
 spec fn Planner.has_only_kept(self) -> Bool { @history.turns.size == 0 and @days_counted.size == 0 }
 
-fn Planner.new(pilgrimage: Pilgrimage) -> Planner {
+fn Planner.new(pilgrimage: Pilgrimage, parties: [Party]) -> Planner {
   proved require is_sound(pilgrimage)
 
   Planner {
     pilgrimage: proof_only(pilgrimage),
     ways: ways_by_ends(pilgrimage),
     round_to: pilgrimage.round_to_minutes,
+    left_over: LeftOver.new(pilgrimage.groups, parties),
     bookings: Bookings.new(pilgrimage.segments, pilgrimage.interval_minutes),
     tally: Tally.new(pilgrimage.groups),
   }
@@ -251,7 +259,7 @@ fn Planner.take_turn(edit self, party: Party) {
   }
 
   @history = proof_only(History { ..@history, turns: @history.turns + [turn] })
-  @setbacks.append(setbacks_of(@bookings, party, courses, best?.departure, @round_to))
+  @setbacks.append(setbacks_of(@bookings, @left_over, party, courses, best?.departure, @round_to))
   if best is not none or is_grantable(party, courses) { record_turn(edit @tally, party, best) }
   if best is some(trip) { @bookings.book(trip) }
 }
@@ -502,5 +510,6 @@ pub fn Timetable.draft(pilgrimage: Pilgrimage) -> Timetable fails Mistake {
   }
 
   refuse_mistakes(pilgrimage)
-  finish(Planner.new(pilgrimage), form_parties(pilgrimage))
+  parties = form_parties(pilgrimage)
+  finish(Planner.new(pilgrimage, parties), parties)
 }

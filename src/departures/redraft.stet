@@ -185,8 +185,11 @@ fn Planner.keep_announced(edit self, parties: [Party], announced: Announced) -> 
 
       @keep(trip)
     } else {
-      bottlenecks = why_given_up(@bookings, trip)
-      for member in trip.party.members { unkept.stopped[member.request.wish()] = bottlenecks }
+      shared = why_given_up(@bookings, trip)
+      for member in trip.party.members {
+        unkept.stopped[member.request.wish()] = shared else why_left_over(@left_over, member)
+      }
+
       unkept.parties.push(trip.party)
     }
   }
@@ -222,8 +225,9 @@ pub fn Timetable.redraft(pilgrimage: Pilgrimage, announced: Announced) -> Timeta
   }
 
   refuse_mistakes(pilgrimage)
-  var planner = Planner.new(pilgrimage)
-  unkept = planner.keep_announced(form_parties(pilgrimage), announced)
+  parties = form_parties(pilgrimage)
+  var planner = Planner.new(pilgrimage, parties)
+  unkept = planner.keep_announced(parties, announced)
   timetable = finish(planner, unkept.parties)
   differences = find_differences(announced, timetable.trips, unkept.stopped)
   Timetable { ..timetable, differences }
