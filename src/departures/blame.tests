@@ -1,4 +1,5 @@
 // Whom a request names, if pairing has left it over.
+import random
 import ./pilgrimage { Pilgrimage, Request }
 import ./planner { Timetable }
 import ./report { as_text }
@@ -100,4 +101,37 @@ test "a trip that's given up names the same companions" {
       its companion C didn't ask for this trip
 
     """
+}
+
+test "each trip that a companion withdraws from is given up for that companion" {
+  before = of_three(["A", "B", "C"].flat_map(name => [morning(name), evening(name)]))
+  expect listed(before, of_three([morning("A"), evening("A"), evening("B"), morning("C")])) == """
+    6
+    2027-05-16  A to Shrine at 06:00: was 06:00 by Main, now no trip
+      its companion B didn't ask for this trip
+    2027-05-16  A to Shrine at 18:00: was 18:00 by Main, now no trip
+      its companion C didn't ask for this trip
+    2027-05-16  B to Shrine at 06:00: was 06:00 by Main, now no trip
+    2027-05-16  B to Shrine at 18:00: was 18:00 by Main, now no trip
+      its companion C didn't ask for this trip
+    2027-05-16  C to Shrine at 06:00: was 06:00 by Main, now no trip
+      its companion B didn't ask for this trip
+    2027-05-16  C to Shrine at 18:00: was 18:00 by Main, now no trip
+
+    """
+}
+
+test "whichever requests companions withdraw, the rest are told why they lose a trip" (seed: u64) {
+  var rng = random.new(seed)
+  before = of_three(["A", "B", "C"].flat_map(name => {
+    [morning(name), request(name, "12:00", "11:30", "12:30"), evening(name)]
+  }))
+
+  after = of_three(before.requests.filter(_ => rng.below(3) > 0))
+  visits = Set.of(after.groups.map(own => after.requests.count(ask => ask.group == own.name)))
+  timetable = Timetable.redraft(after, announce(before))
+  for setback in timetable.setbacks {
+    told = (timetable.differences else []).first_where(row => row.wish == setback.request.wish())
+    expect told?.bottlenecks == if visits.size > 1 { setback.bottlenecks } else { [] }
+  }
 }
