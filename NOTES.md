@@ -8,6 +8,10 @@
 2. What if the round time nearest to a preferred one is outside that request's own windows? For now
    "nearest" means among those that the request accepts. So one that prefers 06:02 and can't leave
    before 06:01 is told about 06:05, and not 06:00.
+3. Is a trip tried and given up if a companion withdraws from it, but all still ask for as many
+   visits to that place on that day, as when one swaps 06:00 for 18:00? For now it isn't, just as for
+   a new companion who asks for another time. The requests are told that no time is acceptable to all
+   their companions, but their differences give no reason.
 
 ## Rules that must always hold
 1. No segment has more people planned on it than its limit, in any interval, counting every

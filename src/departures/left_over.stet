@@ -1,6 +1,7 @@
-// Finds who is missing for a request that pairing left over. Such requests are put into parties in
-// order of time, whatever their windows, so the companions that a party lacks aren't the answer.
+// The requests that pairing left over. They're put into parties in order of time, whatever their
+// windows, so such a party doesn't show who is missing for each, or which went together before.
 import time
+import ./announced { Announced }
 import ./party { Member, Party }
 import ./pilgrimage { Group, Name, Request, Window }
 
@@ -48,5 +49,26 @@ pub fn LeftOver.missing_for(self, member: Member) -> List<Name> {
   by_group = @windows.get(Outing.of(member) else return []) else return []
   by_group.filter_map((name, windows) => {
     if shares_a_minute(member.request, windows) { none } else { name }
+  })
+}
+
+// What's left of each announced trip that lacks one of its companions, among these parties'
+// left-over requests.
+pub fn LeftOver.remnants(self, parties: [Party], announced: Announced) -> List<Party> {
+  var by_trip = Map<(Outing, Size), List<Member>>()
+  for party in parties {
+    outing = Outing.of(party.lead()) else continue
+    if not (@windows.has(outing) and party.is_left_over()) { continue }
+    for member in party.members {
+      position = announced.position_of(member.request.wish()) else continue
+      by_trip.get_or_insert((outing, position), []).push(member)
+    }
+  }
+
+  by_trip.filter_map(((outing, position), members) => {
+    present = Set.of(members.map(member => member.group.name))
+    names = announced.trips[position].wishes.map(wish => wish.group)
+    absent = names.filter(name => @windows[outing].has(name) and not present.has(name))
+    if absent.is_empty() { none } else { Party { members, absent } }
   })
 }

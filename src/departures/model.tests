@@ -318,9 +318,14 @@ fn Model.is_left_over(self, requests: [Request]) -> Bool {
   requests.size < @companions(requests[0].group).size or acceptable_minutes(requests).is_empty()
 }
 
+// Whether its group's companions asked for different numbers of such visits.
+fn Model.is_uneven(self, ask: Request) -> Bool {
+  visits = @companions(ask.group).map(group => @visits(group.name, ask.day.day, ask.destination))
+  visits.any(own => own.size != visits[0].size)
+}
+
 fn Model.why_left_over(self, ask: Request) -> List<Bottleneck> {
   names = @companions(ask.group).map(group => group.name)
-  counts = Set.of(names.map(name => @visits(name, ask.day.day, ask.destination).size))
   left = @outings(ask.group, ask.day.day, ask.destination)
     .filter(requests => @is_left_over(requests))
     .flat_map(requests => requests)
@@ -328,7 +333,7 @@ fn Model.why_left_over(self, ask: Request) -> List<Bottleneck> {
     not left.any(other => other.group == name and not acceptable_minutes([ask, other]).is_empty())
   })
 
-  if counts.size == 1 or missing.is_empty() { return [:no_shared_window] }
+  if not @is_uneven(ask) or missing.is_empty() { return [:no_shared_window] }
   missing.map(group => Bottleneck.companion_absent(Companion { group }))
 }
 
@@ -431,21 +436,35 @@ fn wishes_on(trip: Trip) -> Set<Wish> {
 // A party's requests, with the announced trip that it may keep.
 data Offer { requests: List<Request>, route: Route, was: Trip }
 
-// In the order in which they're tried. The model is given the earlier timetable itself, so it knows
-// which requests each trip answered without working that out from what was printed.
-fn Model.offers(self, earlier: Timetable) -> List<Offer> {
-  offers = [1, 2, 3].flat_map(day => @queue(day)).filter_map(requests => {
-    was = try earlier.trips.first_where(
-      trip => requests.all(ask => wishes_on(trip).has(wish_of(ask)))
-    )
-    route = try @routes(requests[0]).first_where(route => route.name == was.course.route)
-    if is_acceptable(requests, was.departure.minutes) {
-      Offer { requests, route, was }
-    } else {
-      none
-    }
-  })
+// The model is given the earlier timetable itself, so it knows which requests each trip answered
+// without working that out from what was printed.
+fn Model.offer(self, requests: [Request], earlier: Timetable) -> Offer? {
+  was = try earlier.trips.first_where(
+    trip => requests.all(ask => wishes_on(trip).has(wish_of(ask)))
+  )
+  route = try @routes(requests[0]).first_where(route => route.name == was.course.route)
+  if is_acceptable(requests, was.departure.minutes) { Offer { requests, route, was } } else { none }
+}
 
+// The left-over requests that one trip answered, if it also had a companion who isn't among them.
+fn Model.remnants(self, left: [Request], trip: Trip) -> List<List<Request>> {
+  on_trip = left.filter(ask => wishes_on(trip).has(wish_of(ask)) and @is_uneven(ask))
+  on_trip.group_by(ask => @group(ask.group).party).values().filter(requests => {
+    @companions(requests[0].group).any(group => {
+      wishes_on(trip).any(wish => wish.group == group.name)
+        and requests.all(ask => ask.group != group.name)
+    })
+  })
+}
+
+// In the order in which they're tried.
+fn Model.offers(self, earlier: Timetable) -> List<Offer> {
+  parties = [1, 2, 3].flat_map(day => @queue(day))
+  left = parties
+    .filter(requests => @is_left_over(requests) and @offer(requests, earlier) is none)
+    .flat_map(requests => requests)
+  remnants = earlier.trips.flat_map(trip => @remnants(left, trip))
+  offers = (parties + remnants).filter_map(requests => @offer(requests, earlier))
   offers.sorted_by(offer => {
     (minute, course) = (offer.was.departure.minutes, offer.was.course)
     walk = @walk(offer.requests, offer.route, minute)

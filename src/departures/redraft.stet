@@ -105,12 +105,13 @@ fn setbacks_of_kept(trip: Trip) -> List<Setback> {
   setbacks
 }
 
-// The announced trips to try, in order, and the parties that have none.
+// The announced trips to try, in order, the parties that have none, and the remnants of trips that
+// those parties' requests have lost for want of a companion.
 fn Planner.match_announced(
   self,
   parties: [Party],
   announced: Announced,
-) -> (List<Candidate>, List<Party>) {
+) -> (List<Candidate>, List<Party>, List<Candidate>) {
   proved require @pilgrimage.routes.all_distinct(route => route.name)
   proved require every party in parties { is_true_party(party, @pilgrimage) }
   claim every candidate in result.0 { is_candidate(candidate.trip, announced, @pilgrimage) }
@@ -144,13 +145,22 @@ fn Planner.match_announced(
     }
   }
 
-  people = people_by_position(candidates)
+  remnants = @left_over.remnants(others, announced)
+    .filter_map(party => candidate_for(party, courses_for(party, @ways), announced))
+  people = people_by_position(candidates + remnants)
   candidates.sort_by(candidate => candidate.precedence(announced, people))
-  (candidates, others)
+  (candidates, others, remnants)
 }
 
 // The parties that keep no trip, and what stopped those of their trips that were tried.
 data Unkept { parties: List<Party>, stopped: Map<Wish, List<Bottleneck>> = Map() }
+
+fn Planner.give_up(self, trip: Trip, edit stopped: Map<Wish, List<Bottleneck>>) {
+  shared = why_given_up(@bookings, trip)
+  for member in trip.party.members {
+    stopped[member.request.wish()] = shared else why_left_over(@left_over, member)
+  }
+}
 
 // Keeps each announced trip that breaks no rule beside those that were kept before it.
 fn Planner.keep_announced(edit self, parties: [Party], announced: Announced) -> Unkept {
@@ -162,9 +172,10 @@ fn Planner.keep_announced(edit self, parties: [Party], announced: Announced) -> 
     @answers(ask) + times_in_parties(result.parties, ask) == times_in_parties(parties, ask)
   }
 
-  (candidates, others) = @match_announced(parties, announced)
+  (candidates, others, remnants) = @match_announced(parties, announced)
   spec untried = others
   var unkept = Unkept { parties: others }
+  for remnant in remnants { @give_up(remnant.trip, edit unkept.stopped) }
   for at, candidate in candidates {
     invariant @pilgrimage == old @pilgrimage and @has_only_kept()
     invariant every kept in @history.kept { is_announced(kept, announced) }
@@ -185,11 +196,7 @@ fn Planner.keep_announced(edit self, parties: [Party], announced: Announced) -> 
 
       @keep(trip)
     } else {
-      shared = why_given_up(@bookings, trip)
-      for member in trip.party.members {
-        unkept.stopped[member.request.wish()] = shared else why_left_over(@left_over, member)
-      }
-
+      @give_up(trip, edit unkept.stopped)
       unkept.parties.push(trip.party)
     }
   }
