@@ -116,3 +116,14 @@ test "an announced draft that can't be used is named, and nothing is drafted" wi
     )
   })
 }
+
+test "an announced draft that has lost a changed request's departure is refused" with scenarios {
+  with_tool(() => {
+    (trips, setbacks) = run_command("--json in").stdout.cut_text(`"setbacks"`)
+    damaged = (setbacks else "").replace(`"departure": "05:50",`, "")
+    write_file("damaged", trips + `"setbacks"` + damaged)
+    expect run_command("--keep damaged in") == refusal(
+      `"damaged" isn't a draft that can be kept: "setbacks[0]": needs a departure, or null`
+    )
+  })
+}
