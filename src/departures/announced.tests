@@ -1,3 +1,4 @@
+import random
 import ./pilgrimage { Group, Pilgrimage, Request, Restriction }
 import ./planner { Timetable }
 import ./random_samples { random_pilgrimage }
@@ -57,6 +58,41 @@ test "what hasn't the fields of a draft is refused" {
     (`"Amal"` + "\n", ""),
   )
   expect Announced.from_json(two_groups().replace(from, to)) fails json.Error { .. }
+}
+
+// An object without each of its fields in turn.
+fn damaged(whole: json.Tree) -> List<json.Tree> {
+  whole.root().entries().map(field => {
+    var rest = copy whole
+    _ = rest.remove(field.name)
+    rest
+  })
+}
+
+test "a draft is refused if it, a trip, a setback or a total has lost any field" (seed: u64) {
+  var rng = random.new(seed)
+  whole = json.Tree.read_json(printed(random_pilgrimage(seed))) else panic("it's JSON")
+  var drafts = damaged(whole)
+  for section in ["trips", "setbacks"] {
+    rows = whole.list_at(section) else panic("it's a list")
+    if rows.is_empty() { continue }
+    chosen = rng.below(rows.size)
+    for row in damaged(rows[chosen]) {
+      var draft = copy whole
+      expect draft.put(section, :list(rows[..chosen] + [row] + rows[chosen + 1..]))
+      drafts.push(draft)
+    }
+  }
+
+  for total in damaged(whole.get("inconvenience")?.get("g0") else panic("it's a group")) {
+    var draft = copy whole
+    expect draft.put_at(["inconvenience", "g0"], total)
+    drafts.push(draft)
+  }
+
+  for draft in drafts {
+    expect Announced.from_json(draft.json()) fails json.Error { .. }
+  }
 }
 
 test "a request with two trips is refused" {
