@@ -36,9 +36,9 @@ data PrintedSetback {
   group: Name,
   destination: Name,
   preferred: PrintedTime,
-  departure: PrintedTime?,
+  departure: PrintedTime??,  // A plain optional would read a missing field as null.
   bottlenecks: List<json.RawJson>,
-}
+} where departure is not none, "needs a departure, or null"
 
 // Why a file that has the fields of a draft can't be redrafted from.
 pub type Flaw = two_trips(Wish) | moved_without_trip(Wish) | no_totals(group: Name)
@@ -151,7 +151,7 @@ fn Announced.add(edit self, row: PrintedTrip, moved: Map<Wish, Wish>) fails Flaw
 // Reads what `as_json` wrote, for a draft or for a redraft.
 pub fn Announced.from_json(source: [u8]) -> Announced fails json.Error | Flaw {
   printed = json.decode_strict<PrintedDraft>(source)
-  moves = printed.setbacks.filter_map(row => (row.wish(), (try row.departure).time))
+  moves = printed.setbacks.filter_map(row => (row.wish(), (try (try row.departure)).time))
   moved = Map.of(moves, ((wish, departure)) => (Wish { ..wish, preferred: departure }, wish))
 
   var announced = Announced { totals: printed.inconvenience }
