@@ -214,7 +214,7 @@ their redrafts, and recount printed drafts and redrafts for two million people. 
 - That redrafting an unchanged input from its own draft changes no trip and nobody's inconvenience.
 - Reading the JSON input, refusing a bad `round_to_minutes`, and which mistake a refusal names.
 - Writing the text and JSON, and the exit codes.
-- That having many restrictions doesn't slow the draft much.
+- That having many restrictions, or large parties, doesn't slow the draft much.
 
 ## What's checked at run time
 

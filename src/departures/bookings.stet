@@ -89,6 +89,7 @@ pub spec fn suits(party: Party, course: Course, departure: Int, segments: [Segme
 
 // A group is away from its camp from `from` until just before `until`.
 data Absence { from: Int, until: Int, passes: List<Pass> }
+  where passes.all(pass => from + pass.leave <= until)
 
 spec fn share_a_group(a: Party, b: Party) -> Bool {
   any one in a.members {
@@ -188,11 +189,14 @@ fn Bookings.counts(self, group: Name, slot: Slot) -> Bool {
   claim result == is_counted(group, @trips, slot, @interval_minutes)
 
   absences = @absences.get(group) else return false
-  absences.any(absence => absence.passes.any(pass => {
-    if pass.segment != slot.segment { return false }
-    (first, last) = @intervals(pass, absence.from)
-    first <= slot.interval <= last
-  }))
+  (from, until) = (slot.interval * @interval_minutes, (slot.interval + 1) * @interval_minutes)
+  absences.any(absence => {
+    absence.from < until and from < absence.until and absence.passes.any(pass => {
+      pass.segment == slot.segment
+        and absence.from + pass.enter < until
+        and from < absence.from + pass.leave
+    })
+  })
 }
 
 // How much of a slot's room a party would take. Its people take none if they're there already.
@@ -206,11 +210,11 @@ fn Bookings.room_needed(self, party: Party, slot: Slot) -> Size {
   })
 }
 
+// This looks at every member's trips, so first see whether there's room for all of the people.
 pub fn Bookings.fits(self, party: Party, slot: Slot) -> Bool {
   claim result == (@room(slot) >= people_added(party, @trips, slot, @interval_minutes))
 
-  room = @room(slot)
-  room >= party.people() or room >= @room_needed(party, slot)
+  @room(slot) >= @room_needed(party, slot)
 }
 
 // Whether a party could be added all along these passes without going over any limit.
@@ -232,6 +236,7 @@ pub spec fn Bookings.could_take(self, party: Party, passes: [Pass], start: Int) 
 pub fn Bookings.has_room(self, party: Party, passes: [Pass], start: Int) -> Bool {
   claim result == @could_take(party, passes, start)
 
+  people = party.people()
   for at, pass in passes {
     invariant every slot: Slot {
       if passes_through(passes[..at], start, slot, @interval_minutes) {
@@ -249,7 +254,8 @@ pub fn Bookings.has_room(self, party: Party, passes: [Pass], start: Int) -> Bool
         }
       }
 
-      if not @fits(party, Slot { segment: pass.segment, interval }) { return false }
+      slot = Slot { segment: pass.segment, interval }
+      if @room(slot) < people and not @fits(party, slot) { return false }
     }
   }
 

@@ -51,9 +51,14 @@ fn tightest(bookings: Bookings, party: Party, passes: [Pass], start: Int) -> (Pa
     (first, last) = bookings.intervals(pass, start)
     for interval in first..=last {
       slot = Slot { segment: pass.segment, interval }
-      if bookings.fits(party, slot) { continue }
-      rank = (bookings.limit(slot) >= people, bookings.room(slot))
-      if rank < least { (found, least) = ((pass, interval), rank) }
+      room = bookings.room(slot)
+      if room >= people { continue }
+
+      // `fits` is slow for a large party, so it's only asked about a slot that would be tightest.
+      rank = (bookings.limit(slot) >= people, room)
+      if rank < least and not bookings.fits(party, slot) {
+        (found, least) = ((pass, interval), rank)
+      }
     }
   }
 
