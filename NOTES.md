@@ -1,14 +1,7 @@
 # Notes
 
 ## Open questions about the spec
-1. Is it a missed trip if a party accepts some times, but no round one, as with a window from 06:01
-   to 06:04 and departures every 5 minutes? For now it is, since it's none of the three kinds of
-   unplaced request that the owner excepted. But no draft could grant it, and it earns first choice
-   on later days. It's unplaced, and is told how often departures are.
-2. What if the round time nearest to a preferred one is outside that request's own windows? For now
-   "nearest" means among those that the request accepts. So one that prefers 06:02 and can't leave
-   before 06:01 is told about 06:05, and not 06:00.
-3. Is a trip tried and given up if a companion withdraws from it, but all still ask for as many
+1. Is a trip tried and given up if a companion withdraws from it, but all still ask for as many
    visits to that place on that day, as when one swaps 06:00 for 18:00? For now it isn't, just as for
    a new companion who asks for another time. The requests are told that no time is acceptable to all
    their companions, but their differences give no reason.
@@ -71,6 +64,8 @@
 - If a request is stopped by having no route, by an absent companion, by the companions' windows or
   by accepting no round time, it's told the first of those. Otherwise it's told one thing for each
   route.
+- A request's nearest round time is among those that it accepts. So one that prefers 06:02 and can't
+  leave before 06:01 is told about 06:05, and not 06:00.
 - For a changed request, that's what stops the round time nearest to its preferred one, the earlier
   of two. For an unplaced one, it's what would rule out the most of its acceptable round times by
   itself, shown at the nearest time that it does. A request that's changed because its trip was

@@ -16,7 +16,7 @@ left-over request there that shares a minute with it, round or not. If there are
 for as many visits, it's told that no time is acceptable to all its companions.
 
 An unplaced request counts as a missed trip, unless it has no route, a companion didn't ask for it,
-or no time suits all its companions. Those are listed, but add to nobody's inconvenience.
+or no round time suits it and all its companions. Those are listed, but add to nobody's inconvenience.
 
 ## The command
 
@@ -50,7 +50,7 @@ is listed as changed, with one bottleneck (`round_time` in JSON, with `minutes`)
 
 If it leaves at another time, it's told what stopped that nearest one. Either way, its minutes moved
 count from the time that it preferred. A party that accepts some times, but no round one, is unplaced
-with the same bottleneck, and has missed a trip.
+with the same bottleneck. It hasn't missed a trip, since no draft could grant it.
 
 ## Redrafting
 
@@ -180,8 +180,8 @@ The times are shared fairly. Each party gets one turn, unless it keeps an announ
   It's unplaced only if there's no such time, or if a companion asked for fewer visits to that place
   on that day.
 - Each group's reported inconvenience is what it came with, plus its missed trips and minutes moved.
-  An unplaced party has missed a trip if it has a route, all its companions, and a time that they all
-  accept, round or not. Otherwise it hasn't.
+  An unplaced party has missed a trip if it has a route, all its companions, and a round time that
+  they all accept. Otherwise it hasn't.
 
 A redraft keeps what it can:
 - A kept trip has the departure and route of an announced trip that answered all of its requests. It's

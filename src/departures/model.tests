@@ -381,7 +381,7 @@ fn Model.take_turn(edit self, requests: [Request], timetable: Timetable) {
     edit total = @totals[request.group]
     if departure is some(granted) {
       total.1 += (granted.minutes - request.preferred.minutes).abs()
-    } else if why_unplaced[0] is :crowded(_) | :steps(_) | :another_trip(_) | :round_time(_) {
+    } else if why_unplaced[0] is :crowded(_) | :steps(_) | :another_trip(_) {
       total.0 += 1
     }
   }

@@ -144,16 +144,17 @@ fn setbacks_of(
   setbacks
 }
 
-// Whether there's any trip to try for a party, however much room it would find. A party that only
-// rounding leaves with no time has still missed a trip, so this counts every minute.
-fn is_grantable(party: Party, courses: [Course]) -> Bool {
+// Whether there's any trip to try for a party, however much room it would find.
+fn is_grantable(party: Party, courses: [Course], round_to: RoundMinutes) -> Bool {
   claim every pilgrimage: Pilgrimage {
-    if are_courses_of(courses, party, pilgrimage) { result == could_ever_go(party, pilgrimage) }
+    if are_courses_of(courses, party, pilgrimage) and round_to == pilgrimage.round_to_minutes {
+      result == could_ever_go(party, pilgrimage)
+    }
   }
 
   if courses.is_empty() or not party.absent.is_empty() { return false }
-  times = party.acceptable_times()
-  prove if times.size > 0 { party.accepts(times[0].minutes) }
+  times = party.acceptable_times(round_to)
+  prove if times.size > 0 { party.may_leave(times[0], round_to) }
   not times.is_empty()
 }
 
@@ -260,7 +261,10 @@ fn Planner.take_turn(edit self, party: Party) {
 
   @history = proof_only(History { ..@history, turns: @history.turns + [turn] })
   @setbacks.append(setbacks_of(@bookings, @left_over, party, courses, best?.departure, @round_to))
-  if best is not none or is_grantable(party, courses) { record_turn(edit @tally, party, best) }
+  if best is not none or is_grantable(party, courses, @round_to) {
+    record_turn(edit @tally, party, best)
+  }
+
   if best is some(trip) { @bookings.book(trip) }
 }
 

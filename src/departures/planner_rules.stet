@@ -134,11 +134,11 @@ spec fn times_in_turns(turns: [Turn], request: Request) -> Int {
   turns.sum(turn => times_among(turn.party.members, request))
 }
 
-// The party has a route, all of its companions, and a time that every one of them accepts.
+// The party has a route, all of its companions, and a round time that every one of them accepts.
 spec fn could_ever_go(party: Party, pilgrimage: Pilgrimage) -> Bool {
   opaque
   routes_for(party, pilgrimage).size > 0 and party.absent.is_empty() and any departure: ClockTime {
-    every member in party.members {
+    is_round(departure, pilgrimage.round_to_minutes) and every member in party.members {
       any window in member.request.windows {
         window.from.minutes <= departure.minutes <= window.to.minutes
       }

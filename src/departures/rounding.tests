@@ -80,18 +80,17 @@ test "the nearest round time may be in another window" {
   expect departures(timetable) == ["Amal 09:00"] and reasons(timetable, "Amal") == [round_time(5)]
 }
 
-test "a request that accepts no round time is told so, and has missed a trip" {
+test "a request that accepts no round time is told so, but hasn't missed a trip" {
   timetable = Timetable.draft(alone(request("Amal", "06:02", "06:01", "06:04"), 5))
   expect timetable.trips.is_empty() and reasons(timetable, "Amal") == [round_time(5)]
-  expect timetable.inconvenience["Amal"].missed_trips == 1
+  expect timetable.inconvenience["Amal"].missed_trips == 0
 }
 
 test "companions who share no round time are told apart from those who share no time" {
-  (from, reason, missed) =
-    each(("06:01", round_time(5), 1), ("06:05", Bottleneck.no_shared_window, 0))
+  (from, reason) = each(("06:01", round_time(5)), ("06:05", Bottleneck.no_shared_window))
   timetable = together(request("Amal", to: "06:04"), request("Badr", "06:30", from))
   expect timetable.trips.is_empty() and reasons(timetable, "Badr") == [reason]
-  expect timetable.inconvenience["Badr"].missed_trips == missed
+  expect timetable.inconvenience["Badr"].missed_trips == 0
 }
 
 test "a companion's window can stop the nearest round time, though it has the preferred one" {

@@ -192,6 +192,42 @@ test "minutes lost to rounding earn first choice on later days" {
     """
 }
 
+test "a request that accepts no round time doesn't earn first choice" {
+  requests = [
+    request("A", "06:00", "06:00", "06:00"),
+    request("B"),
+    request("Z", "12:02", "12:01", "12:04"),
+    request("B", day: 17),
+    request("Z", day: 17),
+  ]
+  p = plans(5, [group("A"), group("B"), group("Z")], requests, stay_minutes: 30)
+  expect as_text(Timetable.draft(p)) == """
+    DRAFT TIMETABLE
+    Day         Leave  Arrive  Start back  In camp  Destination  Route  People  Groups
+    2027-05-16  05:50  06:00   06:30       06:40    Shrine       Main   60      B
+    2027-05-16  06:00  06:10   06:40       06:50    Shrine       Main   60      A
+    2027-05-17  05:50  06:00   06:30       06:40    Shrine       Main   60      Z
+    2027-05-17  06:00  06:10   06:40       06:50    Shrine       Main   60      B
+
+    CHANGED REQUESTS: 2
+    2027-05-16  B to Shrine at 06:00: moved to 05:50
+      by Main at 06:00: no room on Bridge at 06:00-06:10 on the way out (limit 100, 60 planned, 60 more asked)
+    2027-05-17  Z to Shrine at 06:00: moved to 05:50
+      by Main at 06:00: no room on Bridge at 06:00-06:10 on the way out (limit 100, 60 planned, 60 more asked)
+
+    UNPLACED REQUESTS: 1
+    2027-05-16  Z to Shrine at 12:02: unplaced
+      departures are every 5 minutes
+
+    INCONVENIENCE SO FAR
+    Group  Missed trips  Minutes moved
+    A                 0              0
+    B                 0             10
+    Z                 0             10
+
+    """
+}
+
 test "an announced time stays as it is, and a late group gets a round one" {
   groups = [group("Amal"), group("Badr"), group("Dina")]
   requests = [request("Amal"), request("Badr"), request("Dina", "06:12")]
