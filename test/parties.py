@@ -56,4 +56,11 @@ for size, spread, reach in itertools.product((100, 200), (1, 30), (30, 240)):
     if seconds > 15 * alone_seconds:
         slow.append(name)
 
+# This party's column is so long that it's still out at the time of its second visit.
+report, seconds = draft(make_pilgrimage(1000, spread=30))
+print(f"one party: {seconds:.1f} s")
+assert len(report["trips"]) == 10
+if seconds > 15 * alone_seconds:
+    slow.append("one party")
+
 assert not slow, slow
