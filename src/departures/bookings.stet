@@ -318,12 +318,13 @@ pub fn Bookings.allows(self, party: Party, course: Course, departure: ClockTime)
   // A trip is never refused unless it would break a rule.
   claim if @could_book(Trip { party, course, departure }) { result }
 
+  // Room comes last, since it's slow to find along a large party's own earlier trip.
   start = party.start(departure)
   party.absent.is_empty()
     and party.accepts(departure.minutes)
     and (not party.needs_step_free() or @first_steps(course) is none)
-    and @has_room(party, course.passes, start)
     and not party.members.any(member => @is_away(member.group.name, course, start))
+    and @has_room(party, course.passes, start)
 }
 
 pub fn Bookings.book(edit self, take trip: Trip) {

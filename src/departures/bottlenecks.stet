@@ -108,6 +108,12 @@ fn main_bottleneck(
 
   starts = times.map(departure => party.start(departure))
   lost_to_trips = starts.count(start => is_busy(bookings, party, course, start))
+
+  // No segment can rule out more than all of them, so there's no need to count.
+  if lost_to_trips == times.size {
+    return :another_trip(OtherTrip { route, departure: times[0] })
+  }
+
   var lost_to_segment = Map<Size, Int>(), most = lost_to_trips
   for segment, passes in course.passes.group_by(pass => pass.segment) {
     lost = starts.count(start => not bookings.has_room(party, passes, start))
