@@ -89,8 +89,9 @@
   days. The announced totals aren't added.
 - If a group has gained a companion who didn't ask for its announced trip, or a companion has
   withdrawn its request, that trip is tried and given up. Its difference gives the same reason as its
-  unplaced request.
+  unplaced request. The same goes for a request that's left over because its companions' requests on
+  that trip have been paired afresh.
 - An announced draft is refused for a missing or unknown field, a request with two trips, a request
-  that's moved to a time at which it has no trip, or a trip whose group has no totals. An unplaced request
-  needs its `departure` too, as null. The draft's own bottlenecks and differences aren't read, so
-  older ones will do, and its times may run past 99:59.
+  that's moved to a time at which it has no trip, or a trip whose group has no totals. An unplaced
+  request needs its `departure` too, as null. The draft's own bottlenecks and differences aren't read,
+  so older ones will do, and its times may run past 99:59.
