@@ -1,11 +1,5 @@
 # Notes
 
-## Open questions about the spec
-1. Is a trip tried and given up if a companion withdraws from it, but all still ask for as many
-   visits to that place on that day, as when one swaps 06:00 for 18:00? For now it isn't, just as for
-   a new companion who asks for another time. The requests are told that no time is acceptable to all
-   their companions, but their differences give no reason.
-
 ## Rules that must always hold
 1. No segment has more people planned on it than its limit, in any interval, counting every
    column to its tail, out and back.
@@ -91,6 +85,8 @@
   withdrawn its request, that trip is tried and given up. Its difference gives the same reason as its
   unplaced request. The same goes for a request that's left over because its companions' requests on
   that trip have been paired afresh.
+- If a companion withdraws from a trip, but all still ask for as many visits to that place on that
+  day, that trip's differences give no reason.
 - An announced draft is refused for a missing or unknown field, a request with two trips, a request
   that's moved to a time at which it has no trip, or a trip whose group has no totals. An unplaced
   request needs its `departure` too, as null. The draft's own bottlenecks and differences aren't read,
