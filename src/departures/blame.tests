@@ -1,9 +1,10 @@
 // Whom a request names, if pairing has left it over.
 import random
+import ./excerpts { section }
 import ./pilgrimage { Pilgrimage, Request }
 import ./planner { Timetable }
 import ./report { as_text }
-import ./samples { announce, companion, group, over_the_bridge, request }
+import ./samples { companion, group, over_the_bridge, redrafted, request }
 
 fn morning(name: Text, day: Int = 16) -> Request { request(name, "06:00", "05:30", "06:30", day) }
 
@@ -11,11 +12,6 @@ fn evening(name: Text, day: Int = 16) -> Request { request(name, "18:00", "17:30
 
 fn of_three(take requests: List<Request>) -> Pilgrimage {
   over_the_bridge([companion("A"), companion("B"), companion("C")], requests)
-}
-
-fn unplaced(p: Pilgrimage) -> Text {
-  rest = as_text(Timetable.draft(p)).cut_text("UNPLACED REQUESTS: ").1 else panic("it's a heading")
-  rest.cut_text("\n\n").0
 }
 
 test "each request names the companion who is missing at its own time" {
@@ -52,8 +48,9 @@ test "each request names the companion who is missing at its own time" {
 test "one who asked for nothing is always named, and nobody is if all asked for as many visits" {
   first_day = [morning("A"), evening("A"), evening("B")]
   second_day = [morning("A", 17), evening("B", 17), morning("C", 17)]
-  expect unplaced(of_three(first_day[..] + second_day)) == """
-    6
+  timetable = Timetable.draft(of_three(first_day[..] + second_day))
+  expect section(timetable, "UNPLACED") == """
+    UNPLACED REQUESTS: 6
     2027-05-16  A to Shrine at 06:00: unplaced
       its companion B didn't ask for this trip
       its companion C didn't ask for this trip
@@ -88,25 +85,21 @@ test "having no route comes first" {
   expect Timetable.draft(p).setbacks.all(setback => setback.bottlenecks == [:no_route])
 }
 
-fn listed(before: Pilgrimage, after: Pilgrimage) -> Text {
-  text = as_text(Timetable.redraft(after, announce(before)))
-  text.cut_text("\n\nDIFFERENCES: ").1 else panic("a redraft lists its differences")
-}
-
 test "a trip that's given up names the same companions" {
+  before = over_the_bridge([group("A")], [evening("A")])
   after = of_three([morning("A"), evening("A"), evening("B"), morning("C")])
-  expect listed(over_the_bridge([group("A")], [evening("A")]), after) == """
-    1
+  expect section(redrafted(before, after), "DIFFERENCES") == """
+    DIFFERENCES: 1
     2027-05-16  A to Shrine at 18:00: was 18:00 by Main, now no trip
       its companion C didn't ask for this trip
-
     """
 }
 
 test "each trip that a companion withdraws from is given up for that companion" {
   before = of_three(["A", "B", "C"].flat_map(name => [morning(name), evening(name)]))
-  expect listed(before, of_three([morning("A"), evening("A"), evening("B"), morning("C")])) == """
-    6
+  after = of_three([morning("A"), evening("A"), evening("B"), morning("C")])
+  expect section(redrafted(before, after), "DIFFERENCES") == """
+    DIFFERENCES: 6
     2027-05-16  A to Shrine at 06:00: was 06:00 by Main, now no trip
       its companion B didn't ask for this trip
     2027-05-16  A to Shrine at 18:00: was 18:00 by Main, now no trip
@@ -117,7 +110,6 @@ test "each trip that a companion withdraws from is given up for that companion" 
     2027-05-16  C to Shrine at 06:00: was 06:00 by Main, now no trip
       its companion B didn't ask for this trip
     2027-05-16  C to Shrine at 18:00: was 18:00 by Main, now no trip
-
     """
 }
 
@@ -129,7 +121,7 @@ test "whichever requests companions withdraw, the rest are told why they lose a 
 
   after = of_three(before.requests.filter(_ => rng.below(3) > 0))
   visits = Set.of(after.groups.map(own => after.requests.count(ask => ask.group == own.name)))
-  timetable = Timetable.redraft(after, announce(before))
+  timetable = redrafted(before, after)
   for setback in timetable.setbacks {
     told = (timetable.differences else []).first_where(row => row.wish == setback.request.wish())
     expect told?.bottlenecks == if visits.size > 1 { setback.bottlenecks } else { [] }

@@ -1,11 +1,12 @@
 // Which announced trips a redraft keeps, and what the other parties get.
 import random
 import ./announced { Announced }
+import ./excerpts { section }
 import ./fairness { Inconvenience }
 import ./pilgrimage { Group, Pilgrimage, Request, Route }
 import ./planner { Timetable }
 import ./random_samples { random_pilgrimage, with_changes, with_leavers }
-import ./report { as_text, as_json }
+import ./report { as_json }
 import ./samples {
   all_at_six, announce, companion, group, over_the_bridge, request, window, with_ramp,
 }
@@ -123,14 +124,13 @@ test "a mistake stops a redraft too" {
   ) fails :unknown_name(:group, "Amal")
 }
 
-fn printed_trips(timetable: Timetable) -> Text { as_text(timetable).cut_text("\n\n").0 }
-
 test "an unchanged input keeps its trips and totals, from a draft or a redraft" (seed: u64) {
   before = random_pilgrimage(seed)
   p = with_changes(before, seed)
   for own in [Timetable.draft(p), Timetable.redraft(p, announce(before))] {
     again = Timetable.redraft(p, Announced.from_json(as_json(own)))
-    expect printed_trips(again) == printed_trips(own) and again.inconvenience == own.inconvenience
+    expect section(again, "DRAFT") == section(own, "DRAFT")
+    expect again.inconvenience == own.inconvenience
     expect again.differences is some([])
   }
 }
@@ -156,8 +156,8 @@ test "shuffling the groups and the requests changes no trip of a redraft" (seed:
   var shuffled = copy p, rng = random.new(seed)
   rng.shuffle(edit shuffled.groups)
   rng.shuffle(edit shuffled.requests)
-  expect printed_trips(Timetable.redraft(shuffled, announced))
-    == printed_trips(Timetable.redraft(p, announced))
+  expect section(Timetable.redraft(shuffled, announced), "DRAFT")
+    == section(Timetable.redraft(p, announced), "DRAFT")
 }
 
 test "if a group was announced on two trips at once, the order of its requests doesn't decide" {

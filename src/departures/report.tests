@@ -1,15 +1,7 @@
 // Stewards act on what's printed, so these tests spell it out.
+import ./excerpts { section }
 import ./pilgrimage { Group, Pilgrimage, Request, Restriction, Route, Segment }
 import ./samples { at, companion, group, may, over_the_bridge, request, with_ramp }
-
-fn trips_printed(p: Pilgrimage) -> Text {
-  as_text(Timetable.draft(p)).cut_text("\n\nCHANGED").0.trim_prefix("DRAFT TIMETABLE\n")
-}
-
-fn setbacks_printed(p: Pilgrimage) -> Text {
-  rest = as_text(Timetable.draft(p)).cut_text("\n\n").1 else panic("more follows the trips")
-  rest.cut_text("\n\nINCONVENIENCE").0
-}
 
 // Has one of each kind of bottleneck. It's listed out of order, since the report has to sort it.
 fn every_bottleneck() -> Pilgrimage {
@@ -36,7 +28,8 @@ fn every_bottleneck() -> Pilgrimage {
 }
 
 test "each kind of bottleneck is put in words, and names the right companion" {
-  expect setbacks_printed(every_bottleneck()) == """
+  timetable = Timetable.draft(every_bottleneck())
+  expect section(timetable, "CHANGED") == """
     CHANGED REQUESTS: 3
     2027-05-15  Dina to Shrine at 07:00: moved to 08:20
       by Main at 07:00: it would overlap another of its trips
@@ -45,7 +38,8 @@ test "each kind of bottleneck is put in words, and names the right companion" {
       it was its companion Amal's turn to choose the time
     2027-05-17  Amal to Shrine at 07:30: moved to 06:30
       its companion Badr can't leave at that time
-
+    """
+  expect section(timetable, "UNPLACED") == """
     UNPLACED REQUESTS: 5
     2027-05-14  Dina to Well at 06:00: unplaced
       no approved route goes there from its camp
@@ -96,18 +90,19 @@ fn past_midnight() -> Pilgrimage {
 }
 
 test "a trip that runs past midnight is printed under its own day, with hours past 24" {
-  expect trips_printed(past_midnight()) == """
+  timetable = Timetable.draft(past_midnight())
+  expect section(timetable, "DRAFT") == """
+    DRAFT TIMETABLE
     Day         Leave  Arrive  Start back  In camp  Destination  Route  People  Groups
     2027-05-16  23:50  24:00   26:00       26:10    Shrine       Main   60      Amal
     2027-05-16  24:20  24:30   26:30       26:40    Shrine       Main   60      Badr
     """
-  expect setbacks_printed(past_midnight()) == """
+  expect section(timetable, "CHANGED") == """
     CHANGED REQUESTS: 1
     2027-05-16  Badr to Shrine at 24:00: moved to 24:20
       by Main at 24:00: no room on Bridge at 26:10-26:20 on the way back (limit 0, 0 planned, 60 more asked)
-
-    UNPLACED REQUESTS: 0
     """
+  expect section(timetable, "UNPLACED") == "UNPLACED REQUESTS: 0"
 }
 
 test "a trip that runs past midnight has the same times in JSON" {
@@ -131,7 +126,8 @@ test "trips are printed by day and time, and not in the order in which they were
     request("Wafa", "07:00"),
     request("Badr"),
   ]
-  expect trips_printed(over_the_bridge(groups, requests)) == """
+  expect section(Timetable.draft(over_the_bridge(groups, requests)), "DRAFT") == """
+    DRAFT TIMETABLE
     Day         Leave  Arrive  Start back  In camp  Destination  Route  People  Groups
     2027-05-16  06:00  06:10   08:10       08:20    Shrine       Main   10      Badr
     2027-05-16  07:00  07:10   09:10       09:20    Shrine       Main   50      Amal + Wafa
@@ -142,9 +138,9 @@ test "trips are printed by day and time, and not in the order in which they were
 test "a group's setbacks on one day are printed in order of time" {
   late = Request { ..request("Amal", "07:00", "07:00"), destination: "Well" }  // It chooses first.
   early = Request { ..request("Amal"), destination: "Well" }
-  expect setbacks_printed(over_the_bridge([group("Amal")], [late, early])) == """
-    CHANGED REQUESTS: 0
-
+  timetable = Timetable.draft(over_the_bridge([group("Amal")], [late, early]))
+  expect section(timetable, "CHANGED") == "CHANGED REQUESTS: 0"
+  expect section(timetable, "UNPLACED") == """
     UNPLACED REQUESTS: 2
     2027-05-16  Amal to Well at 06:00: unplaced
       no approved route goes there from its camp

@@ -66,6 +66,11 @@ pub fn rounded_to(minutes: RoundMinutes, take p: Pilgrimage) -> Pilgrimage {
 // Drafts a timetable, and reads it back as the stewards would after giving it out.
 pub fn announce(p: Pilgrimage) -> Announced { Announced.from_json(as_json(Timetable.draft(p))) }
 
+// Drafts and announces `before`, and then redrafts for the plans in `after`.
+pub fn redrafted(before: Pilgrimage, after: Pilgrimage) -> Timetable {
+  Timetable.redraft(after, announce(before))
+}
+
 // Each of these groups asks to leave at 06:00.
 pub fn all_at_six(take groups: List<Group>) -> Pilgrimage {
   over_the_bridge(groups, groups.map(group => request(group.name)))
