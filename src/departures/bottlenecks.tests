@@ -1,12 +1,8 @@
 import random
+import ./excerpts { reasons }
 import ./pilgrimage { Group, Pilgrimage, Request, Restriction, Segment }
 import ./planner { Timetable }
 import ./samples { at, companion, group, may, over_the_bridge, request, with_ramp }
-
-fn reasons(p: Pilgrimage, name: Str) -> List<Bottleneck> {
-  setbacks = Timetable.draft(p).setbacks.filter(setback => setback.request.group == name)
-  setbacks.flat_map(setback => setback.bottlenecks)
-}
 
 fn closed(from: Str, until: Str) -> Restriction {
   Restriction { day: may(16), from: at(from), until: at(until), limit: 0 }
@@ -14,8 +10,8 @@ fn closed(from: Str, until: Str) -> Restriction {
 
 test "a changed request is told the segment, the interval and the headcounts" {
   p = over_the_bridge([group("Amal", 70), group("Badr")], [request("Amal"), request("Badr")])
-  expect reasons(p, "Amal").is_empty()
-  expect reasons(p, "Badr") == [
+  expect reasons(Timetable.draft(p), "Amal").is_empty()
+  expect reasons(Timetable.draft(p), "Badr") == [
     :crowded(Crowding {
       route: "Main",
       departure: at("06:00"),
@@ -33,7 +29,7 @@ test "a changed request is told the segment, the interval and the headcounts" {
 test "the bottleneck can be on the way back" {
   var p = over_the_bridge([group("Amal")], [request("Amal")])
   p.segments[0].restrictions = [closed("08:10", "08:20")]
-  expect reasons(p, "Amal") is [:crowded(found)]
+  expect reasons(Timetable.draft(p), "Amal") is [:crowded(found)]
     and found.leg == :back
     and found.from == at("08:10")
 }
@@ -52,7 +48,9 @@ test "a segment that's too narrow is named before one that's only full" {
   })
 
   p.requests[0] = request("Amal", "06:00", "06:00", "06:00")
-  expect reasons(p, "Amal") is [:crowded(found)] and found.segment == "Gate" and found.planned == 0
+  expect reasons(Timetable.draft(p), "Amal") is [:crowded(found)]
+    and found.segment == "Gate"
+    and found.planned == 0
 }
 
 test "an unplaced request is told what rules out most of its window" {
@@ -61,7 +59,7 @@ test "an unplaced request is told what rules out most of its window" {
   p.segments.push(Segment { name: "Gate", meters: 50, limit: 100 })
   p.segments[1].restrictions = [closed("06:20", "08:00")]
   p.routes[0].out.push("Gate")
-  expect reasons(p, "Amal") is [:crowded(found)]
+  expect reasons(Timetable.draft(p), "Amal") is [:crowded(found)]
     and found.segment == "Gate"
     and found.departure == at("06:10")
 }
@@ -71,7 +69,7 @@ test "a gate that's always too narrow is named, and not a bridge that's closed f
   p.segments[0].restrictions = [closed("05:00", "06:10")]
   p.segments.push(Segment { name: "Gate", meters: 50, limit: 59 })
   p.routes[0].out.push("Gate")
-  expect reasons(p, "Amal") is [:crowded(found)] and found.segment == "Gate"
+  expect reasons(Timetable.draft(p), "Amal") is [:crowded(found)] and found.segment == "Gate"
 }
 
 // How many of the minutes from 06:00 to 06:30 a segment would rule out if it alone had a limit.
@@ -111,13 +109,15 @@ test "no segment rules out more of an unplaced request's times than the one that
   p.routes[0].out = p.segments.map(segment => segment.name)
   if Timetable.draft(p).trips.is_empty() {
     most = p.segments.map(segment => minutes_lost_to(segment.name, p)).max()
-    expect reasons(p, "Amal") is [:crowded(found)] and minutes_lost_to(found.segment, p) == most
+    expect reasons(Timetable.draft(p), "Amal") is [:crowded(found)]
+      and minutes_lost_to(found.segment, p) == most
   }
 }
 
 test "each route has its own bottleneck" {
   wheelchairs = Group { ..group("Amal", 101), needs_step_free: true }
-  expect reasons(with_ramp(over_the_bridge([wheelchairs], [request("Amal")])), "Amal") is [
+  p = with_ramp(over_the_bridge([wheelchairs], [request("Amal")]))
+  expect reasons(Timetable.draft(p), "Amal") is [
     :steps(Steps { route: "Main", segment: "Bridge" }),
     :crowded(Crowding { route: "Level", .. }),
   ]
@@ -125,23 +125,26 @@ test "each route has its own bottleneck" {
 
 test "a destination may have no approved route" {
   p = over_the_bridge([group("Amal")], [Request { ..request("Amal"), destination: "Well" }])
-  expect reasons(p, "Amal") == [:no_route]
+  expect reasons(Timetable.draft(p), "Amal") == [:no_route]
 }
 
 test "a group's own trip can be in its way" {
   p = over_the_bridge([group("Amal", 1)], [request("Amal"), request("Amal", "07:00")])
-  expect reasons(p, "Amal") == [:another_trip(OtherTrip { route: "Main", departure: at("07:00") })]
+  expect reasons(Timetable.draft(p), "Amal")
+    == [:another_trip(OtherTrip { route: "Main", departure: at("07:00") })]
 }
 
 test "companions can be the bottleneck" {
   family = [companion("Amal"), companion("Badr")]
   amal = Companion { group: "Amal" }
-  expect reasons(over_the_bridge(family, [request("Badr")]), "Badr") == [:companion_absent(amal)]
+  expect reasons(Timetable.draft(over_the_bridge(family, [request("Badr")])), "Badr")
+    == [:companion_absent(amal)]
 
   (badr, reason) = each(
     (request("Badr", "06:30"), Bottleneck.companion_preference(amal)),
     (request("Badr", "07:30", to: "08:00"), Bottleneck.companion_window(amal)),
     (request("Badr", "09:00", "08:00", "10:00"), Bottleneck.no_shared_window),
   )
-  expect reasons(over_the_bridge(family, [request("Amal"), badr]), "Badr") == [reason]
+  expect reasons(Timetable.draft(over_the_bridge(family, [request("Amal"), badr])), "Badr")
+    == [reason]
 }

@@ -1,52 +1,46 @@
+import ./excerpts { granted }
 import ./pilgrimage { Group, Request, Route, Segment }
 import ./samples { all_at_six, companion, group, over_the_bridge, request, window, with_ramp }
 
-// Describes each trip, as in "Amal 06:00 Main".
-fn granted(p: Pilgrimage) -> List<Text> {
-  Timetable.draft(p).trips.map(trip => {
-    names = trip.party.members.map(member => member.group.name).join("+")
-    "{names} {trip.departure} {trip.course.route}"
-  })
-}
-
-test "nothing asked, nothing granted" { expect granted(all_at_six([])).is_empty() }
+test "nothing asked, nothing granted" { expect granted(Timetable.draft(all_at_six([]))).is_empty() }
 
 test "groups that fit together all get their preferred time" {
-  expect granted(all_at_six([group("Amal"), group("Badr", 40)]))
-    == ["Amal 06:00 Main", "Badr 06:00 Main"]
+  expect granted(Timetable.draft(all_at_six([group("Amal"), group("Badr", 40)])))
+    == ["16 Amal 06:00 Main", "16 Badr 06:00 Main"]
 }
 
 test "those that don't fit get the nearest time, earlier before later" {
-  expect granted(all_at_six([group("Amal"), group("Badr"), group("Dina")]))
-    == ["Amal 06:00 Main", "Badr 05:50 Main", "Dina 06:10 Main"]
+  expect granted(Timetable.draft(all_at_six([group("Amal"), group("Badr"), group("Dina")])))
+    == ["16 Amal 06:00 Main", "16 Badr 05:50 Main", "16 Dina 06:10 Main"]
 }
 
 test "a gap between windows is never used" {
   var p = all_at_six([group("Amal"), group("Badr")])
   p.requests[0].windows = [window("06:00", "06:00")]
   p.requests[1].windows = [window("09:00", "10:00"), window("05:55", "06:05")]
-  expect granted(p) == ["Amal 06:00 Main", "Badr 09:00 Main"]
+  expect granted(Timetable.draft(p)) == ["16 Amal 06:00 Main", "16 Badr 09:00 Main"]
 }
 
 test "another route is tried before another time" {
-  expect granted(with_ramp(all_at_six([group("Amal"), group("Badr")])))
-    == ["Amal 06:00 Main", "Badr 06:00 Level"]
+  expect granted(Timetable.draft(with_ramp(all_at_six([group("Amal"), group("Badr")]))))
+    == ["16 Amal 06:00 Main", "16 Badr 06:00 Level"]
 }
 
 test "a party goes step-free if one member needs it, or else stays in camp" {
   p = all_at_six([companion("Amal"), Group { ..companion("Badr"), needs_step_free: true }])
-  expect granted(with_ramp(p)) == ["Amal+Badr 06:00 Level"]
-  expect granted(p).is_empty()
+  expect granted(Timetable.draft(with_ramp(p))) == ["16 Amal+Badr 06:00 Level"]
+  expect granted(Timetable.draft(p)).is_empty()
 }
 
 test "a route with steps only on the way back isn't step-free" {
   var p = with_ramp(all_at_six([Group { ..group("Amal"), needs_step_free: true }]))
   p.routes[1].back = ["Bridge"]
-  expect granted(p).is_empty()
+  expect granted(Timetable.draft(p)).is_empty()
 }
 
 test "companions aren't split to make them fit" {
-  expect granted(all_at_six([companion("Amal", 60), companion("Badr", 60)])).is_empty()
+  expect granted(Timetable.draft(all_at_six([companion("Amal", 60), companion("Badr", 60)])))
+    .is_empty()
 }
 
 test "companions' columns may add up to more than one group can give" {
@@ -65,18 +59,18 @@ test "a group that's back and leaves again within one interval isn't in its own 
     request("Amal", "08:30", "08:30", "08:50"),
   ]
   p = Pilgrimage { ..over_the_bridge([group("Amal")], requests), interval_minutes: 60 }
-  expect granted(p) == ["Amal 06:00 Main", "Amal 08:30 Main"]
+  expect granted(Timetable.draft(p)) == ["16 Amal 06:00 Main", "16 Amal 08:30 Main"]
 }
 
 test "a group that passes twice within one interval takes the room of one, and no less" {
-  (people, expected) = each((40, "Badr 08:00 Main"), (41, "Badr 09:00 Main"))
+  (people, expected) = each((40, "16 Badr 08:00 Main"), (41, "16 Badr 09:00 Main"))
   requests = [
     request("Amal", "06:00", "06:00", "06:00"),
     request("Amal", "08:30", "08:30", "08:30"),
     request("Badr", "08:00", "08:00", "09:00"),
   ]
   p = over_the_bridge([group("Amal"), group("Badr", people)], requests)
-  expect granted(Pilgrimage { ..p, interval_minutes: 60 })[2] == expected
+  expect granted(Timetable.draft(Pilgrimage { ..p, interval_minutes: 60 }))[2] == expected
 }
 
 test "a mistake stops the draft" {
@@ -91,7 +85,7 @@ test "companions make the visits that both ask for, though one skips the first" 
   ]
   requests = visits + visits[1..].map(visit => Request { ..visit, group: "Badr" })
   p = over_the_bridge([companion("Amal"), companion("Badr")], requests)
-  expect granted(p) == ["Amal+Badr 12:00 Main", "Amal+Badr 18:00 Main"]
+  expect granted(Timetable.draft(p)) == ["16 Amal+Badr 12:00 Main", "16 Amal+Badr 18:00 Main"]
   expect Timetable.draft(p).setbacks is [setback]
     and setback.request == visits[0]
     and setback.bottlenecks is [:companion_absent(_)]

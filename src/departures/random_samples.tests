@@ -5,7 +5,7 @@ import ./pilgrimage {
   Group, Pilgrimage, Request, Restriction, RoundMinutes, Route, Segment, Window,
 }
 import ./planner { Timetable }
-import ./samples { announce, may }
+import ./samples { may, redrafted }
 
 fn clock(minutes: Int) -> ClockTime { ClockTime { minutes } }
 
@@ -290,7 +290,7 @@ test "the changes keep most trips, and give others up for every reason" {
   for seed in 0..100 {
     before = random_pilgrimage(u64(seed))
     announced += Timetable.draft(before).trips.sum(trip => trip.party.members.size)
-    timetable = Timetable.redraft(with_changes(before, u64(seed)), announce(before))
+    timetable = redrafted(before, with_changes(before, u64(seed)))
     for difference in timetable.differences else [] {
       if difference.was is none { continue }
       changed += 1

@@ -1,14 +1,9 @@
 // Whole redrafts, as the owner spelled them out.
 import json
 import ./pilgrimage { Group, Pilgrimage, Request, Restriction }
-import ./planner { Timetable }
 import ./report { as_json, as_text }
 import ./samples {
-  all_at_six, announce, at, companion, group, may, over_the_bridge, request, window, with_ramp,
-}
-
-fn redrafted(before: Pilgrimage, after: Pilgrimage) -> Text {
-  as_text(Timetable.redraft(after, announce(before)))
+  all_at_six, at, companion, group, may, over_the_bridge, redrafted, request, window, with_ramp,
 }
 
 test "a late group takes the room that is left" {
@@ -17,7 +12,7 @@ test "a late group takes the room that is left" {
   var after = copy before
   after.groups.push(Group { ..group("Dana"), earlier_missed_trips: 1 })
   after.requests.push(request("Dana"))
-  expect redrafted(before, after) == """
+  expect as_text(redrafted(before, after)) == """
     DRAFT TIMETABLE
     Day         Leave  Arrive  Start back  In camp  Destination  Route  People  Groups
     2027-05-16  05:50  06:00   08:00       08:10    Shrine       Main   60      Badr
@@ -54,7 +49,7 @@ test "a closure moves only the trip that it stops" {
   after.segments[0].restrictions = [
     Restriction { day: may(16), from: at("08:00"), until: at("08:10"), limit: 0 },
   ]
-  expect redrafted(before, after) == """
+  expect as_text(redrafted(before, after)) == """
     DRAFT TIMETABLE
     Day         Leave  Arrive  Start back  In camp  Destination  Route  People  Groups
     2027-05-16  05:40  05:50   07:50       08:00    Shrine       Main   60      Badr
@@ -86,7 +81,7 @@ test "a group that grew gives way, though it is the worst off" {
   before = all_at_six([Group { ..group("Amal", 50), earlier_missed_trips: 2 }, group("Badr", 50)])
   var after = copy before
   after.groups[0].people = 70
-  expect redrafted(before, after) == """
+  expect as_text(redrafted(before, after)) == """
     DRAFT TIMETABLE
     Day         Leave  Arrive  Start back  In camp  Destination  Route  People  Groups
     2027-05-16  05:50  06:00   08:00       08:10    Shrine       Main   70      Amal
@@ -120,7 +115,7 @@ test "a lower limit keeps the trip of the group that the announced draft left wo
   var after = copy before
   after.segments[0].limit = 100
   after.requests[0].windows = [window("06:00", "06:00")]
-  expect redrafted(before, after) == """
+  expect as_text(redrafted(before, after)) == """
     DRAFT TIMETABLE
     Day         Leave  Arrive  Start back  In camp  Destination  Route  People  Groups
     2027-05-16  06:00  06:10   08:10       08:20    Shrine       Main   60      Badr
@@ -151,7 +146,7 @@ test "a request that prefers another time is withdrawn and new" {
   before = all_at_six([group("Amal"), group("Badr"), group("Dana")])
   after =
     over_the_bridge([group("Badr"), group("Dana")], [request("Badr"), request("Dana", "06:30")])
-  expect redrafted(before, after) == """
+  expect as_text(redrafted(before, after)) == """
     DRAFT TIMETABLE
     Day         Leave  Arrive  Start back  In camp  Destination  Route  People  Groups
     2027-05-16  05:50  06:00   08:00       08:10    Shrine       Main   60      Badr
@@ -188,7 +183,7 @@ test "companions lose a trip to steps, and another that one of them withdraws" {
   var after = copy before
   before.requests.push(Request { ..noon, group: "Helpers" })
   after.groups[0].needs_step_free = true
-  expect redrafted(before, after) == """
+  expect as_text(redrafted(before, after)) == """
     DRAFT TIMETABLE
     Day         Leave  Arrive  Start back  In camp  Destination  Route  People  Groups
     2027-05-16  06:00  06:10   08:10       08:20    Shrine       Main   40      Amal
@@ -227,7 +222,7 @@ test "an earlier day that is added keeps clear of the trips after midnight" {
   after.requests[0].stay_minutes = 90
   after.groups.push(group("Badr"))
   after.requests.push(request("Badr", "21:50", "21:00", "22:30"))
-  expect json.parse(as_json(Timetable.redraft(after, announce(before)))).json()
+  expect json.parse(as_json(redrafted(before, after))).json()
     == `{"trips":[{"day":"2027-05-16","groups":["Badr"],"people":60,"camp":"North",`
       + `"destination":"Shrine","route":"Main","departure":"21:40","arrival":"21:50",`
       + `"start_back":"23:50","back_in_camp":"24:00"},{"day":"2027-05-17","groups":["Amal"],`
@@ -261,7 +256,7 @@ test "companions are told that they start back later, as a new group has their o
   after.requests[1].stay_minutes = 60
   after.groups.push(group("N", 100))
   after.requests.push(short_visit("N", "06:40", "06:40", "06:40"))
-  expect redrafted(before, after) == """
+  expect as_text(redrafted(before, after)) == """
     DRAFT TIMETABLE
     Day         Leave  Arrive  Start back  In camp  Destination  Route  People  Groups
     2027-05-16  06:00  06:10   07:10       07:20    Shrine       Main   100     A + B
@@ -291,7 +286,7 @@ test "companions keep their trip when one of them goes home" {
   var after = copy before
   after.groups[2] = group("N", 100)
   after.requests[2] = short_visit("N", "06:00", "06:00", "06:00")
-  expect redrafted(before, after) == """
+  expect as_text(redrafted(before, after)) == """
     DRAFT TIMETABLE
     Day         Leave  Arrive  Start back  In camp  Destination  Route  People  Groups
     2027-05-16  06:00  06:10   06:40       06:50    Shrine       Main   60      A + B
@@ -318,7 +313,7 @@ test "the parts of a party that has split and grown can't push out a trip that h
   requests = ["A", "B", "X"].map(name => short_visit(name, "06:00", "06:00", "06:30"))
   before = over_the_bridge([companion("A"), companion("B"), group("X", 40)], requests)
   after = over_the_bridge([group("A", 50), group("B", 50), group("X", 40)], requests)
-  expect redrafted(before, after) == """
+  expect as_text(redrafted(before, after)) == """
     DRAFT TIMETABLE
     Day         Leave  Arrive  Start back  In camp  Destination  Route  People  Groups
     2027-05-16  06:00  06:10   06:40       06:50    Shrine       Main   50      A

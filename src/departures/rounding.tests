@@ -1,20 +1,11 @@
 // Which round time a party gets, and what it's told.
 import ./bottlenecks { Bottleneck, Companion, RoundTime }
+import ./excerpts { granted, reasons }
 import ./pilgrimage { Pilgrimage, Request, Restriction, RoundMinutes, Segment }
 import ./planner { Timetable }
 import ./random_samples { random_pilgrimage }
 import ./samples {
-  announce, at, companion, group, may, over_the_bridge, request, rounded_to, window,
-}
-
-// Describes each trip, as in "Amal 06:00".
-fn departures(timetable: Timetable) -> List<Text> {
-  timetable.trips.map(trip => "{trip.party.lead().group.name} {trip.departure}")
-}
-
-fn reasons(timetable: Timetable, name: Str) -> List<Bottleneck> {
-  setbacks = timetable.setbacks.filter(setback => setback.request.group == name)
-  setbacks.flat_map(setback => setback.bottlenecks)
+  at, companion, group, may, over_the_bridge, redrafted, request, rounded_to, window,
 }
 
 fn round_time(minutes: RoundMinutes) -> Bottleneck { :round_time(RoundTime { minutes }) }
@@ -38,7 +29,7 @@ fn closed(take p: Pilgrimage, from: Str, until: Str) -> Pilgrimage {
 }
 
 test "a party gets the nearest round time, or the earlier of two, and is told only that" {
-  (preferred, minutes, granted) = each(
+  (preferred, minutes, departure) = each(
     ("06:02", 5, "06:00"),
     ("06:03", 5, "06:05"),
     ("06:05", 10, "06:00"),
@@ -48,7 +39,7 @@ test "a party gets the nearest round time, or the earlier of two, and is told on
     ("99:59", 60, "99:00"),
   )
   timetable = Timetable.draft(alone(request("Amal", preferred, "00:00", "99:59"), minutes))
-  expect departures(timetable) == ["Amal {granted}"]
+  expect granted(timetable) == ["16 Amal {departure} Main"]
   expect reasons(timetable, "Amal") == [round_time(minutes)]
 }
 
@@ -59,25 +50,26 @@ test "a round preferred time that's granted isn't a change" {
 test "the next best time is measured from the preferred one, and not from its round time" {
   p = closed(alone(request("Amal", "06:01"), 10), "06:00", "06:10")
   timetable = Timetable.draft(p)
-  expect departures(timetable) == ["Amal 06:10"]
+  expect granted(timetable) == ["16 Amal 06:10 Main"]
   expect reasons(timetable, "Amal") is [:crowded(found)] and found.departure == at("06:00")
   expect timetable.inconvenience["Amal"].minutes_moved == 9
 }
 
 test "a round time outside a request's own windows is neither granted nor explained" {
   p = alone(request("Amal", "06:02", from: "06:01"), 5)
-  expect departures(Timetable.draft(p)) == ["Amal 06:05"]
+  expect granted(Timetable.draft(p)) == ["16 Amal 06:05 Main"]
   expect reasons(Timetable.draft(p), "Amal") == [round_time(5)]
 
   timetable = Timetable.draft(closed(p, "06:00", "06:10"))
-  expect departures(timetable) == ["Amal 06:10"]
+  expect granted(timetable) == ["16 Amal 06:10 Main"]
   expect reasons(timetable, "Amal") is [:crowded(found)] and found.departure == at("06:05")
 }
 
 test "the nearest round time may be in another window" {
   windows = [window("09:00", "10:00"), window("06:01", "06:04"), window("02:00", "02:58")]
   timetable = Timetable.draft(alone(Request { ..request("Amal", "06:02"), windows }, 5))
-  expect departures(timetable) == ["Amal 09:00"] and reasons(timetable, "Amal") == [round_time(5)]
+  expect granted(timetable) == ["16 Amal 09:00 Main"]
+    and reasons(timetable, "Amal") == [round_time(5)]
 }
 
 test "a request that accepts no round time is told so, but hasn't missed a trip" {
@@ -95,7 +87,7 @@ test "companions who share no round time are told apart from those who share no 
 
 test "a companion's window can stop the nearest round time, though it has the preferred one" {
   timetable = together(request("Amal", "06:02"), request("Badr", "06:04", from: "06:01"))
-  expect departures(timetable) == ["Amal 06:05"]
+  expect granted(timetable) == ["16 Amal+Badr 06:05 Main"]
   expect reasons(timetable, "Amal") == [:companion_window(Companion { group: "Badr" })]
   expect reasons(timetable, "Badr") == [round_time(5)]
 }
@@ -124,20 +116,20 @@ test "among equals, the party with fewer round times goes first, though it has m
     request("Badr", from: "05:51", to: "06:09"),
   ]
   p = rounded_to(10, over_the_bridge([group("Amal"), group("Badr")], requests))
-  expect departures(Timetable.draft(p)) == ["Badr 06:00", "Amal 05:50"]
+  expect granted(Timetable.draft(p)) == ["16 Badr 06:00 Main", "16 Amal 05:50 Main"]
 }
 
 test "a redraft keeps a time that isn't round, but gives a round one for a trip that's stopped" {
   requests = [request("Amal", "06:02"), request("Badr", "12:02", "11:00", "13:00")]
   before = over_the_bridge([group("Amal"), group("Badr")], requests)
-  timetable = Timetable.redraft(closed(rounded_to(5, before), "12:10", "12:20"), announce(before))
-  expect departures(timetable) == ["Amal 06:02", "Badr 12:00"]
+  timetable = redrafted(before, closed(rounded_to(5, before), "12:10", "12:20"))
+  expect granted(timetable) == ["16 Amal 06:02 Main", "16 Badr 12:00 Main"]
   expect reasons(timetable, "Amal").is_empty() and reasons(timetable, "Badr") == [round_time(5)]
 }
 
 test "a trip that's kept at its nearest round time is told that it was kept" {
   p = alone(request("Amal", "06:02"), 5)
-  expect reasons(Timetable.redraft(p, announce(p)), "Amal") == [:announced]
+  expect reasons(redrafted(p, p), "Amal") == [:announced]
 }
 
 test "no request is told that it's its own companion, or about a time it can't take" (seed: u64) {

@@ -3,7 +3,7 @@ import json
 import ./pilgrimage { Group, Pilgrimage, PositiveAmount, Request, RoundMinutes }
 import ./planner { Timetable }
 import ./report { as_json, as_text }
-import ./samples { announce, companion, group, over_the_bridge, request, rounded_to }
+import ./samples { companion, group, over_the_bridge, redrafted, request, rounded_to }
 
 // Everyone stays for the same time.
 fn plans(
@@ -233,7 +233,7 @@ test "an announced time stays as it is, and a late group gets a round one" {
   requests = [request("Amal"), request("Badr"), request("Dina", "06:12")]
   before = plans(1, groups[..2], requests[..2], bridge_meters: 350)
   after = plans(5, groups, requests, bridge_meters: 350)
-  expect as_text(Timetable.redraft(after, announce(before))) == """
+  expect as_text(redrafted(before, after)) == """
     DRAFT TIMETABLE
     Day         Leave  Arrive  Start back  In camp  Destination  Route  People  Groups
     2027-05-16  06:00  06:07   07:07       07:14    Shrine       Main   60      Amal
