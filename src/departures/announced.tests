@@ -1,9 +1,9 @@
 import random
-import ./pilgrimage { Group, Pilgrimage, Request, Restriction }
+import ./pilgrimage { Group, Pilgrimage, Request }
 import ./planner { Timetable }
 import ./random_samples { random_pilgrimage }
 import ./report { as_json }
-import ./samples { at, group, may, over_the_bridge, request }
+import ./samples { at, group, may, over_the_bridge, request, restriction }
 
 fn printed(p: Pilgrimage) -> Text { as_json(Timetable.draft(p)) }
 
@@ -39,9 +39,7 @@ test "a draft reads back though its trips and bottlenecks run past 99:59" {
   requests = ["Amal", "Badr"].map(name => request(name, "99:59", "99:59", "99:59"))
   var p = over_the_bridge([group("Amal"), group("Badr", 40), group("Dina")], requests)
   p.requests.push(Request { ..request("Dina", "99:59", "99:59", "99:59"), stay_minutes: 0 })
-  p.segments[0].restrictions = [
-    Restriction { day: may(20), from: at("06:00"), until: at("07:00"), limit: 70 },
-  ]
+  p.segments[0].restrictions = [restriction("06:00", "07:00", limit: 70, day: may(20))]
   text = printed(p)
   expect text.contains(`"from": "102:00"`)
   expect Announced.from_json(text).trips[0].back_in_camp == ClockTime { minutes: 6139 }

@@ -2,11 +2,7 @@ import random
 import ./excerpts { reasons }
 import ./pilgrimage { Group, Pilgrimage, Request, Restriction, Segment }
 import ./planner { Timetable }
-import ./samples { at, companion, group, may, over_the_bridge, request, with_ramp }
-
-fn closed(from: Str, until: Str) -> Restriction {
-  Restriction { day: may(16), from: at(from), until: at(until), limit: 0 }
-}
+import ./samples { at, companion, group, may, over_the_bridge, request, restriction, with_ramp }
 
 test "a changed request is told the segment, the interval and the headcounts" {
   p = over_the_bridge([group("Amal", 70), group("Badr")], [request("Amal"), request("Badr")])
@@ -28,7 +24,7 @@ test "a changed request is told the segment, the interval and the headcounts" {
 
 test "the bottleneck can be on the way back" {
   var p = over_the_bridge([group("Amal")], [request("Amal")])
-  p.segments[0].restrictions = [closed("08:10", "08:20")]
+  p.segments[0].restrictions = [restriction("08:10", "08:20", limit: 0)]
   expect reasons(Timetable.draft(p), "Amal") is [:crowded(found)]
     and found.leg == :back
     and found.from == at("08:10")
@@ -55,9 +51,9 @@ test "a segment that's too narrow is named before one that's only full" {
 
 test "an unplaced request is told what rules out most of its window" {
   var p = over_the_bridge([group("Amal")], [request("Amal", from: "06:00")])
-  p.segments[0].restrictions = [closed("06:00", "06:10")]
+  p.segments[0].restrictions = [restriction("06:00", "06:10", limit: 0)]
   p.segments.push(Segment { name: "Gate", meters: 50, limit: 100 })
-  p.segments[1].restrictions = [closed("06:20", "08:00")]
+  p.segments[1].restrictions = [restriction("06:20", "08:00", limit: 0)]
   p.routes[0].out.push("Gate")
   expect reasons(Timetable.draft(p), "Amal") is [:crowded(found)]
     and found.segment == "Gate"
@@ -66,7 +62,7 @@ test "an unplaced request is told what rules out most of its window" {
 
 test "a gate that's always too narrow is named, and not a bridge that's closed for a while" {
   var p = over_the_bridge([group("Amal")], [request("Amal")])
-  p.segments[0].restrictions = [closed("05:00", "06:10")]
+  p.segments[0].restrictions = [restriction("05:00", "06:10", limit: 0)]
   p.segments.push(Segment { name: "Gate", meters: 50, limit: 59 })
   p.routes[0].out.push("Gate")
   expect reasons(Timetable.draft(p), "Amal") is [:crowded(found)] and found.segment == "Gate"
@@ -96,14 +92,14 @@ test "no segment rules out more of an unplaced request's times than the one that
   var p = over_the_bridge([group("Amal")], [request("Amal", from: "06:00", to: "06:30")])
   p.segments = List.filled_by(4, i => {
     from = [6, 8][rng.below(2)] * 60 + rng.below(40)
-    restriction = Restriction {
+    lower = Restriction {
       day: may(16),
       from: ClockTime { minutes: from },
       until: ClockTime { minutes: from + 1 + rng.below(40) },
       limit: rng.below(60),
     }
 
-    Segment { name: "s{i}", meters: 100, limit: 55 + rng.below(40), restrictions: [restriction] }
+    Segment { name: "s{i}", meters: 100, limit: 55 + rng.below(40), restrictions: [lower] }
   })
 
   p.routes[0].out = p.segments.map(segment => segment.name)

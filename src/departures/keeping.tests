@@ -8,15 +8,11 @@ import ./planner { Timetable }
 import ./random_samples { random_pilgrimage, with_changes, with_leavers }
 import ./report { as_json }
 import ./samples {
-  all_at_six, announce, companion, group, over_the_bridge, redrafted, request, window, with_ramp,
+  all_at_six, announce, companion, group, over_the_bridge, redrafted, request, window, with_limit,
+  with_ramp, with_stays,
 }
 
 fn worst_off(take asker: Group) -> Group { Group { ..asker, earlier_missed_trips: 1 } }
-
-fn with_limit(take p: Pilgrimage, limit: u8) -> Pilgrimage {
-  p.segments[0].limit = limit
-  p
-}
 
 test "a new request pushes nobody out, even if its group is the worst off" {
   after = all_at_six([group("Amal"), worst_off(group("Dina"))])
@@ -129,9 +125,8 @@ test "an unchanged input keeps its trips and totals, from a draft or a redraft" 
 
 test "whoever goes home or leaves a party, those who stay keep their times" (seed: u64) {
   // Everyone walks alike and visits a place once a day, so no trip is retimed or paired afresh.
-  var before = random_pilgrimage(seed)
+  var before = with_stays(random_pilgrimage(seed), 10)
   for edit walker in before.groups { (walker.meters_per_minute, walker.column_meters) = (50, 0) }
-  for edit ask in before.requests { ask.stay_minutes = 10 }
   before.requests =
     Map.of(before.requests, ask => ((ask.group, ask.day, ask.destination), ask)).values()
 

@@ -1,9 +1,10 @@
 // Whole redrafts, as the owner spelled them out.
 import json
-import ./pilgrimage { Group, Pilgrimage, Request, Restriction }
+import ./pilgrimage { Group, Pilgrimage, Request }
 import ./report { as_json, as_text }
 import ./samples {
-  all_at_six, at, companion, group, may, over_the_bridge, redrafted, request, window, with_ramp,
+  all_at_six, companion, group, may, over_the_bridge, redrafted, request, restriction, window,
+  with_closure, with_ramp, with_stays,
 }
 
 test "a late group takes the room that is left" {
@@ -45,10 +46,7 @@ test "a late group takes the room that is left" {
 
 test "a closure moves only the trip that it stops" {
   before = all_at_six([group("Amal"), group("Badr"), group("Dana")])
-  var after = copy before
-  after.segments[0].restrictions = [
-    Restriction { day: may(16), from: at("08:00"), until: at("08:10"), limit: 0 },
-  ]
+  after = with_closure(before, "08:00", "08:10")
   expect as_text(redrafted(before, after)) == """
     DRAFT TIMETABLE
     Day         Leave  Arrive  Start back  In camp  Destination  Route  People  Groups
@@ -109,9 +107,7 @@ test "a lower limit keeps the trip of the group that the announced draft left wo
   requests = [16, 17].flat_map(day => [request("Amal", day: day), request("Badr", day: day)])
   var before = over_the_bridge([group("Amal"), group("Badr")], requests)
   before.segments[0].limit = 120
-  before.segments[0].restrictions = [
-    Restriction { day: may(17), from: at("06:00"), until: at("06:10"), limit: 100 },
-  ]
+  before.segments[0].restrictions = [restriction("06:00", "06:10", limit: 100, day: may(17))]
   var after = copy before
   after.segments[0].limit = 100
   after.requests[0].windows = [window("06:00", "06:00")]
@@ -245,17 +241,13 @@ test "an earlier day that is added keeps clear of the trips after midnight" {
       + `"now":{"departure":"00:00","route":"Main","start_back":"01:40"},"bottlenecks":[]}]}`
 }
 
-fn short_visit(name: Text, preferred: Str, from: Str, to: Str) -> Request {
-  Request { ..request(name, preferred, from, to), stay_minutes: 30 }
-}
-
 test "companions are told that they start back later, as a new group has their old time" {
-  requests = ["A", "B"].map(name => short_visit(name, "06:00", "06:00", "06:00"))
-  before = over_the_bridge([companion("A", 50), companion("B", 50)], requests)
+  requests = ["A", "B"].map(name => request(name, "06:00", "06:00", "06:00"))
+  before = with_stays(over_the_bridge([companion("A", 50), companion("B", 50)], requests), 30)
   var after = copy before
   after.requests[1].stay_minutes = 60
   after.groups.push(group("N", 100))
-  after.requests.push(short_visit("N", "06:40", "06:40", "06:40"))
+  after.requests.push(Request { ..request("N", "06:40", "06:40", "06:40"), stay_minutes: 30 })
   expect as_text(redrafted(before, after)) == """
     DRAFT TIMETABLE
     Day         Leave  Arrive  Start back  In camp  Destination  Route  People  Groups
@@ -281,11 +273,11 @@ test "companions are told that they start back later, as a new group has their o
 }
 
 test "companions keep their trip when one of them goes home" {
-  requests = ["A", "B", "C"].map(name => short_visit(name, "06:00", "06:00", "06:05"))
-  before = over_the_bridge(requests.map(ask => companion(ask.group)), requests)
+  requests = ["A", "B", "C"].map(name => request(name, "06:00", "06:00", "06:05"))
+  before = with_stays(over_the_bridge(requests.map(ask => companion(ask.group)), requests), 30)
   var after = copy before
   after.groups[2] = group("N", 100)
-  after.requests[2] = short_visit("N", "06:00", "06:00", "06:00")
+  after.requests[2] = Request { ..request("N", "06:00", "06:00", "06:00"), stay_minutes: 30 }
   expect as_text(redrafted(before, after)) == """
     DRAFT TIMETABLE
     Day         Leave  Arrive  Start back  In camp  Destination  Route  People  Groups
@@ -310,9 +302,11 @@ test "companions keep their trip when one of them goes home" {
 }
 
 test "the parts of a party that has split and grown can't push out a trip that hasn't" {
-  requests = ["A", "B", "X"].map(name => short_visit(name, "06:00", "06:00", "06:30"))
-  before = over_the_bridge([companion("A"), companion("B"), group("X", 40)], requests)
-  after = over_the_bridge([group("A", 50), group("B", 50), group("X", 40)], requests)
+  requests = ["A", "B", "X"].map(name => request(name, "06:00", "06:00", "06:30"))
+  before =
+    with_stays(over_the_bridge([companion("A"), companion("B"), group("X", 40)], requests), 30)
+  after =
+    with_stays(over_the_bridge([group("A", 50), group("B", 50), group("X", 40)], requests), 30)
   expect as_text(redrafted(before, after)) == """
     DRAFT TIMETABLE
     Day         Leave  Arrive  Start back  In camp  Destination  Route  People  Groups

@@ -1,7 +1,9 @@
 // Stewards act on what's printed, so these tests spell it out.
 import ./excerpts { section }
-import ./pilgrimage { Group, Pilgrimage, Request, Restriction, Route, Segment }
-import ./samples { at, companion, group, may, over_the_bridge, request, with_ramp }
+import ./pilgrimage { Group, Pilgrimage, Request, Route, Segment }
+import ./samples {
+  companion, group, may, over_the_bridge, request, restriction, with_limit, with_ramp, with_stays,
+}
 
 // Has one of each kind of bottleneck. It's listed out of order, since the report has to sort it.
 fn every_bottleneck() -> Pilgrimage {
@@ -83,9 +85,7 @@ fn past_midnight() -> Pilgrimage {
     [group("Amal"), group("Badr")],
     [request("Badr", "24:00", "24:00", "25:00"), request("Amal", "23:50", "23:00", "23:50")],
   )
-  p.segments[0].restrictions = [
-    Restriction { day: may(17), from: at("02:10"), until: at("02:30"), limit: 0 },
-  ]
+  p.segments[0].restrictions = [restriction("02:10", "02:30", limit: 0, day: may(17))]
   p
 }
 
@@ -149,16 +149,10 @@ test "a group's setbacks on one day are printed in order of time" {
     """
 }
 
-// The bridge takes 300 people here, and every stay is an hour.
-fn hour_visits(take groups: List<Group>, requests: [Request]) -> Pilgrimage {
-  var p = over_the_bridge(groups, requests.map(ask => Request { ..ask, stay_minutes: 60 }))
-  p.segments[0].limit = 300
-  p
-}
-
 test "the next group isn't let onto a segment until a column's tail has left it" {
   groups = ["Amal", "Badr"].map(name => Group { ..group(name, 200), column_meters: 50 })
-  p = hour_visits(groups, [request("Amal", from: "06:00"), request("Badr", from: "06:00")])
+  requests = groups.map(asker => request(asker.name, from: "06:00"))
+  p = with_stays(with_limit(over_the_bridge(groups, requests), 300), 60)
   expect as_text(Timetable.draft(p)) == """
     DRAFT TIMETABLE
     Day         Leave  Arrive  Start back  In camp  Destination  Route  People  Groups
@@ -184,12 +178,9 @@ test "companions' columns add up, and the last of them is through a gate before 
     Group { ..companion("Elders", 40), meters_per_minute: 40, column_meters: 30 },
     Group { ..companion("Helpers", 30), meters_per_minute: 60, column_meters: 20 },
   ]
-  requests = groups.map(asker => {
-    Request { ..request(asker.name, from: "05:30", to: "06:30"), stay_minutes: 32 }
-  })
-
-  var p = over_the_bridge(groups, requests)
-  shut = Restriction { day: may(16), from: at("06:10"), until: at("06:20"), limit: 0 }
+  requests = groups.map(asker => request(asker.name, from: "05:30", to: "06:30"))
+  var p = with_stays(over_the_bridge(groups, requests), 32)
+  shut = restriction("06:10", "06:20", limit: 0)
   p.segments = [
     Segment { name: "Lane", meters: 400, limit: 300 },
     Segment { name: "Gate", meters: 40, limit: 300, restrictions: [shut] },
@@ -218,7 +209,8 @@ test "companions' columns add up, and the last of them is through a gate before 
 
 test "a group doesn't leave again until its tail is back" {
   amal = Group { ..group("Amal", 200), column_meters: 100 }
-  var p = hour_visits([amal], [request("Amal", from: "06:00", to: "06:00")])
+  first = request("Amal", from: "06:00", to: "06:00")
+  var p = with_stays(with_limit(over_the_bridge([amal], [first]), 300), 60)
   p.segments.push(Segment { name: "Path", meters: 100, limit: 300 })
   p.routes.push(Route { name: "Side", camp: "North", destination: "Well", out: ["Path"] })
   p.requests.push(Request {
@@ -254,7 +246,10 @@ test "asking for a place with no route doesn't buy first choice on the next day"
     for name in ["Amal", "Badr"] { requests.push(request(name, from: "05:30", day: day)) }
   }
 
-  p = hour_visits([group("Amal", 200), group("Badr", 200)], requests)
+  p = with_stays(
+    with_limit(over_the_bridge([group("Amal", 200), group("Badr", 200)], requests), 300),
+    60,
+  )
   expect as_text(Timetable.draft(p)) == """
     DRAFT TIMETABLE
     Day         Leave  Arrive  Start back  In camp  Destination  Route  People  Groups
@@ -293,10 +288,8 @@ test "a closed bridge costs a missed trip, and companions who don't agree miss n
     request("Helpers", "09:00", "09:00", "09:30", day: 17),
     request("Amal", "12:00", "12:00", "12:30"),
   ]
-  var p = hour_visits(groups, requests)
-  p.segments[0].restrictions = [
-    Restriction { day: may(16), from: at("12:00"), until: at("13:00"), limit: 0 },
-  ]
+  var p = with_stays(with_limit(over_the_bridge(groups, requests), 300), 60)
+  p.segments[0].restrictions = [restriction("12:00", "13:00", limit: 0)]
   expect as_text(Timetable.draft(p)) == """
     DRAFT TIMETABLE
     Day  Leave  Arrive  Start back  In camp  Destination  Route  People  Groups

@@ -1,11 +1,12 @@
 // Which round time a party gets, and what it's told.
 import ./bottlenecks { Bottleneck, Companion, RoundTime }
 import ./excerpts { granted, reasons }
-import ./pilgrimage { Pilgrimage, Request, Restriction, RoundMinutes, Segment }
+import ./pilgrimage { Pilgrimage, Request, RoundMinutes, Segment }
 import ./planner { Timetable }
 import ./random_samples { random_pilgrimage }
 import ./samples {
-  at, companion, group, may, over_the_bridge, redrafted, request, rounded_to, window,
+  at, companion, group, over_the_bridge, redrafted, request, restriction, rounded_to, window,
+  with_closure,
 }
 
 fn round_time(minutes: RoundMinutes) -> Bottleneck { :round_time(RoundTime { minutes }) }
@@ -17,15 +18,6 @@ fn alone(take ask: Request, minutes: RoundMinutes) -> Pilgrimage {
 fn together(take amal: Request, take badr: Request) -> Timetable {
   family = [companion("Amal"), companion("Badr")]
   Timetable.draft(rounded_to(5, over_the_bridge(family, [amal, badr])))
-}
-
-fn closure(from: Str, until: Str) -> Restriction {
-  Restriction { day: may(16), from: at(from), until: at(until), limit: 0 }
-}
-
-fn closed(take p: Pilgrimage, from: Str, until: Str) -> Pilgrimage {
-  p.segments[0].restrictions.push(closure(from, until))
-  p
 }
 
 test "a party gets the nearest round time, or the earlier of two, and is told only that" {
@@ -48,7 +40,7 @@ test "a round preferred time that's granted isn't a change" {
 }
 
 test "the next best time is measured from the preferred one, and not from its round time" {
-  p = closed(alone(request("Amal", "06:01"), 10), "06:00", "06:10")
+  p = with_closure(alone(request("Amal", "06:01"), 10), "06:00", "06:10")
   timetable = Timetable.draft(p)
   expect granted(timetable) == ["16 Amal 06:10 Main"]
   expect reasons(timetable, "Amal") is [:crowded(found)] and found.departure == at("06:00")
@@ -60,7 +52,7 @@ test "a round time outside a request's own windows is neither granted nor explai
   expect granted(Timetable.draft(p)) == ["16 Amal 06:05 Main"]
   expect reasons(Timetable.draft(p), "Amal") == [round_time(5)]
 
-  timetable = Timetable.draft(closed(p, "06:00", "06:10"))
+  timetable = Timetable.draft(with_closure(p, "06:00", "06:10"))
   expect granted(timetable) == ["16 Amal 06:10 Main"]
   expect reasons(timetable, "Amal") is [:crowded(found)] and found.departure == at("06:05")
 }
@@ -100,8 +92,11 @@ test "an unplaced request is told what rules out the most of its round times" {
     Segment { name: "Gate", meters: 50, limit: 100 },
     Segment { name: "Bridge", meters: 50, limit: 100 },
   ]
-  p.segments[0].restrictions = [closure("06:00", "06:01"), closure("06:30", "06:31")]
-  p.segments[1].restrictions = [closure("06:02", "06:31")]
+  p.segments[0].restrictions = [
+    restriction("06:00", "06:01", limit: 0),
+    restriction("06:30", "06:31", limit: 0),
+  ]
+  p.segments[1].restrictions = [restriction("06:02", "06:31", limit: 0)]
   p.routes[0].out = ["Gate", "Bridge"]
   expect reasons(Timetable.draft(rounded_to(1, p)), "Amal") is [:crowded(by_minute)]
     and by_minute.segment == "Bridge"
@@ -122,7 +117,7 @@ test "among equals, the party with fewer round times goes first, though it has m
 test "a redraft keeps a time that isn't round, but gives a round one for a trip that's stopped" {
   requests = [request("Amal", "06:02"), request("Badr", "12:02", "11:00", "13:00")]
   before = over_the_bridge([group("Amal"), group("Badr")], requests)
-  timetable = redrafted(before, closed(rounded_to(5, before), "12:10", "12:20"))
+  timetable = redrafted(before, with_closure(rounded_to(5, before), "12:10", "12:20"))
   expect granted(timetable) == ["16 Amal 06:02 Main", "16 Badr 12:00 Main"]
   expect reasons(timetable, "Amal").is_empty() and reasons(timetable, "Badr") == [round_time(5)]
 }

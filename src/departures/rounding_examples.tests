@@ -1,30 +1,21 @@
 // Whole drafts at round times, as the owner spelled them out.
 import json
-import ./pilgrimage { Group, Pilgrimage, PositiveAmount, Request, RoundMinutes }
+import ./pilgrimage { Group, Pilgrimage, Request }
 import ./planner { Timetable }
 import ./report { as_json, as_text }
-import ./samples { companion, group, over_the_bridge, redrafted, request, rounded_to }
+import ./samples { companion, group, over_the_bridge, redrafted, request, rounded_to, with_stays }
 
-// Everyone stays for the same time.
-fn plans(
-  round_to: RoundMinutes,
-  take groups: List<Group>,
-  requests: [Request],
-  bridge_meters: PositiveAmount = 500,
-  stay_minutes: u8 = 60,
-) -> Pilgrimage {
-  var p = over_the_bridge(groups, requests.map(ask => Request { ..ask, stay_minutes }))
-  p.segments[0].meters = bridge_meters
-  rounded_to(round_to, p)
+// It takes seven minutes to cross, so a trip's later times aren't round.
+fn over_a_short_bridge(take groups: List<Group>, take requests: List<Request>) -> Pilgrimage {
+  var p = over_the_bridge(groups, requests)
+  p.segments[0].meters = 350
+  p
 }
 
 test "a group that's crowded out goes to the next round time with room" {
-  p = plans(
-    5,
-    [group("Amal"), group("Badr")],
-    [request("Amal"), request("Badr")],
-    bridge_meters: 350,
-  )
+  requests = [request("Amal"), request("Badr")]
+  groups = [group("Amal"), group("Badr")]
+  p = rounded_to(5, with_stays(over_a_short_bridge(groups, requests), 60))
   expect as_text(Timetable.draft(p)) == """
     DRAFT TIMETABLE
     Day         Leave  Arrive  Start back  In camp  Destination  Route  People  Groups
@@ -52,7 +43,7 @@ test "departures are rounded up or down, and nothing else is" {
     request("Dina", "23:58", "23:00", "25:00"),
   ]
   groups = requests.map(ask => group(ask.group, 30))
-  p = plans(5, groups, requests, bridge_meters: 350, stay_minutes: 33)
+  p = rounded_to(5, with_stays(over_a_short_bridge(groups, requests), 33))
   expect as_text(Timetable.draft(p)) == """
     DRAFT TIMETABLE
     Day         Leave  Arrive  Start back  In camp  Destination  Route  People  Groups
@@ -80,11 +71,9 @@ test "departures are rounded up or down, and nothing else is" {
 }
 
 test "of two round times as near, only the earlier is told as round_time in JSON" {
-  p = plans(
-    10,
-    [group("Amal"), group("Badr")],
-    [request("Amal", "06:05"), request("Badr", "06:05")],
-  )
+  requests = [request("Amal", "06:05"), request("Badr", "06:05")]
+  groups = [group("Amal"), group("Badr")]
+  p = rounded_to(10, with_stays(over_the_bridge(groups, requests), 60))
   expect json.parse(as_json(Timetable.draft(p))).json()
     == `{"trips":[{"day":"2027-05-16","groups":["Amal"],"people":60,"camp":"North",`
       + `"destination":"Shrine","route":"Main","departure":"06:00","arrival":"06:10",`
@@ -105,7 +94,8 @@ test "of two round times as near, only the earlier is told as round_time in JSON
 
 test "each companion is told about its own nearest round time" {
   requests = [request("Amal", "06:07"), request("Badr", "05:56"), request("Dina", "06:25")]
-  p = plans(15, requests.map(ask => companion(ask.group)), requests)
+  groups = requests.map(ask => companion(ask.group))
+  p = rounded_to(15, with_stays(over_the_bridge(groups, requests), 60))
   expect as_text(Timetable.draft(p)) == """
     DRAFT TIMETABLE
     Day         Leave  Arrive  Start back  In camp  Destination  Route  People  Groups
@@ -136,7 +126,8 @@ test "only round times break a tie, or are shown to an unplaced request" {
     request("Badr", from: "05:26", to: "06:29"),
     request("Dina", "12:03", "11:00", "13:00"),
   ]
-  p = plans(5, [group("Amal"), group("Badr"), group("Dina", 101)], requests)
+  groups = [group("Amal"), group("Badr"), group("Dina", 101)]
+  p = rounded_to(5, with_stays(over_the_bridge(groups, requests), 60))
   expect as_text(Timetable.draft(p)) == """
     DRAFT TIMETABLE
     Day         Leave  Arrive  Start back  In camp  Destination  Route  People  Groups
@@ -167,7 +158,8 @@ test "minutes lost to rounding earn first choice on later days" {
     request("Amal", day: 17),
     request("Badr", day: 17),
   ]
-  p = plans(5, [group("Amal"), group("Badr")], requests)
+  groups = [group("Amal"), group("Badr")]
+  p = rounded_to(5, with_stays(over_the_bridge(groups, requests), 60))
   expect as_text(Timetable.draft(p)) == """
     DRAFT TIMETABLE
     Day         Leave  Arrive  Start back  In camp  Destination  Route  People  Groups
@@ -200,7 +192,8 @@ test "a request that accepts no round time doesn't earn first choice" {
     request("B", day: 17),
     request("Z", day: 17),
   ]
-  p = plans(5, [group("A"), group("B"), group("Z")], requests, stay_minutes: 30)
+  groups = [group("A"), group("B"), group("Z")]
+  p = rounded_to(5, with_stays(over_the_bridge(groups, requests), 30))
   expect as_text(Timetable.draft(p)) == """
     DRAFT TIMETABLE
     Day         Leave  Arrive  Start back  In camp  Destination  Route  People  Groups
@@ -231,8 +224,8 @@ test "a request that accepts no round time doesn't earn first choice" {
 test "an announced time stays as it is, and a late group gets a round one" {
   groups = [group("Amal"), group("Badr"), group("Dina")]
   requests = [request("Amal"), request("Badr"), request("Dina", "06:12")]
-  before = plans(1, groups[..2], requests[..2], bridge_meters: 350)
-  after = plans(5, groups, requests, bridge_meters: 350)
+  before = with_stays(over_a_short_bridge(groups[..2], requests[..2]), 60)
+  after = rounded_to(5, with_stays(over_a_short_bridge(groups, requests), 60))
   expect as_text(redrafted(before, after)) == """
     DRAFT TIMETABLE
     Day         Leave  Arrive  Start back  In camp  Destination  Route  People  Groups

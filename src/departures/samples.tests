@@ -3,7 +3,8 @@ import time
 import ./announced { Announced }
 import ./clock { ClockTime }
 import ./pilgrimage {
-  Group, Name, Pilgrimage, PositiveAmount, Request, RoundMinutes, Route, Segment, Window,
+  Amount, Group, Name, Pilgrimage, PositiveAmount, Request, Restriction, RoundMinutes, Route,
+  Segment, Window,
 }
 import ./planner { Timetable }
 import ./report { as_json }
@@ -13,6 +14,10 @@ pub fn at(text: Str) -> ClockTime { ClockTime.read(text) else panic("that's a ti
 pub fn may(day: Int) -> time.Date { time.Date.of(2027, 5, day) else panic("that's a date") }
 
 pub fn window(from: Str, to: Str) -> Window { Window { from: at(from), to: at(to) } }
+
+pub fn restriction(from: Str, until: Str, limit: Amount, day: time.Date = may(16)) -> Restriction {
+  Restriction { day, from: at(from), until: at(until), limit }
+}
 
 // It takes ten minutes to cross the bridge.
 pub fn group(name: Name, people: PositiveAmount = 60) -> Group {
@@ -56,6 +61,24 @@ pub fn companion(name: Name, people: PositiveAmount = 30) -> Group {
 pub fn with_ramp(take p: Pilgrimage) -> Pilgrimage {
   p.segments.push(Segment { name: "Ramp", meters: 500, limit: 100, step_free: true })
   p.routes.push(Route { name: "Level", camp: "North", destination: "Shrine", out: ["Ramp"] })
+  p
+}
+
+// Sets the bridge's limit.
+pub fn with_limit(take p: Pilgrimage, limit: Amount) -> Pilgrimage {
+  p.segments[0].limit = limit
+  p
+}
+
+// Closes the bridge for a while on the 16th.
+pub fn with_closure(take p: Pilgrimage, from: Str, until: Str) -> Pilgrimage {
+  p.segments[0].restrictions.push(restriction(from, until, limit: 0))
+  p
+}
+
+// Gives every request the same stay.
+pub fn with_stays(take p: Pilgrimage, minutes: Amount) -> Pilgrimage {
+  for edit ask in p.requests { ask.stay_minutes = minutes }
   p
 }
 
