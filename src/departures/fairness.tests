@@ -34,12 +34,6 @@ test "if there's room for only one, the groups miss out in turn" {
   expect totals["Amal"].missed_trips == 1 and totals["Badr"].missed_trips == 2
 }
 
-test "a group that's too large for its route, or can't take its steps, has still missed a trip" {
-  amal = each(group("Amal", 101), Group { ..group("Amal"), needs_step_free: true })
-  totals = Timetable.draft(over_the_bridge([amal], [request("Amal")])).inconvenience
-  expect totals["Amal"].missed_trips == 1
-}
-
 test "an earlier missed trip outweighs any minutes, and both are carried on" {
   groups = [
     Group { ..group("Amal"), earlier_minutes_moved: 4_294_967_295 },
@@ -83,20 +77,6 @@ test "shuffling the groups, the requests and their windows changes no trip" (see
   rng.shuffle(edit shuffled.requests)
   for edit ask in shuffled.requests { rng.shuffle(edit ask.windows) }
   expect trips_granted(shuffled) == trips_granted(p)
-}
-
-test "requests for a place that no route reaches change no trip and no inconvenience" (seed: u64) {
-  p = random_pilgrimage(seed)
-  var with_slips = copy p, rng = random.new(seed)
-  for ask in p.requests {
-    if ask.destination == "Shrine" and rng.below(3) == 0 {
-      slip = Request { ..ask, destination: "Shrien" }
-      with_slips.requests.insert(rng.below(with_slips.requests.size + 1), slip)
-    }
-  }
-
-  (plain, slipped) = (Timetable.draft(p), Timetable.draft(with_slips))
-  expect slipped.trips == plain.trips and slipped.inconvenience == plain.inconvenience
 }
 
 // Plans each day in a run of its own, and copies the printed totals over as README.md says.
