@@ -63,6 +63,15 @@ test "round times that don't divide an hour are refused, and the field is named"
   })
 }
 
+test "a misspelled field is refused, and named" with scenarios {
+  with_tool(() => {
+    input = example.replace(`"needs_step_free"`, `"need_step_free"`)
+    expect run_command("-", input: input) == refusal(
+      `"groups[2]": line 18: need_step_free isn't allowed here. Did you mean needs_step_free?`
+    )
+  })
+}
+
 test "a misspelled party is refused, with its name and its group" with scenarios {
   with_tool(() => {
     input = example.replace(`60, "party": "Noor"`, `60, "party": "Noor "`)

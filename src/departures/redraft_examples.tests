@@ -332,3 +332,129 @@ test "the parts of a party that has split and grown can't push out a trip that h
 
     """
 }
+
+test "companions who withdraw from different trips are each named for their own" {
+  requests = ["A", "B", "C"].flat_map(name => {
+    [request(name, "06:00", "05:30", "06:30"), request(name, "18:00", "17:30", "18:30")]
+  })
+
+  groups = [companion("A"), companion("B"), companion("C")]
+  before = with_stays(over_the_bridge(groups, requests), 30)
+  var after = copy before
+  after.requests.retain(ask => not ["B 06:00", "C 18:00"].has("{ask.group} {ask.preferred}"))
+  expect as_text(redrafted(before, after)) == """
+    DRAFT TIMETABLE
+    Day  Leave  Arrive  Start back  In camp  Destination  Route  People  Groups
+
+    CHANGED REQUESTS: 0
+
+    UNPLACED REQUESTS: 4
+    2027-05-16  A to Shrine at 06:00: unplaced
+      its companion B didn't ask for this trip
+    2027-05-16  A to Shrine at 18:00: unplaced
+      its companion C didn't ask for this trip
+    2027-05-16  B to Shrine at 18:00: unplaced
+      its companion C didn't ask for this trip
+    2027-05-16  C to Shrine at 06:00: unplaced
+      its companion B didn't ask for this trip
+
+    INCONVENIENCE SO FAR
+    Group  Missed trips  Minutes moved
+    A                 0              0
+    B                 0              0
+    C                 0              0
+
+    DIFFERENCES: 6
+    2027-05-16  A to Shrine at 06:00: was 06:00 by Main, now no trip
+      its companion B didn't ask for this trip
+    2027-05-16  A to Shrine at 18:00: was 18:00 by Main, now no trip
+      its companion C didn't ask for this trip
+    2027-05-16  B to Shrine at 06:00: was 06:00 by Main, now no trip
+    2027-05-16  B to Shrine at 18:00: was 18:00 by Main, now no trip
+      its companion C didn't ask for this trip
+    2027-05-16  C to Shrine at 06:00: was 06:00 by Main, now no trip
+      its companion B didn't ask for this trip
+    2027-05-16  C to Shrine at 18:00: was 18:00 by Main, now no trip
+
+    """
+}
+
+test "a lost trip's differences give no reason if all still ask for as many visits" {
+  requests = ["A", "B"].map(name => request(name, "06:00", "05:30", "06:30"))
+  before = over_the_bridge([companion("A"), companion("B")], requests)
+  var after = copy before
+  after.requests[1] = request("B", "18:00", "17:30", "18:30")
+  expect as_text(redrafted(with_stays(before, 30), with_stays(after, 30))) == """
+    DRAFT TIMETABLE
+    Day  Leave  Arrive  Start back  In camp  Destination  Route  People  Groups
+
+    CHANGED REQUESTS: 0
+
+    UNPLACED REQUESTS: 2
+    2027-05-16  A to Shrine at 06:00: unplaced
+      no time is acceptable to all its companions
+    2027-05-16  B to Shrine at 18:00: unplaced
+      no time is acceptable to all its companions
+
+    INCONVENIENCE SO FAR
+    Group  Missed trips  Minutes moved
+    A                 0              0
+    B                 0              0
+
+    DIFFERENCES: 2
+    2027-05-16  A to Shrine at 06:00: was 06:00 by Main, now no trip
+    2027-05-16  B to Shrine at 06:00: was 06:00 by Main, now no trip
+
+    """
+}
+
+test "a group that stays longer leaves earlier, to be back for its next trip" {
+  requests = [request("A"), request("A", "06:50", "06:50", "06:50")]
+  before = with_stays(over_the_bridge([group("A")], requests), 30)
+  var after = copy before
+  after.requests[0].stay_minutes = 35
+  expect as_text(redrafted(before, after)) == """
+    DRAFT TIMETABLE
+    Day         Leave  Arrive  Start back  In camp  Destination  Route  People  Groups
+    2027-05-16  05:55  06:05   06:40       06:50    Shrine       Main   60      A
+    2027-05-16  06:50  07:00   07:30       07:40    Shrine       Main   60      A
+
+    CHANGED REQUESTS: 1
+    2027-05-16  A to Shrine at 06:00: moved to 05:55
+      by Main at 06:00: it would overlap another of its trips
+
+    UNPLACED REQUESTS: 0
+
+    INCONVENIENCE SO FAR
+    Group  Missed trips  Minutes moved
+    A                 0              5
+
+    DIFFERENCES: 1
+    2027-05-16  A to Shrine at 06:00: was 06:00 by Main, now 05:55 by Main
+      by Main at 06:00: it would overlap another of its trips
+
+    """
+}
+
+test "a trip whose route is renamed is listed, with no reason" {
+  before = with_stays(over_the_bridge([group("A")], [request("A", "06:00", "06:00", "06:00")]), 30)
+  var after = copy before
+  after.routes[0].name = "New"
+  expect as_text(redrafted(before, after)) == """
+    DRAFT TIMETABLE
+    Day         Leave  Arrive  Start back  In camp  Destination  Route  People  Groups
+    2027-05-16  06:00  06:10   06:40       06:50    Shrine       New    60      A
+
+    CHANGED REQUESTS: 0
+
+    UNPLACED REQUESTS: 0
+
+    INCONVENIENCE SO FAR
+    Group  Missed trips  Minutes moved
+    A                 0              0
+
+    DIFFERENCES: 1
+    2027-05-16  A to Shrine at 06:00: was 06:00 by Main, now 06:00 by New
+
+    """
+}
