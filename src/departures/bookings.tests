@@ -1,13 +1,12 @@
 import ./course { ways_by_ends }
-import ./party { form_parties }
 import ./pilgrimage { Amount, PositiveAmount }
-import ./samples { at, group, may, over_the_bridge, request }
+import ./samples { at, group, may, over_the_bridge, parties_of, request }
 
 // Sixty people cross the bridge, which takes ten minutes each way.
 fn trip(departure: Str, stay_minutes: Amount = 120) -> Trip {
   p = over_the_bridge([group("Amal")], [request("Amal", from: "03:00", to: "23:00")])
   course = ways_by_ends(p)[("North", "Shrine")][0].follow(50, 0, stay_minutes)
-  Trip { party: form_parties(p)[0], course, departure: at(departure) }
+  Trip { party: parties_of(p)[0], course, departure: at(departure) }
 }
 
 fn booked(take first: Trip) -> Bookings {
@@ -23,7 +22,7 @@ fn booked(take first: Trip) -> Bookings {
 
 // Whether another group of this size could cross.
 fn Bookings.takes(self, people: PositiveAmount, departure: Str, day: Int = 16) -> Bool {
-  party = form_parties(over_the_bridge([group("Badr", people)], [request("Badr")]))[0]
+  party = parties_of(over_the_bridge([group("Badr", people)], [request("Badr")]))[0]
   @has_room(party, trip(departure).course.passes, midnight(may(day)) + at(departure).minutes)
 }
 

@@ -168,12 +168,13 @@ pub fn why_left_over(left_over: LeftOver, member: Member) -> List<Bottleneck> {
 // `why_left_over`.
 pub fn why_unplaced(
   bookings: Bookings,
+  left_over: LeftOver,
   party: Party,
   courses: [Course],
   round_to: RoundMinutes,
 ) -> List<Bottleneck>? {
   if courses.is_empty() { return [:no_route] }
-  if party.is_left_over() { return none }
+  if left_over.has(party) { return none }
   times = party.times_by_preference(round_to)
   if times.is_empty() { return [:round_time(RoundTime { minutes: round_to })] }
   courses.map(course => main_bottleneck(bookings, party, course, times))

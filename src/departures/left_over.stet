@@ -1,40 +1,38 @@
 // The requests that pairing left over. They're put into parties in order of time, whatever their
 // windows, so such a party doesn't show who is missing for each, or which went together before.
-import time
 import ./announced { Announced }
+import ./pairing { Outing, Pairing }
 import ./party { Member, Party }
-import ./pilgrimage { Group, Name, Request, Window }
+import ./pilgrimage { Name, Request, Window, Wish }
 
-// The visits of one named party to one place on one day.
-data Outing { party: Name, day: time.Date, destination: Name }
+pub type LeftOver {
+  wishes: Set<Wish> = Set(),
 
-fn Outing.of(member: Member) -> Outing? {
-  ask = member.request
-  Outing { party: try member.group.party, day: ask.day, destination: ask.destination }
+  // The outings for which companions asked for different numbers of visits. Each has every
+  // companion, with the windows of its left-over requests.
+  uneven: Map<Outing, Map<Name, List<Window>>> = Map(),
 }
 
-// Wherever companions asked for different numbers of visits, it has each of them, with the windows
-// of its left-over requests.
-pub type LeftOver { windows: Map<Outing, Map<Name, List<Window>>> }
+pub fn LeftOver.new(pairing: Pairing) -> LeftOver {
+  var left_over = LeftOver {}
+  for outing, by_companion in pairing.left_over {
+    for _, own in by_companion { left_over.wishes.extend(own.map(request => request.wish())) }
 
-pub fn LeftOver.new(groups: [Group], parties: [Party]) -> LeftOver {
-  companies = groups.group_by(group => group.party)
-  var windows = Map<Outing, Map<Name, List<Window>>>()
-  for party in parties {
-    if party.absent.is_empty() { continue }
-    outing = Outing.of(party.lead()) else panic("it has companions")
-    if not windows.has(outing) {
-      windows[outing] = Map.of(companies[outing.party], group => (group.name, List<Window>()))
+    // A shared visit takes one request from each, so what's left is as uneven as what was asked.
+    if Set.of(by_companion.map((_, own) => own.size)).size > 1 {
+      windows = by_companion.map((name, own) => (name, own.flat_map(request => request.windows)))
+      left_over.uneven[outing] = Map.of_pairs(windows)
     }
   }
 
-  for party in parties {
-    edit by_group = windows.get(Outing.of(party.lead()) else continue) else continue
-    if not party.is_left_over() { continue }
-    for member in party.members { by_group[member.group.name].extend(member.request.windows) }
-  }
+  left_over
+}
 
-  LeftOver { windows }
+// A party's requests are either all shared or all left over.
+pub fn LeftOver.has(self, party: Party) -> Bool { @wishes.has(party.lead().request.wish()) }
+
+fn outing_of(member: Member) -> Outing {
+  Outing.of(member.group.party else panic("only companions are left over"), member.request)
 }
 
 fn shares_a_minute(request: Request, windows: [Window]) -> Bool {
@@ -46,7 +44,7 @@ fn shares_a_minute(request: Request, windows: [Window]) -> Bool {
 // The companions who have no left-over request that shares a minute with the member's. There are
 // none if they all asked for as many visits.
 pub fn LeftOver.missing_for(self, member: Member) -> List<Name> {
-  by_group = @windows.get(Outing.of(member) else return []) else return []
+  by_group = @uneven.get(outing_of(member)) else return []
   by_group.filter_map((name, windows) => {
     if shares_a_minute(member.request, windows) { none } else { name }
   })
@@ -57,8 +55,9 @@ pub fn LeftOver.missing_for(self, member: Member) -> List<Name> {
 pub fn LeftOver.remnants(self, parties: [Party], announced: Announced) -> List<Party> {
   var by_trip = Map<(Outing, Size), List<Member>>()
   for party in parties {
-    outing = Outing.of(party.lead()) else continue
-    if not (@windows.has(outing) and party.is_left_over()) { continue }
+    if not @has(party) { continue }
+    outing = outing_of(party.lead())
+    if not @uneven.has(outing) { continue }
     for member in party.members {
       position = announced.position_of(member.request.wish()) else continue
       by_trip.get_or_insert((outing, position), []).push(member)
@@ -68,7 +67,7 @@ pub fn LeftOver.remnants(self, parties: [Party], announced: Announced) -> List<P
   by_trip.filter_map(((outing, position), members) => {
     present = Set.of(members.map(member => member.group.name))
     names = announced.trips[position].wishes.map(wish => wish.group)
-    absent = names.filter(name => @windows[outing].has(name) and not present.has(name))
+    absent = names.filter(name => @uneven[outing].has(name) and not present.has(name))
     if absent.is_empty() { none } else { Party { members, absent } }
   })
 }

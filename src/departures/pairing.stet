@@ -1,6 +1,17 @@
-// Chooses which of their visits companions make together, if they ask for one place more than once
-// in a day.
-import ./pilgrimage { Group, Name, Request }
+// Chooses which of their visits to a place companions make together, and which requests are left
+// over. left_over.stet says what becomes of those.
+import time
+import ./pilgrimage { Name, Pilgrimage, Request }
+
+// The visits of one named party to one place on one day.
+pub data Outing { party: Name, day: time.Date, destination: Name }
+
+pub fn Outing.of(party: Name, request: Request) -> Outing {
+  Outing { party, day: request.day, destination: request.destination }
+}
+
+// Some of an outing's requests, by group. It has every companion, in the order of the input.
+pub type ByCompanion = Map<Name, List<Request>>
 
 // One request from each companion, with a time that suits them all. `minutes_moved` is the least
 // that they could be moved in total.
@@ -53,49 +64,76 @@ fn meetings_in_order(asks: [List<Request>]) -> List<Meeting> {
   meetings
 }
 
+// One way to pair an outing's requests. `left_over` has a list for each companion.
+data Arrangement { meetings: List<Meeting>, left_over: List<List<Request>> }
+
 // Adds the closest meeting of the requests that are left, until they have no time in common.
-fn completed(take meetings: List<Meeting>, take asks: List<List<Request>>) -> List<Meeting> {
+fn completed(take meetings: List<Meeting>, take asks: List<List<Request>>) -> Arrangement {
   var done = 0
   loop {
-    if done == meetings.size { meetings.push(closest_meeting(asks) else return meetings) }
+    if done == meetings.size { meetings.push(closest_meeting(asks) else break) }
     for at, request in meetings[done].requests {
       asks[at].remove(asks[at].find(request) else panic("a request is only paired once"))
     }
 
     done += 1
   }
+
+  Arrangement { meetings, left_over: asks }
 }
 
-fn rank(meetings: [Meeting]) -> (Int, Int) {
-  (-meetings.size, meetings.sum(meeting => meeting.minutes_moved))
+fn Arrangement.rank(self) -> (Int, Int) {
+  (-@meetings.size, @meetings.sum(meeting => meeting.minutes_moved))
 }
 
 // Pairing in order goes astray if a companion skips a visit, and pairing the closest first can use
 // up a request that another visit needs. So this tries both.
-fn best_meetings(asks: [List<Request>]) -> List<Meeting> {
+fn best_arrangement(take asks: List<List<Request>>) -> Arrangement {
+  if asks.any(own => own.is_empty()) { return Arrangement { meetings: [], left_over: asks } }
   in_order = completed(meetings_in_order(asks), asks)
   closest_first = completed([], asks)
-  if rank(closest_first) < rank(in_order) { closest_first } else { in_order }
+  if closest_first.rank() < in_order.rank() { closest_first } else { in_order }
 }
 
-// For each group of one company, the requests that have met with all of its companions'.
-pub type Pairing { shared: Map<Name, List<Request>> }
+fn requests_by_outing(pilgrimage: Pilgrimage) -> Map<Outing, ByCompanion> {
+  companions = pilgrimage.groups.filter_map(group => (group.name, try group.party))
+  party_of = Map.of_pairs(companions)
+  companies = companions.group_by(((_, party)) => party)
+  var outings = Map<Outing, ByCompanion>()
+  for request in pilgrimage.requests {
+    party = party_of.get(request.group) else continue
+    edit asked = outings.get_or_insert_by(Outing.of(party, request), () => {
+      Map.of(companies[party], ((name, _)) => (name, List<Request>()))
+    })
 
-pub fn Pairing.new(company: [Group], requests_by_group: Map<Name, List<Request>>) -> Pairing {
-  var shared = Map<Name, List<Request>>()
-  if company.size < 2 { return Pairing { shared } }
-  by_place = company.map(group => {
-    requests = requests_by_group.get(group.name) else []
-    requests.sorted_by(visit_order).group_by(ask => (ask.day, ask.destination))
-  })
-
-  for place, _ in by_place[0] {
-    for meeting in best_meetings(by_place.map(own => own.get(place) else [])) {
-      for request in meeting.requests { shared.get_or_insert(request.group, []).push(request) }
-    }
+    asked[request.group].push(request)
   }
 
-  Pairing { shared }
+  outings
+}
+
+// Each request of a group that has companions is either shared or left over.
+pub type Pairing {
+  shared: Map<Name, List<Request>> = Map(),  // Each group's, in the order of their meetings.
+  pub readonly left_over: Map<Outing, ByCompanion> = Map(),  // Only the outings that have any.
+}
+
+pub fn Pairing.new(pilgrimage: Pilgrimage) -> Pairing {
+  var pairing = Pairing {}
+  for outing, asked in requests_by_outing(pilgrimage) {
+    best = best_arrangement(asked.map((_, own) => own.sorted_by(visit_order)))
+    for meeting in best.meetings {
+      for request in meeting.requests {
+        pairing.shared.get_or_insert(request.group, []).push(request)
+      }
+    }
+
+    if best.left_over.all(own => own.is_empty()) { continue }
+    edit left_over = pairing.left_over.get_or_insert(outing, Map())
+    for at, name in asked.keys() { left_over[name] = best.left_over[at] }
+  }
+
+  pairing
 }
 
 // Lines up a group's requests for one place on one day, so that each is at the same position as the

@@ -3,10 +3,11 @@
 import random
 import ./bottlenecks { Bottleneck, Companion }
 import ./clock { ClockTime }
-import ./party { Party, form_parties }
+import ./left_over { LeftOver }
+import ./party { Party }
 import ./pilgrimage { Name, Request, Window }
 import ./planner { Timetable }
-import ./samples { companion, over_the_bridge, request, rounded_to }
+import ./samples { companion, over_the_bridge, parties_of, request, rounded_to }
 
 fn span(from: Int, to: Int) -> Window {
   Window { from: ClockTime { minutes: from }, to: ClockTime { minutes: to } }
@@ -22,7 +23,7 @@ fn random_names(edit rng: random.Rng) -> List<Name> {
 
 fn formed(edit rng: random.Rng, names: [Name], take requests: List<Request>) -> List<Party> {
   rng.shuffle(edit requests)
-  form_parties(over_the_bridge(names.map(name => companion(name)), requests))
+  parties_of(over_the_bridge(names.map(name => companion(name)), requests))
 }
 
 fn can_go(party: Party) -> Bool {
@@ -75,6 +76,17 @@ test "the requests that are left over never have a time that suits every compani
     expect not names.all(name => {
       left_over.any(member => member.group.name == name and member.request.accepts(minute))
     })
+  }
+}
+
+test "the planner and the library's callers find the same parties left over" (seed: u64) {
+  var rng = random.new(seed)
+  names = random_names(edit rng)
+  requests = random_asks(edit rng, names).flat_map(own => own)
+  p = over_the_bridge(names.map(name => companion(name)), requests)
+  left_over = LeftOver.new(Pairing.new(p))
+  for party in parties_of(p) {
+    expect left_over.has(party) == not can_go(party) and party.is_left_over() == not can_go(party)
   }
 }
 

@@ -75,8 +75,11 @@ pub fn Party.acceptable_times(self, round_to: RoundMinutes = 1) -> List<ClockTim
   times
 }
 
-// Pairing found no visit of every companion's for its requests, so it can never go.
-pub fn Party.is_left_over(self) -> Bool { not @absent.is_empty() or @acceptable_times().is_empty() }
+// Whether it lacks a companion, or its members share no minute, round or not. This is for the
+// library's callers, who have only the party. The planner goes by what pairing decided.
+pub fn Party.is_left_over(self) -> Bool {
+  not @absent.is_empty() or @acceptable_times(round_to: 1).is_empty()
+}
 
 pub spec fn Party.distance(self, departure: ClockTime) -> Int {
   (departure.minutes - @members[0].request.preferred.minutes).abs()
@@ -305,6 +308,7 @@ spec fn times_asked(
 fn visits_by(
   company: [Group],
   requests_by_group: Map<Name, List<Request>>,
+  pairing: Pairing,
 ) -> Map<Visit, List<Member>> {
   proved require company.all_distinct(group => group.name)
   claim every visit: Visit {
@@ -315,7 +319,6 @@ fn visits_by(
     times_in_visits(result, ask) == times_asked(company, requests_by_group, ask)
   }
 
-  pairing = Pairing.new(company, requests_by_group)
   var visits = Map<Visit, List<Member>>()
   for at, group in company {
     invariant every ask: Request {
@@ -367,7 +370,7 @@ fn Party.of(members: Members, company: [Group]) -> Party {
   Party { members, absent: absent.map(group => group.name) }
 }
 
-pub fn form_parties(pilgrimage: Pilgrimage) -> List<Party> {
+pub fn form_parties(pilgrimage: Pilgrimage, pairing: Pairing) -> List<Party> {
   proved require is_sound(pilgrimage)
   claim every party in result {
     is_accounted_for(party, pilgrimage.groups) and is_as_supplied(party, pilgrimage)
@@ -405,7 +408,7 @@ pub fn form_parties(pilgrimage: Pilgrimage) -> List<Party> {
     }
 
     spec before = parties
-    visits = visits_by(company, requests_by_group)
+    visits = visits_by(company, requests_by_group, pairing)
     for visit, members in visits {
       invariant every party in parties {
         is_accounted_for(party, pilgrimage.groups) and is_as_supplied(party, pilgrimage)

@@ -1,8 +1,8 @@
-import ./samples { companion, group, over_the_bridge, request }
+import ./samples { companion, group, over_the_bridge, parties_of, request }
 
 // Describes each party, as in "Amal 06:00 without Badr".
 fn formed(take groups: List<Group>, take requests: List<Request>) -> List<Text> {
-  form_parties(over_the_bridge(groups, requests)).map(party => {
+  parties_of(over_the_bridge(groups, requests)).map(party => {
     members = party.members.map(member => "{member.group.name} {member.request.preferred}")
     members.join(", ") + party.absent.map(name => " without {name}").join("")
   })
@@ -51,7 +51,7 @@ test "the nearest visits aren't paired if that would lose another" {
 test "a party has the needs of all its members" {
   slow = Group { ..companion("Badr", 5), meters_per_minute: 20, needs_step_free: true }
   requests = [Request { ..request("Amal", from: "05:30"), stay_minutes: 200 }, request("Badr")]
-  party = form_parties(over_the_bridge([companion("Amal"), slow], requests))[0]
+  party = parties_of(over_the_bridge([companion("Amal"), slow], requests))[0]
   expect party.people() == 35 and party.speed() == 20 and party.stay_minutes() == 200
   expect party.needs_step_free()
   expect party.accepts(330) and not party.accepts(329)

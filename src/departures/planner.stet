@@ -17,6 +17,7 @@ import ./left_over { LeftOver }
 import ./mistakes {
   Mistake, companions_share_camps, has_no_repeated_request, is_same_wish, is_sound, refuse_mistakes,
 }
+import ./pairing { Pairing }
 import ./party {
   Member, Party, form_parties, is_accounted_for, is_as_supplied, times_among, times_in,
   times_in_parties,
@@ -106,7 +107,7 @@ fn setbacks_of(
   }
 
   granted = departure else {
-    shared = why_unplaced(bookings, party, courses, round_to)
+    shared = why_unplaced(bookings, left_over, party, courses, round_to)
     return party.members.map(member => Setback {
       request: member.request,
       departure,
@@ -223,14 +224,14 @@ spec fn Planner.answers(self, request: Request) -> Int {
 // No day has been planned yet.
 spec fn Planner.has_only_kept(self) -> Bool { @history.turns.size == 0 and @days_counted.size == 0 }
 
-fn Planner.new(pilgrimage: Pilgrimage, parties: [Party]) -> Planner {
+fn Planner.new(pilgrimage: Pilgrimage, pairing: Pairing) -> Planner {
   proved require is_sound(pilgrimage)
 
   Planner {
     pilgrimage: proof_only(pilgrimage),
     ways: ways_by_ends(pilgrimage),
     round_to: pilgrimage.round_to_minutes,
-    left_over: LeftOver.new(pilgrimage.groups, parties),
+    left_over: LeftOver.new(pairing),
     bookings: Bookings.new(pilgrimage.segments, pilgrimage.interval_minutes),
     tally: Tally.new(pilgrimage.groups),
   }
@@ -514,6 +515,6 @@ pub fn Timetable.draft(pilgrimage: Pilgrimage) -> Timetable fails Mistake {
   }
 
   refuse_mistakes(pilgrimage)
-  parties = form_parties(pilgrimage)
-  finish(Planner.new(pilgrimage, parties), parties)
+  pairing = Pairing.new(pilgrimage)
+  finish(Planner.new(pilgrimage, pairing), form_parties(pilgrimage, pairing))
 }

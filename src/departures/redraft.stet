@@ -219,8 +219,9 @@ pub fn Timetable.redraft(pilgrimage: Pilgrimage, announced: Announced) -> Timeta
 
   // The announced trips are kept where they can be, and everyone else then takes turns.
   claim if succeeds {
+    parties = form_parties(pilgrimage, Pairing.new(pilgrimage))
     any history: History {
-      keeps_what_it_can(history.kept, form_parties(pilgrimage), announced, pilgrimage)
+      keeps_what_it_can(history.kept, parties, announced, pilgrimage)
         and comes_from(result, history, pilgrimage)
     }
   }
@@ -232,9 +233,9 @@ pub fn Timetable.redraft(pilgrimage: Pilgrimage, announced: Announced) -> Timeta
   }
 
   refuse_mistakes(pilgrimage)
-  parties = form_parties(pilgrimage)
-  var planner = Planner.new(pilgrimage, parties)
-  unkept = planner.keep_announced(parties, announced)
+  pairing = Pairing.new(pilgrimage)
+  var planner = Planner.new(pilgrimage, pairing)
+  unkept = planner.keep_announced(form_parties(pilgrimage, pairing), announced)
   timetable = finish(planner, unkept.parties)
   differences = find_differences(announced, timetable.trips, unkept.stopped)
   Timetable { ..timetable, differences }

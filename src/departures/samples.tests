@@ -2,6 +2,8 @@
 import time
 import ./announced { Announced }
 import ./clock { ClockTime }
+import ./pairing { Pairing }
+import ./party { Party, form_parties }
 import ./pilgrimage {
   Amount, Group, Name, Pilgrimage, PositiveAmount, Request, Restriction, RoundMinutes, Route,
   Segment, Window,
@@ -85,6 +87,8 @@ pub fn with_stays(take p: Pilgrimage, minutes: Amount) -> Pilgrimage {
 pub fn rounded_to(minutes: RoundMinutes, take p: Pilgrimage) -> Pilgrimage {
   Pilgrimage { ..p, round_to_minutes: minutes }
 }
+
+pub fn parties_of(p: Pilgrimage) -> List<Party> { form_parties(p, Pairing.new(p)) }
 
 // Drafts a timetable, and reads it back as the stewards would after giving it out.
 pub fn announce(p: Pilgrimage) -> Announced { Announced.from_json(as_json(Timetable.draft(p))) }
