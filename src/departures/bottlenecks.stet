@@ -5,8 +5,8 @@ import ./bookings { Bookings, Slot, Trip }
 import ./clock { ClockTime, midnight }
 import ./course { Course, Leg, Pass }
 import ./left_over { LeftOver }
-import ./party { Member, Party }
-import ./pilgrimage { Name, Request, RoundMinutes }
+import ./party { Party }
+import ./pilgrimage { Name, Request, RoundMinutes, Wish }
 
 pub type Bottleneck =
   | crowded(Crowding)
@@ -40,6 +40,9 @@ pub data Steps { route: Name, segment: Name }
 pub data OtherTrip { route: Name, departure: ClockTime }
 pub data Companion { group: Name }
 pub data RoundTime { minutes: RoundMinutes }
+
+// What stopped each of some requests.
+pub type Reasons = Map<Wish, List<Bottleneck>>
 
 // The pass and the interval with the least room for the party, if any has too little. One that
 // couldn't take the party even if it were empty comes first, since moving other groups wouldn't
@@ -158,31 +161,29 @@ pub fn why_moved(
   courses.map(course => main_bottleneck(bookings, party, course, [nearest]))
 }
 
-pub fn why_left_over(left_over: LeftOver, member: Member) -> List<Bottleneck> {
-  missing = left_over.missing_for(member)
-  if missing.is_empty() { return [:no_shared_window] }
-  missing.map(group => Bottleneck.companion_absent(Companion { group }))
+fn same_for_all(party: Party, bottlenecks: List<Bottleneck>) -> Reasons {
+  Map.of(party.members, member => (member.request.wish(), bottlenecks))
 }
 
-// What stops a whole party. It's none if each of its requests has its own reason, in
-// `why_left_over`.
 pub fn why_unplaced(
   bookings: Bookings,
   left_over: LeftOver,
   party: Party,
   courses: [Course],
   round_to: RoundMinutes,
-) -> List<Bottleneck>? {
-  if courses.is_empty() { return [:no_route] }
-  if left_over.has(party) { return none }
+) -> Reasons {
+  if courses.is_empty() { return same_for_all(party, [:no_route]) }
+  if left_over.has(party) { return left_over.reasons(party) }
   times = party.times_by_preference(round_to)
-  if times.is_empty() { return [:round_time(RoundTime { minutes: round_to })] }
-  courses.map(course => main_bottleneck(bookings, party, course, times))
+  if times.is_empty() {
+    return same_for_all(party, [:round_time(RoundTime { minutes: round_to })])
+  }
+
+  same_for_all(party, courses.map(course => main_bottleneck(bookings, party, course, times)))
 }
 
-// Why an announced trip, whose departure its members all accept, can't be kept. It's none if each
-// of its requests has its own reason, in `why_left_over`.
-pub fn why_given_up(bookings: Bookings, trip: Trip) -> List<Bottleneck>? {
-  if not trip.party.absent.is_empty() { return none }
-  [main_bottleneck(bookings, trip.party, trip.course, [trip.departure])]
+// Why an announced trip, whose departure its members all accept, can't be kept.
+pub fn why_given_up(bookings: Bookings, left_over: LeftOver, trip: Trip) -> Reasons {
+  if left_over.has(trip.party) { return left_over.reasons(trip.party) }
+  same_for_all(trip.party, [main_bottleneck(bookings, trip.party, trip.course, [trip.departure])])
 }

@@ -1,7 +1,7 @@
 // Finds whom to tell after a redraft.
 import ./announced { Announced }
 import ./bookings { Trip }
-import ./bottlenecks { Bottleneck }
+import ./bottlenecks { Bottleneck, Reasons }
 import ./clock { ClockTime }
 import ./pilgrimage { Name, Wish }
 
@@ -109,11 +109,7 @@ fn placements(trips: [Trip]) -> Map<Wish, Placement> {
   placed
 }
 
-pub fn find_differences(
-  announced: Announced,
-  trips: [Trip],
-  stopped: Map<Wish, List<Bottleneck>>,
-) -> List<Difference> {
+pub fn find_differences(announced: Announced, trips: [Trip], stopped: Reasons) -> List<Difference> {
   claim tells_who_differs(result, announced, trips)
   claim unlisted_go_as_announced(result, announced, trips)
 

@@ -1,6 +1,7 @@
 // The requests that pairing left over. They're put into parties in order of time, whatever their
 // windows, so such a party doesn't show who is missing for each, or which went together before.
 import ./announced { Announced }
+import ./bottlenecks { Bottleneck, Companion, Reasons }
 import ./pairing { Outing, Pairing }
 import ./party { Member, Party }
 import ./pilgrimage { Name, Request, Window, Wish }
@@ -43,10 +44,18 @@ fn shares_a_minute(request: Request, windows: [Window]) -> Bool {
 
 // The companions who have no left-over request that shares a minute with the member's. There are
 // none if they all asked for as many visits.
-pub fn LeftOver.missing_for(self, member: Member) -> List<Name> {
+fn LeftOver.missing_for(self, member: Member) -> List<Name> {
   by_group = @uneven.get(outing_of(member)) else return []
   by_group.filter_map((name, windows) => {
     if shares_a_minute(member.request, windows) { none } else { name }
+  })
+}
+
+// Why a left-over party can't go. Each of its requests may be missing different companions.
+pub fn LeftOver.reasons(self, party: Party) -> Reasons {
+  Map.of(party.members, member => {
+    missing = @missing_for(member).map(group => Bottleneck.companion_absent(Companion { group }))
+    (member.request.wish(), if missing.is_empty() { [:no_shared_window] } else { missing })
   })
 }
 

@@ -6,7 +6,7 @@ import ./bookings {
   Bookings, Slot, Trip, could_add, has_no_clash, headcount, is_counted, is_there, keeps_to_limits,
   people_added, suits,
 }
-import ./bottlenecks { Bottleneck, why_given_up, why_left_over, why_moved, why_unplaced }
+import ./bottlenecks { Bottleneck, Reasons, why_given_up, why_moved, why_unplaced }
 import ./clock { ClockTime }
 import ./course {
   Course, Way, course_is_unique, has_ways_of, is_along, is_way_of, routes_between, ways_by_ends,
@@ -107,11 +107,11 @@ fn setbacks_of(
   }
 
   granted = departure else {
-    shared = why_unplaced(bookings, left_over, party, courses, round_to)
+    reasons = why_unplaced(bookings, left_over, party, courses, round_to)
     return party.members.map(member => Setback {
       request: member.request,
       departure,
-      bottlenecks: shared else why_left_over(left_over, member),
+      bottlenecks: reasons[member.request.wish()],
     })
   }
 

@@ -153,13 +153,10 @@ fn Planner.match_announced(
 }
 
 // The parties that keep no trip, and what stopped those of their trips that were tried.
-data Unkept { parties: List<Party>, stopped: Map<Wish, List<Bottleneck>> = Map() }
+data Unkept { parties: List<Party>, stopped: Reasons = Map() }
 
-fn Planner.give_up(self, trip: Trip, edit stopped: Map<Wish, List<Bottleneck>>) {
-  shared = why_given_up(@bookings, trip)
-  for member in trip.party.members {
-    stopped[member.request.wish()] = shared else why_left_over(@left_over, member)
-  }
+fn Unkept.explain(edit self, take reasons: Reasons) {
+  for wish, bottlenecks in take reasons { @stopped[wish] = bottlenecks }
 }
 
 // Keeps each announced trip that breaks no rule beside those that were kept before it.
@@ -175,7 +172,7 @@ fn Planner.keep_announced(edit self, parties: [Party], announced: Announced) -> 
   (candidates, others, remnants) = @match_announced(parties, announced)
   spec untried = others
   var unkept = Unkept { parties: others }
-  for remnant in remnants { @give_up(remnant.trip, edit unkept.stopped) }
+  for remnant in remnants { unkept.explain(@left_over.reasons(remnant.trip.party)) }
   for at, candidate in candidates {
     invariant @pilgrimage == old @pilgrimage and @has_only_kept()
     invariant every kept in @history.kept { is_announced(kept, announced) }
@@ -196,7 +193,7 @@ fn Planner.keep_announced(edit self, parties: [Party], announced: Announced) -> 
 
       @keep(trip)
     } else {
-      @give_up(trip, edit unkept.stopped)
+      unkept.explain(why_given_up(@bookings, @left_over, trip))
       unkept.parties.push(trip.party)
     }
   }
