@@ -1,5 +1,6 @@
-// The requests that pairing left over. They're put into parties in order of time, whatever their
-// windows, so such a party doesn't show who is missing for each, or which went together before.
+// The requests that pairing left over, which can never go. They're put into parties in order of
+// time, whatever their windows, so such a party doesn't show who is missing for each request, or
+// which of them were announced together. This works out both.
 import ./announced { Announced }
 import ./bottlenecks { Bottleneck, Companion, Reasons }
 import ./pairing { Outing, Pairing }
@@ -59,9 +60,12 @@ pub fn LeftOver.reasons(self, party: Party) -> Reasons {
   })
 }
 
-// What's left of each announced trip that lacks one of its companions, among these parties'
-// left-over requests.
-pub fn LeftOver.remnants(self, parties: [Party], announced: Announced) -> List<Party> {
+// The left-over requests that one announced trip answered. A companion who was on that trip isn't
+// among them, so it can't be kept. `position` is where it is among the announced trips.
+pub data Remnant { party: Party, position: Size }
+
+// The remnants among these parties' requests. There are none where all asked for as many visits.
+pub fn LeftOver.remnants(self, parties: [Party], announced: Announced) -> List<Remnant> {
   var by_trip = Map<(Outing, Size), List<Member>>()
   for party in parties {
     if not @has(party) { continue }
@@ -77,6 +81,6 @@ pub fn LeftOver.remnants(self, parties: [Party], announced: Announced) -> List<P
     present = Set.of(members.map(member => member.group.name))
     names = announced.trips[position].wishes.map(wish => wish.group)
     absent = names.filter(name => @uneven[outing].has(name) and not present.has(name))
-    if absent.is_empty() { none } else { Party { members, absent } }
+    if absent.is_empty() { none } else { Remnant { party: Party { members, absent }, position } }
   })
 }

@@ -1,7 +1,7 @@
 // Drafts a timetable. Parties take turns, and each gets the best time that's still free. A trip
 // that has been granted is never moved.
 import time
-import ./announced { Announced }
+import ./announced { Announced, AnnouncedTrip }
 import ./bookings {
   Bookings, Slot, Trip, could_add, has_no_clash, headcount, is_counted, is_there, keeps_to_limits,
   people_added, suits,
@@ -13,7 +13,7 @@ import ./course {
 }
 import ./differences { Difference, find_differences, tells_who_differs, unlisted_go_as_announced }
 import ./fairness { Inconvenience, Tally }
-import ./left_over { LeftOver }
+import ./left_over { LeftOver, Remnant }
 import ./mistakes {
   Mistake, companions_share_camps, has_no_repeated_request, is_same_wish, is_sound, refuse_mistakes,
 }

@@ -8,6 +8,13 @@ data Candidate {
   position: Size,  // Where it is among the announced trips. The parts of a split party share one.
 }
 
+// How a party would walk an announced trip now. It's none if that route no longer goes there from
+// its camp, or if a member no longer accepts the time.
+fn announced_course(party: Party, courses: [Course], was: AnnouncedTrip) -> read Course? {
+  if not party.accepts(was.departure.minutes) { return none }
+  courses.first_where(course => course.route == was.route)
+}
+
 fn candidate_for(party: Party, courses: [Course], announced: Announced) -> Candidate? {
   claim if result is some(found) {
     identical(found.trip.party, party)
@@ -29,16 +36,19 @@ fn candidate_for(party: Party, courses: [Course], announced: Announced) -> Candi
   position = try announced.position_of(party.lead().request.wish())
   was = announced.trips[position]
   if not party.members.all(member => was.wishes.has(member.request.wish())) { return none }
-  if not party.accepts(was.departure.minutes) { return none }
-  course = try courses.first_where(course => course.route == was.route)
+  course = try announced_course(party, courses, was)
   Candidate { trip: Trip { party, course, departure: was.departure }, position }
 }
 
-// How many people may keep each announced trip, in all the parts of its party.
-fn people_by_position(candidates: [Candidate]) -> Map<Size, Size> {
+// How many people still ask for each announced trip, in all the parts of its party.
+fn people_by_position(candidates: [Candidate], remnants: [Remnant]) -> Map<Size, Size> {
   var people = Map<Size, Size>()
   for candidate in candidates {
     people.get_or_insert(candidate.position, 0) += candidate.trip.party.people()
+  }
+
+  for remnant in remnants {
+    people.get_or_insert(remnant.position, 0) += remnant.party.people()
   }
 
   people
@@ -105,33 +115,40 @@ fn setbacks_of_kept(trip: Trip) -> List<Setback> {
   setbacks
 }
 
-// The announced trips to try, in order, the parties that have none, and the remnants of trips that
-// those parties' requests have lost for want of a companion.
-fn Planner.match_announced(
-  self,
-  parties: [Party],
-  announced: Announced,
-) -> (List<Candidate>, List<Party>, List<Candidate>) {
+// Each party either has a candidate or is unmatched.
+data Matching {
+  candidates: List<Candidate>,  // In the order in which they're tried.
+  unmatched: List<Party>,
+  remnants: List<Remnant>,  // The unmatched requests that lose a trip for want of a companion.
+}
+
+fn Planner.match_announced(self, parties: [Party], announced: Announced) -> Matching {
   proved require @pilgrimage.routes.all_distinct(route => route.name)
   proved require every party in parties { is_true_party(party, @pilgrimage) }
-  claim every candidate in result.0 { is_candidate(candidate.trip, announced, @pilgrimage) }
-  claim every party in result.1 { is_true_party(party, @pilgrimage) }
-  claim every party in parties { has_its_candidate(party, result.0, announced, @pilgrimage) }
+  claim every candidate in result.candidates {
+    is_candidate(candidate.trip, announced, @pilgrimage)
+  }
+
+  claim every party in result.unmatched { is_true_party(party, @pilgrimage) }
+  claim every party in parties {
+    has_its_candidate(party, result.candidates, announced, @pilgrimage)
+  }
+
   claim every ask: Request {
-    times_in_candidates(result.0, ask) + times_in_parties(result.1, ask)
+    times_in_candidates(result.candidates, ask) + times_in_parties(result.unmatched, ask)
       == times_in_parties(parties, ask)
   }
 
-  var candidates = List<Candidate>(), others = List<Party>()
+  var candidates = List<Candidate>(), unmatched = List<Party>()
   for at, party in parties {
     invariant every candidate in candidates { is_candidate(candidate.trip, announced, @pilgrimage) }
-    invariant every other in others { is_true_party(other, @pilgrimage) }
+    invariant every other in unmatched { is_true_party(other, @pilgrimage) }
     invariant every done in parties[..at] {
       has_its_candidate(done, candidates, announced, @pilgrimage)
     }
 
     invariant every ask: Request {
-      times_in_candidates(candidates, ask) + times_in_parties(others, ask)
+      times_in_candidates(candidates, ask) + times_in_parties(unmatched, ask)
         == times_in_parties(parties[..at], ask)
     }
 
@@ -141,15 +158,20 @@ fn Planner.match_announced(
     if candidate_for(party, courses, announced) is some(candidate) {
       candidates.push(candidate)
     } else {
-      others.push(party)
+      unmatched.push(party)
     }
   }
 
-  remnants = @left_over.remnants(others, announced)
-    .filter_map(party => candidate_for(party, courses_for(party, @ways), announced))
-  people = people_by_position(candidates + remnants)
+  // A trip that has lost its route or its time isn't tried, so no companion is blamed for it.
+  var remnants = @left_over.remnants(unmatched, announced)
+  remnants.retain(remnant => {
+    (party, was) = (remnant.party, announced.trips[remnant.position])
+    announced_course(party, courses_for(party, @ways), was) is not none
+  })
+
+  people = people_by_position(candidates, remnants)
   candidates.sort_by(candidate => candidate.precedence(announced, people))
-  (candidates, others, remnants)
+  Matching { candidates, unmatched, remnants }
 }
 
 // The parties that keep no trip, and what stopped those of their trips that were tried.
@@ -169,10 +191,10 @@ fn Planner.keep_announced(edit self, parties: [Party], announced: Announced) -> 
     @answers(ask) + times_in_parties(result.parties, ask) == times_in_parties(parties, ask)
   }
 
-  (candidates, others, remnants) = @match_announced(parties, announced)
-  spec untried = others
-  var unkept = Unkept { parties: others }
-  for remnant in remnants { unkept.explain(@left_over.reasons(remnant.trip.party)) }
+  Matching { candidates, unmatched, remnants } = @match_announced(parties, announced)
+  spec untried = unmatched
+  var unkept = Unkept { parties: unmatched }
+  for remnant in remnants { unkept.explain(@left_over.reasons(remnant.party)) }
   for at, candidate in candidates {
     invariant @pilgrimage == old @pilgrimage and @has_only_kept()
     invariant every kept in @history.kept { is_announced(kept, announced) }
