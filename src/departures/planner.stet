@@ -90,13 +90,12 @@ fn best_trip(bookings: Bookings, party: Party, courses: [Course], round_to: Roun
   none
 }
 
+// One for each of the party's requests that prefers another time. `departure` is none if the party
+// is unplaced.
 fn setbacks_of(
-  bookings: Bookings,
-  left_over: LeftOver,
   party: Party,
-  courses: [Course],
   departure: ClockTime?,
-  round_to: RoundMinutes,
+  why: fn(Request) -> List<Bottleneck>,
 ) -> List<Setback> {
   claim every request: Request {
     every answer: ClockTime? {
@@ -106,25 +105,9 @@ fn setbacks_of(
     }
   }
 
-  granted = departure else {
-    reasons = why_unplaced(bookings, left_over, party, courses, round_to)
-    return party.members.map(member => Setback {
-      request: member.request,
-      departure,
-      bottlenecks: reasons[member.request.wish()],
-    })
-  }
-
   requests = party.members.map(member => member.request)
   moved = requests.filter(request => request.preferred != departure)
-  setbacks = moved.map(request => {
-    Setback {
-      request,
-      departure,
-      bottlenecks: why_moved(bookings, party, courses, request, granted, round_to),
-    }
-  })
-
+  setbacks = moved.map(request => Setback { request, departure, bottlenecks: why(request) })
   prove every i, setback in setbacks {
     setback.request == moved[i] and setback.departure == departure
   }
@@ -260,8 +243,17 @@ fn Planner.take_turn(edit self, party: Party) {
     has_every_course(courses, party, @pilgrimage)
   }
 
+  setbacks = if best is some(trip) {
+    setbacks_of(party, trip.departure, request => {
+      why_moved(@bookings, party, courses, request, trip.departure, @round_to)
+    })
+  } else {
+    reasons = why_unplaced(@bookings, @left_over, party, courses, @round_to)
+    setbacks_of(party, none, request => reasons[request.wish()])
+  }
+
   @history = proof_only(History { ..@history, turns: @history.turns + [turn] })
-  @setbacks.append(setbacks_of(@bookings, @left_over, party, courses, best?.departure, @round_to))
+  @setbacks.append(setbacks)
   if best is not none or is_grantable(party, courses, @round_to) {
     record_turn(edit @tally, party, best)
   }

@@ -78,41 +78,8 @@ fn Planner.keep(edit self, trip: Trip) {
   }
 
   @history = proof_only(History { ..@history, kept: @history.kept + [trip] })
-  @setbacks.append(setbacks_of_kept(trip))
+  @setbacks.append(setbacks_of(trip.party, trip.departure, _ => [:announced]))
   @bookings.book(trip)
-}
-
-fn setbacks_of_kept(trip: Trip) -> List<Setback> {
-  claim every request: Request {
-    every answer: ClockTime? {
-      is_owed = answer == trip.departure and trip.departure != request.preferred
-      times_told(result, request, answer)
-        == if is_owed { times_among(trip.party.members, request) } else { 0 }
-    }
-  }
-
-  requests = trip.party.members.map(member => member.request)
-  moved = requests.filter(request => request.preferred != trip.departure)
-  setbacks =
-    moved.map(request => Setback { request, departure: trip.departure, bottlenecks: [:announced] })
-  prove every i, setback in setbacks {
-    setback.request == moved[i] and setback.departure == trip.departure
-  }
-
-  prove every request: Request {
-    times_told(setbacks, request, trip.departure) == times_in(moved, request)
-  }
-
-  prove every request: Request {
-    times_in(requests, request) == times_among(trip.party.members, request)
-  }
-
-  prove every request: Request {
-    times_in(moved, request)
-      == if trip.departure != request.preferred { times_in(requests, request) } else { 0 }
-  }
-
-  setbacks
 }
 
 // Each party either has a candidate or is unmatched.
