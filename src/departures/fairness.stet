@@ -59,7 +59,8 @@ fn Tally.choose_lead(self, party: Party) -> Party {
   }
 }
 
-data Turn { party: Party, choices: Size }
+// A party that's waiting for its turn. `choices` is how many round times it accepts.
+data Waiting { party: Party, choices: Size }
 
 // Puts one day's parties in the order in which they choose. Each is led by its most inconvenienced
 // member. Among equals, the party with the fewest acceptable round times goes first, as it's the
@@ -71,9 +72,9 @@ pub fn Tally.turn_order(self, parties: [Party], round_to: RoundMinutes) -> List<
     times_in_parties(result, ask) == times_in_parties(parties, ask)
   }
 
-  claim every turn in result {
+  claim every led in result {
     any party in parties {
-      turn.absent == party.absent and is_permutation(turn.members, party.members)
+      led.absent == party.absent and is_permutation(led.members, party.members)
     }
   }
 
@@ -84,35 +85,35 @@ pub fn Tally.turn_order(self, parties: [Party], round_to: RoundMinutes) -> List<
     }
   }
 
-  var turns = parties.map(party => Turn {
+  var queue = parties.map(party => Waiting {
     party: @choose_lead(party),  // allow(slow-guard): it costs less than sorting the members
     choices: party.acceptable_times(round_to).size,
   })
 
   prove every ask: Request {
-    turns.sum(turn => times_among(turn.party.members, ask)) == times_in_parties(parties, ask)
+    queue.sum(waiting => times_among(waiting.party.members, ask)) == times_in_parties(parties, ask)
   } by {
-    prove every i, turn in turns {
-      times_among(turn.party.members, ask) == times_among(parties[i].members, ask)
+    prove every i, waiting in queue {
+      times_among(waiting.party.members, ask) == times_among(parties[i].members, ask)
     }
   }
 
-  turns.sort_by(turn => {
-    lead = turn.party.lead()
+  queue.sort_by(waiting => {
+    lead = waiting.party.lead()
     wish = (lead.request.preferred.minutes, lead.request.destination[..])
-    (@rank(lead), turn.choices, lead.group.name[..], wish)
+    (@rank(lead), waiting.choices, lead.group.name[..], wish)
   })
 
   // A lead has fared worst in its party, so it's enough to compare the leads.
-  prove every turn in turns {
-    every member in turn.party.members { not @has_fared_worse(member, turn.party.members[0]) }
+  prove every waiting in queue {
+    every member in waiting.party.members { not @has_fared_worse(member, waiting.party.members[0]) }
   }
 
-  prove every j, later in turns {
+  prove every j, later in queue {
     @by_group.has(later.party.members[0].group.name) and every i in 0..j {
-      not @has_fared_worse(later.party.members[0], turns[i].party.members[0])
+      not @has_fared_worse(later.party.members[0], queue[i].party.members[0])
     }
   }
 
-  turns.map(turn => turn.party)
+  queue.map(waiting => waiting.party)
 }

@@ -142,7 +142,8 @@ fn is_grantable(party: Party, courses: [Course], round_to: RoundMinutes) -> Bool
   not times.is_empty()
 }
 
-fn record_turn(edit tally: Tally, party: Party, trip: Trip?) {
+// Adds the minutes that a trip moves its members, or a missed trip if `trip` is none.
+fn add_inconvenience(edit tally: Tally, party: Party, trip: Trip?) {
   claim every group, before in old tally.by_group {
     tally.by_group.get(group) is some(total)
       and total.missed_trips
@@ -255,7 +256,7 @@ fn Planner.take_turn(edit self, party: Party) {
   @history = proof_only(History { ..@history, turns: @history.turns + [turn] })
   @setbacks.append(setbacks)
   if best is not none or is_grantable(party, courses, @round_to) {
-    record_turn(edit @tally, party, best)
+    add_inconvenience(edit @tally, party, best)
   }
 
   if best is some(trip) { @bookings.book(trip) }
@@ -325,7 +326,7 @@ fn Planner.count_kept(edit self, trips: [Trip], day: ProofOnly<time.Date>) {
         and total.minutes_moved == before.minutes_moved + minutes_moved_on(trips[..at], group)
     }
 
-    record_turn(edit @tally, trip.party, trip)
+    add_inconvenience(edit @tally, trip.party, trip)
   }
 
   prove every group: Name {
