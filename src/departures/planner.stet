@@ -366,7 +366,12 @@ fn finish(take planner: Planner, parties: [Party]) -> Timetable {
       == times_in(planner.pilgrimage.requests, ask)
   }
 
-  claim keeps_every_rule(result.trips, result.setbacks, old planner.pilgrimage)
+  claim keeps_shared_rules(result.trips, result.setbacks, old planner.pilgrimage)
+  claim every trip in result.trips {
+    is_round(trip.departure, old planner.pilgrimage.round_to_minutes)
+      or (old planner.history.kept).has(trip)
+  }
+
   claim any history: History {
     history.kept == old planner.history.kept and comes_from(result, history, old planner.pilgrimage)
   }
@@ -418,6 +423,7 @@ fn finish(take planner: Planner, parties: [Party]) -> Timetable {
   prove trips_on(kept, days) == kept
   prove parties_on(parties, days) == parties
   proof rules_are_kept(planner.bookings, planner.setbacks, pilgrimage)
+  proof turns_give_round_times(kept, planner.history.turns, pilgrimage)
   spec history = planner.history
   timetable = Timetable {
     trips: planner.bookings.trips,
@@ -433,71 +439,15 @@ pub fn Timetable.draft(pilgrimage: Pilgrimage) -> Timetable fails Mistake {
   // Only a mistake stops the draft, and every mistake does.
   claim succeeds == is_sound(pilgrimage)
 
+  // The trips are safe and as asked, and everyone is answered. planner_rules.stet has the list.
   claim if succeeds {
-    keeps_to_limits(result.trips, pilgrimage.segments, pilgrimage.interval_minutes)
+    keeps_shared_rules(result.trips, result.setbacks, pilgrimage)
   }
 
-  // The headcount that's held to those limits has everyone who's there, and nobody twice.
-  claim if succeeds {
-    every slot: Slot {
-      headcount(result.trips, slot, pilgrimage.interval_minutes)
-        == crowd(pilgrimage.groups, result.trips, slot, pilgrimage.interval_minutes)
-    }
-  }
-
-  claim if succeeds {
-    every trip in result.trips {
-      suits(trip.party, trip.course, trip.departure.minutes, pilgrimage.segments)
-    }
-  }
-
-  claim if succeeds { has_no_clash(result.trips) }
-
+  // Every trip leaves at a round time.
   claim if succeeds {
     every trip in result.trips { trip.departure.minutes % pilgrimage.round_to_minutes == 0 }
   }
-
-  // The parties that those rules judge are made of the supplied groups and requests.
-  claim if succeeds {
-    every trip in result.trips { is_as_supplied(trip.party, pilgrimage) }
-  }
-
-  // The courses that those rules judge are the supplied routes, walked from end to end.
-  claim if succeeds {
-    every trip in result.trips { takes_approved_route(trip, pilgrimage) }
-  }
-
-  // Nobody is sent from another group's camp, or to a place or on a day that they didn't ask for.
-  claim if succeeds {
-    every trip in result.trips { goes_where_asked(trip, pilgrimage) }
-  }
-
-  // Companions go together or not at all.
-  claim if succeeds {
-    every trip in result.trips {
-      trip.party.absent.is_empty() and is_accounted_for(trip.party, pilgrimage.groups)
-    }
-  }
-
-  // A group that names a party is never sent alone.
-  claim if succeeds {
-    every trip in result.trips {
-      if trip.party.members is [only] { only.group.party is none }
-    }
-  }
-
-  // Every request is answered once, and nothing else is.
-  claim if succeeds {
-    every request: Request {
-      times_answered(result.trips, result.setbacks, request)
-        == times_in(pilgrimage.requests, request)
-    }
-  }
-
-  // A group's wish for one place at one time never gets a second trip, or a second refusal.
-  claim if succeeds { answers_no_wish_twice(result.trips, result.setbacks) }
-
-  claim if succeeds { tells_every_change(result.trips, result.setbacks) }
 
   // The timetable is what comes of taking turns. The worst off go first, and each gets the nearest
   // round time that's left.

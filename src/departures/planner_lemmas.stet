@@ -247,6 +247,11 @@ proof fn days_so_far(trips: [Trip], days: [time.Date], at: Int) {
   }
 }
 
+proof fn turns_give_round_times(kept: [Trip], turns: [Turn], pilgrimage: Pilgrimage) {
+  require each_gets_the_nearest(kept, turns, pilgrimage)
+  claim every trip in trips_of(turns) { is_round(trip.departure, pilgrimage.round_to_minutes) }
+}
+
 proof fn nobody_goes_alone(party: Party, pilgrimage: Pilgrimage) {
   require is_sound(pilgrimage) and is_true_party(party, pilgrimage) and party.absent.is_empty()
   claim if party.members is [only] { only.group.party is none }
@@ -265,7 +270,7 @@ proof fn rules_are_kept(bookings: Bookings, setbacks: [Setback], pilgrimage: Pil
   }
 
   require tells_every_change(bookings.trips, setbacks)
-  claim keeps_every_rule(bookings.trips, setbacks, pilgrimage)
+  claim keeps_shared_rules(bookings.trips, setbacks, pilgrimage)
 
   prove every trip in bookings.trips { goes_where_asked(trip, pilgrimage) } by {
     true_trip_goes_where_asked(trip, pilgrimage)

@@ -2,6 +2,45 @@
 // runs.
 part of planner
 
+// What every draft and every redraft guarantees. They each have their own claims on round times and
+// on the order of turns, since kept trips are an exception to those.
+spec fn keeps_shared_rules(trips: [Trip], setbacks: [Setback], pilgrimage: Pilgrimage) -> Bool {
+  length = pilgrimage.interval_minutes
+
+  // No segment is over its limit in any interval.
+  keeps_to_limits(trips, pilgrimage.segments, length)
+    // The headcount that's held to those limits has everyone who's there, and nobody twice.
+    and (every slot: Slot {
+      headcount(trips, slot, length) == crowd(pilgrimage.groups, trips, slot, length)
+    })
+    // No group is on two trips at once.
+    and has_no_clash(trips)
+    and (every trip in trips {
+      // Everyone leaves in one of their own windows, and those who need it meet no step.
+      suits(trip.party, trip.course, trip.departure.minutes, pilgrimage.segments)
+        // The parties that these rules judge are made of the supplied groups and requests.
+        and is_as_supplied(trip.party, pilgrimage)
+        // The courses that these rules judge are the supplied routes, walked from end to end.
+        and takes_approved_route(trip, pilgrimage)
+        // Nobody is sent from another group's camp, or to a place or on a day that they didn't ask
+        // for.
+        and goes_where_asked(trip, pilgrimage)
+        // Companions go together or not at all.
+        and trip.party.absent.is_empty()
+        and is_accounted_for(trip.party, pilgrimage.groups)
+        // A group that names a party is never sent alone.
+        and if trip.party.members is [only] { only.group.party is none }
+    })
+    // Every request is answered once, and nothing else is.
+    and (every request: Request {
+      times_answered(trips, setbacks, request) == times_in(pilgrimage.requests, request)
+    })
+    // A group's wish for one place at one time never gets a second trip, or a second refusal.
+    and answers_no_wish_twice(trips, setbacks)
+    // A request that was moved is told its new time, and no other is told of a change.
+    and tells_every_change(trips, setbacks)
+}
+
 // The supplied routes from the party's camp to its destination, in the planners' order.
 spec fn routes_for(party: Party, pilgrimage: Pilgrimage) -> [Route] {
   lead = party.members[0]
@@ -245,30 +284,6 @@ spec fn comes_from(timetable: Timetable, history: History, pilgrimage: Pilgrimag
     and are_totals(timetable.inconvenience, pilgrimage.groups, history.kept, history.turns)
     and worst_off_go_first(history.kept, history.turns)
     and each_gets_the_nearest(history.kept, history.turns, pilgrimage)
-}
-
-// The rules that `Timetable.draft` claims one by one, apart from the order of turns.
-spec fn keeps_every_rule(trips: [Trip], setbacks: [Setback], pilgrimage: Pilgrimage) -> Bool {
-  length = pilgrimage.interval_minutes
-  keeps_to_limits(trips, pilgrimage.segments, length)
-    and (every slot: Slot {
-      headcount(trips, slot, length) == crowd(pilgrimage.groups, trips, slot, length)
-    })
-    and has_no_clash(trips)
-    and (every trip in trips {
-      suits(trip.party, trip.course, trip.departure.minutes, pilgrimage.segments)
-        and is_as_supplied(trip.party, pilgrimage)
-        and takes_approved_route(trip, pilgrimage)
-        and goes_where_asked(trip, pilgrimage)
-        and trip.party.absent.is_empty()
-        and is_accounted_for(trip.party, pilgrimage.groups)
-        and if trip.party.members is [only] { only.group.party is none }
-    })
-    and (every request: Request {
-      times_answered(trips, setbacks, request) == times_in(pilgrimage.requests, request)
-    })
-    and answers_no_wish_twice(trips, setbacks)
-    and tells_every_change(trips, setbacks)
 }
 
 // The trip has the departure and route of an announced one that answered all of its requests.

@@ -194,7 +194,9 @@ pub fn Timetable.redraft(pilgrimage: Pilgrimage, announced: Announced) -> Timeta
   claim succeeds == is_sound(pilgrimage)
 
   // It's as safe and as complete as any draft, whatever was announced.
-  claim if succeeds { keeps_every_rule(result.trips, result.setbacks, pilgrimage) }
+  claim if succeeds {
+    keeps_shared_rules(result.trips, result.setbacks, pilgrimage)
+  }
 
   // Nobody is given a time that isn't round, unless they've already been told it.
   claim if succeeds {
