@@ -2,7 +2,7 @@
 // timetable is booked here, so this is where its safety rules are stated.
 import ./clock { ClockTime, midnight }
 import ./course { Course, Pass }
-import ./limits { Limits, intervals_between, is_allowed, overlaps }
+import ./limits { Limits, Span, intervals_between, is_allowed, overlaps }
 import ./party { Party }
 import ./pilgrimage { IntervalMinutes, Name, Segment }
 
@@ -189,12 +189,12 @@ fn Bookings.counts(self, group: Name, slot: Slot) -> Bool {
   claim result == is_counted(group, @trips, slot, @interval_minutes)
 
   absences = @absences.get(group) else return false
-  (from, until) = (slot.interval * @interval_minutes, (slot.interval + 1) * @interval_minutes)
+  span = Span.of(slot.interval, @interval_minutes)
   absences.any(absence => {
-    absence.from < until and from < absence.until and absence.passes.any(pass => {
+    // Few of a group's trips are under way in one interval, so the others' passes aren't read.
+    span.meets(absence.from, absence.until) and absence.passes.any(pass => {
       pass.segment == slot.segment
-        and absence.from + pass.enter < until
-        and from < absence.from + pass.leave
+        and span.meets(absence.from + pass.enter, absence.from + pass.leave)
     })
   })
 }
@@ -210,11 +210,14 @@ fn Bookings.room_needed(self, party: Party, slot: Slot) -> Size {
   })
 }
 
-// This looks at every member's trips, so first see whether there's room for all of the people.
-pub fn Bookings.fits(self, party: Party, slot: Slot) -> Bool {
+// Whether a slot has room for a party. Callers ask about many slots, so they add up `people` once.
+pub fn Bookings.fits(self, party: Party, people: Size, slot: Slot) -> Bool {
+  proved require people == party.members.sum(member => member.group.people)
   claim result == (@room(slot) >= people_added(party, @trips, slot, @interval_minutes))
 
-  @room(slot) >= @room_needed(party, slot)
+  // `room_needed` looks at every member's trips, so it's only asked if there isn't room for all.
+  room = @room(slot)
+  room >= people or room >= @room_needed(party, slot)
 }
 
 // Whether a party could be added all along these passes without going over any limit.
@@ -254,8 +257,7 @@ pub fn Bookings.has_room(self, party: Party, passes: [Pass], start: Int) -> Bool
         }
       }
 
-      slot = Slot { segment: pass.segment, interval }
-      if @room(slot) < people and not @fits(party, slot) { return false }
+      if not @fits(party, people, Slot { segment: pass.segment, interval }) { return false }
     }
   }
 
@@ -296,9 +298,14 @@ pub fn Bookings.first_steps(self, course: Course) -> Size? {
 }
 
 // Whether a group would still be on another trip, or be due on one, during a course.
-pub fn Bookings.is_away(self, group: Name, course: Course, start: Int) -> Bool {
+fn Bookings.is_away(self, group: Name, course: Course, start: Int) -> Bool {
   absences = @absences.get(group) else return false
   absences.any(absence => absence.from < start + course.finish and start < absence.until)
+}
+
+// Whether another trip of any of its members would overlap a party's course.
+pub fn Bookings.is_busy(self, party: Party, course: Course, start: Int) -> Bool {
+  party.members.any(member => @is_away(member.group.name, course, start))
 }
 
 pub spec fn Bookings.could_book(self, trip: Trip) -> Bool {
@@ -323,7 +330,7 @@ pub fn Bookings.allows(self, party: Party, course: Course, departure: ClockTime)
   party.absent.is_empty()
     and party.accepts(departure.minutes)
     and (not party.needs_step_free() or @first_steps(course) is none)
-    and not party.members.any(member => @is_away(member.group.name, course, start))
+    and not @is_busy(party, course, start)
     and @has_room(party, course.passes, start)
 }
 

@@ -44,23 +44,25 @@ pub data RoundTime { minutes: RoundMinutes }
 // What stopped each of some requests.
 pub type Reasons = Map<Wish, List<Bottleneck>>
 
-// The pass and the interval with the least room for the party, if any has too little. One that
-// couldn't take the party even if it were empty comes first, since moving other groups wouldn't
-// help there.
+// The slot with the least room sorts first. But one that couldn't take this many people even if it
+// were empty comes before any other, since moving other groups wouldn't help there.
+fn tightness(bookings: Bookings, people: Size, slot: Slot) -> (Bool, Size) {
+  (bookings.limit(slot) >= people, bookings.room(slot))
+}
+
+// The pass and the interval that are tightest, of those that have too little room for the party.
 fn tightest(bookings: Bookings, party: Party, passes: [Pass], start: Int) -> (Pass, Int)? {
   people = party.people()
-  var found: (Pass, Int)? = none, least = (true, people)
+  var found: (Pass, Int)? = none, to_beat: (Bool, Size)? = none
   for pass in passes {
     (first, last) = bookings.intervals(pass, start)
     for interval in first..=last {
       slot = Slot { segment: pass.segment, interval }
-      room = bookings.room(slot)
-      if room >= people { continue }
 
-      // `fits` is slow for a large party, so it's only asked about a slot that would be tightest.
-      rank = (bookings.limit(slot) >= people, room)
-      if rank < least and not bookings.fits(party, slot) {
-        (found, least) = ((pass, interval), rank)
+      // Comparing comes first, since `fits` is slow for a large party in a crowded slot.
+      if to_beat is some(least) and tightness(bookings, people, slot) >= least { continue }
+      if not bookings.fits(party, people, slot) {
+        (found, to_beat) = ((pass, interval), tightness(bookings, people, slot))
       }
     }
   }
@@ -92,10 +94,6 @@ fn crowding(
   }
 }
 
-fn is_busy(bookings: Bookings, party: Party, course: Course, start: Int) -> Bool {
-  party.members.any(member => bookings.is_away(member.group.name, course, start))
-}
-
 // The obstacle that rules out the most of these times, shown at the first of them that it does. A
 // time counts against everything that rules it out, so that one obstacle can't hide another.
 fn main_bottleneck(
@@ -110,7 +108,7 @@ fn main_bottleneck(
   }
 
   starts = times.map(departure => party.start(departure))
-  lost_to_trips = starts.count(start => is_busy(bookings, party, course, start))
+  lost_to_trips = starts.count(start => bookings.is_busy(party, course, start))
 
   // No segment can rule out more than all of them, so there's no need to count.
   if lost_to_trips == times.size {
@@ -126,7 +124,7 @@ fn main_bottleneck(
 
   worst_passes = course.passes.filter(pass => lost_to_segment[pass.segment] == most)
   for departure in times {
-    if lost_to_trips == most and is_busy(bookings, party, course, party.start(departure)) {
+    if lost_to_trips == most and bookings.is_busy(party, course, party.start(departure)) {
       return :another_trip(OtherTrip { route, departure })
     }
 

@@ -18,6 +18,23 @@ pub fn intervals_between(from: Int, until: Int, length: IntervalMinutes) -> (Int
   (from.floor_div(length), (until - 1).floor_div(length))
 }
 
+// The minutes of one interval. To test many times against that one, this is quicker than
+// `intervals_between`, which would have to divide each of them.
+pub type Span { from: Int, until: Int }
+
+pub fn Span.of(interval: Int, length: IntervalMinutes) -> Span {
+  claim every from: Int {
+    every until: Int {
+      result.meets(from, until) == overlaps(from, until, interval, length)
+    }
+  }
+
+  Span { from: interval * length, until: (interval + 1) * length }
+}
+
+// Whether it has any of the time from `from` until just before `until`.
+pub fn Span.meets(self, from: Int, until: Int) -> Bool { from < @until and @from < until }
+
 spec fn applies(restriction: Restriction, interval: Int, length: Int) -> Bool {
   day = midnight(restriction.day)
   overlaps(day + restriction.from.minutes, day + restriction.until.minutes, interval, length)

@@ -9,6 +9,7 @@ fn limits_from_six(take restrictions: List<Restriction>, day: time.Date = may(16
 
 expect intervals_between(0, 10, 10) == (0, 0)
 expect intervals_between(9, 11, 10) == (0, 1)
+expect Span.of(each(0, 1), 10).meets(9, 11) and not Span.of(each(0, 2), 10).meets(10, 20)
 
 test "a restriction covers each interval that it touches, on any date" {
   day = time.Date.of(each(1900, 2027, 9999), 12, 31) else panic("that's a date")
