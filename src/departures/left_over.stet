@@ -17,13 +17,16 @@ pub type LeftOver {
 
 pub fn LeftOver.new(pairing: Pairing) -> LeftOver {
   var left_over = LeftOver {}
-  for outing, by_companion in pairing.left_over {
-    for _, own in by_companion { left_over.wishes.extend(own.map(request => request.wish())) }
+  for (outing, by_companion) in pairing.left_over {
+    for own in by_companion {
+      for request in own { left_over.wishes.add(request.wish()) }
+    }
 
     // A shared visit takes one request from each, so what's left is as uneven as what was asked.
-    if Set.of(by_companion.map((_, own) => own.size)).size > 1 {
-      windows = by_companion.map((name, own) => (name, own.flat_map(request => request.windows)))
-      left_over.uneven[outing] = Map.of_pairs(windows)
+    if by_companion.all(own => own.size == by_companion[0].size) { continue }
+    edit windows = left_over.uneven.get_or_insert(outing, Map())
+    for at, name in pairing.names[outing.party] {
+      windows[name] = by_companion[at].flat_map(request => request.windows)
     }
   }
 

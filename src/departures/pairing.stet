@@ -1,7 +1,7 @@
 // Chooses which of their visits to a place companions make together, and which requests are left
 // over. left_over.stet says what becomes of those.
 import time
-import ./pilgrimage { Name, Pilgrimage, Request }
+import ./pilgrimage { Group, Name, Pilgrimage, Request }
 
 // The visits of one named party to one place on one day.
 pub data Outing { party: Name, day: time.Date, destination: Name }
@@ -10,8 +10,8 @@ pub fn Outing.of(party: Name, request: Request) -> Outing {
   Outing { party, day: request.day, destination: request.destination }
 }
 
-// Some of an outing's requests, by group. It has every companion, in the order of the input.
-pub type ByCompanion = Map<Name, List<Request>>
+// Some of an outing's requests, with a list for each companion in the order of their party's names.
+pub type ByCompanion = List<List<Request>>
 
 // One request from each companion, with a time that suits them all. `minutes_moved` is the least
 // that they could be moved in total.
@@ -64,11 +64,11 @@ fn meetings_in_order(asks: [List<Request>]) -> List<Meeting> {
   meetings
 }
 
-// One way to pair an outing's requests. `left_over` has a list for each companion.
-data Arrangement { meetings: List<Meeting>, left_over: List<List<Request>> }
+// One way to pair an outing's requests.
+data Arrangement { meetings: List<Meeting>, left_over: ByCompanion }
 
 // Adds the closest meeting of the requests that are left, until they have no time in common.
-fn completed(take meetings: List<Meeting>, take asks: List<List<Request>>) -> Arrangement {
+fn completed(take meetings: List<Meeting>, take asks: ByCompanion) -> Arrangement {
   var done = 0
   loop {
     if done == meetings.size { meetings.push(closest_meeting(asks) else break) }
@@ -88,25 +88,33 @@ fn Arrangement.rank(self) -> (Int, Int) {
 
 // Pairing in order goes astray if a companion skips a visit, and pairing the closest first can use
 // up a request that another visit needs. So this tries both.
-fn best_arrangement(take asks: List<List<Request>>) -> Arrangement {
-  if asks.any(own => own.is_empty()) { return Arrangement { meetings: [], left_over: asks } }
-  in_order = completed(meetings_in_order(asks), asks)
+fn best_arrangement(take asks: ByCompanion) -> Arrangement {
   closest_first = completed([], asks)
+  if closest_first.meetings.is_empty() { return closest_first }  // No time suits them all.
+  in_order = completed(meetings_in_order(asks), asks)
   if closest_first.rank() < in_order.rank() { closest_first } else { in_order }
 }
 
-fn requests_by_outing(pilgrimage: Pilgrimage) -> Map<Outing, ByCompanion> {
-  companions = pilgrimage.groups.filter_map(group => (group.name, try group.party))
-  party_of = Map.of_pairs(companions)
-  companies = companions.group_by(((_, party)) => party)
-  var outings = Map<Outing, ByCompanion>()
-  for request in pilgrimage.requests {
-    party = party_of.get(request.group) else continue
-    edit asked = outings.get_or_insert_by(Outing.of(party, request), () => {
-      Map.of(companies[party], ((name, _)) => (name, List<Request>()))
-    })
+fn names_by_party(groups: [Group]) -> Map<Name, List<Name>> {
+  var names = Map<Name, List<Name>>()
+  for group in groups {
+    names.get_or_insert(group.party else continue, []).push(group.name)
+  }
 
-    asked[request.group].push(request)
+  names
+}
+
+fn by_outing(requests: [Request], names: Map<Name, List<Name>>) -> Map<Outing, ByCompanion> {
+  var places = Map<Name, (Name, Size)>()  // Each group's party, and its position there.
+  for party, companions in names {
+    for at, group in companions { places[group] = (party, at) }
+  }
+
+  var outings = Map<Outing, ByCompanion>()
+  for request in requests {
+    (party, at) = places.get(request.group) else continue
+    outing = Outing.of(party, request)
+    outings.get_or_insert_by(outing, () => List.filled(names[party].size, []))[at].push(request)
   }
 
   outings
@@ -114,23 +122,23 @@ fn requests_by_outing(pilgrimage: Pilgrimage) -> Map<Outing, ByCompanion> {
 
 // Each request of a group that has companions is either shared or left over.
 pub type Pairing {
+  pub readonly names: Map<Name, List<Name>>,  // Each party's groups, in the order of the input.
   shared: Map<Name, List<Request>> = Map(),  // Each group's, in the order of their meetings.
-  pub readonly left_over: Map<Outing, ByCompanion> = Map(),  // Only the outings that have any.
+  pub readonly left_over: List<(Outing, ByCompanion)> = [],  // Only the outings that have any.
 }
 
 pub fn Pairing.new(pilgrimage: Pilgrimage) -> Pairing {
-  var pairing = Pairing {}
-  for outing, asked in requests_by_outing(pilgrimage) {
-    best = best_arrangement(asked.map((_, own) => own.sorted_by(visit_order)))
-    for meeting in best.meetings {
-      for request in meeting.requests {
+  var pairing = Pairing { names: names_by_party(pilgrimage.groups) }
+  for outing, asks in by_outing(pilgrimage.requests, pairing.names) {
+    Arrangement { meetings, left_over } =
+      best_arrangement(asks.map(own => own.sorted_by(visit_order)))
+    for meeting in take meetings {
+      for request in take meeting.requests {
         pairing.shared.get_or_insert(request.group, []).push(request)
       }
     }
 
-    if best.left_over.all(own => own.is_empty()) { continue }
-    edit left_over = pairing.left_over.get_or_insert(outing, Map())
-    for at, name in asked.keys() { left_over[name] = best.left_over[at] }
+    if left_over.any(own => not own.is_empty()) { pairing.left_over.push((outing, left_over)) }
   }
 
   pairing

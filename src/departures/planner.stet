@@ -105,24 +105,20 @@ fn setbacks_of(
     }
   }
 
-  requests = party.members.map(member => member.request)
-  moved = requests.filter(request => request.preferred != departure)
-  setbacks = moved.map(request => Setback { request, departure, bottlenecks: why(request) })
-  prove every i, setback in setbacks {
-    setback.request == moved[i] and setback.departure == departure
-  }
+  var setbacks = List<Setback>()
+  for at, member in party.members {
+    invariant every request: Request {
+      every answer: ClockTime? {
+        is_owed = answer == departure and departure != request.preferred
+        times_told(setbacks, request, answer)
+          == if is_owed { times_among(party.members[..at], request) } else { 0 }
+      }
+    }
 
-  prove every request: Request {
-    times_told(setbacks, request, departure) == times_in(moved, request)
-  }
-
-  prove every request: Request {
-    times_in(requests, request) == times_among(party.members, request)
-  }
-
-  prove every request: Request {
-    times_in(moved, request)
-      == if departure != request.preferred { times_in(requests, request) } else { 0 }
+    ask = member.request
+    if ask.preferred != departure {
+      setbacks.push(Setback { request: ask, departure, bottlenecks: why(ask) })
+    }
   }
 
   setbacks
@@ -459,5 +455,6 @@ pub fn Timetable.draft(pilgrimage: Pilgrimage) -> Timetable fails Mistake {
 
   refuse_mistakes(pilgrimage)
   pairing = Pairing.new(pilgrimage)
-  finish(Planner.new(pilgrimage, pairing), form_parties(pilgrimage, pairing))
+  parties = form_parties(pilgrimage, pairing)
+  finish(Planner.new(pilgrimage, pairing), parties)
 }

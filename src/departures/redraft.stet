@@ -222,8 +222,9 @@ pub fn Timetable.redraft(pilgrimage: Pilgrimage, announced: Announced) -> Timeta
 
   refuse_mistakes(pilgrimage)
   pairing = Pairing.new(pilgrimage)
+  parties = form_parties(pilgrimage, pairing)
   var planner = Planner.new(pilgrimage, pairing)
-  unkept = planner.keep_announced(form_parties(pilgrimage, pairing), announced)
+  unkept = planner.keep_announced(parties, announced)
   timetable = finish(planner, unkept.parties)
   differences = find_differences(announced, timetable.trips, unkept.stopped)
   Timetable { ..timetable, differences }
