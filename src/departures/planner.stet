@@ -345,6 +345,26 @@ fn trips_by_day(trips: [Trip]) -> Map<time.Date, List<Trip>> {
   trips.group_by(trip => trip.party.day())
 }
 
+// `group_by` would copy every party.
+fn split_by_day(take parties: List<Party>) -> Map<time.Date, List<Party>> {
+  claim every party in old parties { result.has(party.day()) }
+  claim every day: time.Date {
+    (result.get(day) else []) == (old parties).filter(party => party.day() == day)
+  }
+
+  var by_day = Map<time.Date, List<Party>>()
+  for at, party in take parties {
+    invariant every done in (old parties)[..at] { by_day.has(done.day()) }
+    invariant every day: time.Date {
+      (by_day.get(day) else []) == (old parties)[..at].filter(done => done.day() == day)
+    }
+
+    by_day.get_or_insert(party.day(), []).push(party)
+  }
+
+  by_day
+}
+
 // In order, and each once.
 fn days_of_either(some_days: [time.Date], others: [time.Date]) -> List<time.Date> {
   claim every day: time.Date { result.has(day) == (some_days.has(day) or others.has(day)) }
@@ -354,7 +374,7 @@ fn days_of_either(some_days: [time.Date], others: [time.Date]) -> List<time.Date
 }
 
 // Gives these parties their turns, day by day, in the room that any kept trips have left.
-fn finish(take planner: Planner, parties: [Party]) -> Timetable {
+fn finish(take planner: Planner, take parties: List<Party>) -> Timetable {
   proved require is_sound(planner.pilgrimage) and planner.has_only_kept()
   proved require every party in parties { is_true_party(party, planner.pilgrimage) }
   proved require every ask: Request {
@@ -374,11 +394,12 @@ fn finish(take planner: Planner, parties: [Party]) -> Timetable {
 
   spec pilgrimage = planner.pilgrimage
   spec kept = planner.history.kept
+  spec waiting = parties
   prove planner.bookings.trips == kept
   kept_by_day = trips_by_day(planner.bookings.trips)
-  parties_by_day = parties.group_by(party => party.day())
+  parties_by_day = split_by_day(parties)
   days = days_of_either(parties_by_day.keys(), kept_by_day.keys())
-  prove every party in parties { days.has(day_of(party)) } by {
+  prove every party in waiting { days.has(day_of(party)) } by {
     prove parties_by_day.has(party.day())
   }
 
@@ -395,19 +416,19 @@ fn finish(take planner: Planner, parties: [Party]) -> Timetable {
 
     invariant every ask: Request {
       planner.answers(ask)
-        == times_in_trips(kept, ask) + times_in_parties(parties_on(parties, days[..at]), ask)
+        == times_in_trips(kept, ask) + times_in_parties(parties_on(waiting, days[..at]), ask)
     }
 
     proof days_so_far(kept, days, at)
-    prove (parties_by_day.get(day) else []) == parties.filter(party => party.day() == day)
-    prove parties.filter(party => party.day() == day)
-      == parties.filter(party => day_of(party) == day)
+    prove (parties_by_day.get(day) else []) == waiting.filter(party => party.day() == day)
+    prove waiting.filter(party => party.day() == day)
+      == waiting.filter(party => day_of(party) == day)
     prove every ask: Request {
-      times_in_parties(parties_on(parties, days[..at + 1]), ask)
-        == times_in_parties(parties_on(parties, days[..at]), ask)
+      times_in_parties(parties_on(waiting, days[..at + 1]), ask)
+        == times_in_parties(parties_on(waiting, days[..at]), ask)
           + times_in_parties(parties_by_day.get(day) else [], ask)
     } by {
-      parties_of_one_more_day(parties, days[..at], day, ask)
+      parties_of_one_more_day(waiting, days[..at], day, ask)
       prove days[..at + 1] == days[..at] + [day]
     }
 
@@ -417,7 +438,7 @@ fn finish(take planner: Planner, parties: [Party]) -> Timetable {
 
   prove planner.days_counted == days
   prove trips_on(kept, days) == kept
-  prove parties_on(parties, days) == parties
+  prove parties_on(waiting, days) == waiting
   proof rules_are_kept(planner.bookings, planner.setbacks, pilgrimage)
   proof turns_give_round_times(kept, planner.history.turns, pilgrimage)
   spec history = planner.history
