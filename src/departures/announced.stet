@@ -104,21 +104,27 @@ fn PrintedSetback.wish(self) -> Wish {
   Wish { day: @day, group: @group, destination: @destination, preferred: @preferred.time }
 }
 
-// `moved` has the request that was moved to each group's departure. It comes before a request that
-// preferred that time, which may itself have been moved away.
-fn Announced.add(edit self, row: PrintedTrip, moved: Map<Wish, Wish>) fails Flaw {
+// A group's place on the trip that leaves at `departure`.
+data Seat { day: time.Date, group: Name, destination: Name, departure: ClockTime }
+
+fn Seat.of(wish: Wish, departure: ClockTime) -> Seat {
+  Seat { day: wish.day, group: wish.group, destination: wish.destination, departure }
+}
+
+// The request that would have this seat if it hadn't been moved.
+fn Seat.on_time(self) -> Wish {
+  Wish { day: @day, group: @group, destination: @destination, preferred: @departure }
+}
+
+// `moved` has the request that was moved to each seat. It comes before a request that preferred
+// that time, which may itself have been moved away.
+fn Announced.add(edit self, row: PrintedTrip, moved: Map<Seat, Wish>) fails Flaw {
   var wishes = Set<Wish>()
   for group in row.groups {
     invariant every wish in wishes { not @positions.has(wish) }
 
-    on_time = Wish {
-      day: row.day,
-      group,
-      destination: row.destination,
-      preferred: row.departure.time,
-    }
-
-    wish = moved.get(on_time) else on_time
+    seat = Seat { day: row.day, group, destination: row.destination, departure: row.departure.time }
+    wish = moved.get(seat) else seat.on_time()
     if @positions.has(wish) or wishes.has(wish) { fail :two_trips(wish) }
     if not @totals.has(group) { fail :no_totals(group) }
     wishes.add(wish)
@@ -152,7 +158,7 @@ fn Announced.add(edit self, row: PrintedTrip, moved: Map<Wish, Wish>) fails Flaw
 pub fn Announced.from_json(source: [u8]) -> Announced fails json.Error | Flaw {
   printed = json.decode_strict<PrintedDraft>(source)
   moves = printed.setbacks.filter_map(row => (row.wish(), (try (try row.departure)).time))
-  moved = Map.of(moves, ((wish, departure)) => (Wish { ..wish, preferred: departure }, wish))
+  moved = Map.of(moves, ((wish, departure)) => (Seat.of(wish, departure), wish))
 
   var announced = Announced { totals: printed.inconvenience }
   for row in printed.trips { announced.add(row, moved) }

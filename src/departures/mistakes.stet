@@ -2,7 +2,7 @@
 // timetable that was drafted around one would look right and be wrong, so none is drafted.
 import time
 import ./clock { ClockTime }
-import ./pilgrimage { Group, Name, Pilgrimage, Request, Route }
+import ./pilgrimage { Group, Name, Pilgrimage, Request, Route, Wish }
 
 pub type Kind = camp | segment | route | group
 
@@ -137,16 +137,14 @@ fn refuse_lone_parties(groups: [Group]) fails Mistake {
 fn refuse_repeated_requests(requests: [Request]) fails Mistake {
   claim succeeds == has_no_repeated_request(requests)
 
-  var wishes = Set<(Name, time.Date, Name, ClockTime)>()
+  var wishes = Set<Wish>()
   for at, ask in requests {
     invariant has_no_repeated_request(requests[..at])
-    invariant every wish: (Name, time.Date, Name, ClockTime) {
-      wishes.has(wish) == any done in requests[..at] {
-        wish == (done.group, done.day, done.destination, done.preferred)
-      }
+    invariant every wish: Wish {
+      wishes.has(wish) == any done in requests[..at] { wish == done.wish() }
     }
 
-    wish = (ask.group, ask.day, ask.destination, ask.preferred)
+    wish = ask.wish()
     if wishes.has(wish) {
       fail :repeated_request(ask.group, ask.day, ask.destination, ask.preferred)
     }
