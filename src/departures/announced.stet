@@ -1,44 +1,13 @@
 // Reads back a draft that was printed as JSON, and works out which requests its trips answered.
-import json { Json }
+import json
 import time
-import ./clock { ClockTime, PrintedTime }
+import ./clock { ClockTime }
 import ./fairness { Inconvenience }
 import ./pilgrimage { Name, Wish }
+import ./rows { Report, TripRow }
 
-// These are the rows that report.stet writes. The earlier explanations play no part in a redraft,
-// so they're left unread.
-data PrintedDraft {
-  trips: List<PrintedTrip>,
-  setbacks: List<PrintedSetback>,
-  inconvenience: Map<Name, Inconvenience>,
-  differences: List<json.RawJson> = [],
-}
-
-PrintedDraft is Json
-
-type GroupNames = List<Name> where not it.is_empty(), "can't be empty"
-
-data PrintedTrip {
-  day: time.Date,
-  groups: GroupNames,
-  people: Size,
-  camp: Name,
-  destination: Name,
-  route: Name,
-  departure: PrintedTime,
-  arrival: PrintedTime,
-  start_back: PrintedTime,
-  back_in_camp: PrintedTime,
-}
-
-data PrintedSetback {
-  day: time.Date,
-  group: Name,
-  destination: Name,
-  preferred: PrintedTime,
-  departure: PrintedTime??,  // A plain optional would read a missing field as null.
-  bottlenecks: List<json.RawJson>,
-} where departure is not none, "needs a departure, or null"
+// The earlier bottlenecks and differences play no part in a redraft, so they're left unread.
+type PrintedDraft = Report<json.RawJson, json.RawJson>
 
 // Why a file that has the fields of a draft can't be redrafted from.
 pub type Flaw = two_trips(Wish) | moved_without_trip(Wish) | no_totals(group: Name)
@@ -100,10 +69,6 @@ internal fn Announced.trip_of(self, wish: Wish) -> read AnnouncedTrip? {
   @trips[try @position_of(wish)]
 }
 
-fn PrintedSetback.wish(self) -> Wish {
-  Wish { day: @day, group: @group, destination: @destination, preferred: @preferred.time }
-}
-
 // A group's place on the trip that leaves at `departure`.
 data Seat { day: time.Date, group: Name, destination: Name, departure: ClockTime }
 
@@ -118,7 +83,7 @@ fn Seat.on_time(self) -> Wish {
 
 // `moved` has the request that was moved to each seat. It comes before a request that preferred
 // that time, which may itself have been moved away.
-fn Announced.add(edit self, row: PrintedTrip, moved: Map<Seat, Wish>) fails Flaw {
+fn Announced.add(edit self, row: TripRow, moved: Map<Seat, Wish>) fails Flaw {
   var wishes = Set<Wish>()
   for group in row.groups {
     invariant every wish in wishes { not @positions.has(wish) }
@@ -157,7 +122,7 @@ fn Announced.add(edit self, row: PrintedTrip, moved: Map<Seat, Wish>) fails Flaw
 // Reads what `as_json` wrote, for a draft or for a redraft.
 pub fn Announced.from_json(source: [u8]) -> Announced fails json.Error | Flaw {
   printed = json.decode_strict<PrintedDraft>(source)
-  moves = printed.setbacks.filter_map(row => (row.wish(), (try (try row.departure)).time))
+  moves = printed.setbacks.filter_map(row => (row.wish(), try row.moved_to()))
   moved = Map.of(moves, ((wish, departure)) => (Seat.of(wish, departure), wish))
 
   var announced = Announced { totals: printed.inconvenience }

@@ -50,6 +50,7 @@ test "what hasn't the fields of a draft is refused" {
     (two_groups(), ""),
     (two_groups(), "\{}"),
     (`"setbacks"`, `"differences"`),
+    (`"setbacks"`, `"differences": null, "setbacks"`),
     (`"people": 60,`, ""),
     (`"people": 60,`, `"people": 60, "note": "",`),
     (`"06:10"`, `"06:70"`),

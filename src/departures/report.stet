@@ -5,35 +5,12 @@ import time
 import unicode
 import ./bookings { Trip }
 import ./bottlenecks { Bottleneck, Crowding }
-import ./clock { ClockTime }
+import ./clock { ClockTime, PrintedTime }
 import ./differences { Difference, Placement }
 import ./fairness { Inconvenience }
 import ./pilgrimage { Name }
 import ./planner { Setback, Timetable }
-
-data TripRow {
-  day: time.Date,
-  groups: List<Name>,
-  people: Size,
-  camp: Name,
-  destination: Name,
-  route: Name,
-  departure: ClockTime,
-  arrival: ClockTime,
-  start_back: ClockTime,
-  back_in_camp: ClockTime,
-}
-
-data SetbackRow {
-  day: time.Date,
-  group: Name,
-  destination: Name,
-  preferred: ClockTime,
-  departure: ClockTime?,
-  bottlenecks: List<Bottleneck>,
-}
-
-SetbackRow is Json { writes_null = true }
+import ./rows { Report, SetbackRow, TripRow }
 
 data DifferenceRow {
   day: time.Date,
@@ -47,15 +24,7 @@ data DifferenceRow {
 
 DifferenceRow is Json { writes_null = true }
 
-// Stewards keep these for a later redraft, so announced.stet has to read whatever is written here.
-data Report {
-  trips: List<TripRow>,
-  setbacks: List<SetbackRow>,
-  inconvenience: Map<Name, Inconvenience>,
-  differences: List<DifferenceRow>?,
-}
-
-Report is Json
+fn printed(time: ClockTime) -> PrintedTime { PrintedTime { time } }
 
 fn trip_row(trip: Trip) -> TripRow {
   (arrival, start_back, back_in_camp) = trip.times()
@@ -66,20 +35,20 @@ fn trip_row(trip: Trip) -> TripRow {
     camp: trip.party.camp(),
     destination: trip.party.destination(),
     route: trip.course.route,
-    departure: trip.departure,
-    arrival,
-    start_back,
-    back_in_camp,
+    departure: printed(trip.departure),
+    arrival: printed(arrival),
+    start_back: printed(start_back),
+    back_in_camp: printed(back_in_camp),
   }
 }
 
-fn setback_row(setback: Setback) -> SetbackRow {
+fn setback_row(setback: Setback) -> SetbackRow<Bottleneck> {
   SetbackRow {
     day: setback.request.day,
     group: setback.request.group,
     destination: setback.request.destination,
-    preferred: setback.request.preferred,
-    departure: setback.departure,
+    preferred: printed(setback.request.preferred),
+    departure: some(setback.departure.map(printed)),
     bottlenecks: setback.bottlenecks,
   }
 }
@@ -96,18 +65,20 @@ fn difference_row(difference: Difference) -> DifferenceRow {
   }
 }
 
-fn Report.new(timetable: Timetable) -> Report {
+fn report_of(timetable: Timetable) -> Report<Bottleneck, DifferenceRow> {
   trips = timetable.trips.map(trip_row)
   setbacks = timetable.setbacks.map(setback_row)
   Report {
-    trips: trips.sorted_by(row => (row.day, row.departure.minutes, row.groups[0][..])),
-    setbacks: setbacks.sorted_by(row => (row.day, row.group[..], row.preferred.minutes)),
+    trips: trips.sorted_by(row => (row.day, row.departure.time.minutes, row.groups[0][..])),
+    setbacks: setbacks.sorted_by(row => (row.day, row.group[..], row.preferred.time.minutes)),
     inconvenience: timetable.inconvenience,
     differences: timetable.differences.map(differences => differences.map(difference_row)),
   }
 }
 
-pub fn as_json(timetable: Timetable) -> Text { json.pretty(json.encode(Report(timetable))) + "\n" }
+pub fn as_json(timetable: Timetable) -> Text {
+  json.pretty(json.encode(report_of(timetable))) + "\n"
+}
 
 fn describe_crowding(crowding: Crowding) -> Text {
   place = "{crowding.segment} at {crowding.from}-{crowding.until} on the way {crowding.leg.name}"
@@ -159,8 +130,8 @@ fn explained(headline: Str, bottlenecks: [Bottleneck]) -> Text {
   lines.map(line => "{printf.replace_control_chars(line)}\n").join("")
 }
 
-fn setback_text(setback: SetbackRow) -> Text {
-  outcome = if setback.departure is some(departure) { "moved to {departure}" } else { "unplaced" }
+fn setback_text(setback: SetbackRow<Bottleneck>) -> Text {
+  outcome = if setback.moved_to() is some(departure) { "moved to {departure}" } else { "unplaced" }
   wish = "{setback.group} to {setback.destination} at {setback.preferred}"
   explained("{setback.day}  {wish}: {outcome}", setback.bottlenecks)
 }
@@ -199,10 +170,10 @@ fn inconvenience_text(totals: Map<Name, Inconvenience>) -> Text {
 }
 
 pub fn as_text(timetable: Timetable) -> Text {
-  report = Report(timetable)
+  report = report_of(timetable)
   (changed, unplaced) = (
-    report.setbacks.filter(setback => setback.departure is not none),
-    report.setbacks.filter(setback => setback.departure is none),
+    report.setbacks.filter(setback => setback.moved_to() is not none),
+    report.setbacks.filter(setback => setback.moved_to() is none),
   )
   "DRAFT TIMETABLE\n{trips_text(report.trips)}"
     + "\nCHANGED REQUESTS: {changed.size}\n{changed.map(setback_text).join("")}"
