@@ -6,6 +6,9 @@ const example: Str = embed "../examples/two_days.json"
 const example_output: Str = embed "../examples/two_days.txt"
 const changed: Str = embed "../examples/two_days_changed.json"
 const changed_output: Str = embed "../examples/two_days_changed.txt"
+const readme: Str = embed "../README.md"
+const bridge: Str = embed "../examples/bridge.json"
+const bridge_closed: Str = embed "../examples/bridge_closed.json"
 
 fn with_tool(scene: fn()) {
   scenarios.run(main, autostart: false, files: [("in", example)], scene)
@@ -15,6 +18,18 @@ test "the example is drafted from a file or from standard input" with scenarios 
   with_tool(() => {
     expect run_command("in") == CommandResult { stdout: example_output }
     expect run_command("-", input: example) == CommandResult { stdout: example_output }
+  })
+}
+
+test "the example in README.md runs as shown" with scenarios {
+  with_tool(() => {
+    expect readme.contains("```json\n{bridge}```")
+    expect readme.contains("```text\n{run_command("-", input: bridge).stdout}```")
+
+    write_file("announced", run_command("--json -", input: bridge).stdout)
+    redraft = run_command("--keep announced -", input: bridge_closed).stdout
+    differences = redraft.cut_text("\nDIFFERENCES").1 else panic("a redraft lists them")
+    expect readme.contains("```text\nDIFFERENCES{differences}```")
   })
 }
 
