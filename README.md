@@ -292,8 +292,8 @@ companions.
 ### Round times
 
 Every minute is a round time, unless the input has `round_to_minutes`. With 5, trips leave at 06:00,
-06:05 and so on, and of two times that are as near, a party gets the earlier. Arrivals, stays and
-returns aren't rounded, and a redraft keeps announced trips whether they're round or not.
+06:05 and so on. Of two round times that are as near, a party always gets the earlier. Arrivals,
+stays and returns aren't rounded, and a redraft keeps announced trips whether they're round or not.
 
 A preferred time needn't be round. A request that leaves at the nearest round time in its own
 windows is listed as changed, with one bottleneck (`round_time` in JSON, with `minutes`):
