@@ -6,8 +6,8 @@ They hold for every draft, and for every redraft, whatever the announced draft s
 1. No segment has more people planned on it than its limit, in any interval. That counts everyone
    who is on it at any moment of the interval, to the tail of every column, out and back. A group
    that passes twice within one interval, on one trip or on two, is counted once.
-2. Nobody is told to leave at a time outside their acceptable windows. The stay and the walk back may
-   run past them.
+2. Nobody is told to leave at a time outside their acceptable windows. The stay and the walk back
+   may run past them.
 3. Every trip leaves at a round time, unless a redraft kept it.
 4. A group that needs a step-free route never meets a step, out or back.
 5. Companions go together or not at all.
@@ -53,9 +53,9 @@ These are the ones that neither SPEC.md nor README.md gives.
 - If a request is stopped by having no route, by an absent companion, by the companions' windows or
   by accepting no round time, it's told the first of those. Otherwise it's told one thing for each
   route.
-- For a changed request, that's what stops its nearest round time, the earlier of two. For an unplaced
-  one, it's what would rule out the most of its acceptable round times by itself, shown at the
-  nearest time that it does.
+- For a changed request, that's what stops its nearest round time, the earlier of two. For an
+  unplaced one, it's what would rule out the most of its acceptable round times by itself, shown at
+  the nearest time that it does.
 - Of several such things, the one at the nearest time is named. Then steps come first, then another
   of its own trips, then a segment that's too small even when empty, then the one with the least
   room, and then the one that it reaches first.
